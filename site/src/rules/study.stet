@@ -1,0 +1,69 @@
+// An experiment's genes, sorted into the background and counted under each function. Everything
+// else on the page refers to a gene by its position in `background`, so a silent gene has no id,
+// and can't be selected or counted.
+import ./gene { Curve, Gene }
+import ./hierarchy { Hierarchy }
+import ./ids { ids_below }
+
+// A function with fewer active genes than this isn't tested.
+pub const least_members = 5
+
+pub type Study {
+  pub readonly hierarchy: Hierarchy,
+  pub readonly background: List<Gene>,
+  pub readonly silent: List<Gene>,
+  pub readonly curves: List<Curve>,
+
+  // For each function, these are the ids of the background's genes that belong under it.
+  pub readonly members: List<List<Size>>,
+}
+  claim every gene in @background { gene.is_active() }
+  claim @curves == @background.map(gene => gene.curve())
+  claim @members.size == @hierarchy.labels.size
+  claim every function, genes in @members {
+    genes == genes_under(function, @hierarchy, @background)
+  }
+
+pub fn Study.new(take hierarchy: Hierarchy, genes: [Gene]) -> Study {
+  claim result.background == genes.filter(gene => gene.is_active())
+  claim result.silent == genes.filter(gene => not gene.is_active())
+  claim identical(result.hierarchy, hierarchy)
+
+  background = genes.filter(gene => gene.is_active())
+  silent = genes.filter(gene => not gene.is_active())
+  curves = background.map(gene => gene.curve())
+  members = List.filled_by(hierarchy.labels.size, id => genes_under(id, hierarchy, background))
+  Study { hierarchy, background, silent, curves, members }
+}
+
+// Each gene is asked about once, so it doesn't matter how many of its labels lead to the function.
+fn genes_under(function: Size, hierarchy: Hierarchy, genes: [Gene]) -> List<Size> {
+  require function < hierarchy.labels.size
+
+  ids_below(genes.size).filter(id => hierarchy.covers(function, genes[id].labels))
+}
+
+pub proof fn each_gene_counts_once(study: Study, function: Size) {
+  require function < study.members.size
+
+  spec members = study.members[function]
+  claim every later in 0..members.size {
+    every earlier in 0..later { members[earlier] != members[later] }
+  }
+
+  claim every id in members { id < study.background.size }
+  claim every id, gene in study.background {
+    members.has(id) == study.hierarchy.covers(function, gene.labels)
+  }
+}
+
+// Which functions are tested is settled before anything is selected. Leaving out those that a
+// selection happens to miss would make the correction too kind.
+pub fn Study.tested_functions(self) -> List<Size> {
+  claim every function in result { function < @members.size }
+  claim every function, genes in @members { result.has(function) == (genes.size >= 5) }
+
+  ids_below(@members.size).filter(function => @members[function].size >= least_members)
+}
+
+pub fn Study.gene_count(self) -> Int { @background.size + @silent.size }
