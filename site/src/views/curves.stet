@@ -1,0 +1,71 @@
+// The time chart, with a curve for every active gene.
+import browser
+import ../charts/scale { x_of, y_of }
+import ../rules/ids { ids_below }
+import ../rules/samples { last_dry_sample, sample_count, time_of }
+import ../state/query
+import ./canvas { Canvas, Surface }
+import ./inks { Ink }
+
+pub view TimeChart() {
+  <div class="charted time-chart">
+    <Phases/>
+    <LevelAxis/>
+    <div class="plot">
+      <Canvas shows={query.seed} aria-hidden="true" on.paint={paint_background(value)}/>
+      <Canvas
+        id="selected-curves"
+        shows={(query.seed, query.selected)}
+        role="img"
+        aria-label="The curves of {query.selected.size.with_noun("selected gene", "selected genes")}"
+        on.paint={paint_selection(value)}
+      />
+    </div>
+    <TimeAxis/>
+  </div>
+}
+
+view Phases() {
+  <div class="phases">
+    <span class="dry" style.flex-grow={last_dry_sample + 1}>"Drought"</span>
+    <span class="wet" style.flex-grow={sample_count - last_dry_sample - 1}>"Rewatered"</span>
+  </div>
+}
+
+view LevelAxis() {
+  <div class="level-axis" aria-hidden="true">
+    for tick in ["+6", "+4", "+2", "0", "−2", "−4", "−6"] { <span>{tick}</span> }
+  </div>
+}
+
+view TimeAxis() {
+  <div class="time-axis" aria-hidden="true">
+    for sample in 0..sample_count { <span>{time_of(sample)}</span> }
+  </div>
+}
+
+fn paint_background(surface: Surface) {
+  paint_curves(surface, ids_below(query.study.curves.size), Ink.background.color(0.09), 0.8)
+}
+
+fn paint_selection(surface: Surface) {
+  paint_curves(surface, query.selected, Ink.selected.color(opacity_for(query.selected.size)), 1.0)
+}
+
+// A few curves should be solid, and a thousand should show where they're thickest.
+fn opacity_for(count: Size) -> F64 { (5.0 / F64(count + 1).sqrt()).clamp(0.06, 0.9) }
+
+// Each curve is stroked by itself, so that color builds up where they overlap.
+fn paint_curves(surface: Surface, genes: [Size], color: Str, thickness: F64) {
+  pen = surface.pen
+  pen.stroke_style = color
+  pen.line_width = thickness
+  for id in genes {
+    pen.begin_path()
+    for sample, level in query.study.curves[id] {
+      pen.line_to(x_of(sample) * surface.width, y_of(level) * surface.height)
+    }
+
+    pen.stroke()
+  }
+}

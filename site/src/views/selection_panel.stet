@@ -1,0 +1,37 @@
+// The panel where she selects genes by their response.
+import ../rules/questions { Question }
+import ../state/query
+import ./curves { TimeChart }
+
+pub view SelectionPanel() {
+  <section class="panel" aria-label="Response over time">
+    <header>
+      <hgroup>
+        <h2>"Response over time"</h2>
+        <p>
+          "Drag on the chart to draw a box that curves must pass through. Levels are log₂, so +1 is double day 0."
+        </p>
+      </hgroup>
+      <p class="tally" role="status">
+        <strong>{query.selected.size.with_commas()}</strong>
+        " of {query.study.background.size.with_commas()} active genes"
+      </p>
+    </header>
+    <Questions/>
+    <TimeChart/>
+  </section>
+}
+
+view Questions() {
+  <div class="questions" role="group" aria-label="Starting points">
+    for question in Question.all {
+      <button
+        class="small"
+        aria-pressed={query.boxes == question.boxes()}
+        on.click={query.set_boxes(question.boxes())}
+      >
+        {question.label}
+      </button>
+    }
+  </div>
+}
