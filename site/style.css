@@ -16,7 +16,8 @@
   --wet: light-dark(#1c659f, #7cbbee);
 }
 
-body { background: var(--paper) }
+html { scrollbar-gutter: stable }
+html, body { background: var(--paper) }
 
 .app { max-width: 110rem; margin-inline: auto; padding: 0 1.25rem 2rem }
 
@@ -24,6 +25,8 @@ body { background: var(--paper) }
 .masthead > svg { width: 2.1rem; height: 2.1rem; color: var(--primary-text) }
 .masthead hgroup { flex: 1 1 16rem }
 .masthead h1 { font-size: 1.45rem; line-height: 1.15 }
+
+.toolbar { --gap: 0.2rem }
 
 hgroup p { margin: 0; font-size: 0.8rem; color: var(--muted-foreground) }
 
@@ -46,6 +49,16 @@ hgroup p { margin: 0; font-size: 0.8rem; color: var(--muted-foreground) }
 
 /* The time chart and the heat map share these columns, so that their samples line up. */
 .charted { display: grid; grid-template-columns: 1.6rem minmax(0, 1fr) }
+
+.box-number {
+  flex: none;
+  min-width: 1.15rem;
+  border-radius: 1rem;
+  background: var(--foreground);
+  color: var(--panel);
+  font: 700 0.7rem / 1.15rem var(--font-sans);
+  text-align: center;
+}
 
 canvas.fill { position: absolute; inset: 0; width: 100%; height: 100% }
 

@@ -1,9 +1,11 @@
 import icons { Icon }
+import widgets/tooltips
 import ./state/query
 import ./views/selection_panel { SelectionPanel }
+import ./views/toolbar { Toolbar, press_shortcut }
 
 view Page() {
-  <div class="app">
+  <div class="app" on.keydown={press_shortcut(event)}>
     <header class="masthead">
       <Icon name={icons.sprout}/>
       <hgroup>
@@ -13,9 +15,11 @@ view Page() {
           "of which {query.study.silent.size.with_commas()} were silent and are left out"
         </p>
       </hgroup>
+      <Toolbar/>
     </header>
     <main class="dashboard">
       <div class="column"><SelectionPanel/></div>
     </main>
+    <tooltips.Tooltips/>
   </div>
 }

@@ -15,3 +15,18 @@ pub fn level_text(level: Level) -> Text {
 
 expect [250, -600, 0, -4, 95].map(level => level_text(level))
   == ["+2.5", "−6.0", "0.0", "0.0", "+1.0"]
+
+// A place on a chart. It's outside 0 to 1 when a drag goes past the edge.
+pub data Spot { x: F64, y: F64 }
+
+pub fn Spot.nearest_sample(self) -> Sample {
+  (@x * F64(sample_count)).floor().to_int_clamped(0, sample_count - 1)
+}
+
+// Boxes snap to tenths, so that they're exactly what their descriptions say.
+pub const level_step = 10
+
+pub fn Spot.nearest_level(self) -> Level {
+  most_steps = max_level / level_step
+  level_step * ((0.5 - @y) * F64(2 * most_steps)).round().to_int_clamped(-most_steps, most_steps)
+}

@@ -1,12 +1,50 @@
-// The experiment, and the boxes that she has drawn on it.
+// The experiment, and the boxes that are drawn on it.
+import extra/undo
+import ../charts/gesture { Drag }
 import ../invented/experiment { Seed, invent }
 import ../rules/boxes { TimeBox, select }
 import ../rules/questions { Question }
 
-pub var seed: Seed = 1
-pub var boxes: List<TimeBox> = Question.deep_drought.boxes()
+pub data Query { seed: Seed, boxes: List<TimeBox> }
 
+// A drag doesn't change this until it ends, so it's one step to undo, and is easy to abandon.
+pub var settled = Query { seed: 1, boxes: Question.deep_drought.boxes() }
+var history = undo.History<Query>.new()
+pub var drag: Drag? = none
+
+pub live seed = @settled.seed
+pub live boxes = if @drag is some(drag) { drag.applied_to(@settled.boxes) } else { @settled.boxes }
 pub live study = invent(@seed)
 pub live selected = select(@study.curves, @boxes)
+pub live can_undo = @history.can_undo()
+pub live can_redo = @history.can_redo()
 
-pub fn set_boxes(take next: List<TimeBox>) { @boxes = next }
+pub fn set_boxes(take next: List<TimeBox>) { change(Query { seed: @seed, boxes: next }) }
+pub fn add_box(box: TimeBox) { set_boxes(@boxes + [box]) }
+
+pub fn replace_box(index: Size, box: TimeBox) {
+  var next = @boxes
+  next[index] = box
+  set_boxes(next)
+}
+
+pub fn remove_box(index: Size) { set_boxes(@boxes[..index] + @boxes[index + 1..]) }
+
+pub fn show_drag(next: Drag) { @drag = next }
+pub fn finish_drag() { set_boxes(@boxes) }
+pub fn cancel_drag() { @drag = none }
+
+pub fn undo_step() {
+  cancel_drag()
+  @history.undo(edit @settled)
+}
+
+pub fn redo_step() {
+  cancel_drag()
+  @history.redo(edit @settled)
+}
+
+fn change(take next: Query) {
+  cancel_drag()
+  if next != @settled { @history.record(replace(edit @settled, next)) }
+}

@@ -4,6 +4,7 @@ import ../charts/scale { x_of, y_of }
 import ../rules/ids { ids_below }
 import ../rules/samples { last_dry_sample, sample_count, time_of }
 import ../state/query
+import ./box_layer { BoxLayer }
 import ./canvas { Canvas, Surface }
 import ./inks { Ink }
 
@@ -20,6 +21,8 @@ pub view TimeChart() {
         aria-label="The curves of {query.selected.size.with_noun("selected gene", "selected genes")}"
         on.paint={paint_selection(value)}
       />
+      <span class="unit">"log₂ change since day 0"</span>
+      <BoxLayer/>
     </div>
     <TimeAxis/>
   </div>

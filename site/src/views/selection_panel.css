@@ -1,4 +1,5 @@
-.tally { margin: 0; color: var(--muted-foreground); font-variant-numeric: tabular-nums; white-space: nowrap }
+/* Its width is fixed, or a new count could rewrap the header and move the chart during a drag. */
+.tally { width: 14rem; text-align: right; margin: 0; color: var(--muted-foreground); font-variant-numeric: tabular-nums; white-space: nowrap }
 .tally strong { font-size: 1.5rem; line-height: 1; color: var(--primary-text) }
 
 .questions { display: flex; gap: 0.35rem; overflow-x: auto; padding: 2px; margin: -2px }

@@ -1,6 +1,7 @@
 // The panel where she selects genes by their response.
 import ../rules/questions { Question }
 import ../state/query
+import ./box_list { BoxList }
 import ./curves { TimeChart }
 
 pub view SelectionPanel() {
@@ -8,9 +9,7 @@ pub view SelectionPanel() {
     <header>
       <hgroup>
         <h2>"Response over time"</h2>
-        <p>
-          "Drag on the chart to draw a box that curves must pass through. Levels are log₂, so +1 is double day 0."
-        </p>
+        <p>"Drag on the chart to draw a box that curves must pass through."</p>
       </hgroup>
       <p class="tally" role="status">
         <strong>{query.selected.size.with_commas()}</strong>
@@ -19,6 +18,7 @@ pub view SelectionPanel() {
     </header>
     <Questions/>
     <TimeChart/>
+    <BoxList/>
   </section>
 }
 

@@ -1,0 +1,87 @@
+// What a drag or a key does to the boxes.
+import ../rules/boxes { TimeBox }
+import ../rules/gene { Level, max_level }
+import ../rules/samples { Sample, last_sample, sample_count }
+import ./scale { Spot, level_step }
+
+pub table Handle | moves_first: Bool | moves_last: Bool | moves_low: Bool | moves_high: Bool {
+  top            | false             | false            | false           | true
+  bottom         | false             | false            | true            | false
+  left           | true              | false            | false           | false
+  right          | false             | true             | false           | false
+  top_left       | true              | false            | false           | true
+  top_right      | false             | true             | false           | true
+  bottom_left    | true              | false            | true            | false
+  bottom_right   | false             | true             | true            | false
+}
+
+pub type Grip = new_box | whole(index: Size) | handle(index: Size, handle: Handle)
+
+pub data Drag { grip: Grip, from: Spot, to: Spot }
+
+// Returns the boxes as they'd be if the drag ended here.
+pub fn Drag.applied_to(self, boxes: [TimeBox]) -> List<TimeBox> {
+  samples =
+    ((@to.x - @from.x) * F64(sample_count)).round().to_int_clamped(-last_sample, last_sample)
+  levels = @to.nearest_level() - @from.nearest_level()
+  var next = boxes.list()
+  match @grip {
+    :new_box => next.push(spanning(@from, @to))
+    :whole(index) => next[index] = moved(boxes[index], samples, levels)
+    :handle(index, handle) => next[index] = resized(boxes[index], handle, samples, levels)
+  }
+
+  next
+}
+
+fn spanning(from: Spot, to: Spot) -> TimeBox {
+  between((from.nearest_sample(), to.nearest_sample()), (from.nearest_level(), to.nearest_level()))
+}
+
+// A box that's pushed against an edge of the chart stops there.
+pub fn moved(box: TimeBox, samples: Int, levels: Int) -> TimeBox {
+  claim result.last - result.first == box.last - box.first
+  claim result.high - result.low == box.high - box.low
+
+  across = samples.clamp(-box.first, last_sample - box.last)
+  up = levels.clamp(-max_level - box.low, max_level - box.high)
+  TimeBox {
+    ..box,
+    first: box.first + across,
+    last: box.last + across,
+    low: box.low + up,
+    high: box.high + up,
+  }
+}
+
+// An edge that's pulled past the opposite one turns the box inside out.
+pub fn resized(box: TimeBox, handle: Handle, samples: Int, levels: Int) -> TimeBox {
+  first = if handle.moves_first { (box.first + samples).clamp(0, last_sample) } else { box.first }
+  last = if handle.moves_last { (box.last + samples).clamp(0, last_sample) } else { box.last }
+  low = if handle.moves_low { (box.low + levels).clamp(-max_level, max_level) } else { box.low }
+  high = if handle.moves_high { (box.high + levels).clamp(-max_level, max_level) } else { box.high }
+  TimeBox { ..between((first, last), (low, high)), fit: box.fit }
+}
+
+// An arrow moves a box by one step. With Shift, it moves just the top or the right edge.
+pub fn nudged(box: TimeBox, key: Str, is_resizing: Bool) -> TimeBox? {
+  (samples, levels) = match key {
+    "ArrowLeft" => (-1, 0)
+    "ArrowRight" => (1, 0)
+    "ArrowUp" => (0, level_step)
+    "ArrowDown" => (0, -level_step)
+    else => return none
+  }
+
+  if not is_resizing { return moved(box, samples, levels) }
+  resized(box, :top_right, max(samples, box.first - box.last), max(levels, box.low - box.high))
+}
+
+fn between(samples: (Sample, Sample), levels: (Level, Level)) -> TimeBox {
+  TimeBox {
+    first: min(samples.0, samples.1),
+    last: max(samples.0, samples.1),
+    low: min(levels.0, levels.1),
+    high: max(levels.0, levels.1),
+  }
+}

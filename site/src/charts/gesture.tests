@@ -1,0 +1,39 @@
+import ./scale { x_of, y_of }
+
+const box = TimeBox { first: 3, last: 5, low: 100, high: 300, fit: :inside }
+
+fn at(sample: Sample, level: Level) -> Spot { Spot { x: x_of(sample), y: y_of(level) } }
+
+fn dragged(grip: Grip, from: Spot, to: Spot) -> List<TimeBox> {
+  Drag { grip, from, to }.applied_to([box])
+}
+
+test "a new box is the same whichever corner it's drawn from, and snaps to tenths" {
+  drawn = TimeBox { first: 2, last: 7, low: -150, high: 420 }
+  expect dragged(:new_box, at(2, -148), at(7, 423)) == [box, drawn]
+  expect dragged(:new_box, at(7, -150), at(2, 420)) == [box, drawn]
+}
+
+test "a box that's drawn past the chart's edges ends at them" {
+  expect dragged(:new_box, at(9, 0), Spot { x: 3.0, y: -2.0 })[1]
+    == TimeBox { first: 9, last: 11, low: 0, high: 600 }
+}
+
+test "a box keeps its size and its fit when it's moved into a corner" {
+  expect dragged(:whole(0), at(4, 200), Spot { x: -5.0, y: 9.0 })
+    == [TimeBox { first: 0, last: 2, low: -600, high: -400, fit: :inside }]
+}
+
+test "a handle moves only its own edges, and may cross the others" {
+  expect dragged(:handle(0, :top), at(4, 300), at(9, 450)) == [TimeBox { ..box, high: 450 }]
+  expect dragged(:handle(0, :bottom_left), at(3, 100), at(8, 400))
+    == [TimeBox { first: 5, last: 8, low: 300, high: 400, fit: :inside }]
+}
+
+test "arrows move a box, and with Shift they resize it down to a point" {
+  expect nudged(box, "ArrowLeft", false) == TimeBox { ..box, first: 2, last: 4 }
+  expect nudged(box, "ArrowUp", true) == TimeBox { ..box, high: 310 }
+  expect nudged(box, "x", false) is none
+  point = TimeBox { first: 3, last: 3, low: 0, high: 0 }
+  expect nudged(point, each("ArrowLeft", "ArrowDown"), true) == point
+}

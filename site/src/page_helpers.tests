@@ -1,0 +1,35 @@
+// Steps and questions that the page's tests share.
+import test_tabs { BrowserTab, css, open_blank_tab }
+
+pub fn open_page(address: Str = "/") -> BrowserTab {
+  tab = open_blank_tab()
+  tab.resize(1440, 1000)
+  tab.visit(address)
+  tab
+}
+
+// Returns the pixel on the time chart for a sample's number and a log2 level.
+pub fn chart_pixel(tab: BrowserTab, sample: F64, level: F64) -> (F64, F64) {
+  chart = tab.bounding_box(css("#box-layer"))
+  (chart.width * (sample + 0.5) / 12.0, chart.height * (6.0 - level) / 12.0)
+}
+
+pub fn point_on_chart(tab: BrowserTab, sample: F64, level: F64) {
+  (x, y) = chart_pixel(tab, sample, level)
+  tab.point_at(css("#box-layer"), x, y)
+}
+
+pub fn start_drag(tab: BrowserTab, from: (F64, F64), to: (F64, F64)) {
+  point_on_chart(tab, from.0, from.1)
+  tab.pointer_down()
+  point_on_chart(tab, to.0, to.1)
+}
+
+pub fn drag(tab: BrowserTab, from: (F64, F64), to: (F64, F64)) {
+  start_drag(tab, from, to)
+  tab.pointer_up()
+}
+
+pub fn boxes_shown(tab: BrowserTab) -> List<Text> { tab.texts(css(".extent")) }
+
+pub fn selected_count(tab: BrowserTab) -> Text { tab.texts(css(".tally strong"))[0] }

@@ -1,0 +1,109 @@
+// The boxes on the time chart, and the drags that draw, move and resize them.
+import ../charts/gesture { Drag, Grip, Handle, nudged }
+import ../charts/scale { Spot, level_text, x_of, y_of }
+import ../rules/boxes { TimeBox }
+import ../rules/samples { time_of }
+import ../state/query
+
+// A press becomes a drag once it has gone this many pixels, so that a click draws nothing.
+const least_travel = 4.0
+
+data Press { pointer: Int, grip: Grip, from: Spot }
+
+var press: Press? = none
+
+// A box or a handle hears a press first, and notes here what was taken hold of.
+var touched = Grip.new_box
+
+// A drag's grip is a box's position in the list, so a press is dropped if the list is changed.
+task drop_stale_press {
+  restart on query.settled
+
+  @press = none
+}
+
+pub view BoxLayer() {
+  <div
+    id="box-layer"
+    tabindex="-1"
+    on.pointerdown={begin(event)}
+    on.pointermove={follow(event)}
+    on.pointerup={if is_pressing(event) { finish() }}
+    on.pointercancel={if is_pressing(event) { abandon() }}
+    on.keydown.escape={abandon()}
+  >
+    for index, box in query.boxes key index { <Outline index={index} box={box}/> }
+  </div>
+}
+
+view Outline(index: Size, box: TimeBox) {
+  <div
+    class="box fit-{box.fit.name}"
+    role="group"
+    tabindex="0"
+    aria-label="Box {index + 1}: {description(box)}"
+    aria-description="Arrows move it, Shift and arrows resize it, and Delete removes it."
+    style.left="{100.0 * x_of(box.first)}%"
+    style.width="{100.0 * (x_of(box.last) - x_of(box.first))}%"
+    style.top="{100.0 * y_of(box.high)}%"
+    style.height="{100.0 * (y_of(box.low) - y_of(box.high))}%"
+    on.pointerdown={if event.target_is_self { @touched = :whole(index) }}
+    on.keydown={press_key(index, event)}
+  >
+    <span class="box-number">"{index + 1}"</span>
+    for handle in Handle.all {
+      <span
+        class="handle at-{handle.name}"
+        on.pointerdown={@touched = :handle(index, handle)}
+      ></span>
+    }
+  </div>
+}
+
+pub fn description(box: TimeBox) -> Text {
+  until = if box.last == box.first { "" } else { " to {time_of(box.last)}" }
+  "{level_text(box.low)} to {level_text(box.high)}, {time_of(box.first)}{until}"
+}
+
+pub fn spot_of(event: PointerEvent) -> Spot {
+  Spot { x: event.x / event.width, y: event.y / event.height }
+}
+
+fn is_pressing(event: PointerEvent) -> Bool { @press?.pointer == event.id }
+
+// A second finger is ignored while the first is dragging.
+fn begin(event: PointerEvent) {
+  grip = replace(edit @touched, :new_box)
+  if event.button != 0 or query.drag is not none { return }
+  @press = Press { pointer: event.id, grip, from: spot_of(event) }
+}
+
+fn follow(event: PointerEvent) {
+  held = @press else return
+  if not is_pressing(event) { return }
+  to = spot_of(event)
+  travel = ((to.x - held.from.x) * event.width).hypot((to.y - held.from.y) * event.height)
+  if query.drag is none and travel < least_travel { return }
+  query.show_drag(Drag { grip: held.grip, from: held.from, to })
+}
+
+fn finish() {
+  @press = none
+  query.finish_drag()
+}
+
+fn abandon() {
+  @press = none
+  query.cancel_drag()
+}
+
+fn press_key(index: Size, event: KeyEvent) {
+  if @press is not none or event.ctrl or event.meta or event.alt { return }
+  if event.key is "Delete" | "Backspace" {
+    query.remove_box(index)
+  } else {
+    query.replace_box(index, nudged(query.boxes[index], event.key, event.shift) else return)
+  }
+
+  event.prevent_default()
+}

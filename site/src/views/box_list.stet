@@ -1,0 +1,41 @@
+// The boxes in words, with their controls.
+import icons { Icon }
+import ../rules/boxes { Fit, TimeBox }
+import ../state/query
+import ./box_layer { description }
+
+pub view BoxList() {
+  <div class="box-list" tabindex="-1">
+    for index, box in query.boxes key index {
+      <div class="box-chip">
+        <span class="box-number">"{index + 1}"</span>
+        <select
+          aria-label="How a curve meets box {index + 1}"
+          value={box.fit}
+          on.change={query.replace_box(index, TimeBox { ..box, fit: value })}
+        >
+          for fit in Fit.all { <option value={fit.name}>{fit.label}</option> }
+        </select>
+        <span class="extent">{description(box)}</span>
+        <button
+          class="ghost icon small"
+          aria-label="Remove box {index + 1}"
+          on.click={query.remove_box(index)}
+        >
+          <Icon name={icons.x}/>
+        </button>
+      </div>
+    }
+    <span class="box-buttons">
+      <button
+        class="ghost small"
+        on.click={query.add_box(TimeBox { first: 2, last: 3, low: -100, high: 100 })}
+      >
+        "Add box"
+      </button>
+      <button class="ghost small" disabled={query.boxes.is_empty()} on.click={query.set_boxes([])}>
+        "Clear"
+      </button>
+    </span>
+  </div>
+}

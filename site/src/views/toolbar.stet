@@ -1,0 +1,43 @@
+// The buttons at the top of the page, and their keyboard shortcuts.
+import icons { Icon }
+import widgets/shortcuts { Command }
+import ../state/query
+
+type Action = undo | redo
+
+const commands = [
+  Command { id: Action.undo, label: "Undo", keys: "mod+z" },
+  Command { id: Action.redo, label: "Redo", keys: "mod+shift+z" },
+]
+
+var listener = shortcuts.Listener()
+
+pub fn press_shortcut(event: KeyEvent) {
+  match @listener.press(event, commands) else return {
+    :undo => query.undo_step()
+    :redo => query.redo_step()
+  }
+}
+
+pub view Toolbar() {
+  <div class="row toolbar">
+    <button
+      class="ghost icon"
+      aria-label="Undo"
+      data-tip="Undo"
+      disabled={not query.can_undo}
+      on.click={query.undo_step()}
+    >
+      <Icon name={icons.undo_2}/>
+    </button>
+    <button
+      class="ghost icon"
+      aria-label="Redo"
+      data-tip="Redo"
+      disabled={not query.can_redo}
+      on.click={query.redo_step()}
+    >
+      <Icon name={icons.redo_2}/>
+    </button>
+  </div>
+}
