@@ -12,6 +12,7 @@
   --rule: light-dark(#e4dfd2, #313631);
   --ink-background: rgb(130 138 132);
   --ink-selected: rgb(26 158 112);
+  --ink-marked: rgb(176 62 200);
   --dry: light-dark(#96590a, #e6b062);
   --wet: light-dark(#1c659f, #7cbbee);
 }
@@ -30,7 +31,7 @@ html, body { background: var(--paper) }
 
 hgroup p { margin: 0; font-size: 0.8rem; color: var(--muted-foreground) }
 
-.dashboard { display: grid; grid-template-columns: minmax(0, 1fr) clamp(24rem, 34%, 36rem); gap: 0.9rem; padding: 0 }
+.dashboard { display: grid; grid-template-columns: minmax(0, 1fr) clamp(24rem, 35%, 36rem); gap: 0.9rem; padding: 0 }
 .column { display: flex; flex-direction: column; gap: 0.9rem; min-width: 0 }
 
 .panel {

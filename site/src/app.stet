@@ -1,6 +1,7 @@
 import icons { Icon }
 import widgets/tooltips
 import ./state/query
+import ./views/function_chart { FunctionChart }
 import ./views/selection_panel { SelectionPanel }
 import ./views/toolbar { Toolbar, press_shortcut }
 
@@ -19,6 +20,7 @@ view Page() {
     </header>
     <main class="dashboard">
       <div class="column"><SelectionPanel/></div>
+      <div class="column"><FunctionChart/></div>
     </main>
     <tooltips.Tooltips/>
   </div>

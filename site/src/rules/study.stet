@@ -5,8 +5,10 @@ import ./gene { Curve, Gene }
 import ./hierarchy { Hierarchy }
 import ./ids { ids_below }
 
-// A function with fewer active genes than this isn't tested.
+// A function is tested if it has this many active genes. With fewer it can't show much, and with
+// more, as "metabolism" has, it's too vague to be a lead.
 pub const least_members = 5
+pub const most_members = 400
 
 pub type Study {
   pub readonly hierarchy: Hierarchy,
@@ -61,9 +63,10 @@ pub proof fn each_gene_counts_once(study: Study, function: Size) {
 // selection happens to miss would make the correction too kind.
 pub fn Study.tested_functions(self) -> List<Size> {
   claim every function in result { function < @members.size }
-  claim every function, genes in @members { result.has(function) == (genes.size >= 5) }
+  claim every function, genes in @members { result.has(function) == (5 <= genes.size <= 400) }
 
-  ids_below(@members.size).filter(function => @members[function].size >= least_members)
+  ids_below(@members.size)
+    .filter(function => least_members <= @members[function].size <= most_members)
 }
 
 pub fn Study.gene_count(self) -> Int { @background.size + @silent.size }

@@ -15,6 +15,12 @@ test "a function needs five active genes to be tested, whatever its silent ones"
   expect fixtures.small_study().tested_functions() == [0, 1, 2, 3, 4]
 }
 
+test "a function with more than 400 active genes isn't tested" {
+  gene = Gene { code: "gene", reads: List.filled(12, u32(50)), labels: [fixtures.growth] }
+  expect Study(fixtures.small_hierarchy(), List.filled(400, gene)).tested_functions() == [4]
+  expect Study(fixtures.small_hierarchy(), List.filled(401, gene)).tested_functions() == []
+}
+
 test "a study may have no genes" {
   study = Study(fixtures.small_hierarchy(), [])
   expect study.gene_count() == 0 and study.tested_functions() == []

@@ -4,6 +4,7 @@ import ../charts/scale { x_of, y_of }
 import ../rules/ids { ids_below }
 import ../rules/samples { last_dry_sample, sample_count, time_of }
 import ../state/query
+import ../state/results
 import ./box_layer { BoxLayer }
 import ./canvas { Canvas, Surface }
 import ./inks { Ink }
@@ -16,7 +17,7 @@ pub view TimeChart() {
       <Canvas shows={query.seed} aria-hidden="true" on.paint={paint_background(value)}/>
       <Canvas
         id="selected-curves"
-        shows={(query.seed, query.selected)}
+        shows={(query.seed, query.selected, results.followed?.function)}
         role="img"
         aria-label="The curves of {query.selected.size.with_noun("selected gene", "selected genes")}"
         on.paint={paint_selection(value)}
@@ -52,7 +53,10 @@ fn paint_background(surface: Surface) {
 }
 
 fn paint_selection(surface: Surface) {
-  paint_curves(surface, query.selected, Ink.selected.color(opacity_for(query.selected.size)), 1.0)
+  marked = query.selected.filter(id => results.marked.has(id))
+  others = query.selected.filter(id => not results.marked.has(id))
+  paint_curves(surface, others, Ink.selected.color(opacity_for(others.size)), 1.0)
+  paint_curves(surface, marked, Ink.marked.color(opacity_for(marked.size)), 1.1)
 }
 
 // A few curves should be solid, and a thousand should show where they're thickest.

@@ -4,6 +4,7 @@
 pub table Ink | rgb: Str {
   background  | "130 138 132"
   selected    | "26 158 112"
+  marked      | "176 62 200"
 }
 
 pub fn Ink.color(self, opacity: F64 = 1.0) -> Text { "rgb({@rgb} / {opacity.to_fixed(3)})" }

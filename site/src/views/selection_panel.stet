@@ -1,6 +1,7 @@
 // The panel where she selects genes by their response.
 import ../rules/questions { Question }
 import ../state/query
+import ../state/results
 import ./box_list { BoxList }
 import ./curves { TimeChart }
 
@@ -25,13 +26,14 @@ pub view SelectionPanel() {
 view Questions() {
   <div class="questions" role="group" aria-label="Starting points">
     for question in Question.all {
-      <button
-        class="small"
-        aria-pressed={query.boxes == question.boxes()}
-        on.click={query.set_boxes(question.boxes())}
-      >
+      <button class="small" aria-pressed={query.boxes == question.boxes()} on.click={ask(question)}>
         {question.label}
       </button>
     }
   </div>
+}
+
+fn ask(question: Question) {
+  query.set_boxes(question.boxes())
+  results.choose(none)
 }

@@ -1,0 +1,83 @@
+// A slow, plain version of the whole analysis, for the page's tests to compare with. It shares no
+// code with the rules, and takes only the invented genes and labels from them.
+import ./invented/experiment { Seed, invent }
+import ./rules/gene { Gene }
+import ./rules/hierarchy { Label }
+
+pub data PlainGene { gene: Gene, levels: List<F64>, functions: Set<Text> }
+pub data PlainTest { name: Text, hits: Int, members: Int, expected: F64, p: F64, q: F64 = 1.0 }
+
+pub fn active_genes(seed: Seed = 1) -> List<PlainGene> {
+  study = invent(seed)
+  active = (study.background + study.silent).filter(gene => gene.reads.sorted()[10] >= 10)
+  active.map(gene => PlainGene {
+    gene,
+    levels: gene.reads.map(
+      n => ((F64(n) + 1.0).log2() - (F64(gene.reads[0]) + 1.0).log2()).round_to(2)
+    ),
+    functions: names_above(gene.labels, study.hierarchy.labels),
+  })
+}
+
+fn names_above(given: [Size], labels: [Label]) -> Set<Text> {
+  var names = Set<Text>(), waiting = given.list()
+  while waiting.pop() is some(id) {
+    names.add(labels[id].name)
+    waiting.extend(labels[id].parents)
+  }
+
+  names
+}
+
+// These are the genes that the page opens with.
+pub fn rises_in_deep_drought(gene: PlainGene) -> Bool {
+  meets(gene.levels[4..7], 2.5, 5.6) and meets(gene.levels[10..12], -0.7, 0.7)
+}
+
+pub fn meets(levels: [F64], low: F64, high: F64) -> Bool {
+  not levels.all(level => level < low) and not levels.all(level => level > high)
+}
+
+// Returns every test, with the smallest p first.
+pub fn plain_tests(background: [PlainGene], selected: [PlainGene]) -> List<PlainTest> {
+  var tests = List<PlainTest>()
+  for name in Set.of(background.flat_map(gene => gene.functions.keys())) {
+    members = background.count(gene => gene.functions.has(name))
+    if members < 5 or members > 400 { continue }
+    hits = selected.count(gene => gene.functions.has(name))
+    expected = F64(members * selected.size) / F64(background.size)
+    p = chance_of_at_least(hits, members, selected.size, background.size)
+    tests.push(PlainTest { name, hits, members, expected, p })
+  }
+
+  tests.sort_with((a, b) => a.p < b.p)
+  for at in 0..tests.size {
+    for later in at..tests.size {
+      tests[at].q = min(tests[at].q, tests[later].p * F64(tests.size) / F64(later + 1))
+    }
+  }
+
+  tests
+}
+
+// Draws the genes one at a time, keeping the chance of each number of hits so far.
+fn chance_of_at_least(hits: Int, members: Int, draws: Int, genes: Int) -> F64 {
+  var chances = List.filled(draws + 1, 0.0)
+  chances[0] = 1.0
+  for drawn in 0..draws {
+    for so_far in reverse 0..=min(drawn, members) {
+      next_is_hit = chances[so_far] * F64(members - so_far) / F64(genes - drawn)
+      chances[so_far + 1] += next_is_hit
+      chances[so_far] -= next_is_hit
+    }
+  }
+
+  chances[hits..].sum()
+}
+
+// Whether a probability that's shown with two digits is this one.
+pub fn is_shown_as(chance: F64, text: Str) -> Bool {
+  shown = text.to_float() else return false
+  last_digit = F64(10.0).pow((shown * 1.001).log10().floor() - 1.0)
+  (shown - chance).abs() <= 0.501 * last_digit
+}

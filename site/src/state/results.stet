@@ -1,0 +1,26 @@
+// What the test finds in the selection, and the function that's being followed.
+import ../rules/enrichment { Finding, rank_functions }
+import ../rules/folding { Percent, leads_of }
+import ./query
+
+pub var likeness: Percent = 70
+
+// A chosen function stays chosen as the boxes change, so that they can be fitted to it.
+pub var chosen: Size? = none
+
+pub live findings = rank_functions(query.study, Set.of(query.selected))
+pub live leads = leads_of(@findings, @likeness)
+
+// Until a function is chosen, the page follows the best lead.
+pub live followed: Finding? = match @chosen {
+  some(function) => @findings.first_where(finding => finding.function == function)
+  none => @leads.first()?.finding
+}
+
+// These are the selected genes that belong under the followed function.
+pub live marked: Set<Size> = @followed?.hits else Set()
+
+pub fn choose(function: Size?) { @chosen = function }
+pub fn set_likeness(percent: Percent) { @likeness = percent }
+
+pub fn name_of(function: Size) -> Text { query.study.hierarchy.name(function) }

@@ -1,0 +1,35 @@
+/* The height is fixed, so that the card below keeps still as the leads come and go. */
+.function-chart { height: clamp(24rem, 50vh, 38rem); gap: 0.4rem; --figures: 4.4rem 3.6rem 4.1rem; --unfold: 2.9rem }
+.empty { flex: 1; margin: 0 }
+
+.headings, .finding { display: grid; grid-template-columns: minmax(0, 1fr) var(--figures); padding-inline: 0.4rem; text-align: right }
+.headings { padding-right: calc(var(--unfold) + 0.4rem); font-size: 0.72rem; color: var(--muted-foreground) }
+.headings > :first-child, .name { text-align: left }
+
+.leads, .folded { margin: 0; padding: 0; list-style: none }
+.leads { flex: 1; overflow-y: auto; scrollbar-width: thin }
+.leads li { margin: 0 }
+.lead { display: grid; grid-template-columns: minmax(0, 1fr) var(--unfold); align-items: center }
+.folded { grid-column: 1; margin: 0 0 0.2rem 0.5rem; padding-left: 0.3rem; border-left: 2px solid var(--rule) }
+
+.finding { width: 100%; gap: 0.15rem 0; align-items: baseline; padding-block: 0.22rem 0.35rem; border-radius: 6px; font-size: 0.8rem; font-variant-numeric: tabular-nums; outline-offset: -2px; --ink: var(--ink-selected) }
+.finding:hover { background: color-mix(in srgb, var(--foreground) 5%, transparent) }
+.finding[aria-pressed="true"] { --ink: var(--ink-marked); background: color-mix(in srgb, var(--ink) 10%, transparent) }
+.name { font-size: 0.92rem; font-weight: 550; line-height: 1.25 }
+.folded .name { font-weight: 400 }
+.hits, .times { color: var(--muted-foreground) }
+
+.track { grid-column: 1 / -1; height: 6px }
+.bar { display: block; height: 100%; border-radius: 3px; background: var(--ink); transition: width 0.15s }
+.folded .bar { opacity: 0.55 }
+
+.unfold { gap: 0; padding-inline: 0.3rem; font-size: 0.78rem; color: var(--muted-foreground); outline-offset: -2px }
+.unfold[aria-expanded="true"] :global(svg) { rotate: 180deg }
+
+.likeness { display: flex; align-items: center; justify-content: space-between; gap: 0.8rem; padding-top: 0.45rem; border-top: 1px solid var(--rule); font-size: 0.8rem; font-weight: 400; font-variant-numeric: tabular-nums }
+.likeness input { flex: 0 0 7rem; width: 7rem; min-height: 0 }
+
+@media (max-width: 40rem) {
+  .function-chart { height: 30rem; --figures: 4.4rem 0 3.9rem; --unfold: 2.5rem }
+  .times, .headings > :nth-child(3) { visibility: hidden; white-space: nowrap }
+}

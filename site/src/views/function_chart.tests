@@ -1,0 +1,72 @@
+import test_tabs { BrowserTab, css }
+import ../page_helpers { drag, open_page }
+import ../plain_model { active_genes, is_shown_as, plain_tests, rises_in_deep_drought }
+
+with test_tabs
+
+fn unfold_all(tab: BrowserTab) {
+  for rank in 1..=tab.count(css(".lead")) {
+    button = css(".lead:nth-child({rank}) .unfold")
+    if tab.count(button) > 0 { tab.click(button) }
+  }
+}
+
+// Returns each row's name and q, in order of name.
+fn all_rows(tab: BrowserTab) -> List<Text> {
+  unfold_all(tab)
+  (names, qs) = (tab.texts(css(".finding .name")), tab.texts(css(".finding .q")))
+  List.filled_by(names.size, row => "{names[row]} {qs[row]}").sorted()
+}
+
+test "the leads and their folded labels are just the significant functions, with the right figures" {
+  background = active_genes()
+  tests = plain_tests(background, background.filter(rises_in_deep_drought))
+  significant = tests.filter(it => it.q < 0.05)
+  tab = open_page()
+  leads = tab.count(css(".lead"))
+  expect tab.texts(css("#test-summary"))
+    == ["{significant.size} of {tests.size} tested have q < 0.05, folded into {leads} leads"]
+
+  unfold_all(tab)
+  names = tab.texts(css(".finding .name"))
+  expect names.sorted() == significant.map(it => it.name).sorted() and names[0] == tests[0].name
+  (hits, times, qs) = (tab.texts(css(".hits")), tab.texts(css(".times")), tab.texts(css(".q")))
+  (bars, track) = (tab.bounding_boxes(css(".bar")), tab.bounding_boxes(css(".track")))
+  for row, name in names {
+    plain = tests.first_where(it => it.name == name) else panic("it was found above")
+    expect hits[row] == "{plain.hits} of {plain.members}"
+    expect times[row] == "{(F64(plain.hits) / plain.expected).to_fixed(1)}×"
+    expect is_shown_as(plain.q, qs[row])
+    expect (bars[row].width / track[row].width).is_near(plain.q.log10() / tests[0].q.log10(), 0.01)
+  }
+}
+
+test "folding more or less changes the leads, and no function's q" {
+  (loose, strict) = (open_page(), open_page())
+  loose.type("Overlap needed to fold", "40")
+  strict.type("Overlap needed to fold", "100")
+  expect loose.count(css(".lead")) < strict.count(css(".lead"))
+  expect all_rows(loose) == all_rows(strict)
+}
+
+test "a chosen function is followed until another question is asked" {
+  tab = open_page()
+  followed = css(".finding[aria-pressed=true] .name")
+  expect tab.texts(followed) == ["osmotic adjustment"]
+  tab.click(css(".name", text: "starch breakdown"))
+  tab.click("Remove box 2")
+  expect tab.texts(followed) == ["starch breakdown"]
+  tab.click("Shuts down")
+  expect tab.texts(followed) == ["photosynthesis"]
+}
+
+test "with no leads, it says why" {
+  tab = open_page()
+  reason = css(".function-chart .empty")
+  drag(tab, (1.0, -5.0), (2.0, -4.5))
+  expect tab.has_text(reason, "No curve passes through every box")
+  tab.click("Clear")
+  expect tab.has_text(reason, "every active gene is selected")
+  drag(tab, (0.0, 1.0), (1.0, -1.0))
+  expect tab.has_text(reason, "Nothing here is more common than chance")
+}
