@@ -13,6 +13,7 @@
   --ink-background: rgb(130 138 132);
   --ink-selected: rgb(26 158 112);
   --ink-marked: rgb(176 62 200);
+  --marked-text: light-dark(#8f27a8, #e09af0);
   --dry: light-dark(#96590a, #e6b062);
   --wet: light-dark(#1c659f, #7cbbee);
 }
@@ -29,6 +30,7 @@ html, body { background: var(--paper) }
 
 .toolbar { --gap: 0.2rem }
 
+.panel .eyebrow { font-size: 0.7rem; font-weight: 600; letter-spacing: 0.06em; text-transform: uppercase }
 hgroup p { margin: 0; font-size: 0.8rem; color: var(--muted-foreground) }
 
 .dashboard { display: grid; grid-template-columns: minmax(0, 1fr) clamp(24rem, 35%, 36rem); gap: 0.9rem; padding: 0 }

@@ -8,6 +8,8 @@ pub var likeness: Percent = 70
 // A chosen function stays chosen as the boxes change, so that they can be fitted to it.
 pub var chosen: Size? = none
 
+pub var shows_missed = false
+
 pub live findings = rank_functions(query.study, Set.of(query.selected))
 pub live leads = leads_of(@findings, @likeness)
 
@@ -20,6 +22,13 @@ pub live followed: Finding? = match @chosen {
 // These are the selected genes that belong under the followed function.
 pub live marked: Set<Size> = @followed?.hits else Set()
 
+// These belong under it too, but aren't selected. There are none unless they've been asked for.
+pub live missed: List<Size> = match @followed {
+  some(finding) if @shows_missed => query.study.members[finding.function].filter(id => not finding.hits.has(id))
+  else => []
+}
+
+pub fn show_missed(is_shown: Bool) { @shows_missed = is_shown }
 pub fn choose(function: Size?) { @chosen = function }
 pub fn set_likeness(percent: Percent) { @likeness = percent }
 

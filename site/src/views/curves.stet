@@ -17,7 +17,7 @@ pub view TimeChart() {
       <Canvas shows={query.seed} aria-hidden="true" on.paint={paint_background(value)}/>
       <Canvas
         id="selected-curves"
-        shows={(query.seed, query.selected, results.followed?.function)}
+        shows={(query.seed, query.selected, results.followed?.function, results.shows_missed)}
         role="img"
         aria-label="The curves of {query.selected.size.with_noun("selected gene", "selected genes")}"
         on.paint={paint_selection(value)}
@@ -56,6 +56,9 @@ fn paint_selection(surface: Surface) {
   marked = query.selected.filter(id => results.marked.has(id))
   others = query.selected.filter(id => not results.marked.has(id))
   paint_curves(surface, others, Ink.selected.color(opacity_for(others.size)), 1.0)
+  surface.pen.set_line_dash([2.0, 3.0])
+  paint_curves(surface, results.missed, Ink.marked.color(opacity_for(results.missed.size)), 1.0)
+  surface.pen.set_line_dash([])
   paint_curves(surface, marked, Ink.marked.color(opacity_for(marked.size)), 1.1)
 }
 

@@ -1,0 +1,76 @@
+// The evidence for the function that's being followed.
+import ../rules/chance { chance_text }
+import ../rules/enrichment { Finding }
+import ../rules/study { least_members, most_members }
+import ../state/query
+import ../state/results { name_of }
+import ./chance_plot { ChancePlot }
+
+pub view LeadCard() {
+  <section id="lead-card" class="panel" aria-label="Followed function">
+    if (results.chosen else results.followed?.function) is some(function) {
+      <header>
+        <hgroup>
+          <p class="eyebrow">
+            if results.chosen is none { "Best lead" } else { "Following" }
+          </p>
+          <h2>{name_of(function)}</h2>
+        </hgroup>
+        if results.chosen is not none {
+          <button class="ghost small" on.click={results.choose(none)}>"Back to best lead"</button>
+        }
+      </header>
+      if results.followed is some(finding) {
+        <Evidence finding={finding}/>
+      } else {
+        <Untested function={function}/>
+      }
+      <Relatives title="Part of" functions={query.study.hierarchy.labels[function].parents}/>
+      <Relatives title="Includes" functions={query.study.hierarchy.children(function)}/>
+    } else {
+      <p class="empty">"When a function stands out, the evidence for it appears here."</p>
+    }
+  </section>
+}
+
+view Evidence(finding: Finding) {
+  (hits, draw) = (finding.hits.size, finding.draw)
+
+  <p id="evidence">
+    "It covers "
+    <b>"{hits} of {draw.selected.with_commas()}"</b>
+    " selected genes, and {draw.members} of all {draw.background.with_commas()} active ones. "
+    "Chance would give about {draw.expected_hits().to_fixed(1)}."
+  </p>
+  <ChancePlot draw={draw} hits={hits}/>
+  <p id="verdict">
+    <span class="badge" class.success={finding.is_significant()}>
+      if finding.is_significant() { "Significant" } else { "Could be chance" }
+    </span>
+    " p = {chance_text(finding.p)}, and "
+    <b>"q = {chance_text(finding.q)}"</b>
+    " after {results.findings.size} tests"
+  </p>
+  <label>
+    <input type="checkbox" checked={results.shows_missed} on.change={results.show_missed(checked)}/>
+    "Also draw the {(draw.members - hits).with_noun("gene", "genes")} that the boxes miss"
+  </label>
+}
+
+view Untested(function: Size) {
+  <p id="evidence">
+    "It covers {query.study.members[function].size.with_commas()} active genes. "
+    "Only functions with {least_members} to {most_members} are tested."
+  </p>
+}
+
+view Relatives(title: Str, functions: [Size]) {
+  if not functions.is_empty() {
+    <div class="relatives" role="group" aria-label={title}>
+      <span class="muted">{title}</span>
+      for function in functions {
+        <button class="link" on.click={results.choose(function)}>{name_of(function)}</button>
+      }
+    </div>
+  }
+}

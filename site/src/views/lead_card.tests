@@ -1,0 +1,51 @@
+import test_tabs { css }
+import ../page_helpers { open_page }
+import ../plain_model { active_genes, is_shown_as, plain_tests, rises_in_deep_drought }
+
+with test_tabs
+
+test "the card gives the best lead's counts, p and q, and plots them" {
+  background = active_genes()
+  selected = background.filter(rises_in_deep_drought)
+  tests = plain_tests(background, selected)
+  best = tests[0]
+  tab = open_page()
+  expect tab.texts(css("#lead-card h2")) == [best.name]
+  expect tab.texts(css("#evidence")) == [
+    "It covers {best.hits} of {selected.size} selected genes, and {best.members} of all "
+      + "{background.size.with_commas()} active ones. Chance would give about {best.expected.to_fixed(1)}.",
+  ]
+
+  words = tab.texts(css("#verdict"))[0].replace(",", "").words().list()
+  expect words[0] == "Significant" and words[9] == "{tests.size}"
+  expect is_shown_as(best.p, words[3]) and is_shown_as(best.q, words[7])
+
+  // Chance gives about 8.2, so the tallest bar is the one for 8.
+  (bar, plot) = (tab.bounding_box(css("rect[height='1']")), tab.bounding_box(css("figure svg")))
+  column = bar.width / 0.88
+  expect ((bar.x - plot.x) / column).is_near(8.06, 0.1)
+  expect ((tab.bounding_box(css(".observed")).x - plot.x) / column).is_near(
+    F64(best.hits) + 0.5,
+    0.3,
+  )
+}
+
+test "a followed function that stops standing out is called chance" {
+  tab = open_page()
+  tab.click(css(".name", text: "starch breakdown"))
+  tab.click("Clear")
+  expect tab.has_text(css("#verdict"), "Could be chance p = 1.0, and q = 1.0")
+  tab.click("Back to best lead")
+  expect tab.is_visible("When a function stands out, the evidence for it appears here.")
+}
+
+test "the card leads up and down the hierarchy, and says when a function isn't tested" {
+  broad = active_genes().count(gene => gene.functions.has("response to stress"))
+  tab = open_page()
+  tab.click(css(".relatives button", text: "response to stress"))
+  expect tab.texts(css("#evidence"))
+    == ["It covers {broad.with_commas()} active genes. Only functions with 5 to 400 are tested."]
+
+  tab.click(css(".relatives button", text: "response to heat"))
+  expect tab.texts(css(".relatives button")) == ["response to stress", "heat acclimation"]
+}
