@@ -13,6 +13,8 @@
   --ink-background: rgb(130 138 132);
   --ink-selected: rgb(26 158 112);
   --ink-marked: rgb(176 62 200);
+  --ink-up: rgb(226 84 10);
+  --ink-down: rgb(24 108 214);
   --marked-text: light-dark(#8f27a8, #e09af0);
   --dry: light-dark(#96590a, #e6b062);
   --wet: light-dark(#1c659f, #7cbbee);
@@ -49,6 +51,14 @@ hgroup p { margin: 0; font-size: 0.8rem; color: var(--muted-foreground) }
 .panel > header { display: flex; flex-wrap: wrap; align-items: start; justify-content: space-between; gap: 0.25rem 1rem }
 .panel > header hgroup { flex: 1 1 14rem }
 .panel h2 { font-size: 1.1rem; line-height: 1.3 }
+
+/* A slim panel has its title, a readout and a key on one line. */
+.slim { gap: 0.35rem; padding-block: 0.6rem 0.7rem }
+.slim > header { align-items: baseline; column-gap: 0.7rem }
+.slim h2 { font-size: 1rem }
+.readout, .key { margin: 0; font-size: 0.8rem; color: var(--muted-foreground); white-space: nowrap }
+.readout { flex: 1 1 14rem; min-width: 0; overflow: hidden; text-overflow: ellipsis }
+.key { display: flex; align-items: center; gap: 0.35rem }
 
 /* The time chart and the heat map share these columns, so that their samples line up. */
 .charted { display: grid; grid-template-columns: 1.6rem minmax(0, 1fr) }

@@ -2,6 +2,7 @@ import icons { Icon }
 import widgets/tooltips
 import ./state/query
 import ./views/function_chart { FunctionChart }
+import ./views/heat_map { HeatMap }
 import ./views/lead_card { LeadCard }
 import ./views/selection_panel { SelectionPanel }
 import ./views/toolbar { Toolbar, press_shortcut }
@@ -20,7 +21,7 @@ view Page() {
       <Toolbar/>
     </header>
     <main class="dashboard">
-      <div class="column"><SelectionPanel/></div>
+      <div class="column"><SelectionPanel/><HeatMap/></div>
       <div class="column"><FunctionChart/><LeadCard/></div>
     </main>
     <tooltips.Tooltips/>

@@ -11,7 +11,7 @@
 /* The layers are the grid lines, and then the seven dry columns and the five wet ones. */
 .plot {
   position: relative;
-  height: clamp(17rem, 40vh, 32rem);
+  height: clamp(17rem, 34vh, 32rem);
   background:
     linear-gradient(to top, var(--rule) 1px, transparent 1px) 0 0 / 100% calc(100% / 6),
     linear-gradient(to right, transparent, rgb(222 150 40 / 0.1) 58.33%, rgb(50 140 220 / 0.09) 58.33%, transparent);

@@ -1,0 +1,26 @@
+fn spike(sample: Sample, level: Int) -> Curve {
+  List.filled_by(sample_count, at => if at == sample { level } else { 0 })
+}
+
+test "marked genes come first, then risers, early ones and strong ones" {
+  curves = [
+    spike(2, -300), spike(9, 100), spike(3, 100), spike(3, 400), spike(11, -50), spike(1, 9),
+  ]
+  expect heat_order(curves, [0, 1, 2, 3, 4], Set.of([4])) == [4, 3, 2, 1, 0]
+}
+
+test "rows are averaged only when there are too many" {
+  curves = [spike(1, 100), spike(1, 200), spike(1, -400)]
+  expect bands_of(curves, [2, 0, 1], 5).map(band => band.levels[1]) == [-400, 100, 200]
+  expect bands_of(curves, [2, 0, 1], 2).map(band => band.levels[1]) == [-400, 150]
+}
+
+test "the bands cover every row once" (rows: u8, most_bands: u8) {
+  var covered = 0
+  for band in bands_of([spike(1, 100)], List.filled(rows, 0), Int(most_bands) + 1) {
+    expect band.start == covered and band.end > band.start and band.levels[1] == 100
+    covered = band.end
+  }
+
+  expect covered == rows
+}

@@ -1,0 +1,7 @@
+#heat-map { position: relative; height: clamp(6rem, 12vh, 12rem) }
+.nothing { position: absolute; inset: 0; display: grid; place-items: center; margin: 0; color: var(--muted-foreground) }
+
+.gutter { display: flex; justify-content: end; padding-right: 0.35rem }
+#marked-rows { width: 5px; border-radius: 2px; background: var(--ink-marked) }
+
+.ramp { width: 6rem; height: 0.55rem; border-radius: 2px; background: linear-gradient(to right, var(--ink-down), transparent, var(--ink-up)) }

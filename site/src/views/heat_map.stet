@@ -1,0 +1,60 @@
+// The selected genes' levels as colors, in columns that line up with the time chart.
+import browser
+import ../charts/heat { bands_of, heat_order }
+import ../rules/gene { max_level }
+import ../rules/samples { sample_count }
+import ../state/query
+import ../state/results
+import ./canvas { Canvas, Surface }
+import ./inks { Ink }
+
+live rows = heat_order(query.study.curves, query.selected, results.marked)
+
+pub view HeatMap() {
+  <section class="panel slim" aria-label="Heat map">
+    <header>
+      <h2>"Heat map"</h2>
+      <p class="readout">"The selected genes, with the followed function's on top"</p>
+      <p class="key">"−6" <span class="ramp"></span> "+6"</p>
+    </header>
+    <div class="charted">
+      <div class="gutter">
+        if not @rows.is_empty() {
+          <span
+            id="marked-rows"
+            style.height="{100.0 * F64(results.marked.size) / F64(@rows.size)}%"
+          ></span>
+        }
+      </div>
+      <div id="heat-map">
+        <Canvas
+          shows={(query.seed, @rows)}
+          role="img"
+          aria-label="A heat map of {@rows.size.with_noun("gene", "genes")}"
+          on.paint={paint(value)}
+        />
+        if @rows.is_empty() { <p class="nothing">"No genes are selected."</p> }
+      </div>
+    </div>
+  </section>
+}
+
+// Edges are rounded to whole pixels, or seams would show between the cells.
+fn paint(surface: Surface) {
+  pixels = surface.height.to_int_clamped(1, 1000)
+  column = surface.width / F64(sample_count)
+  bands = bands_of(query.study.curves, @rows, pixels)
+  for row, band in bands {
+    (top, bottom) = (F64(row * pixels / bands.size), F64((row + 1) * pixels / bands.size))
+    for sample, level in band.levels {
+      (left, right) = ((F64(sample) * column).round(), (F64(sample + 1) * column).round())
+      surface.pen.fill_style = color_of(level)
+      surface.pen.fill_rect(left, top, right - left - 1.0, bottom - top)
+    }
+  }
+}
+
+fn color_of(level: Int) -> Text {
+  ink = if level > 0 { Ink.up } else { Ink.down }
+  ink.color(F64(level.abs()) / F64(max_level))
+}
