@@ -1,6 +1,7 @@
 import icons { Icon }
 import widgets/tooltips
 import ./state/query
+import ./views/chromosome_strip { ChromosomeStrip }
 import ./views/function_chart { FunctionChart }
 import ./views/heat_map { HeatMap }
 import ./views/lead_card { LeadCard }
@@ -21,7 +22,7 @@ view Page() {
       <Toolbar/>
     </header>
     <main class="dashboard">
-      <div class="column"><SelectionPanel/><HeatMap/></div>
+      <div class="column"><SelectionPanel/><HeatMap/><ChromosomeStrip/></div>
       <div class="column"><FunctionChart/><LeadCard/></div>
     </main>
     <tooltips.Tooltips/>

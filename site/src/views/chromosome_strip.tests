@@ -1,0 +1,52 @@
+import test_tabs { css }
+import ../page_helpers { drag, open_page }
+import ../plain_model { PlainGene, active_genes, rises_in_deep_drought }
+
+with test_tabs
+
+fn place_of(it: PlainGene) -> (Int, Int) { (it.gene.chromosome, it.gene.kilobase / 1000) }
+
+test "every bar counts the selected genes in its megabase, or the followed function's" {
+  kind = each("selected", "marked")
+  genes = active_genes().filter(it => {
+    rises_in_deep_drought(it) and (kind == "selected" or it.functions.has("osmotic adjustment"))
+  })
+
+  tab = open_page()
+  most = active_genes()
+      .filter(rises_in_deep_drought)
+      .group_by(place_of)
+      .values()
+      .map(it => it.size)
+      .max()
+    else 0
+  var drawn = Map<(Int, Int), Int>()
+  for chromosome, length in [30.0, 20.0, 24.0, 18.0, 27.0] {
+    picture = ".chromosome:nth-child({chromosome + 1}) svg"
+    frame = tab.bounding_box(css(picture))
+    for bar in tab.bounding_boxes(css("{picture} .{kind}")) {
+      megabase = ((bar.x - frame.x) / frame.width * length).floor().to_int_clamped()
+      drawn[(chromosome, megabase)] =
+        (bar.height / frame.height * F64(most)).round().to_int_clamped()
+    }
+  }
+
+  expect drawn
+    == Map.of(genes, it => (place_of(it), genes.count(other => place_of(other) == place_of(it))))
+}
+
+test "pointing at a stretch gives its counts and names its genes" {
+  there = active_genes().filter(it => place_of(it) == (1, 12))
+  names = there.filter(rises_in_deep_drought).map(it => it.gene.name())
+  expect 1 <= names.size <= 4
+  tab = open_page()
+  expect tab.has_text(css("#stretch"), "The busiest stretch is")
+  second = css(".chromosome:nth-child(2) svg")
+  tab.point_at(second, 12.5, 1.0)
+  expect tab.texts(css("#stretch"))
+    == ["chr 2, 12–13 Mb: {names.size} of its {there.size} active genes ({names.join(", ")})"]
+
+  drag(tab, (1.0, -5.0), (2.0, -4.5))
+  expect tab.texts(css("#stretch")) == ["No genes are selected."]
+    and tab.count(css(".strip rect")) == 0
+}
