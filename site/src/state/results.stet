@@ -24,7 +24,8 @@ pub live marked: Set<Size> = @followed?.hits else Set()
 
 // These belong under it too, but aren't selected. There are none unless they've been asked for.
 pub live missed: List<Size> = match @followed {
-  some(finding) if @shows_missed => query.study.members[finding.function].filter(id => not finding.hits.has(id))
+  some(finding) if @shows_missed =>
+    query.study.members[finding.function].filter(id => not finding.hits.has(id))
   else => []
 }
 

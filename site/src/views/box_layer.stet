@@ -1,12 +1,18 @@
 // The boxes on the time chart, and the drags that draw, move and resize them.
 import ../charts/gesture { Drag, Grip, Handle, nudged }
+import ../charts/nearest { nearest_curve }
 import ../charts/scale { Spot, level_text, x_of, y_of }
 import ../rules/boxes { TimeBox }
+import ../rules/ids { ids_below }
 import ../rules/samples { time_of }
 import ../state/query
+import ../state/tracing
 
 // A press becomes a drag once it has gone this many pixels, so that a click draws nothing.
 const least_travel = 4.0
+
+// A curve is pointed at from this many pixels away.
+const reach = 6.0
 
 data Press { pointer: Int, grip: Grip, from: Spot }
 
@@ -27,8 +33,11 @@ pub view BoxLayer() {
     id="box-layer"
     tabindex="-1"
     on.pointerdown={begin(event)}
-    on.pointermove={follow(event)}
-    on.pointerup={if is_pressing(event) { finish() }}
+    on.pointermove={
+      if is_pressing(event) { follow(event) } else { tracing.point_at(gene_under(event)) }
+    }
+    on.pointerleave={tracing.point_at(none)}
+    on.pointerup={if is_pressing(event) { finish(event) }}
     on.pointercancel={if is_pressing(event) { abandon() }}
     on.keydown.escape={abandon()}
   >
@@ -65,7 +74,7 @@ pub fn description(box: TimeBox) -> Text {
   "{level_text(box.low)} to {level_text(box.high)}, {time_of(box.first)}{until}"
 }
 
-pub fn spot_of(event: PointerEvent) -> Spot {
+fn spot_of(event: PointerEvent) -> Spot {
   Spot { x: event.x / event.width, y: event.y / event.height }
 }
 
@@ -80,16 +89,24 @@ fn begin(event: PointerEvent) {
 
 fn follow(event: PointerEvent) {
   held = @press else return
-  if not is_pressing(event) { return }
   to = spot_of(event)
   travel = ((to.x - held.from.x) * event.width).hypot((to.y - held.from.y) * event.height)
   if query.drag is none and travel < least_travel { return }
   query.show_drag(Drag { grip: held.grip, from: held.from, to })
 }
 
-fn finish() {
+// A click that didn't become a drag pins the gene that's there.
+fn finish(event: PointerEvent) {
   @press = none
-  query.finish_drag()
+  tracing.point_at(none)
+  if query.drag is none { tracing.pin(gene_under(event)) } else { query.finish_drag() }
+}
+
+// Selected curves are painted on top, so they're preferred.
+fn gene_under(event: PointerEvent) -> Size? {
+  curves = query.study.curves
+  nearest_curve(curves, query.selected, spot_of(event), reach / event.height)
+    else nearest_curve(curves, ids_below(curves.size), spot_of(event), reach / event.height)
 }
 
 fn abandon() {

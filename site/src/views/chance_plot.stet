@@ -13,12 +13,19 @@ pub view ChancePlot(draw: Draw, hits: Size) {
   <figure>
     <svg viewBox="0 0 {last + 1} 1" preserveAspectRatio="none" aria-hidden="true">
       for count, chance in chances if chance > tallest / 500.0 key count {
-        <rect x={F64(count) + 0.06} width="0.88" y={1.0 - chance / tallest} height={chance / tallest}/>
+        <rect
+          x={F64(count) + 0.06}
+          width="0.88"
+          y={1.0 - chance / tallest}
+          height={chance / tallest}
+        />
       }
     </svg>
     <div class="observed" class.leftward={position > 55.0} style.left="{position}%">
       <span>"{hits} found"</span>
     </div>
-    <figcaption><span>"0"</span>"What random selections of this size would find"<span>"{last}"</span></figcaption>
+    <figcaption>
+      <span>"0"</span>"What random selections of this size would find"<span>"{last}"</span>
+    </figcaption>
   </figure>
 }

@@ -8,6 +8,7 @@ import ../state/results
 import ./box_layer { BoxLayer }
 import ./canvas { Canvas, Surface }
 import ./inks { Ink }
+import ./trace { ChartKey, Trace }
 
 pub view TimeChart() {
   <div class="charted time-chart">
@@ -23,6 +24,8 @@ pub view TimeChart() {
         on.paint={paint_selection(value)}
       />
       <span class="unit">"log₂ change since day 0"</span>
+      <ChartKey/>
+      <Trace/>
       <BoxLayer/>
     </div>
     <TimeAxis/>

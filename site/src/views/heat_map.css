@@ -1,4 +1,5 @@
-#heat-map { position: relative; height: clamp(6rem, 12vh, 12rem) }
+#heat-map { position: relative; height: clamp(6rem, 12vh, 12rem); cursor: pointer }
+.traced-row { position: absolute; inset-inline: 0; border-top: 1px solid var(--foreground); pointer-events: none }
 .nothing { position: absolute; inset: 0; display: grid; place-items: center; margin: 0; color: var(--muted-foreground) }
 
 .gutter { display: flex; justify-content: end; padding-right: 0.35rem }

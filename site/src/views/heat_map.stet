@@ -5,6 +5,7 @@ import ../rules/gene { max_level }
 import ../rules/samples { sample_count }
 import ../state/query
 import ../state/results
+import ../state/tracing
 import ./canvas { Canvas, Surface }
 import ./inks { Ink }
 
@@ -26,17 +27,29 @@ pub view HeatMap() {
           ></span>
         }
       </div>
-      <div id="heat-map">
+      <div
+        id="heat-map"
+        on.pointermove={tracing.point_at(gene_under(event))}
+        on.pointerleave={tracing.point_at(none)}
+        on.click={tracing.pin(gene_under(event))}
+      >
         <Canvas
           shows={(query.seed, @rows)}
           role="img"
           aria-label="A heat map of {@rows.size.with_noun("gene", "genes")}"
           on.paint={paint(value)}
         />
+        if tracing.traced is some(id) and @rows.find(id) is some(row) {
+          <span class="traced-row" style.top="{100.0 * (F64(row) + 0.5) / F64(@rows.size)}%"></span>
+        }
         if @rows.is_empty() { <p class="nothing">"No genes are selected."</p> }
       </div>
     </div>
   </section>
+}
+
+fn gene_under(event: PointerEvent) -> Size? {
+  @rows.get((event.y / event.height * F64(@rows.size)).floor().to_int_clamped())
 }
 
 // Edges are rounded to whole pixels, or seams would show between the cells.

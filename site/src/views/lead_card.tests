@@ -21,7 +21,8 @@ test "the card gives the best lead's counts, p and q, and plots them" {
   expect is_shown_as(best.p, words[3]) and is_shown_as(best.q, words[7])
 
   // Chance gives about 8.2, so the tallest bar is the one for 8.
-  (bar, plot) = (tab.bounding_box(css("rect[height='1']")), tab.bounding_box(css("figure svg")))
+  (bar, plot) =
+    (tab.bounding_box(css("figure rect[height='1']")), tab.bounding_box(css("figure svg")))
   column = bar.width / 0.88
   expect ((bar.x - plot.x) / column).is_near(8.06, 0.1)
   expect ((tab.bounding_box(css(".observed")).x - plot.x) / column).is_near(

@@ -1,0 +1,25 @@
+// The one gene whose curve is picked out: the one under the pointer, or else the pinned one.
+import ../invented/experiment { Seed }
+import ./query
+
+// An id only means something in its own experiment.
+data GeneIn { seed: Seed, id: Size }
+
+var last_pointed: GeneIn? = none
+var last_pinned: GeneIn? = none
+
+pub live pinned = id_here(@last_pinned, query.seed)
+pub live pointed = if query.drag is none { id_here(@last_pointed, query.seed) } else { none }
+pub live traced: Size? = @pointed else @pinned
+
+pub fn point_at(id: Size?) {
+  @last_pointed = id.map(it => GeneIn { seed: query.seed, id: it })
+}
+
+pub fn pin(id: Size?) {
+  @last_pinned = id.map(it => GeneIn { seed: query.seed, id: it })
+}
+
+fn id_here(gene: GeneIn?, seed: Seed) -> Size? {
+  if gene?.seed == seed { gene?.id } else { none }
+}

@@ -1,0 +1,34 @@
+import test_tabs { BrowserTab, TestColor, css }
+import ../page_helpers { chart_pixel, drag, open_page }
+import ../plain_model { active_genes, meets }
+
+with test_tabs
+
+// Returns the strongest color within a pixel or so of a point on the chart.
+fn ink_near(tab: BrowserTab, sample: Int, level: F64) -> TestColor {
+  (x, y) = chart_pixel(tab, F64(sample), level)
+  colors =
+    [-1.0, 0.0, 1.0].map(offset => tab.color_at(css("#selected-curves"), x - 0.5, y + offset))
+  colors.max_by(color => color.a) else panic("there are three")
+}
+
+test "a selected gene's curve is painted through its levels, and nowhere else" {
+  gene = active_genes().filter(it => meets(it.levels[3..4], -6.0, -3.5))[0]
+  tab = open_page()
+  tab.click("Clear")
+  drag(tab, (3.0, -3.5), (3.0, -6.0))
+  for sample in 1..12 {
+    ink = ink_near(tab, sample, gene.levels[sample])
+    expect ink.a > 50 and ink.g > ink.r
+    expect ink_near(tab, sample, gene.levels[sample] + 0.6).a == 0
+  }
+}
+
+test "the followed function's genes are purple, and those that are missed are drawn on request" {
+  tab = open_page()
+  (inside, flat) = (ink_near(tab, 3, 1.0), ink_near(tab, 6, 0.0))
+  expect inside.r > inside.g and flat.a == 0
+  tab.click(css("#lead-card input"))
+  missed = ink_near(tab, 6, 0.0)
+  expect missed.a > 50 and missed.r > missed.g
+}

@@ -1,0 +1,13 @@
+svg { position: absolute; inset: 0; width: 100%; height: 100%; overflow: visible }
+polyline { fill: none; stroke: var(--foreground); stroke-width: 2px; stroke-linejoin: round; vector-effect: non-scaling-stroke }
+.halo { stroke: var(--panel); stroke-width: 5px }
+
+#trace-name { position: absolute; z-index: 1; padding: 0 0.4rem; border-radius: 4px; background: var(--foreground); color: var(--panel); font-size: 0.78rem; font-weight: 600; translate: -50% -130%; pointer-events: none }
+#trace-name.below { translate: -50% 30% }
+
+.chart-key { position: absolute; left: 0.5rem; bottom: 0.25rem; margin: 0; padding: 0; list-style: none; font-size: 0.72rem; line-height: 1.35; color: var(--muted-foreground) }
+li { margin: 0 }
+li::before { content: ""; display: inline-block; width: 0.9rem; margin-right: 0.35rem; border-top: 2px solid var(--ink); vertical-align: middle }
+.background { --ink: var(--ink-background) }
+.selected { --ink: var(--ink-selected) }
+.marked { --ink: var(--ink-marked) }

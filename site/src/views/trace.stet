@@ -1,0 +1,43 @@
+// One gene's curve, drawn over the others, and the time chart's key.
+import ../charts/heat { peak_of }
+import ../charts/scale { x_of, y_of }
+import ../rules/gene { Curve }
+import ../rules/samples { sample_count }
+import ../state/query
+import ../state/results
+import ../state/tracing
+
+pub view Trace() {
+  id = tracing.traced else return
+  curve = query.study.curves[id]
+  peak = peak_of(curve)
+
+  <svg viewBox="0 0 1 1" preserveAspectRatio="none" aria-hidden="true">
+    <polyline class="halo" points={points_of(curve)}/>
+    <polyline id="trace" points={points_of(curve)}/>
+  </svg>
+  <span
+    id="trace-name"
+    class.below={curve[peak] < 0}
+    style.left="{100.0 * x_of(peak).clamp(0.07, 0.93)}%"
+    style.top="{100.0 * y_of(curve[peak])}%"
+  >
+    {query.study.background[id].name()}
+  </span>
+}
+
+fn points_of(curve: Curve) -> Text {
+  List
+    .filled_by(sample_count, at => "{x_of(at).to_fixed(4)},{y_of(curve[at]).to_fixed(4)}")
+    .join(" ")
+}
+
+pub view ChartKey() {
+  <ul class="chart-key">
+    <li class="background">"not selected"</li>
+    <li class="selected">"selected"</li>
+    if results.followed is some(finding) {
+      <li class="marked">{results.name_of(finding.function)}</li>
+    }
+  </ul>
+}

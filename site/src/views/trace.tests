@@ -1,0 +1,41 @@
+import test_tabs { css }
+import ../page_helpers { drag, open_page, point_on_chart }
+import ../plain_model { PlainGene, active_genes, rises_in_deep_drought }
+
+with test_tabs
+
+fn lowest_on_day_6() -> PlainGene {
+  active_genes().min_by(it => (it.levels[3] * 100.0).to_int_clamped()) else panic("there are genes")
+}
+
+test "pointing at a curve names it and draws its levels, and a click keeps it" {
+  lowest = lowest_on_day_6()
+  tab = open_page()
+  point_on_chart(tab, 3.0, lowest.levels[3])
+  expect tab.texts(css("#trace-name")) == [lowest.gene.name()]
+  points = tab.attribute(css("#trace"), "points") else ""
+  for sample, point in points.words().list() {
+    expect point
+      == "{((F64(sample) + 0.5) / 12.0).to_fixed(4)},{(0.5 - lowest.levels[sample] / 12.0).to_fixed(4)}"
+  }
+
+  tab.hover(css("h1"))
+  expect tab.count(css("#trace-name")) == 0 and points.words().list().size == 12
+  drag(tab, (3.0, lowest.levels[3]), (3.0, lowest.levels[3]))
+  tab.hover(css("h1"))
+  expect tab.texts(css("#trace-name")) == [lowest.gene.name()]
+  drag(tab, (1.0, 5.0), (1.0, 5.0))
+  expect tab.count(css("#trace-name")) == 0
+}
+
+test "the heat map's top rows are the followed function's genes, and its last isn't" {
+  selected = active_genes().filter(rises_in_deep_drought)
+  tab = open_page()
+  bottom = tab.bounding_box(css("#heat-map")).height - 1.0
+  for (y, is_marked) in [(2.0, true), (bottom, false)] {
+    tab.point_at(css("#heat-map"), 100.0, y)
+    name = tab.texts(css("#trace-name"))[0]
+    gene = selected.first_where(it => it.gene.name() == name) else panic("{name} isn't selected")
+    expect gene.functions.has("osmotic adjustment") == is_marked
+  }
+}
