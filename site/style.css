@@ -33,6 +33,7 @@ html, body { background: var(--paper) }
 .toolbar { --gap: 0.2rem }
 
 .panel .eyebrow { font-size: 0.7rem; font-weight: 600; letter-spacing: 0.06em; text-transform: uppercase }
+.panel .eyebrow + h2 { font-family: var(--font-heading); font-size: 1.35rem }
 hgroup p { margin: 0; font-size: 0.8rem; color: var(--muted-foreground) }
 
 .dashboard { display: grid; grid-template-columns: minmax(0, 1fr) clamp(24rem, 35%, 36rem); gap: 0.9rem; padding: 0 }
@@ -62,6 +63,13 @@ hgroup p { margin: 0; font-size: 0.8rem; color: var(--muted-foreground) }
 
 /* The time chart and the heat map share these columns, so that their samples line up. */
 .charted { display: grid; grid-template-columns: 1.6rem minmax(0, 1fr) }
+
+.relatives { display: flex; flex-wrap: wrap; gap: 0.1rem 0.7rem; font-size: 0.85rem }
+.relatives button { font-size: inherit; font-weight: 400 }
+
+.table-tools label { font-weight: 400 }
+.long-table { height: 25rem; max-height: 25rem }
+.long-table tr:has([aria-pressed="true"]) { --row-background: color-mix(in srgb, var(--ink-selected) 12%, var(--panel)) }
 
 .box-number {
   flex: none;

@@ -2,7 +2,9 @@ import icons { Icon }
 import widgets/tooltips
 import ./state/query
 import ./views/chromosome_strip { ChromosomeStrip }
+import ./views/details_panel { DetailsPanel }
 import ./views/function_chart { FunctionChart }
+import ./views/gene_card { GeneCard }
 import ./views/heat_map { HeatMap }
 import ./views/lead_card { LeadCard }
 import ./views/selection_panel { SelectionPanel }
@@ -24,6 +26,8 @@ view Page() {
     <main class="dashboard">
       <div class="column"><SelectionPanel/><HeatMap/><ChromosomeStrip/></div>
       <div class="column"><FunctionChart/><LeadCard/></div>
+      <DetailsPanel/>
+      <GeneCard/>
     </main>
     <tooltips.Tooltips/>
   </div>

@@ -1,0 +1,88 @@
+// The selected genes, to sort, search and pin.
+import fields
+import extra/data_table { column }
+import ../charts/heat { peak_of }
+import ../charts/scale { level_text }
+import ../rules/gene { Level }
+import ../rules/samples { Sample, time_of }
+import ../state/query
+import ../state/results
+import ../state/tracing
+
+data GeneRow {
+  id: Size,
+  name: Text,
+  code: Text,
+  strength: Int,
+  peak: Level,
+  sample: Sample,
+  labels: Text,
+}
+
+GeneRow is fields.Fields
+
+var shows_only_marked = false
+
+pub view GeneTable() {
+  live is_narrowed = @shows_only_marked and results.followed is not none
+  live rows = query.selected.filter(id => not @is_narrowed or results.marked.has(id)).map(row_of)
+  live columns = [
+    column("name", "Gene", width: 110),
+    column("code", "Locus", width: 110),
+    column("strength", "Peak change", width: 130, searchable: false),
+    column("sample", "Peak at", width: 100, searchable: false),
+    column("labels", "Labels"),
+  ]
+  live table =
+    data_table.table(@rows, row => row.code, @columns, default_sort: "-strength", is_paged: false)
+
+  <div class="row table-tools">
+    <data_table.Search table={@table} label="Search the selected genes"/>
+    if results.followed is some(finding) {
+      <label>
+        <input type="checkbox" checked={edit @shows_only_marked}/>
+        "Only {results.name_of(finding.function)}"
+      </label>
+    }
+    <span id="gene-count" class="muted end">
+      {(@table.total else 0).with_noun("gene", "genes")}
+    </span>
+  </div>
+  <data_table.Table
+    table={@table}
+    label="Selected genes"
+    empty="No genes are selected."
+    cards={false}
+    class="long-table"
+  >
+    view cell(row, field) {
+      match field {
+        "name" => <button
+          class="link"
+          aria-pressed={tracing.pinned == row.id}
+          on.click={tracing.pin(row.id)}
+        >
+          {row.name}
+        </button>
+        "strength" => "{level_text(row.peak)}"
+        "sample" => "{time_of(row.sample)}"
+        else => "{@table.cell_text(row, field)}"
+      }
+    }
+  </data_table.Table>
+}
+
+fn row_of(id: Size) -> GeneRow {
+  (gene, curve) = (query.study.background[id], query.study.curves[id])
+  sample = peak_of(curve)
+  labels = gene.labels.map(label => results.name_of(label)).join(", ")
+  GeneRow {
+    id,
+    name: gene.name(),
+    code: gene.code,
+    strength: curve[sample].abs(),
+    peak: curve[sample],
+    sample,
+    labels,
+  }
+}

@@ -1,0 +1,54 @@
+import test_tabs { css }
+import ../page_helpers { drag, open_page }
+import ../plain_model { PlainGene, active_genes, rises_in_deep_drought }
+
+with test_tabs
+
+fn highest(it: PlainGene) -> Int {
+  it.levels.map(level => (level * 100.0).round().to_int_clamped()).max() else 0
+}
+
+test "the table starts with the strongest gene, and says when it peaks" {
+  selected = active_genes().filter(rises_in_deep_drought)
+  top = selected.max_by(highest) else panic("some are selected")
+  expect (highest(top) + 5) / 10 == 59 and top.levels[6] > top.levels[7]
+  tab = open_page()
+  expect tab.texts(css("#gene-count")) == ["{selected.size} genes"]
+  expect tab.texts(css("tbody td")).filter(text => not text.is_empty())[..4]
+    == [top.gene.name(), top.gene.code, "+5.9", "day 12"]
+}
+
+test "it can be narrowed to the followed function, and searched" {
+  marked =
+    active_genes().filter(it => rises_in_deep_drought(it) and it.functions.has("starch breakdown"))
+  tab = open_page()
+  tab.click("Only osmotic adjustment")
+  tab.click(css(".name", text: "starch breakdown"))
+  expect tab.texts(css("#gene-count")) == ["{marked.size} genes"]
+  tab.type("Search the selected genes", marked[0].gene.code)
+  expect tab.texts(css("tbody button")) == [marked[0].gene.name()]
+}
+
+test "with nothing selected, it says so" {
+  tab = open_page()
+  drag(tab, (1.0, -5.0), (2.0, -4.5))
+  expect tab.has_text(css(".long-table"), "No genes are selected.")
+}
+
+test "a gene's name opens its card, from which its lookalikes can be selected" {
+  top = active_genes().filter(rises_in_deep_drought).max_by(highest) else panic("some are selected")
+  gene = top.gene
+  tab = open_page()
+  tab.click(gene.name())
+  expect tab.texts(css("#gene-card .reads")) == gene.reads.map(reads => Int(reads).with_commas())
+  expect tab.texts(css("#locus")) == [
+    "{gene.code}, on chr {gene.chromosome + 1} at {(F64(gene.kilobase) / 1000.0).to_fixed(2)} Mb",
+  ]
+
+  tab.click("Shuts down")
+  expect tab.has_text(css("#gene-card"), "Not selected")
+  tab.click("Select genes that respond like this")
+  expect tab.has_text(css("#gene-card"), "Selected gene") and tab.count(css(".box")) == 4
+  tab.click("Unpin {gene.name()}")
+  expect tab.count(css("#trace-name")) == 0
+}
