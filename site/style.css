@@ -42,6 +42,7 @@ hgroup p { margin: 0; font-size: 0.8rem; color: var(--muted-foreground) }
 .panel {
   display: flex;
   flex-direction: column;
+  --background: var(--panel);
   gap: 0.6rem;
   padding: 0.85rem 1rem;
   border: 1px solid var(--rule);
@@ -67,8 +68,12 @@ hgroup p { margin: 0; font-size: 0.8rem; color: var(--muted-foreground) }
 .relatives { display: flex; flex-wrap: wrap; gap: 0.1rem 0.7rem; font-size: 0.85rem }
 .relatives button { font-size: inherit; font-weight: 400 }
 
+.listing { display: flex; flex-direction: column; gap: 0.6rem; height: 28rem; padding: 0 }
+.listing > p { margin: 0; font-size: 0.85rem }
 .table-tools label { font-weight: 400 }
-.long-table { height: 25rem; max-height: 25rem }
+.outcome { display: block; color: var(--muted-foreground) }
+.long-table table { min-width: 46rem }
+.long-table { flex: 1; min-height: 0; max-height: 28rem }
 .long-table tr:has([aria-pressed="true"]) { --row-background: color-mix(in srgb, var(--ink-selected) 12%, var(--panel)) }
 
 .box-number {

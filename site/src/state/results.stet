@@ -19,6 +19,9 @@ pub live followed: Finding? = match @chosen {
   none => @leads.first()?.finding
 }
 
+// Unlike `followed`, this may be a function that wasn't tested.
+pub live subject: Size? = @chosen else @followed?.function
+
 // These are the selected genes that belong under the followed function.
 pub live marked: Set<Size> = @followed?.hits else Set()
 
@@ -34,3 +37,10 @@ pub fn choose(function: Size?) { @chosen = function }
 pub fn set_likeness(percent: Percent) { @likeness = percent }
 
 pub fn name_of(function: Size) -> Text { query.study.hierarchy.name(function) }
+
+pub fn outcome_of(finding: Finding) -> Text {
+  if not finding.is_significant() { return "not significant" }
+  lead = @leads.first_where(it => it.folded.any(other => other.function == finding.function))
+    else return "lead"
+  "folded under {name_of(lead.finding.function)}"
+}

@@ -10,19 +10,28 @@ import ../state/tracing
 
 pub view GeneCard() {
   <section id="gene-card" class="panel" aria-label="Pinned gene" tabindex="-1">
-    if tracing.pinned is some(id) { <Details id={id}/> } else {
-      <p class="empty">"Click a curve, a row of the heat map or a gene's name to look at one gene."</p>
+    if tracing.pinned is some(id) {
+      <Details id={id}/>
+    } else {
+      <p class="empty">
+        "Click a curve, a row of the heat map or a gene's name to look at one gene."
+      </p>
     }
   </section>
 }
 
 view Details(id: Size) {
   gene = query.study.background[id]
+
   <header>
     <hgroup>
-      <p class="eyebrow">if query.selected.has(id) { "Selected gene" } else { "Not selected" }</p>
+      <p class="eyebrow">
+        if query.selected.has(id) { "Selected gene" } else { "Not selected" }
+      </p>
       <h2>{gene.name()}</h2>
-      <p id="locus">"{gene.code}, on chr {gene.chromosome + 1} at {megabases(gene.kilobase).to_fixed(2)} Mb"</p>
+      <p id="locus">
+        "{gene.code}, on chr {gene.chromosome + 1} at {megabases(gene.kilobase).to_fixed(2)} Mb"
+      </p>
     </hgroup>
     <button class="ghost icon small" aria-label="Unpin {gene.name()}" on.click={tracing.pin(none)}>
       <Icon name={icons.x}/>
@@ -30,16 +39,21 @@ view Details(id: Size) {
   </header>
   <ReadBars reads={gene.reads}/>
   <div class="relatives">
-    <span class="muted">if gene.labels.is_empty() { "Its function is unknown." } else { "Labeled" }</span>
+    <span class="muted">
+      if gene.labels.is_empty() { "Its function is unknown." } else { "Labeled" }
+    </span>
     for label in gene.labels {
       <button class="link" on.click={results.choose(label)}>{results.name_of(label)}</button>
     }
   </div>
-  <button class="primary" on.click={select_lookalikes(id)}>"Select genes that respond like this"</button>
+  <button class="primary" on.click={select_lookalikes(id)}>
+    "Select genes that respond like this"
+  </button>
 }
 
 view ReadBars(reads: Reads) {
   most = F64(reads.max() else 0)
+
   <h3 id="reads-title">"Reads in each sample"</h3>
   <ol aria-labelledby="reads-title">
     for sample, count in reads key sample {

@@ -37,7 +37,7 @@ pub view GeneTable() {
     data_table.table(@rows, row => row.code, @columns, default_sort: "-strength", is_paged: false)
 
   <div class="row table-tools">
-    <data_table.Search table={@table} label="Search the selected genes"/>
+    <data_table.Search table={@table} label="Search these genes"/>
     if results.followed is some(finding) {
       <label>
         <input type="checkbox" checked={edit @shows_only_marked}/>

@@ -25,7 +25,7 @@ test "it can be narrowed to the followed function, and searched" {
   tab.click("Only osmotic adjustment")
   tab.click(css(".name", text: "starch breakdown"))
   expect tab.texts(css("#gene-count")) == ["{marked.size} genes"]
-  tab.type("Search the selected genes", marked[0].gene.code)
+  tab.type("Search these genes", marked[0].gene.code)
   expect tab.texts(css("tbody button")) == [marked[0].gene.name()]
 }
 

@@ -8,7 +8,7 @@ import ./chance_plot { ChancePlot }
 
 pub view LeadCard() {
   <section id="lead-card" class="panel" aria-label="Followed function">
-    if (results.chosen else results.followed?.function) is some(function) {
+    if results.subject is some(function) {
       <header>
         <hgroup>
           <p class="eyebrow">

@@ -1,0 +1,61 @@
+import test_tabs { css, role }
+import ../page_helpers { boxes_shown, drag, open_page }
+import ../plain_model { active_genes, is_shown_as, plain_tests, rises_in_deep_drought }
+
+with test_tabs
+
+test "the list of tests has the leads, the folded labels and the failures alike" {
+  background = active_genes()
+  tests = plain_tests(background, background.filter(rises_in_deep_drought))
+  tab = open_page()
+  tab.click(role(:tab, "Every test"))
+  expect tab.is_visible("All {tests.size} count in the correction")
+  for (name, outcome) in [
+    ("starch breakdown", "lead"),
+    ("peroxidase activity", "folded under hydrogen peroxide removal"),
+    ("circadian rhythm", "not significant"),
+  ] {
+    plain = tests.first_where(it => it.name == name) else panic("{name} wasn't tested")
+    tab.type("Search the tests", name)
+    cells = tab.texts(css("tbody td")).filter(text => not text.is_empty())
+    expect cells[2..5] == ["{plain.hits}", "{plain.members}", plain.expected.to_fixed(1)]
+    expect is_shown_as(plain.p, cells[5])
+      and is_shown_as(plain.q, cells[6])
+      and tab.texts(css("tbody button, .outcome")) == [name, outcome]
+  }
+
+  tab.click(css("tbody button"))
+  expect tab.texts(css("#lead-card h2")) == ["circadian rhythm"]
+}
+
+test "the hierarchy opens at the followed function, and counts a gene once at each level" {
+  background = active_genes()
+  tab = open_page()
+  tab.click(role(:tab, "Hierarchy"))
+  rows = tab.texts(role(:treeitem)).map(text => text.replace(" ", ""))
+  for name in ["response to stress", "response to salt", "osmotic adjustment"] {
+    members = background.filter(gene => gene.functions.has(name))
+    expect rows.has(
+      "{name} {members.count(rises_in_deep_drought)} of {members.size.with_commas()} selected".replace(
+        " ",
+        "",
+      )
+    )
+  }
+
+  tab.click(css("[role=treeitem] *", text: "response to salt"))
+  expect tab.texts(css("#lead-card h2")) == ["response to salt"]
+}
+
+test "the hierarchy doesn't scroll the page as a drag changes the best lead" {
+  tab = open_page()
+  tab.resize(1440, 700)
+  tab.click(role(:tab, "Hierarchy"))
+  tab.click("Clear")
+  tab.hover(css("h1"))
+  chart = tab.bounding_box(css("#box-layer"))
+  drag(tab, (5.0, -3.0), (6.0, -5.0))
+  expect tab.texts(css("#lead-card h2")) == ["photosynthesis"]
+  expect tab.bounding_box(css("#box-layer")) == chart
+  expect boxes_shown(tab) == ["−5.0 to −3.0, day 10 to day 12"]
+}
