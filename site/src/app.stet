@@ -1,4 +1,5 @@
 import icons { Icon }
+import widgets/toasts
 import widgets/tooltips
 import ./state/query
 import ./views/chromosome_strip { ChromosomeStrip }
@@ -29,6 +30,7 @@ view Page() {
       <DetailsPanel/>
       <GeneCard/>
     </main>
+    <toasts.ToastList/>
     <tooltips.Tooltips/>
   </div>
 }

@@ -10,7 +10,11 @@ import ./responses { Response, responses, silent_families }
 const gene_count = 6000
 const quiet_count = 1400
 
-pub type Seed = Int where 1 <= it <= 9999
+const last_seed = 9999
+
+pub type Seed = Int where 1 <= it <= last_seed
+
+pub fn seed_after(seed: Seed) -> Seed { seed % last_seed + 1 }
 
 pub fn invent(seed: Seed) -> Study {
   var inventor = Inventor { rng: random.new(seed), catalog: Catalog.standard() }

@@ -1,14 +1,16 @@
 // The experiment, and the boxes that are drawn on it.
+import router
 import extra/undo
 import ../charts/gesture { Drag }
-import ../invented/experiment { Seed, invent }
+import ../invented/experiment { Seed, invent, seed_after }
 import ../rules/boxes { TimeBox, select }
+import ../rules/link { read_boxes }
 import ../rules/questions { Question }
 
 pub data Query { seed: Seed, boxes: List<TimeBox> }
 
 // A drag doesn't change this until it ends, so it's one step to undo, and is easy to abandon.
-pub var settled = Query { seed: 1, boxes: Question.deep_drought.boxes() }
+pub var settled = linked() else Query { seed: 1, boxes: Question.deep_drought.boxes() }
 var history = undo.History<Query>.new()
 pub var drag: Drag? = none
 
@@ -18,6 +20,16 @@ pub live study = invent(@seed)
 pub live selected = select(@study.curves, @boxes)
 pub live can_undo = @history.can_undo()
 pub live can_redo = @history.can_redo()
+
+// Returns the query that the page's address asks for.
+pub fn linked() -> Query? {
+  number = try (try router.query("experiment")).to_int()
+  Query { seed: try Seed.of(number), boxes: try read_boxes(try router.query("boxes")) }
+}
+
+pub fn next_experiment() {
+  change(Query { seed: seed_after(@seed), boxes: @settled.boxes })
+}
 
 pub fn set_boxes(take next: List<TimeBox>) { change(Query { seed: @seed, boxes: next }) }
 pub fn add_box(box: TimeBox) { set_boxes(@boxes + [box]) }

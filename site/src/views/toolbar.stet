@@ -1,6 +1,7 @@
 // The buttons at the top of the page, and their keyboard shortcuts.
 import icons { Icon }
 import widgets/shortcuts { Command }
+import ../state/address
 import ../state/query
 
 type Action = undo | redo
@@ -38,6 +39,22 @@ pub view Toolbar() {
       on.click={query.redo_step()}
     >
       <Icon name={icons.redo_2}/>
+    </button>
+    <button
+      class="ghost"
+      data-tip="Invent new genes, and keep the boxes"
+      on.click={query.next_experiment()}
+    >
+      <Icon name={icons.flask_conical}/>
+      "Next experiment"
+    </button>
+    <button
+      class="ghost icon"
+      aria-label="Copy link"
+      data-tip="Copy a link to this selection"
+      on.click={address.copy_link()}
+    >
+      <Icon name={icons.link}/>
     </button>
   </div>
 }

@@ -1,0 +1,51 @@
+import test_tabs { css, wait }
+import ../page_helpers { boxes_shown, drag, open_page, selected_count }
+import ../plain_model { active_genes, meets, rises_in_deep_drought }
+
+with test_tabs
+
+test "a link opens its experiment, its boxes and its function" {
+  count = active_genes(seed: 42).count(it => meets(it.levels[7..9], 2.0, 5.0))
+  tab = open_page("/?experiment=42&boxes=7.8.200.500.through&function=ethylene%20response")
+  expect tab.has_text(css("#experiment"), "experiment 42:") and selected_count(tab) == "{count}"
+  expect tab.texts(css("#lead-card h2")) == ["ethylene response"] and tab.is_disabled("Undo")
+}
+
+test "a reload keeps the work, even when that's no boxes at all" {
+  tab = open_page()
+  drag(tab, (1.0, -1.0), (2.0, 1.0))
+  tab.click(css(".name", text: "starch breakdown"))
+  before = boxes_shown(tab)
+  wait(1s)
+  tab.reload()
+  expect boxes_shown(tab) == before and tab.texts(css("#lead-card h2")) == ["starch breakdown"]
+  tab.click("Clear")
+  wait(1s)
+  tab.reload()
+  expect boxes_shown(tab) == []
+}
+
+test "a copied link is whole, and has the very latest change" {
+  tab = open_page()
+  tab.click("Early alarm")
+  tab.click("Copy link")
+  link = tab.copied() else ""
+  expect link.starts_with("http") and link.ends_with("/?experiment=1&boxes=1.2.150.400.through")
+}
+
+test "a damaged link says so" {
+  tab = open_page(each("/?experiment=0&boxes=", "/?experiment=2&boxes=4.6.25"))
+  expect tab.is_visible("That link is damaged, so this is the first example instead.")
+  expect boxes_shown(tab).size == 2 and tab.has_text(css("#experiment"), "experiment 1:")
+}
+
+test "the next experiment has new genes under the same boxes, and can be undone" {
+  tab = open_page()
+  tab.click("APX14")
+  tab.click("Next experiment")
+  expect selected_count(tab) == "{active_genes(seed: 2).count(rises_in_deep_drought)}"
+  expect tab.count(css("#trace-name")) == 0
+  tab.click("Undo")
+  expect tab.has_text(css("#experiment"), "experiment 1:")
+    and tab.texts(css("#trace-name")) == ["APX14"]
+}
