@@ -30,7 +30,7 @@ html, body { background: var(--paper) }
 .masthead hgroup { flex: 1 1 16rem }
 .masthead h1 { font-size: 1.45rem; line-height: 1.15 }
 
-.toolbar { --gap: 0.2rem }
+.toolbar, .downloads { --gap: 0.2rem }
 
 .panel .eyebrow { font-size: 0.7rem; font-weight: 600; letter-spacing: 0.06em; text-transform: uppercase }
 .panel .eyebrow + h2 { font-family: var(--font-heading); font-size: 1.35rem }

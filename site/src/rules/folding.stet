@@ -1,6 +1,7 @@
 // Folds together the findings that describe nearly the same selected genes. It's done after the
 // correction, and only arranges the findings, so it can't change a q.
 import ./enrichment { Finding }
+import ./hierarchy { Hierarchy }
 
 pub type Percent = Int where 1 <= it <= 100
 
@@ -46,4 +47,12 @@ pub fn leads_of(findings: [Finding], percent: Percent) -> List<Lead> {
   }
 
   leads
+}
+
+// Says in words what became of a finding.
+pub fn outcome_of(finding: Finding, leads: [Lead], hierarchy: Hierarchy) -> Text {
+  if not finding.is_significant() { return "not significant" }
+  lead = leads.first_where(it => it.folded.any(other => other.function == finding.function))
+    else return "lead"
+  "folded under {hierarchy.name(lead.finding.function)}"
 }

@@ -37,10 +37,3 @@ pub fn choose(function: Size?) { @chosen = function }
 pub fn set_likeness(percent: Percent) { @likeness = percent }
 
 pub fn name_of(function: Size) -> Text { query.study.hierarchy.name(function) }
-
-pub fn outcome_of(finding: Finding) -> Text {
-  if not finding.is_significant() { return "not significant" }
-  lead = @leads.first_where(it => it.folded.any(other => other.function == finding.function))
-    else return "lead"
-  "folded under {name_of(lead.finding.function)}"
-}

@@ -1,5 +1,6 @@
 // The lists below the charts.
 import widgets/tabs
+import ./downloads { Downloads }
 import ./function_table { FunctionTable }
 import ./function_tree { FunctionTree }
 import ./gene_table { GeneTable }
@@ -14,15 +15,18 @@ var listing = Listing.genes
 
 pub view DetailsPanel() {
   <section class="panel" aria-label="Details">
-    <tabs.Tabs
-      id="details"
-      aria-label="Lists"
-      items={Listing.all}
-      selected={@listing}
-      on.select={@listing = value}
-    >
-      view label(tab) { {tab.label} }
-    </tabs.Tabs>
+    <header>
+      <tabs.Tabs
+        id="details"
+        aria-label="Lists"
+        items={Listing.all}
+        selected={@listing}
+        on.select={@listing = value}
+      >
+        view label(tab) { {tab.label} }
+      </tabs.Tabs>
+      <Downloads/>
+    </header>
     <tabs.Panel id="details" class="listing">
       match @listing {
         :genes => <GeneTable/>

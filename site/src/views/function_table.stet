@@ -3,6 +3,8 @@ import fields
 import extra/data_table { column }
 import ../rules/chance { chance_text }
 import ../rules/enrichment { Finding }
+import ../rules/folding { outcome_of }
+import ../state/query
 import ../state/results { name_of }
 
 // Sorting by rank sorts by p and by q too.
@@ -68,6 +70,6 @@ fn row_of(finding: Finding, rank: Size) -> TestRow {
     expected: finding.draw.expected_hits(),
     p: chance_text(finding.p),
     q: chance_text(finding.q),
-    outcome: results.outcome_of(finding),
+    outcome: outcome_of(finding, results.leads, query.study.hierarchy),
   }
 }

@@ -1,0 +1,41 @@
+// The selection and its tests as CSV, to take to other tools.
+import csv
+import ./chance { decades }
+import ./enrichment { Finding }
+import ./folding { Lead, outcome_of }
+import ./samples { sample_count, time_of }
+import ./study { Study }
+
+pub fn genes_sheet(study: Study, selected: [Size]) -> Text {
+  var sheet = csv.Writer.for_people(',')
+  times = List.filled_by(sample_count, sample => "log2 at {time_of(sample)}")
+  sheet.write_row(["locus", "name", "chromosome", "kilobase", "labels"] + times)
+  for id in selected {
+    gene = study.background[id]
+    labels = gene.labels.map(label => study.hierarchy.name(label)).join("; ")
+    levels = study.curves[id].map(level => (F64(level) / 100.0).to_fixed(2))
+    sheet.write_row([gene.code, gene.name(), "{gene.chromosome + 1}", "{gene.kilobase}", labels] + levels)
+  }
+
+  sheet.take_text()
+}
+
+// A p may be too small for a spreadsheet's numbers, so its logarithm is written.
+pub fn tests_sheet(study: Study, findings: [Finding], leads: [Lead]) -> Text {
+  var sheet = csv.Writer.for_people(',')
+  sheet.write_row([
+    "function", "selected in function", "active in function", "selected", "active",
+    "minus log10 p", "minus log10 q", "outcome",
+  ])
+  for finding in findings {
+    draw = finding.draw
+    sheet.write_row([
+      study.hierarchy.name(finding.function),
+      "{finding.hits.size}", "{draw.members}", "{draw.selected}", "{draw.background}",
+      decades(finding.p).to_fixed(3), decades(finding.q).to_fixed(3),
+      outcome_of(finding, leads, study.hierarchy),
+    ])
+  }
+
+  sheet.take_text()
+}

@@ -1,0 +1,32 @@
+// The buttons that download the results as CSV.
+import browser
+import icons { Icon }
+import ../rules/sheets { genes_sheet, tests_sheet }
+import ../state/query
+import ../state/results
+
+pub view Downloads() {
+  <div class="row downloads">
+    <button
+      class="ghost small"
+      aria-label="Download the genes"
+      disabled={query.selected.is_empty()}
+      on.click={download("genes", genes_sheet(query.study, query.selected))}
+    >
+      <Icon name={icons.download}/>
+      "Genes"
+    </button>
+    <button
+      class="ghost small"
+      aria-label="Download the tests"
+      on.click={download("tests", tests_sheet(query.study, results.findings, results.leads))}
+    >
+      <Icon name={icons.download}/>
+      "Tests"
+    </button>
+  </div>
+}
+
+fn download(what: Str, sheet: Str) {
+  Files.download(File([sheet], "drought-{query.seed}-{what}.csv"))
+}

@@ -1,0 +1,42 @@
+import csv
+import test_tabs { BrowserTab }
+import ../page_helpers { open_page }
+import ../plain_model { active_genes, plain_tests, rises_in_deep_drought }
+
+with test_tabs
+
+fn downloaded_rows(tab: BrowserTab) -> List<List<Text>> {
+  csv.rows(tab.downloads()[0].text(), ',')[1..]
+}
+
+fn number(cell: Str) -> F64 { cell.to_float() else panic("{cell} isn't a number") }
+
+test "the genes' file has each selected gene, with its place and its levels" {
+  selected = active_genes().filter(rises_in_deep_drought)
+  tab = open_page()
+  tab.click("Download the genes")
+  rows = downloaded_rows(tab)
+  expect tab.downloads()[0].name == "drought-1-genes.csv" and rows.size == selected.size
+  for at, it in selected {
+    expect rows[at][..4]
+      == [it.gene.code, it.gene.name(), "{it.gene.chromosome + 1}", "{it.gene.kilobase}"]
+    expect rows[at][5..].map(cell => number(cell)) == it.levels
+  }
+}
+
+test "the tests' file has every function that was tested, with the plain model's p and q" {
+  background = active_genes()
+  selected = background.filter(rises_in_deep_drought)
+  tests = plain_tests(background, selected)
+  tab = open_page()
+  tab.click("Download the tests")
+  rows = downloaded_rows(tab)
+  expect rows.size == tests.size
+  for plain in tests {
+    row = rows.first_where(it => it[0] == plain.name) else panic("{plain.name} is missing")
+    expect row[1..5] == ["{plain.hits}", "{plain.members}", "{selected.size}", "{background.size}"]
+    expect number(row[5]).is_near(-plain.p.log10(), 0.00051)
+    expect number(row[6]).is_near(-plain.q.log10(), 0.00051)
+    expect (row[7] == "not significant") == (plain.q >= 0.05)
+  }
+}
