@@ -43,6 +43,7 @@ hgroup p { margin: 0; font-size: 0.8rem; color: var(--muted-foreground) }
   display: flex;
   flex-direction: column;
   --background: var(--panel);
+  contain: layout style;
   gap: 0.6rem;
   padding: 0.85rem 1rem;
   border: 1px solid var(--rule);

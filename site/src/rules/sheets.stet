@@ -14,7 +14,9 @@ pub fn genes_sheet(study: Study, selected: [Size]) -> Text {
     gene = study.background[id]
     labels = gene.labels.map(label => study.hierarchy.name(label)).join("; ")
     levels = study.curves[id].map(level => (F64(level) / 100.0).to_fixed(2))
-    sheet.write_row([gene.code, gene.name(), "{gene.chromosome + 1}", "{gene.kilobase}", labels] + levels)
+    sheet.write_row(
+      [gene.code, gene.name(), "{gene.chromosome + 1}", "{gene.kilobase}", labels] + levels
+    )
   }
 
   sheet.take_text()
@@ -31,8 +33,12 @@ pub fn tests_sheet(study: Study, findings: [Finding], leads: [Lead]) -> Text {
     draw = finding.draw
     sheet.write_row([
       study.hierarchy.name(finding.function),
-      "{finding.hits.size}", "{draw.members}", "{draw.selected}", "{draw.background}",
-      decades(finding.p).to_fixed(3), decades(finding.q).to_fixed(3),
+      "{finding.hits.size}",
+      "{draw.members}",
+      "{draw.selected}",
+      "{draw.background}",
+      decades(finding.p).to_fixed(3),
+      decades(finding.q).to_fixed(3),
       outcome_of(finding, leads, study.hierarchy),
     ])
   }

@@ -18,6 +18,10 @@ pub live seed = @settled.seed
 pub live boxes = if @drag is some(drag) { drag.applied_to(@settled.boxes) } else { @settled.boxes }
 pub live study = invent(@seed)
 pub live selected = select(@study.curves, @boxes)
+
+// This waits for a drag to end, for lists that are too costly to redraw at each move.
+pub live settled_selection = select(@study.curves, @settled.boxes)
+
 pub live can_undo = @history.can_undo()
 pub live can_redo = @history.can_redo()
 

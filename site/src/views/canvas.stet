@@ -18,14 +18,14 @@ pub view Canvas<T: Copy + Equal + Owned>(shows: T, on.paint: Surface, ...canvas)
     restart on shows, @size
 
     canvas = @mounted else return
-    if blank_surface(canvas) is some(surface) { on.paint(surface) }
+    if blank_surface(canvas, F64(@size.0), F64(@size.1)) is some(surface) { on.paint(surface) }
   }
 
   <canvas class="fill" on.mount={watch(element)} ...></canvas>
 }
 
-fn blank_surface(canvas: HTMLCanvasElement) -> Surface? {
-  (width, height) = (F64(canvas.client_width), F64(canvas.client_height))
+fn blank_surface(canvas: HTMLCanvasElement, width: F64, height: F64) -> Surface? {
+  if width == 0.0 or height == 0.0 { return none }
   ratio = window.device_pixel_ratio
   canvas.width = (width * ratio).round().to_int_clamped(1, 16_000)
   canvas.height = (height * ratio).round().to_int_clamped(1, 16_000)

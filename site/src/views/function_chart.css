@@ -20,7 +20,7 @@
 .hits, .times { color: var(--muted-foreground) }
 
 .track { grid-column: 1 / -1; height: 6px }
-.bar { display: block; height: 100%; border-radius: 3px; background: var(--ink); transition: width 0.15s }
+.bar { display: block; height: 100%; border-radius: 3px; background: var(--ink) }
 .folded .bar { opacity: 0.55 }
 
 .unfold { gap: 0; padding-inline: 0.3rem; font-size: 0.78rem; color: var(--muted-foreground); outline-offset: -2px }

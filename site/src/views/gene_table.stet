@@ -24,8 +24,8 @@ GeneRow is fields.Fields
 var shows_only_marked = false
 
 pub view GeneTable() {
-  live is_narrowed = @shows_only_marked and results.followed is not none
-  live rows = query.selected.filter(id => not @is_narrowed or results.marked.has(id)).map(row_of)
+  live only_under: Size? = if @shows_only_marked { results.followed?.function } else { none }
+  live rows = listed_genes(@only_under).map(row_of)
   live columns = [
     column("name", "Gene", width: 110),
     column("code", "Locus", width: 110),
@@ -70,6 +70,11 @@ pub view GeneTable() {
       }
     }
   </data_table.Table>
+}
+
+fn listed_genes(only_under: Size?) -> List<Size> {
+  function = only_under else return query.settled_selection
+  query.settled_selection.filter(id => query.study.members[function].has(id))
 }
 
 fn row_of(id: Size) -> GeneRow {
