@@ -4,6 +4,7 @@ import widgets/tooltips
 import ./state/query
 import ./views/chromosome_strip { ChromosomeStrip }
 import ./views/details_panel { DetailsPanel }
+import ./views/finder { Finder }
 import ./views/function_chart { FunctionChart }
 import ./views/gene_card { GeneCard }
 import ./views/heat_map { HeatMap }
@@ -22,6 +23,7 @@ view Page() {
           "of which {query.study.silent.size.with_commas()} were silent and are left out"
         </p>
       </hgroup>
+      <Finder/>
       <Toolbar/>
     </header>
     <main class="dashboard">
