@@ -3,20 +3,26 @@ import icons { Icon }
 import widgets/shortcuts { Command }
 import ../state/address
 import ../state/query
+import ./guide { Guide }
 
-type Action = undo | redo
+type Action = undo | redo | find | explain
 
 const commands = [
   Command { id: Action.undo, label: "Undo", keys: "mod+z" },
   Command { id: Action.redo, label: "Redo", keys: "mod+shift+z" },
+  Command { id: Action.find, label: "Find a gene or a function", keys: "/" },
+  Command { id: Action.explain, label: "How it works", keys: "?" },
 ]
 
 var listener = shortcuts.Listener()
+var shows_guide = false
 
 pub fn press_shortcut(event: KeyEvent) {
   match @listener.press(event, commands) else return {
     :undo => query.undo_step()
     :redo => query.redo_step()
+    :find => Window.focus("finder")
+    :explain => @shows_guide = true
   }
 }
 
@@ -56,5 +62,16 @@ pub view Toolbar() {
     >
       <Icon name={icons.link}/>
     </button>
+    <button
+      class="ghost icon"
+      aria-label="How it works"
+      data-tip="How it works"
+      on.click={@shows_guide = true}
+    >
+      <Icon name={icons.circle_question_mark}/>
+    </button>
   </div>
+  if @shows_guide {
+    <Guide on.close={@shows_guide = false}><shortcuts.Sheet commands={commands}/></Guide>
+  }
 }

@@ -1,0 +1,38 @@
+import test_tabs { css, role }
+import ../page_helpers { boxes_shown, open_page }
+import ../plain_model { active_genes }
+
+with test_tabs
+
+test "the guide opens by its button or its key, and has this experiment's numbers" {
+  active = active_genes().size
+  tab = open_page()
+  tab.click("How it works")
+  expect tab.has_text(
+    role(:dialog),
+    "{active.with_commas()} genes had at least 10 reads in 2 samples",
+  )
+  expect tab.has_text(role(:dialog), "Counting the {(6000 - active).with_commas()} silent ones")
+  tab.press("escape")
+  expect tab.count(role(:dialog)) == 0
+  tab.press("?")
+  expect tab.count(role(:dialog)) == 1
+}
+
+test "the two hidden responses that the guide promises can be found" {
+  for boxes in [
+    "5.6.-60.60.through_11.11.280.600.through", "5.6.-30.150.through_8.8.-500.-170.through",
+  ] {
+    tab = open_page("/?experiment=1&boxes={boxes}")
+    expect tab.has_text(css("#verdict"), "Significant")
+  }
+}
+
+test "a slash goes to the search field, where Undo is the field's own" {
+  tab = open_page()
+  tab.click("Clear")
+  tab.press("/")
+  expect tab.is_focused(css("#finder"))
+  tab.press("ctrl+z")
+  expect boxes_shown(tab) == []
+}
