@@ -1,5 +1,6 @@
-// The pinned gene: its place, its raw reads and its labels.
+// One gene: its place, its raw reads and its labels.
 import icons { Icon }
+import ../charts/heat { peak_of }
 import ../charts/strip { megabases }
 import ../rules/gene { Reads }
 import ../rules/lookalikes { boxes_around }
@@ -8,16 +9,25 @@ import ../state/query
 import ../state/results
 import ../state/tracing
 
+// Until a gene is pinned, the card offers the followed function's strongest responder.
+live strongest: Size? = query.selected.filter(id => results.marked.has(id)).max_by(id => {
+  curve = query.study.curves[id]
+  curve[peak_of(curve)].abs()
+})
+
 pub view GeneCard() {
-  <section id="gene-card" class="panel" aria-label="Pinned gene" tabindex="-1">
-    if tracing.pinned is some(id) {
+  <section id="gene-card" class="panel" aria-label="One gene" tabindex="-1">
+    if (tracing.pinned else @strongest) is some(id) {
       <Details id={id}/>
     } else {
-      <p class="empty">
-        "Click a curve, a row of the heat map or a gene's name to look at one gene."
-      </p>
+      <p class="empty">"Click a curve, a row of the heat map or a gene's name to look at one gene."</p>
     }
   </section>
+}
+
+fn standing_of(id: Size) -> Text {
+  if tracing.pinned is none { return "Strongest in {results.subject.map(results.name_of) else ""}" }
+  if query.selected.has(id) { "Selected gene" } else { "Not selected" }
 }
 
 view Details(id: Size) {
@@ -25,17 +35,17 @@ view Details(id: Size) {
 
   <header>
     <hgroup>
-      <p class="eyebrow">
-        if query.selected.has(id) { "Selected gene" } else { "Not selected" }
-      </p>
+      <p class="eyebrow">{standing_of(id)}</p>
       <h2>{gene.name()}</h2>
       <p id="locus">
         "{gene.code}, on chr {gene.chromosome + 1} at {megabases(gene.kilobase).to_fixed(2)} Mb"
       </p>
     </hgroup>
-    <button class="ghost icon small" aria-label="Unpin {gene.name()}" on.click={tracing.pin(none)}>
-      <Icon name={icons.x}/>
-    </button>
+    if tracing.pinned is not none {
+      <button class="ghost icon small" aria-label="Unpin {gene.name()}" on.click={tracing.pin(none)}>
+        <Icon name={icons.x}/>
+      </button>
+    }
   </header>
   <ReadBars reads={gene.reads}/>
   <div class="relatives">
@@ -67,6 +77,7 @@ view ReadBars(reads: Reads) {
 }
 
 fn select_lookalikes(id: Size) {
+  tracing.pin(id)
   query.set_boxes(boxes_around(query.study.curves[id]))
   results.choose(none)
   Window.scroll_into_view("box-layer")

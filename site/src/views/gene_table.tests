@@ -52,3 +52,13 @@ test "a gene's name opens its card, from which its lookalikes can be selected" {
   tab.click("Unpin {gene.name()}")
   expect tab.count(css("#trace-name")) == 0
 }
+
+test "until a gene is pinned, the card has the followed function's strongest" {
+  marked =
+    active_genes().filter(it => rises_in_deep_drought(it) and it.functions.has("starch breakdown"))
+  strongest = marked.max_by(highest) else panic("some are selected")
+  tab = open_page()
+  tab.click(css(".name", text: "starch breakdown"))
+  expect tab.texts(css("#gene-card .eyebrow, #gene-card h2"))
+    == ["Strongest in starch breakdown", strongest.gene.name()]
+}
