@@ -42,7 +42,6 @@ hgroup p { margin: 0; font-size: 0.8rem; color: var(--muted-foreground) }
 .panel {
   display: flex;
   flex-direction: column;
-  --background: var(--panel);
   contain: layout style;
   gap: 0.6rem;
   padding: 0.85rem 1rem;
@@ -69,10 +68,13 @@ hgroup p { margin: 0; font-size: 0.8rem; color: var(--muted-foreground) }
 .relatives { display: flex; flex-wrap: wrap; gap: 0.1rem 0.7rem; font-size: 0.85rem }
 .relatives button { font-size: inherit; font-weight: 400 }
 
+.panel > .tab-row { align-items: center }
 .listing { display: flex; flex-direction: column; gap: 0.6rem; height: 28rem; padding: 0 }
 .listing > p { margin: 0; font-size: 0.85rem }
 .table-tools label { font-weight: 400 }
 .outcome { display: block; color: var(--muted-foreground) }
+.long-table tr { --row-background: var(--panel) }
+.long-table th { background-color: var(--panel) }
 .long-table table { min-width: 46rem }
 .long-table { flex: 1; min-height: 0; max-height: 28rem }
 .long-table tr:has([aria-pressed="true"]) { --row-background: color-mix(in srgb, var(--ink-selected) 12%, var(--panel)) }
@@ -93,4 +95,13 @@ canvas.fill { position: absolute; inset: 0; width: 100%; height: 100% }
   .app { padding-inline: 0.6rem }
   .dashboard { grid-template-columns: minmax(0, 1fr) }
   .panel { padding-inline: 0.7rem }
+
+  /* In one column, the leads come straight after the chart that they answer. */
+  .column { display: contents }
+  .column:first-child > :first-child { order: -2 }
+  .column + .column > * { order: -1 }
+}
+
+@media (max-width: 40rem) {
+  .readout { order: 1; flex-basis: 100%; min-height: 2lh; white-space: normal }
 }

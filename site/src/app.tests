@@ -12,3 +12,16 @@ test "a starting point selects the active genes that pass through its box" {
     == ["{early} of {study.background.size.with_commas()} active genes"]
   expect tab.texts(css(".questions [aria-pressed=true]")) == ["Early alarm"]
 }
+
+test "it fits a phone, a tablet and a small laptop" {
+  tab = open_tab("/")
+  for width in [340, 768, 1024] {
+    tab.resize(width, 800)
+    expect not tab.overflows_horizontally(css("html"))
+  }
+}
+
+test "random use doesn't break it" {
+  set_time_limit(5m)
+  open_tab("/").run_random_steps(60)
+}

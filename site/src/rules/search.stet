@@ -14,11 +14,15 @@ pub fn search(study: Study, typed: Str) -> List<Match> {
 
   var matches = List<Match>()
   for id, label in study.hierarchy.labels {
-    if label.name.lower_ascii().contains(wanted) { matches.push(Match { name: label.name, target: :function(id) }) }
+    if label.name.lower_ascii().contains(wanted) {
+      matches.push(Match { name: label.name, target: :function(id) })
+    }
   }
 
   for id, gene in study.background {
-    if name_with(wanted, gene) is some(name) { matches.push(Match { name, target: :active_gene(id) }) }
+    if name_with(wanted, gene) is some(name) {
+      matches.push(Match { name, target: :active_gene(id) })
+    }
   }
 
   for gene in study.silent {

@@ -86,3 +86,14 @@ test "boxes can be added, moved, resized and removed without a pointer" {
   tab.press("delete")
   expect boxes_shown(tab) == [first_boxes[1]]
 }
+
+test "a drag that's interrupted by the guide doesn't stick to the pointer" {
+  tab = open_page()
+  start_drag(tab, (1.0, -4.0), (3.0, -2.0))
+  tab.press("?")
+  tab.pointer_up()
+  tab.click("Close")
+  after = boxes_shown(tab)
+  tab.point_at(css("#box-layer"), 20.0, 20.0)
+  expect boxes_shown(tab) == after
+}

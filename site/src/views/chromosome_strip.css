@@ -13,5 +13,4 @@ svg { display: block; width: 100%; height: clamp(2.8rem, 5.5vh, 6rem) }
 
 @media (max-width: 40rem) {
   .strip { gap: 0.25rem; padding-left: 0 }
-  .readout { min-height: 2lh; white-space: normal }
 }

@@ -17,8 +17,10 @@
     linear-gradient(to right, transparent, rgb(222 150 40 / 0.1) 58.33%, rgb(50 140 220 / 0.09) 58.33%, transparent);
 }
 
+.plot :global(#all-curves) { opacity: 0.7 }
 .unit { position: absolute; left: 0.5rem; top: 0.2rem; font-size: 0.72rem; color: var(--muted-foreground) }
 
 @media (max-width: 40rem) {
+  .unit { max-width: 5rem }
   .time-axis span:nth-child(even) { visibility: hidden }
 }

@@ -15,7 +15,12 @@ pub view TimeChart() {
     <Phases/>
     <LevelAxis/>
     <div class="plot">
-      <Canvas shows={query.seed} aria-hidden="true" on.paint={paint_background(value)}/>
+      <Canvas
+        id="all-curves"
+        shows={query.seed}
+        aria-hidden="true"
+        on.paint={paint_background(value)}
+      />
       <Canvas
         id="selected-curves"
         shows={(query.seed, query.selected, results.followed?.function, results.shows_missed)}
@@ -45,7 +50,7 @@ view LevelAxis() {
   </div>
 }
 
-view TimeAxis() {
+pub view TimeAxis() {
   <div class="time-axis" aria-hidden="true">
     for sample in 0..sample_count { <span>{time_of(sample)}</span> }
   </div>

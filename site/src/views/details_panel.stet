@@ -15,7 +15,7 @@ var listing = Listing.genes
 
 pub view DetailsPanel() {
   <section class="panel" aria-label="Details">
-    <header>
+    <header class="tab-row">
       <tabs.Tabs
         id="details"
         aria-label="Lists"

@@ -1,5 +1,5 @@
 /* The height is fixed, so that the card below keeps still as the leads come and go. */
-.function-chart { height: clamp(24rem, 50vh, 38rem); gap: 0.4rem; --figures: 4.4rem 3.6rem 4.1rem; --unfold: 2.9rem }
+.function-chart { container-type: inline-size; height: clamp(27rem, 50vh, 38rem); gap: 0.4rem; --figures: 4.4rem 3.6rem 4.1rem; --unfold: 2.9rem }
 .empty { flex: 1; margin: 0 }
 
 .headings, .finding { display: grid; grid-template-columns: minmax(0, 1fr) var(--figures); padding-inline: 0.4rem; text-align: right }
@@ -10,13 +10,14 @@
 .leads { flex: 1; overflow-y: auto; scrollbar-width: thin }
 .leads li { margin: 0 }
 .lead { display: grid; grid-template-columns: minmax(0, 1fr) var(--unfold); align-items: center }
-.folded { grid-column: 1; margin: 0 0 0.2rem 0.5rem; padding-left: 0.3rem; border-left: 2px solid var(--rule) }
+.folded { grid-column: 1; margin-bottom: 0.2rem }
 
 .finding { width: 100%; gap: 0.15rem 0; align-items: baseline; padding-block: 0.22rem 0.35rem; border-radius: 6px; font-size: 0.8rem; font-variant-numeric: tabular-nums; outline-offset: -2px; --ink: var(--ink-selected) }
 .finding:hover { background: color-mix(in srgb, var(--foreground) 5%, transparent) }
 .finding[aria-pressed="true"] { --ink: var(--ink-marked); background: color-mix(in srgb, var(--ink) 10%, transparent) }
 .name { font-size: 0.92rem; font-weight: 550; line-height: 1.25 }
 .folded .name { font-weight: 400 }
+.folded .name::before { content: "↳ " / ""; color: var(--muted-foreground) }
 .hits, .times { color: var(--muted-foreground) }
 
 .track { grid-column: 1 / -1; height: 6px }
@@ -29,7 +30,7 @@
 .likeness { display: flex; align-items: center; justify-content: space-between; gap: 0.8rem; padding-top: 0.45rem; border-top: 1px solid var(--rule); font-size: 0.8rem; font-weight: 400; font-variant-numeric: tabular-nums }
 .likeness input { flex: 0 0 7rem; width: 7rem; min-height: 0 }
 
-@media (max-width: 40rem) {
-  .function-chart { height: 30rem; --figures: 4.4rem 0 3.9rem; --unfold: 2.5rem }
+@container (max-width: 27rem) {
+  .headings, .leads { --figures: 4.4rem 0 3.9rem; --unfold: 2.5rem }
   .times, .headings > :nth-child(3) { visibility: hidden; white-space: nowrap }
 }

@@ -25,7 +25,7 @@ pub view FunctionChart() {
       <p class="empty">{why_there_are_no_leads()}</p>
     } else {
       <div class="headings" aria-hidden="true">
-        <span>"Bars show −log₁₀ q"</span>
+        <span>"Bars: −log₁₀ q"</span>
         <span>"Selected"</span>
         <span>"Excess"</span>
         <span>"q"</span>

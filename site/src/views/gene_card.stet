@@ -20,13 +20,18 @@ pub view GeneCard() {
     if (tracing.pinned else @strongest) is some(id) {
       <Details id={id}/>
     } else {
-      <p class="empty">"Click a curve, a row of the heat map or a gene's name to look at one gene."</p>
+      <p class="empty">
+        "Click a curve, a row of the heat map or a gene's name to look at one gene."
+      </p>
     }
   </section>
 }
 
 fn standing_of(id: Size) -> Text {
-  if tracing.pinned is none { return "Strongest in {results.subject.map(results.name_of) else ""}" }
+  if tracing.pinned is none {
+    return "Strongest in {results.subject.map(results.name_of) else ""}"
+  }
+
   if query.selected.has(id) { "Selected gene" } else { "Not selected" }
 }
 
@@ -42,7 +47,11 @@ view Details(id: Size) {
       </p>
     </hgroup>
     if tracing.pinned is not none {
-      <button class="ghost icon small" aria-label="Unpin {gene.name()}" on.click={tracing.pin(none)}>
+      <button
+        class="ghost icon small"
+        aria-label="Unpin {gene.name()}"
+        on.click={tracing.pin(none)}
+      >
         <Icon name={icons.x}/>
       </button>
     }

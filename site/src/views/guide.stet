@@ -19,7 +19,9 @@ pub view Guide(on.close, children: view()) {
       "stray curves after rewatering."
     </p>
     <h3>"Keys"</h3>
-    <p>"Tab to a box. The arrows move it, Shift and the arrows resize it, and Delete removes it."</p>
+    <p>
+      "Tab to a box. The arrows move it, Shift and the arrows resize it, and Delete removes it."
+    </p>
     children()
     <footer><button class="primary" on.click={on.close()}>"Close"</button></footer>
   </dialog.Dialog>

@@ -7,12 +7,13 @@ import ../state/query
 import ../state/results
 import ../state/tracing
 import ./canvas { Canvas, Surface }
+import ./curves { TimeAxis }
 import ./inks { Ink }
 
 live rows = heat_order(query.study.curves, query.selected, results.marked)
 
 pub view HeatMap() {
-  <section class="panel slim" aria-label="Heat map">
+  <section class="panel slim heat" aria-label="Heat map">
     <header>
       <h2>"Heat map"</h2>
       <p class="readout">"The selected genes, with the followed function's on top"</p>
@@ -29,6 +30,7 @@ pub view HeatMap() {
       </div>
       <div
         id="heat-map"
+        role="presentation"
         on.pointermove={tracing.point_at(gene_under(event))}
         on.pointerleave={tracing.point_at(none)}
         on.click={tracing.pin(gene_under(event))}
@@ -44,6 +46,7 @@ pub view HeatMap() {
         }
         if @rows.is_empty() { <p class="nothing">"No genes are selected."</p> }
       </div>
+      <TimeAxis/>
     </div>
   </section>
 }

@@ -43,10 +43,11 @@ test "a followed function that stops standing out is called chance" {
 test "the card leads up and down the hierarchy, and says when a function isn't tested" {
   broad = active_genes().count(gene => gene.functions.has("response to stress"))
   tab = open_page()
-  tab.click(css(".relatives button", text: "response to stress"))
+  tab.click(css("#lead-card .relatives button", text: "response to stress"))
   expect tab.texts(css("#evidence"))
     == ["It covers {broad.with_commas()} active genes. Only functions with 5 to 400 are tested."]
 
-  tab.click(css(".relatives button", text: "response to heat"))
-  expect tab.texts(css(".relatives button")) == ["response to stress", "heat acclimation"]
+  tab.click(css("#lead-card .relatives button", text: "response to heat"))
+  expect tab.texts(css("#lead-card .relatives button"))
+    == ["response to stress", "heat acclimation"]
 }
