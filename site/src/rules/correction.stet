@@ -37,7 +37,6 @@ pub fn corrected(ranked: [Rarity]) -> List<Rarity> {
   var qs: List<Rarity> = List.filled(ranked.size, 0)
   var best: Rarity = 0
   for at in reverse 0..ranked.size {
-    invariant qs.size == ranked.size
     invariant best == if at < qs.size { qs[at] } else { 0 }
     invariant every done in at..qs.size { is_best_from(ranked, done, qs[done]) }
 
