@@ -1,4 +1,4 @@
-import test_tabs { BrowserTab, TestColor, css }
+import test_tabs { BrowserTab, TestColor, css, wait }
 import ../page_helpers { chart_pixel, drag, open_page }
 import ../plain_model { active_genes, meets }
 
@@ -31,4 +31,25 @@ test "the followed function's genes are purple, and those that are missed are dr
   tab.click(css("#lead-card input"))
   missed = ink_near(tab, 6, 0.0)
   expect missed.a > 50 and missed.r > missed.g
+}
+
+fn colors_down_day_12(tab: BrowserTab, canvas: Str) -> List<TestColor> {
+  List.filled_by(15, step => {
+    (x, y) = chart_pixel(tab, 6.0, 5.0 - F64(step) / 5.0)
+    tab.color_at(css(canvas), x, y)
+  })
+}
+
+test "after a change, the curves are painted as they would be on a fresh page" {
+  tab = open_page()
+  first = colors_down_day_12(tab, "#selected-curves")
+  tab.click(css(".name", text: "starch breakdown"))
+  expect colors_down_day_12(tab, "#selected-curves") != first
+
+  tab.click("Next experiment")
+  wait(1s)
+  fresh = open_page(tab.address())
+  for canvas in ["#all-curves", "#selected-curves"] {
+    expect colors_down_day_12(tab, canvas) == colors_down_day_12(fresh, canvas)
+  }
 }

@@ -45,6 +45,11 @@ test "a gene's name opens its card, from which its lookalikes can be selected" {
     "{gene.code}, on chr {gene.chromosome + 1} at {(F64(gene.kilobase) / 1000.0).to_fixed(2)} Mb",
   ]
 
+  // Day 12 has the most reads, so its bar is the full width.
+  bars = tab.bounding_boxes(css(".reads-bar"))
+  expect (bars[6].x + bars[6].width).is_near(tab.bounding_boxes(css(".reads"))[6].x, 1.0)
+  expect (bars[4].width / bars[6].width).is_near(F64(gene.reads[4]) / F64(gene.reads[6]), 0.01)
+
   tab.click("Shuts down")
   expect tab.has_text(css("#gene-card"), "Not selected")
   tab.click("Select genes that respond like this")

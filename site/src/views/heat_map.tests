@@ -39,3 +39,17 @@ test "the map follows the boxes, and is wiped when they select nothing" {
   drag(tab, (1.0, 5.0), (2.0, 4.5))
   expect color_of_cell(tab, 6, 0.9).a == 0 and tab.is_visible("No genes are selected.")
 }
+
+test "each row has the colors of the gene that pointing at it names" {
+  selected = active_genes().filter(it => it.levels[6] >= 5.1)
+  expect 5 <= selected.size <= 20
+  tab = open_page("/?experiment=1&boxes=6.6.510.600.through")
+  height = tab.bounding_box(css("#heat-map")).height
+  for row in 0..selected.size {
+    middle = (F64(row) + 0.5) / F64(selected.size)
+    tab.point_at(css("#heat-map"), 100.0, middle * height)
+    name = tab.texts(css("#trace-name"))[0]
+    gene = selected.first_where(it => it.gene.name() == name) else panic("{name} isn't selected")
+    expect F64(color_of_cell(tab, 4, middle).a).is_near(255.0 * gene.levels[4] / 6.0, 1.0)
+  }
+}

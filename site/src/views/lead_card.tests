@@ -16,6 +16,7 @@ test "the card gives the best lead's counts, p and q, and plots them" {
       + "{background.size.with_commas()} active ones. Chance would give about {best.expected.to_fixed(1)}.",
   ]
 
+  expect tab.is_visible("Also draw the {best.members - best.hits} genes that the boxes miss")
   words = tab.texts(css("#verdict"))[0].replace(",", "").words().list()
   expect words[0] == "Significant" and words[9] == "{tests.size}"
   expect is_shown_as(best.p, words[3]) and is_shown_as(best.q, words[7])
