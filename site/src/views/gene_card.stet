@@ -29,7 +29,7 @@ pub view GeneCard() {
 
 fn standing_of(id: Size) -> Text {
   if tracing.pinned is none {
-    return "Strongest in {results.subject.map(results.name_of) else ""}"
+    return "Strongest hit in {results.subject.map(results.name_of) else ""}"
   }
 
   if query.selected.has(id) { "Selected gene" } else { "Not selected" }

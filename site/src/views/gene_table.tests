@@ -65,5 +65,5 @@ test "until a gene is pinned, the card has the followed function's strongest" {
   tab = open_page()
   tab.click(css(".name", text: "starch breakdown"))
   expect tab.texts(css("#gene-card .eyebrow, #gene-card h2"))
-    == ["Strongest in starch breakdown", strongest.gene.name()]
+    == ["Strongest hit in starch breakdown", strongest.gene.name()]
 }

@@ -1,4 +1,4 @@
-// The panel where she selects genes by their response.
+// The panel in which genes are selected by their response.
 import ../rules/questions { Question }
 import ../state/query
 import ../state/results
