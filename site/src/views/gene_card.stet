@@ -89,5 +89,5 @@ fn select_lookalikes(id: Size) {
   tracing.pin(id)
   query.set_boxes(boxes_around(query.study.curves[id]))
   results.choose(none)
-  Window.scroll_into_view("box-layer")
+  Window.scroll_into_view("selection-panel")
 }

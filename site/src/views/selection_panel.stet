@@ -6,7 +6,7 @@ import ./box_list { BoxList }
 import ./curves { TimeChart }
 
 pub view SelectionPanel() {
-  <section class="panel" aria-label="Response over time">
+  <section id="selection-panel" class="panel" aria-label="Response over time">
     <header>
       <hgroup>
         <h2>"Response over time"</h2>
