@@ -33,3 +33,29 @@ pub fn drag(tab: BrowserTab, from: (F64, F64), to: (F64, F64)) {
 pub fn boxes_shown(tab: BrowserTab) -> List<Text> { tab.texts(css(".extent")) }
 
 pub fn selected_count(tab: BrowserTab) -> Text { tab.texts(css(".tally strong"))[0] }
+
+// Follows a function by picking it in the search field.
+pub fn follow(tab: BrowserTab, name: Str) {
+  tab.type("Find a gene or a function", name)
+  tab.press("enter")
+  expect tab.texts(css("#lead-card h2")) == [name]
+}
+
+// Returns how many genes each purple bar on the chromosome strip stands for, by its chromosome and
+// its megabase.
+pub fn purple_bars(tab: BrowserTab) -> Map<(Int, Int), Int> {
+  var bars = Map<(Int, Int), Int>()
+  for chromosome, frame in tab.bounding_boxes(css(".chromosome svg")) {
+    picture = ".chromosome:nth-child({chromosome + 1}) svg"
+    if tab.count(css("{picture} .marked")) == 0 { continue }
+    view_box = tab.attribute(css(picture), "viewBox") else ""
+    [_, _, megabases, tallest] = view_box.words().list().filter_map(word => word.to_float())
+      else panic("{view_box} isn't a viewBox")
+    for bar in tab.bounding_boxes(css("{picture} .marked")) {
+      megabase = ((bar.x - frame.x) / frame.width * megabases).floor().to_int_clamped()
+      bars[(chromosome, megabase)] = (bar.height / frame.height * tallest).round().to_int_clamped()
+    }
+  }
+
+  bars
+}
