@@ -1,5 +1,5 @@
 // Steps and questions that the page's tests share.
-import test_tabs { BrowserTab, css, open_blank_tab }
+import test_tabs { BrowserTab, TestColor, css, open_blank_tab }
 
 pub fn open_page(address: Str = "/") -> BrowserTab {
   tab = open_blank_tab()
@@ -12,6 +12,14 @@ pub fn open_page(address: Str = "/") -> BrowserTab {
 pub fn chart_pixel(tab: BrowserTab, sample: F64, level: F64) -> (F64, F64) {
   chart = tab.bounding_box(css("#box-layer"))
   (chart.width * (sample + 0.5) / 12.0, chart.height * (6.0 - level) / 12.0)
+}
+
+// Returns the strongest color within a pixel or so of a point on the chart.
+pub fn ink_near(tab: BrowserTab, sample: Int, level: F64) -> TestColor {
+  (x, y) = chart_pixel(tab, F64(sample), level)
+  colors =
+    [-1.0, 0.0, 1.0].map(offset => tab.color_at(css("#selected-curves"), x - 0.5, y + offset))
+  colors.max_by(color => color.a) else panic("there are three")
 }
 
 pub fn point_on_chart(tab: BrowserTab, sample: F64, level: F64) {

@@ -1,16 +1,8 @@
 import test_tabs { BrowserTab, TestColor, css, wait }
-import ../page_helpers { chart_pixel, drag, open_page }
+import ../page_helpers { chart_pixel, drag, ink_near, open_page }
 import ../plain_model { active_genes, meets }
 
 with test_tabs
-
-// Returns the strongest color within a pixel or so of a point on the chart.
-fn ink_near(tab: BrowserTab, sample: Int, level: F64) -> TestColor {
-  (x, y) = chart_pixel(tab, F64(sample), level)
-  colors =
-    [-1.0, 0.0, 1.0].map(offset => tab.color_at(css("#selected-curves"), x - 0.5, y + offset))
-  colors.max_by(color => color.a) else panic("there are three")
-}
 
 test "a selected gene's curve is painted through its levels, and nowhere else" {
   gene = active_genes().filter(it => meets(it.levels[3..4], -6.0, -3.5))[0]
