@@ -3,6 +3,7 @@ import ./chance { Rarity, five_percent }
 import ./correction { corrected }
 import ./hypergeometric { Draw }
 import ./study { Study }
+import ./tally { Tally, tally_of }
 
 pub data Finding {
   key function: Size,
@@ -64,8 +65,6 @@ pub fn rank_functions(study: Study, selected: Set<Size>) -> List<Finding> {
 fn test_function(study: Study, selected: Set<Size>, function: Size) -> Finding {
   claim result.function == function and is_counted_right(result, study, selected)
 
-  members = study.members[function]
-  hits = Set.of(members.filter(id => selected.has(id)))
-  draw = Draw { background: study.background.size, members: members.size, selected: selected.size }
+  Tally { draw, hits, .. } = tally_of(study, selected, function)
   Finding { function, draw, hits, p: draw.rarity_of_at_least(hits.size) }
 }

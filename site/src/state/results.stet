@@ -1,6 +1,7 @@
 // What the test finds in the selection, and the function that's being followed.
-import ../rules/enrichment { Finding, rank_functions }
+import ../rules/enrichment { rank_functions }
 import ../rules/folding { Percent, leads_of }
+import ../rules/tally { Tally, tally_of }
 import ./query
 
 pub var likeness: Percent = 70
@@ -10,25 +11,24 @@ pub var chosen: Size? = none
 
 pub var shows_missed = false
 
-pub live findings = rank_functions(query.study, Set.of(query.selected))
+live selection = Set.of(query.selected)
+
+pub live findings = rank_functions(query.study, @selection)
 pub live leads = leads_of(@findings, @likeness)
 
 // Until a function is chosen, the page follows the best lead.
-pub live followed: Finding? = match @chosen {
-  some(function) => @findings.first_where(finding => finding.function == function)
-  none => @leads.first()?.finding
-}
+pub live subject: Size? = @chosen else @leads.first()?.finding.function
 
-// Unlike `followed`, this may be a function that wasn't tested.
-pub live subject: Size? = @chosen else @followed?.function
+// This is counted from the study, since a function that isn't tested has no finding.
+pub live followed: Tally? = @subject.map(function => tally_of(query.study, @selection, function))
 
 // These are the selected genes that belong under the followed function.
 pub live marked: Set<Size> = @followed?.hits else Set()
 
 // These belong under it too, but aren't selected. There are none unless they've been asked for.
 pub live missed: List<Size> = match @followed {
-  some(finding) if @shows_missed =>
-    query.study.members[finding.function].filter(id => not finding.hits.has(id))
+  some(tally) if @shows_missed =>
+    query.study.members[tally.function].filter(id => not tally.hits.has(id))
   else => []
 }
 

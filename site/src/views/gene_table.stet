@@ -38,10 +38,10 @@ pub view GeneTable() {
 
   <div class="row table-tools">
     <data_table.Search table={@table} label="Search these genes"/>
-    if results.followed is some(finding) {
+    if results.subject is some(function) {
       <label>
         <input type="checkbox" checked={edit @shows_only_marked}/>
-        "Only {results.name_of(finding.function)}"
+        "Only {results.name_of(function)}"
       </label>
     }
     <span id="gene-count" class="muted end">

@@ -2,5 +2,5 @@
 p { margin: 0 }
 .empty { flex: 1 }
 
-label, #verdict { font-size: 0.85rem; font-weight: 400 }
+label, #verdict, #untested { font-size: 0.85rem; font-weight: 400 }
 .badge { margin-right: 0.3rem }

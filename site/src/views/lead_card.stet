@@ -2,6 +2,7 @@
 import ../rules/chance { chance_text }
 import ../rules/enrichment { Finding }
 import ../rules/study { least_members, most_members }
+import ../rules/tally { Tally }
 import ../state/query
 import ../state/results { name_of }
 import ./chance_plot { ChancePlot }
@@ -20,11 +21,7 @@ pub view LeadCard() {
           <button class="ghost small" on.click={results.choose(none)}>"Back to best lead"</button>
         }
       </header>
-      if results.followed is some(finding) {
-        <Evidence finding={finding}/>
-      } else {
-        <Untested function={function}/>
-      }
+      if results.followed is some(tally) { <Evidence tally={tally}/> }
       <Relatives title="Part of" functions={query.study.hierarchy.labels[function].parents}/>
       <Relatives title="Includes" functions={query.study.hierarchy.children(function)}/>
     } else {
@@ -33,16 +30,31 @@ pub view LeadCard() {
   </section>
 }
 
-view Evidence(finding: Finding) {
-  (hits, draw) = (finding.hits.size, finding.draw)
+view Evidence(tally: Tally) {
+  (hits, draw) = (tally.hits.size, tally.draw)
 
   <p id="evidence">
     "It covers "
-    <b>"{hits} of {draw.selected.with_commas()}"</b>
-    " selected genes, and {draw.members} of all {draw.background.with_commas()} active ones. "
-    "Chance would give about {draw.expected_hits().to_fixed(1)}."
+    <b>"{hits.with_commas()} of {draw.selected.with_commas()}"</b>
+    " selected genes, and {draw.members.with_commas()} of all {draw.background.with_commas()} "
+    "active ones. Chance would give about {draw.expected_hits().to_fixed(1).with_commas()}."
   </p>
-  <ChancePlot draw={draw} hits={hits}/>
+  if results.findings.first_where(it => it.function == tally.function) is some(finding) {
+    <Verdict finding={finding}/>
+  } else {
+    <p id="untested">
+      "It isn't tested. "
+      "Only functions with {least_members} to {most_members} active genes are tested."
+    </p>
+  }
+  <label>
+    <input type="checkbox" checked={results.shows_missed} on.change={results.show_missed(checked)}/>
+    "Also draw the {(draw.members - hits).with_noun("gene", "genes")} that the boxes miss"
+  </label>
+}
+
+view Verdict(finding: Finding) {
+  <ChancePlot draw={finding.draw} hits={finding.hits.size}/>
   <p id="verdict">
     <span class="badge" class.success={finding.is_significant()}>
       if finding.is_significant() { "Significant" } else { "Could be chance" }
@@ -50,17 +62,6 @@ view Evidence(finding: Finding) {
     " p = {chance_text(finding.p)}, and "
     <b>"q = {chance_text(finding.q)}"</b>
     " after {results.findings.size} tests"
-  </p>
-  <label>
-    <input type="checkbox" checked={results.shows_missed} on.change={results.show_missed(checked)}/>
-    "Also draw the {(draw.members - hits).with_noun("gene", "genes")} that the boxes miss"
-  </label>
-}
-
-view Untested(function: Size) {
-  <p id="evidence">
-    "It covers {query.study.members[function].size.with_commas()} active genes. "
-    "Only functions with {least_members} to {most_members} are tested."
   </p>
 }
 

@@ -42,11 +42,15 @@ test "a followed function that stops standing out is called chance" {
 }
 
 test "the card leads up and down the hierarchy, and says when a function isn't tested" {
-  broad = active_genes().count(gene => gene.functions.has("response to stress"))
+  broad = active_genes().count(gene => gene.functions.has("response to stress")).with_commas()
   tab = open_page()
   tab.click(css("#lead-card .relatives button", text: "response to stress"))
-  expect tab.texts(css("#evidence"))
-    == ["It covers {broad.with_commas()} active genes. Only functions with 5 to 400 are tested."]
+  tab.click("Clear")
+  expect tab.texts(css("#evidence, #untested")) == [
+    "It covers {broad} of 4,625 selected genes, and {broad} of all 4,625 active ones. "
+      + "Chance would give about {broad}.0.",
+    "It isn't tested. Only functions with 5 to 400 active genes are tested.",
+  ]
 
   tab.click(css("#lead-card .relatives button", text: "response to heat"))
   expect tab.texts(css("#lead-card .relatives button"))

@@ -36,8 +36,8 @@ pub view ChartKey() {
   <ul class="chart-key">
     <li class="background">"not selected"</li>
     <li class="selected">"selected"</li>
-    if results.followed is some(finding) {
-      <li class="marked">{results.name_of(finding.function)}</li>
+    if results.subject is some(function) {
+      <li class="marked">{results.name_of(function)}</li>
     }
   </ul>
 }
