@@ -120,22 +120,27 @@ test "whichever function is followed, every part of the page shows just its sele
   }
 }
 
-test "an untested function is followed in the same way from the card, the hierarchy or a link" {
+test "an untested function is followed in the same way, however it was chosen" {
   set_time_limit(2m)
-  name = "response to stress"
+  name = "signaling"
   background = active_genes()
   tab = open_page()
-  match each("card", "hierarchy", "link") {
+  match each("card", "gene's label", "hierarchy", "link") {
     "card" => {
-      follow(tab, "response to cold")
+      follow(tab, "calcium signaling")
       tab.click(css("#lead-card .relatives button", text: name))
+    }
+    "gene's label" => {
+      tab.click("CML1")
+      tab.click(css("#gene-card .relatives button", text: name))
+      tab.click("Unpin CML1")
     }
     "hierarchy" => {
       tab.click(role(:tab, "Hierarchy"))
       tab.click(css("[role=treeitem] *", text: name))
       tab.click(role(:tab, "Selected genes"))
     }
-    else => tab.visit("/?function={name.replace(" ", "%20")}")
+    else => tab.visit("/?function={name}")
   }
 
   narrow_the_table(tab)
