@@ -1,5 +1,6 @@
 // Steps and questions that the page's tests share.
 import test_tabs { BrowserTab, TestColor, css, open_blank_tab }
+import ./plain_model { PlainLead }
 
 pub fn open_page(address: Str = "/") -> BrowserTab {
   tab = open_blank_tab()
@@ -41,6 +42,22 @@ pub fn drag(tab: BrowserTab, from: (F64, F64), to: (F64, F64)) {
 pub fn boxes_shown(tab: BrowserTab) -> List<Text> { tab.texts(css(".extent")) }
 
 pub fn selected_count(tab: BrowserTab) -> Text { tab.texts(css(".tally strong"))[0] }
+
+pub fn unfold_all(tab: BrowserTab) {
+  for rank in 1..=tab.count(css(".lead")) {
+    button = css(".lead:nth-child({rank}) .unfold[aria-expanded=false]")
+    if tab.count(button) > 0 { tab.click(button) }
+  }
+}
+
+// Opens every lead, and reads the function chart from top to bottom.
+pub fn leads_shown(tab: BrowserTab) -> List<PlainLead> {
+  unfold_all(tab)
+  List.filled_by(tab.count(css(".lead")), at => {
+    names = tab.texts(css(".lead:nth-child({at + 1}) .name"))
+    PlainLead { name: names[0], folded: names[1..] }
+  })
+}
 
 // Follows a function by picking it in the search field.
 pub fn follow(tab: BrowserTab, name: Str) {

@@ -1,11 +1,23 @@
 // A slow, plain version of the whole analysis, for the page's tests to compare with. It shares no
 // code with the rules, and takes only the invented genes and labels from them.
+import ./invented/catalog { Catalog }
 import ./invented/experiment { Seed, invent }
 import ./rules/gene { Gene }
 import ./rules/hierarchy { Label }
 
 pub data PlainGene { gene: Gene, levels: List<F64>, functions: Set<Text> }
-pub data PlainTest { name: Text, hits: Int, members: Int, expected: F64, p: F64, q: F64 = 1.0 }
+
+pub data PlainTest {
+  name: Text,
+  hits: Int,
+  hit_codes: Set<Text>,
+  members: Int,
+  expected: F64,
+  p: F64,
+  q: F64 = 1.0,
+}
+
+pub data PlainLead { name: Text, folded: List<Text> }
 
 pub fn active_genes(seed: Seed = 1) -> List<PlainGene> {
   study = invent(seed)
@@ -38,19 +50,22 @@ pub fn meets(levels: [F64], low: F64, high: F64) -> Bool {
   not levels.all(level => level < low) and not levels.all(level => level > high)
 }
 
-// Returns every test, with the smallest p first.
+// Returns every test, with the smallest p first. A tie goes to the function with fewer genes, and
+// then to the one that's later in the hierarchy.
 pub fn plain_tests(background: [PlainGene], selected: [PlainGene]) -> List<PlainTest> {
   var tests = List<PlainTest>()
-  for name in Set.of(background.flat_map(gene => gene.functions.keys())) {
+  for label in reverse Catalog.standard().hierarchy.labels {
+    name = label.name
     members = background.count(gene => gene.functions.has(name))
     if members < 5 or members > 400 { continue }
-    hits = selected.count(gene => gene.functions.has(name))
+    hit_codes = Set.of(selected.filter(it => it.functions.has(name)).map(it => it.gene.code))
+    hits = hit_codes.size
     expected = F64(members * selected.size) / F64(background.size)
     p = chance_of_at_least(hits, members, selected.size, background.size)
-    tests.push(PlainTest { name, hits, members, expected, p })
+    tests.push(PlainTest { name, hits, hit_codes, members, expected, p })
   }
 
-  tests.sort_with((a, b) => a.p < b.p)
+  tests.sort_with((a, b) => a.p < b.p or (a.p == b.p and a.members < b.members))
   for at in 0..tests.size {
     for later in at..tests.size {
       tests[at].q = min(tests[at].q, tests[later].p * F64(tests.size) / F64(later + 1))
@@ -73,6 +88,24 @@ fn chance_of_at_least(hits: Int, members: Int, draws: Int, genes: Int) -> F64 {
   }
 
   chances[hits..].sum()
+}
+
+// The best function that's left becomes a lead, and takes with it all the others that are alike.
+pub fn plain_leads(tests: [PlainTest], percent: Int) -> List<PlainLead> {
+  var left = tests.filter(it => it.q < 0.05), leads = List<PlainLead>()
+  while not left.is_empty() {
+    best = left.remove(0)
+    folded = left.filter(it => shares(best, it, percent)).map(it => it.name)
+    left.retain(it => not folded.has(it.name))
+    leads.push(PlainLead { name: best.name, folded })
+  }
+
+  leads
+}
+
+pub fn shares(a: PlainTest, b: PlainTest, percent: Int) -> Bool {
+  (both, either) = (a.hit_codes.intersection(b.hit_codes), a.hit_codes.union(b.hit_codes))
+  100 * both.size >= percent * either.size
 }
 
 // Whether a probability that's shown with two digits is this one.

@@ -23,6 +23,13 @@ test "a chain of alike labels doesn't join its two ends" {
   expect outline(leads_of(chain, 60)) == [(0, [1]), (2, [])]
 }
 
+test "a label that's alike to two leads goes under the better, even if the other is more alike" {
+  (best, next) = (finding_of(0, [1, 2, 3, 4]), finding_of(1, [3, 4, 5, 6]))
+  between = finding_of(2, [2, 3, 4, 5, 6])
+  expect outline(leads_of([best, next, between], 50)) == [(0, [2]), (1, [])]
+  expect outline(leads_of([best, next, between], 51)) == [(0, []), (1, [2])]
+}
+
 test "a small label isn't folded into a large one that merely contains it" {
   nested = [finding_of(0, [1, 2, 3, 4, 5, 6, 7, 8]), finding_of(1, [1, 2, 3])]
   expect outline(leads_of(nested, 50)) == [(0, []), (1, [])]

@@ -1,15 +1,10 @@
 import test_tabs { BrowserTab, css }
-import ../page_helpers { drag, open_page }
-import ../plain_model { active_genes, is_shown_as, plain_tests, rises_in_deep_drought }
+import ../page_helpers { drag, leads_shown, open_page, unfold_all }
+import ../plain_model {
+  active_genes, is_shown_as, plain_leads, plain_tests, rises_in_deep_drought, shares,
+}
 
 with test_tabs
-
-fn unfold_all(tab: BrowserTab) {
-  for rank in 1..=tab.count(css(".lead")) {
-    button = css(".lead:nth-child({rank}) .unfold")
-    if tab.count(button) > 0 { tab.click(button) }
-  }
-}
 
 // Returns each row's name and q, in order of name.
 fn all_rows(tab: BrowserTab) -> List<Text> {
@@ -47,6 +42,35 @@ test "folding more or less changes the leads, and no function's q" {
   strict.type("Overlap needed to fold", "100")
   expect loose.count(css(".lead")) < strict.count(css(".lead"))
   expect all_rows(loose) == all_rows(strict)
+}
+
+test "at every setting of the slider, the leads and what's under each are the plain model's" {
+  set_time_limit(2m)
+  background = active_genes()
+  tests = plain_tests(background, background.filter(rises_in_deep_drought))
+  tab = open_page()
+  expect leads_shown(tab) == plain_leads(tests, 70)
+  for percent in 40..=100 by 5 {
+    tab.type("Overlap needed to fold", "{percent}")
+    leads = plain_leads(tests, percent)
+    expect tab.texts(css(".likeness b")) == ["{percent}%"] and leads_shown(tab) == leads
+    expect tab.texts(css(".unfold"))
+      == leads.filter(lead => not lead.folded.is_empty()).map(lead => "+{lead.folded.size}")
+  }
+}
+
+test "a label that's alike to two leads is folded under the better one" {
+  background = active_genes()
+  tests = plain_tests(background, background.filter(rises_in_deep_drought))
+  name = "raffinose biosynthesis"
+  raffinose = tests.first_where(it => it.name == name) else panic("it's tested")
+  tab = open_page()
+  tab.type("Overlap needed to fold", "45")
+  leads = leads_shown(tab)
+  alike = leads.filter(lead => tests.any(it => it.name == lead.name and shares(it, raffinose, 45)))
+  expect alike.map(lead => lead.name) == ["osmotic adjustment", "sugar metabolism"]
+  expect leads.filter(lead => lead.folded.has(name)).map(lead => lead.name)
+    == ["osmotic adjustment"]
 }
 
 test "a chosen function is followed until another question is asked" {
