@@ -5,7 +5,8 @@ import ./invented/experiment { Seed, invent }
 import ./rules/gene { Gene }
 import ./rules/hierarchy { Label }
 
-pub data PlainGene { gene: Gene, levels: List<F64>, functions: Set<Text> }
+// `labels` are those that it was given, and `functions` are all that it belongs under.
+pub data PlainGene { gene: Gene, levels: List<F64>, labels: List<Text>, functions: Set<Text> }
 
 pub data PlainTest {
   name: Text,
@@ -24,9 +25,10 @@ pub fn active_genes(seed: Seed = 1) -> List<PlainGene> {
   active = (study.background + study.silent).filter(gene => gene.reads.sorted()[10] >= 10)
   active.map(gene => PlainGene {
     gene,
-    levels: gene.reads.map(
-      n => ((F64(n) + 1.0).log2() - (F64(gene.reads[0]) + 1.0).log2()).round_to(2)
-    ),
+    levels: gene.reads.map(n => {
+      ((F64(n) + 1.0).log2() - (F64(gene.reads[0]) + 1.0).log2()).round_to(2).clamp(-6.0, 6.0)
+    }),
+    labels: gene.labels.map(id => study.hierarchy.labels[id].name),
     functions: names_above(gene.labels, study.hierarchy.labels),
   })
 }
@@ -101,6 +103,15 @@ pub fn plain_leads(tests: [PlainTest], percent: Int) -> List<PlainLead> {
   }
 
   leads
+}
+
+pub fn plain_outcome(name: Str, leads: [PlainLead]) -> Text {
+  for lead in leads {
+    if lead.name == name { return "lead" }
+    if lead.folded.has(name) { return "folded under {lead.name}" }
+  }
+
+  "not significant"
 }
 
 pub fn shares(a: PlainTest, b: PlainTest, percent: Int) -> Bool {

@@ -49,10 +49,11 @@ pub fn leads_of(findings: [Finding], percent: Percent) -> List<Lead> {
   leads
 }
 
-// Says in words what became of a finding.
+// Says in words what became of a finding, given the leads that were made from its list.
 pub fn outcome_of(finding: Finding, leads: [Lead], hierarchy: Hierarchy) -> Text {
   if not finding.is_significant() { return "not significant" }
+  if leads.any(lead => lead.finding.function == finding.function) { return "lead" }
   lead = leads.first_where(it => it.folded.any(other => other.function == finding.function))
-    else return "lead"
+    else panic("a significant finding is missing from the leads")
   "folded under {hierarchy.name(lead.finding.function)}"
 }

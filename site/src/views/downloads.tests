@@ -1,7 +1,9 @@
 import csv
 import test_tabs { BrowserTab }
 import ../page_helpers { open_page }
-import ../plain_model { active_genes, plain_tests, rises_in_deep_drought }
+import ../plain_model {
+  active_genes, plain_leads, plain_outcome, plain_tests, rises_in_deep_drought,
+}
 
 with test_tabs
 
@@ -11,7 +13,7 @@ fn downloaded_rows(tab: BrowserTab) -> List<List<Text>> {
 
 fn number(cell: Str) -> F64 { cell.to_float() else panic("{cell} isn't a number") }
 
-test "the genes' file has each selected gene, with its place and its levels" {
+test "the genes' file has each selected gene, with its place, its labels and its levels" {
   selected = active_genes().filter(rises_in_deep_drought)
   tab = open_page()
   tab.click("Download the genes")
@@ -20,23 +22,28 @@ test "the genes' file has each selected gene, with its place and its levels" {
   for at, it in selected {
     expect rows[at][..4]
       == [it.gene.code, it.gene.name(), "{it.gene.chromosome + 1}", "{it.gene.kilobase}"]
+    expect rows[at][4] == it.labels.join("; ")
     expect rows[at][5..].map(cell => number(cell)) == it.levels
   }
 }
 
-test "the tests' file has every function that was tested, with the plain model's p and q" {
+test "the tests' file has every function that was tested, with the plain model's p, q and outcome" {
+  percent = each(45, 70)
   background = active_genes()
   selected = background.filter(rises_in_deep_drought)
   tests = plain_tests(background, selected)
+  leads = plain_leads(tests, percent)
   tab = open_page()
+  tab.type("Overlap needed to fold", "{percent}")
   tab.click("Download the tests")
   rows = downloaded_rows(tab)
-  expect rows.size == tests.size
+  expect tab.downloads()[0].name == "drought-1-tests.csv" and rows.size == tests.size
   for plain in tests {
     row = rows.first_where(it => it[0] == plain.name) else panic("{plain.name} is missing")
     expect row[1..5] == ["{plain.hits}", "{plain.members}", "{selected.size}", "{background.size}"]
     expect number(row[5]).is_near(-plain.p.log10(), 0.00051)
     expect number(row[6]).is_near(-plain.q.log10(), 0.00051)
     expect (row[7] == "not significant") == (plain.q >= 0.05)
+    expect row[7] == plain_outcome(plain.name, leads)
   }
 }
