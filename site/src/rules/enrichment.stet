@@ -17,6 +17,19 @@ pub data Finding {
 
 pub fn Finding.is_significant(self) -> Bool { @q >= five_percent }
 
+// The smaller p is better. A tie goes to the function with fewer genes, and then to the later one.
+pub spec fn outranks(a: Finding, b: Finding) -> Bool {
+  if a.p != b.p { return a.p > b.p }
+  if a.draw.members != b.draw.members { return a.draw.members < b.draw.members }
+  a.function > b.function
+}
+
+pub spec fn is_ranked(findings: [Finding]) -> Bool {
+  every later in 0..findings.size {
+    every earlier in 0..later { outranks(findings[earlier], findings[later]) }
+  }
+}
+
 // How many times as common the function is in the selection as in the background.
 pub fn Finding.enrichment(self) -> F64 {
   if @hits.size == 0 { 0.0 } else { F64(@hits.size) / @draw.expected_hits() }
@@ -46,6 +59,12 @@ pub fn rank_functions(study: Study, selected: Set<Size>) -> List<Finding> {
   }
 
   claim result.map(finding => finding.q) == corrected(result.map(finding => finding.p))
+
+  // The correction is over exactly as many tests as there are functions of a size to be tested.
+  claim result.all_distinct(finding => finding.function)
+  claim result.size == study.members.count(genes => 5 <= genes.size <= 400)
+
+  claim is_ranked(result)
 
   var findings = study.tested_functions().map(function => test_function(study, selected, function))
 

@@ -28,6 +28,11 @@ test "selecting nothing or everything finds nothing, though every function is te
   expect findings.size == 5 and findings.all(finding => finding.p == 0 and finding.q == 0)
 }
 
+test "functions that tie are ranked with the fewest genes first, and then the latest" {
+  expect summary([]).map(line => line.cut(' ').0)
+    == ["proline", "drought", "growth", "salt", "stress"]
+}
+
 test "a function that passes alone can fail once it's corrected" {
   // Three genes of three are in growth 35 times in 1,140.
   best = rank_functions(fixtures.small_study(), Set.of([8, 9, 10]))[0]

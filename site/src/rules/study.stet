@@ -65,6 +65,10 @@ pub fn Study.tested_functions(self) -> List<Size> {
   claim every function in result { function < @members.size }
   claim every function, genes in @members { result.has(function) == (5 <= genes.size <= 400) }
 
+  // A function that was listed twice would count twice in the correction.
+  claim result.all_distinct(function => function)
+  claim result.size == @members.count(genes => 5 <= genes.size <= 400)
+
   ids_below(@members.size)
     .filter(function => least_members <= @members[function].size <= most_members)
 }
