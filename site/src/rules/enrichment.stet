@@ -51,7 +51,7 @@ spec fn is_counted_right(finding: Finding, study: Study, selected: Set<Size>) ->
 
 // Returns a finding for each tested function, rarest first, even for those with no hits.
 pub fn rank_functions(study: Study, selected: Set<Size>) -> List<Finding> {
-  require selected.size <= study.background.size
+  require study.has_genes(selected)
   claim is_permutation(result.map(finding => finding.function), study.tested_functions())
   claim every finding in result { is_counted_right(finding, study, selected) }
   claim every later in 0..result.size {
@@ -82,6 +82,7 @@ pub fn rank_functions(study: Study, selected: Set<Size>) -> List<Finding> {
 }
 
 fn test_function(study: Study, selected: Set<Size>, function: Size) -> Finding {
+  require function < study.members.size and study.has_genes(selected)
   claim result.function == function and is_counted_right(result, study, selected)
 
   Tally { draw, hits, .. } = tally_of(study, selected, function)

@@ -4,3 +4,27 @@ pub fn ids_below(count: Size) -> List<Size> {
 
   List.filled_by(count, id => id)
 }
+
+// Ids that don't repeat can be counted by asking about each possible id in turn.
+pub proof fn list_is_counted_by_id(ids: [Size], count: Size) {
+  require ids.all_distinct(id => id), every id in ids { id < count }
+  claim ids.size == range_list(0, count).count(id => ids.has(id))
+
+  spec found = range_list(0, count).filter(id => ids.has(id))
+  filter_is(range_list(0, count), id => ids.has(id))
+  prove found.all_distinct(id => id)
+  prove every id in ids { range_list(0, count)[id] == id }
+  prove every id in ids { found.has(id) }
+  pigeonhole(ids, id => Int(id), found)
+  pigeonhole(found, id => Size(id), ids)
+}
+
+pub proof fn set_is_counted_by_id(ids: Set<Size>, count: Size) {
+  require every id in ids { id < count }
+  claim ids.size == range_list(0, count).count(id => ids.has(id))
+
+  prove every at in 0..ids.size { ids.position(ids.keys()[at]) == at }
+
+  list_is_counted_by_id(ids.keys(), count)
+  count_same(range_list(0, count), id => ids.has(id), id => ids.keys().has(id))
+}

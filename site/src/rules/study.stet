@@ -73,4 +73,7 @@ pub fn Study.tested_functions(self) -> List<Size> {
     .filter(function => least_members <= @members[function].size <= most_members)
 }
 
+// Whether each of these ids is that of a gene in the background.
+pub fn Study.has_genes(self, ids: Set<Size>) -> Bool { ids.all(id => id < @background.size) }
+
 pub fn Study.gene_count(self) -> Int { @background.size + @silent.size }
