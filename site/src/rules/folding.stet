@@ -1,7 +1,8 @@
 // Folds together the findings that describe nearly the same selected genes. It's done after the
 // correction, and only arranges the findings, so it can't change a q.
-import ./enrichment { Finding }
+import ./enrichment { Finding, is_ranked, outranks, rank_functions }
 import ./hierarchy { Hierarchy }
+import ./study { Study }
 
 pub type Percent = Int where 1 <= it <= 100
 
@@ -10,8 +11,22 @@ pub data Lead { finding: Finding, folded: List<Finding> }
 
 // Whether the genes that two findings share are at least `percent` of those that either has.
 pub fn are_alike(a: Finding, b: Finding, percent: Percent) -> Bool {
+  claim result == (100 * a.hits.intersection(b.hits).size >= percent * a.hits.union(b.hits).size)
+
   shared = a.hits.count(id => b.hits.has(id))
   100 * shared >= percent * (a.hits.size + b.hits.size - shared)
+}
+
+// How many rows a function has, whether as a lead or folded under one.
+pub spec fn times_shown(leads: [Lead], function: Size) -> Int {
+  leads.sum(
+    lead => Int(lead.finding.function == function)
+      + lead.folded.count(it => it.function == function)
+  )
+}
+
+spec fn times_significant(findings: [Finding], function: Size) -> Int {
+  findings.count(it => it.function == function and it.is_significant())
 }
 
 // Takes findings in their ranked order, and returns the leads among the significant ones.
@@ -25,7 +40,7 @@ pub fn leads_of(findings: [Finding], percent: Percent) -> List<Lead> {
   claim every lead in result { findings.has(lead.finding) and lead.finding.is_significant() }
   claim every lead in result {
     every other in lead.folded {
-      findings.has(other) and are_alike(lead.finding, other, percent)
+      findings.has(other) and other.is_significant() and are_alike(lead.finding, other, percent)
     }
   }
 
@@ -35,8 +50,53 @@ pub fn leads_of(findings: [Finding], percent: Percent) -> List<Lead> {
     }
   }
 
+  // Each significant finding gets one row, and no other gets any.
+  claim every function: Size {
+    times_shown(result, function) == times_significant(findings, function)
+  }
+
+  // A label goes under the best lead that it's alike to.
+  claim every at, lead in result {
+    every other in lead.folded {
+      every better in 0..at { not are_alike(result[better].finding, other, percent) }
+    }
+  }
+
+  // The leads are in ranked order, and each is ahead of its folded labels, which are too.
+  claim if is_ranked(findings) { is_ranked(result.map(lead => lead.finding)) }
+  claim if is_ranked(findings) {
+    every lead in result {
+      is_ranked(lead.folded) and every other in lead.folded { outranks(lead.finding, other) }
+    }
+  }
+
   var leads = List<Lead>()
-  for finding in findings {
+  for done, finding in findings {
+    invariant every function: Size {
+      times_shown(leads, function) == times_significant(findings[..done], function)
+    }
+
+    invariant if is_ranked(findings) {
+      every lead in leads {
+        every next in done..findings.size {
+          outranks(lead.finding, findings[next])
+            and every other in lead.folded { outranks(other, findings[next]) }
+        }
+      }
+    }
+
+    invariant if is_ranked(findings) {
+      every later in 0..leads.size {
+        every earlier in 0..later { outranks(leads[earlier].finding, leads[later].finding) }
+      }
+    }
+
+    invariant if is_ranked(findings) {
+      every lead in leads {
+        is_ranked(lead.folded) and every other in lead.folded { outranks(lead.finding, other) }
+      }
+    }
+
     if not finding.is_significant() { continue }
 
     // Only a lead is compared, so a chain of small differences can't join unrelated labels.
@@ -47,6 +107,23 @@ pub fn leads_of(findings: [Finding], percent: Percent) -> List<Lead> {
   }
 
   leads
+}
+
+// However the slider is set, no function is shown twice, which would look like more evidence.
+pub proof fn no_function_is_shown_twice(study: Study, selected: Set<Size>, percent: Percent) {
+  require study.has_genes(selected)
+  claim every function: Size {
+    times_shown(leads_of(rank_functions(study, selected), percent), function) <= 1
+  }
+
+  significant_at_most_once(rank_functions(study, selected))
+}
+
+proof fn significant_at_most_once(findings: [Finding]) {
+  require findings.all_distinct(finding => finding.function)
+  claim every function: Size { times_significant(findings, function) <= 1 }
+
+  if findings.size > 0 { significant_at_most_once(findings[..findings.size - 1]) }
 }
 
 // Says in words what became of a finding, given the leads that were made from its list.
