@@ -34,6 +34,11 @@ pub fn corrected(ranked: [Rarity]) -> List<Rarity> {
   // Correcting never makes a result look more significant than it did.
   claim every at, q in result { q <= ranked[at] }
 
+  // A result is never left out as chance while a weaker one is called significant.
+  claim every later in 0..result.size {
+    every earlier in 0..later { result[earlier] >= result[later] }
+  }
+
   var qs: List<Rarity> = List.filled(ranked.size, 0)
   var best: Rarity = 0
   for at in reverse 0..ranked.size {

@@ -15,7 +15,12 @@ pub data Finding {
   q: Rarity = 0,
 }
 
-pub fn Finding.is_significant(self) -> Bool { @q >= five_percent }
+pub fn Finding.is_significant(self) -> Bool {
+  // -log10(0.05) is 1.301029995…
+  claim result == (@q > 1_301_029)
+
+  @q >= five_percent
+}
 
 // The smaller p is better. A tie goes to the function with fewer genes, and then to the later one.
 pub spec fn outranks(a: Finding, b: Finding) -> Bool {
@@ -43,6 +48,7 @@ spec fn is_counted_right(finding: Finding, study: Study, selected: Set<Size>) ->
   }
 
   has_right_hits
+    and finding.draw.fewest_hits() <= finding.hits.size <= finding.draw.most_hits()
     and finding.draw.background == study.background.size
     and finding.draw.members == members.size
     and finding.draw.selected == selected.size
@@ -65,6 +71,7 @@ pub fn rank_functions(study: Study, selected: Set<Size>) -> List<Finding> {
   claim result.size == study.members.count(genes => 5 <= genes.size <= 400)
 
   claim is_ranked(result)
+  claim every finding in result { finding.q <= finding.p }
 
   var findings = study.tested_functions().map(function => test_function(study, selected, function))
 
@@ -79,6 +86,19 @@ pub fn rank_functions(study: Study, selected: Set<Size>) -> List<Finding> {
   prove identical(ranked.map(it => it.function), findings.map(it => it.function))
   prove identical(ranked.map(it => it.p), findings.map(it => it.p))
   ranked
+}
+
+// The researcher is never sent after a function that has none of her genes, or that every gene has.
+// Nor does anything stand out when every gene is selected.
+pub proof fn nothing_is_significant_without_evidence(study: Study, selected: Set<Size>) {
+  require study.has_genes(selected)
+  claim every finding in rank_functions(study, selected) {
+    if finding.is_significant() {
+      finding.hits.size > 0
+        and selected.size < study.background.size
+        and finding.draw.members < study.background.size
+    }
+  }
 }
 
 fn test_function(study: Study, selected: Set<Size>, function: Size) -> Finding {

@@ -19,6 +19,9 @@ pub fn Draw.chance_of(self, hits: Int) -> F64 {
 
 // The rarity of this many hits or more.
 pub fn Draw.rarity_of_at_least(self, hits: Int) -> Rarity {
+  // It's no surprise to get as many hits as every selection must.
+  claim if hits <= 0 or hits <= @selected - (@background - @members) { result == 0 }
+
   if hits <= @fewest_hits() { return 0 }
   if hits > @most_hits() { return max_rarity }
 
