@@ -17,3 +17,12 @@ test "five percent is where it says" {
   expect F64(10.0).pow(-decades(five_percent)) < 0.05
   expect F64(10.0).pow(-decades(five_percent - 1)) > 0.05
 }
+
+test "any probability is written to within half of its last digit" (rarity: Rarity) {
+  (written, power) = chance_text(rarity).cut('e')
+  digits = written.to_float() else panic("{written} isn't a number")
+  exponent = (power else "0").to_float() else panic("the exponent isn't a number")
+  exact = F64(10.0).pow(-decades(rarity) - exponent)
+  last_digit = F64(10.0).pow((digits * 1.001).log10().floor() - 1.0)
+  expect (digits - exact).abs() <= 0.501 * last_digit
+}

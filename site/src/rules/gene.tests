@@ -10,3 +10,12 @@ test "a curve is the log2 change since day 0, and stops at 64-fold" {
   gene = gene_with([99, 199, 399, 49, 24, 149, 99, 6399, 4_000_000_000, 0, 100, 98])
   expect gene.curve() == [0, 100, 200, -100, -200, 58, 0, 600, 600, -600, 1, -1]
 }
+
+test "a level is the nearest hundredth of a doubling, from day 0" (before: u32, after: u32) {
+  curve = gene_with([before] + List.filled(11, after)).curve()
+  change = (F64(after) + 1.0) / (F64(before) + 1.0)
+  level = curve[11]
+  expect curve == [0] + List.filled(11, level)
+  expect level == 600 or change <= ((F64(level) + 0.500001) / 100.0).exp2()
+  expect level == -600 or change >= ((F64(level) - 0.500001) / 100.0).exp2()
+}

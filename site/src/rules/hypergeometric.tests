@@ -1,3 +1,5 @@
+import ./chance { five_percent }
+
 type Few = Int where 0 <= it <= 10
 
 // These were worked out apart from this code, with exact whole numbers. Each is the background,
@@ -12,6 +14,13 @@ const exact_answers: List<(Size, Size, Size, Int, Int)> = [
   (4500, 900, 2000, 430, 1_867_744),
   (4500, 400, 400, 400, 584_538_506),
   (4500, 4000, 4400, 3950, 21_968_007),
+  (4625, 5, 1, 1, 2_966_141),
+  (4625, 5, 4624, 5, 469),
+  (4625, 400, 1, 1, 1_063_051),
+  (4625, 400, 4624, 400, 39_285),
+  (4625, 400, 4500, 398, 3_042_732),
+  (4625, 5, 5, 5, 16_245_438),
+  (20, 1, 1, 1, 1_301_029),
 ]
 
 test "it agrees with exact arithmetic at full size, even below the least float" {
@@ -43,4 +52,33 @@ test "it agrees with trying every possible selection" (a: Few, b: Few, backgroun
   }
 
   expect draw.expected_hits().is_near(F64(outcomes.sum()) / F64(outcomes.size), 1e-9)
+}
+
+type Members = Int where 5 <= it <= 400
+type Selected = Int where 0 <= it <= 4625
+
+test "at full size, more hits are rarer, and no more than chance gives are never significant" (
+  members: Members,
+  selected: Selected,
+) {
+  draw = Draw { background: 4625, members, selected }
+  var before = 0
+  for hits in draw.fewest_hits()..=draw.most_hits() {
+    rarity = draw.rarity_of_at_least(hits)
+    expect before <= rarity < max_rarity
+    expect F64(hits) > draw.expected_hits() or rarity < five_percent
+    before = rarity
+  }
+}
+
+// The same overlap is as unlikely whichever of the two groups is thought of as the one that's
+// drawn.
+test "at full size, the function and the selection can change places" (
+  members: Members,
+  selected: Selected,
+  hits: Members,
+) {
+  draw = Draw { background: 4625, members, selected }
+  swapped = Draw { background: 4625, members: selected, selected: members }
+  expect (draw.rarity_of_at_least(hits) - swapped.rarity_of_at_least(hits)).abs() <= 1
 }
