@@ -15,6 +15,9 @@ pub fn peak_of(curve: Curve) -> Sample {
 // Marked genes come first. Then rising ones come before falling ones, and early before late.
 pub fn heat_order(curves: [Curve], selected: [Size], marked: Set<Size>) -> List<Size> {
   claim is_permutation(result, selected)
+  claim every later in 0..result.size {
+    every earlier in 0..later { marked.has(result[earlier]) or not marked.has(result[later]) }
+  }
 
   keyed = selected.map(id => (not marked.has(id), shape_of(curves[id]), id))
   keyed.sorted().map(it => it.2)

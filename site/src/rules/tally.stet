@@ -33,6 +33,19 @@ pub fn tally_of(study: Study, selected: Set<Size>, function: Size) -> Tally {
   Tally { function, draw, hits }
 }
 
+// Returns the genes that belong under a function and aren't selected, once each.
+pub fn missed_genes(study: Study, selected: Set<Size>, function: Size) -> List<Size> {
+  require function < study.members.size
+  claim every id in result { id < study.background.size }
+  claim every id, gene in study.background {
+    result.has(id) == (not selected.has(id) and study.hierarchy.covers(function, gene.labels))
+  }
+
+  claim result.all_distinct(id => id)
+
+  study.members[function].filter(id => not selected.has(id))
+}
+
 proof fn overlap_is_possible(a: [Size], b: Set<Size>, both: Set<Size>, count: Size) {
   require a.all_distinct(id => id), every id in a { id < count }, every id in b { id < count }
   require every id: Size { both.has(id) == (a.has(id) and b.has(id)) }

@@ -10,3 +10,9 @@ test "so does a function with no active genes" {
   tally = tally_of(Study(fixtures.small_hierarchy(), []), Set(), fixtures.pollen)
   expect tally.hits.size == 0 and tally.draw.expected_hits() == 0.0
 }
+
+test "the missed genes are the function's active ones that aren't selected" {
+  study = fixtures.small_study()
+  expect missed_genes(study, Set.of([0, 2, 15]), fixtures.proline) == [1, 3, 4]
+  expect missed_genes(study, Set.of([0, 2, 15]), fixtures.pollen) == []
+}

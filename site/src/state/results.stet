@@ -1,7 +1,7 @@
 // What the test finds in the selection, and the function that's being followed.
 import ../rules/enrichment { rank_functions }
 import ../rules/folding { Percent, leads_of }
-import ../rules/tally { Tally, tally_of }
+import ../rules/tally { Tally, missed_genes, tally_of }
 import ./query
 
 pub var likeness: Percent = 70
@@ -26,9 +26,8 @@ pub live followed: Tally? = @subject.map(function => tally_of(query.study, @sele
 pub live marked: Set<Size> = @followed?.hits else Set()
 
 // These belong under it too, but aren't selected. There are none unless they've been asked for.
-pub live missed: List<Size> = match @followed {
-  some(tally) if @shows_missed =>
-    query.study.members[tally.function].filter(id => not tally.hits.has(id))
+pub live missed: List<Size> = match @subject {
+  some(function) if @shows_missed => missed_genes(query.study, @selection, function)
   else => []
 }
 

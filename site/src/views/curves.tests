@@ -1,6 +1,6 @@
 import test_tabs { BrowserTab, TestColor, css, wait }
 import ../page_helpers { chart_pixel, drag, ink_near, open_page }
-import ../plain_model { active_genes, meets }
+import ../plain_model { PlainGene, active_genes, meets }
 
 with test_tabs
 
@@ -23,6 +23,75 @@ test "the followed function's genes are purple, and those that are missed are dr
   tab.click(css("#lead-card input"))
   missed = ink_near(tab, 6, 0.0)
   expect missed.a > 50 and missed.r > missed.g
+}
+
+fn level_at(gene: PlainGene, time: F64) -> F64 {
+  before = time.floor().to_int_clamped(0, 10)
+  gene.levels[before] + (gene.levels[before + 1] - gene.levels[before]) * (time - F64(before))
+}
+
+// Returns a time, halfway between two samples, when a curve isn't steep and has no other near it.
+fn clear_time(gene: PlainGene, drawn: [PlainGene]) -> F64? {
+  for sample in 1..11 {
+    time = F64(sample) + 0.5
+    is_gentle = (gene.levels[sample + 1] - gene.levels[sample]).abs() < 1.0
+    is_clear = drawn.all(other => {
+      other.gene.code == gene.gene.code
+        or (level_at(other, time) - level_at(gene, time)).abs() > 0.3
+    })
+
+    if is_gentle and is_clear { return time }
+  }
+
+  none
+}
+
+// Says how a curve is drawn, from six pixels along it, which is more than a dash and its gap.
+fn stroke_of(tab: BrowserTab, canvas: Str, gene: PlainGene, time: F64) -> Text {
+  (x, y) = chart_pixel(tab, time, level_at(gene, time))
+  inks = List.filled_by(6, step => {
+    column =
+      List.filled_by(5, row => tab.color_at(css(canvas), x + F64(step - 3), y + F64(row - 2)))
+    column.max_by(color => color.a) else panic("there are five")
+  })
+
+  strongest = inks.max_by(color => color.a) else panic("there are six")
+  if strongest.a == 0 { return "nothing" }
+  pattern = if inks.any(color => color.a == 0) { "dashed" } else { "solid" }
+  lean = Int(strongest.r) - Int(strongest.g)
+  "{pattern} {if lean > 50 { "purple" } else if lean < -50 { "green" } else { "gray" }}"
+}
+
+test "hits are solid purple, missed genes dashed purple, and other selected genes solid green" {
+  set_time_limit(2m)
+  genes = active_genes()
+  name = "hydrogen peroxide removal"
+  drawn = genes.filter(it => it.levels[6] >= 5.1 or it.functions.has(name))
+  tab = open_page("/?experiment=1&boxes=6.6.510.600.through&function={name}")
+  tab.click(css("#lead-card input"))
+  for (is_selected, is_member, stroke) in [
+    (true, true, "solid purple"),
+    (true, false, "solid green"),
+    (false, true, "dashed purple"),
+    (false, false, "nothing"),
+  ] {
+    group =
+      genes.filter(it => (it.levels[6] >= 5.1, it.functions.has(name)) == (is_selected, is_member))
+    clear = group.filter_map(gene => (gene, try clear_time(gene, drawn))).first_items(4)
+    expect not clear.is_empty()
+    for (gene, time) in clear {
+      expect stroke_of(tab, "#selected-curves", gene, time) == stroke
+    }
+  }
+}
+
+test "a gene that isn't selected has a gray curve" {
+  genes = active_genes()
+  early = genes.first_where(it => it.gene.name() == "SLAC18") else panic("it's active")
+  time = clear_time(early, genes) else panic("it rises ahead of the rest")
+  tab = open_page()
+  expect stroke_of(tab, "#all-curves", early, time) == "solid gray"
+  expect stroke_of(tab, "#selected-curves", early, time) == "nothing"
 }
 
 fn colors_down_day_12(tab: BrowserTab, canvas: Str) -> List<TestColor> {
