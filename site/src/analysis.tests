@@ -1,0 +1,156 @@
+// Changes the selection in each way that the page offers, and compares the results with the plain
+// model. This is what checks that each rule is given the last one's answer, and never a stale one.
+import test_tabs { BrowserTab, css }
+import ./invented/experiment { Seed }
+import ./page_helpers { follow, leads_shown, open_page, purple_bars, selected_count, start_drag }
+import ./plain_model {
+  PlainGene, PlainLead, PlainTest, active_genes, is_shown_as, meets, plain_leads, plain_tests,
+}
+
+with test_tabs
+
+data PlainBox { first: Size, last: Size, low: F64, high: F64, stays_inside: Bool = false }
+data Analysis { selected: Size, tests: List<PlainTest>, leads: List<PlainLead> }
+
+fn box(first: Size, last: Size, low: F64, high: F64) -> PlainBox {
+  PlainBox { first, last, low, high }
+}
+
+fn passes(gene: PlainGene, through: PlainBox) -> Bool {
+  levels = gene.levels[through.first..through.last + 1]
+  if through.stays_inside {
+    return levels.all(level => through.low <= level <= through.high)
+  }
+
+  meets(levels, through.low, through.high)
+}
+
+fn analyze(seed: Seed, boxes: [PlainBox], percent: Int) -> Analysis {
+  background = active_genes(seed: seed)
+  selected = background.filter(gene => boxes.all(it => passes(gene, it)))
+  tests = plain_tests(background, selected)
+  Analysis { selected: selected.size, tests, leads: plain_leads(tests, percent) }
+}
+
+fn Analysis.test_of(self, name: Str) -> PlainTest {
+  @tests.first_where(it => it.name == name) else panic("{name} isn't tested")
+}
+
+// This only looks, so it can be used in the middle of a drag.
+fn check_charts(tab: BrowserTab, plain: Analysis) {
+  expect selected_count(tab) == plain.selected.with_commas()
+  expect tab.attribute(css("#heat-map canvas"), "aria-label")
+    == "A heat map of {plain.selected.with_noun("gene")}"
+  significant = plain.tests.count(it => it.q < 0.05)
+  folding = if significant == plain.leads.size {
+    ""
+  } else {
+    ", folded into {plain.leads.size.with_noun("lead")}"
+  }
+
+  expect tab.texts(css("#test-summary"))
+    == ["{significant} of {plain.tests.size} tested have q < 0.05{folding}"]
+
+  leads = plain.leads.map(lead => plain.test_of(lead.name))
+  expect tab.texts(css(".lead > .finding .name")) == leads.map(it => it.name)
+  expect tab.texts(css(".lead > .finding .hits")) == leads.map(it => "{it.hits} of {it.members}")
+  for at, q in tab.texts(css(".lead > .finding .q")) { expect is_shown_as(leads[at].q, q) }
+}
+
+fn check_followed(tab: BrowserTab, plain: Analysis, name: Str) {
+  followed = plain.test_of(name)
+  expect tab.texts(css("#lead-card h2")) == [name]
+    and purple_bars(tab).values().sum() == followed.hits
+  expect tab.texts(css("#evidence b")) == ["{followed.hits} of {plain.selected.with_commas()}"]
+  expect tab.texts(css("#verdict .badge"))
+    == [if followed.q < 0.05 { "Significant" } else { "Could be chance" }]
+  expect tab.count(css("#verdict .success")) == Int(followed.q < 0.05)
+  [_, _, p, _, _, _, q, _, tests, _] = tab.texts(css("#verdict"))[0]
+      .replace(",", "")
+      .words()
+      .list()
+      .last_items(10)
+    else panic("the verdict is too short")
+  expect is_shown_as(followed.p, p) and is_shown_as(followed.q, q) and tests == "{plain.tests.size}"
+}
+
+fn check_page(tab: BrowserTab, plain: Analysis, followed: Str) {
+  check_charts(tab, plain)
+  check_followed(tab, plain, followed)
+  expect leads_shown(tab) == plain.leads
+  expect tab.texts(css("#gene-count")) == [plain.selected.with_noun("gene")]
+}
+
+const deep_drought: List<PlainBox> = [box(4, 6, 2.5, 5.6), box(10, 11, -0.7, 0.7)]
+
+const starting_points: List<(Text, List<PlainBox>)> = [
+  ("Early alarm", [box(1, 2, 1.5, 4.0)]),
+  ("Shuts down", [box(5, 7, -5.4, -2.8)]),
+  ("Pauses, then overshoots", [box(2, 3, -3.3, -1.2), box(9, 10, 0.9, 2.8)]),
+  ("Bursts on rewatering", [box(5, 6, -0.9, 0.6), box(7, 8, 1.9, 5.2)]),
+  ("Stays up afterward", [box(5, 6, 1.2, 3.8), box(10, 11, 1.4, 3.8)]),
+  ("Rises in deep drought", deep_drought),
+]
+
+test "every starting point gives the plain model's leads, and follows the best" {
+  set_time_limit(2m)
+  seed = each(1, 9999)
+  tab = open_page("/?experiment={seed}&boxes=")
+  for (label, boxes) in starting_points {
+    tab.click(label)
+    plain = analyze(seed, boxes, 70)
+    check_page(tab, plain, plain.leads[0].name)
+  }
+}
+
+test "the results keep up with a drag before it ends, and go back if it's abandoned" {
+  set_time_limit(2m)
+  tab = open_page()
+  start_drag(tab, (8.0, 2.0), (8.0, 5.0))
+  during = analyze(1, deep_drought + [box(8, 8, 2.0, 5.0)], 70)
+  check_charts(tab, during)
+  check_followed(tab, during, during.leads[0].name)
+
+  tab.press("escape")
+  tab.pointer_up()
+  before = analyze(1, deep_drought, 70)
+  expect during.selected < before.selected
+  check_page(tab, before, before.leads[0].name)
+}
+
+test "the results stay right through a session that mixes every kind of change" {
+  set_time_limit(2m)
+  name = "starch breakdown"
+  tab = open_page()
+  follow(tab, name)
+  tab.type("Overlap needed to fold", "50")
+  check_page(tab, analyze(1, deep_drought, 50), name)
+
+  tab.type("How a curve meets box 1", "stays inside")
+  strict = [PlainBox { ..deep_drought[0], stays_inside: true }, deep_drought[1]]
+  check_page(tab, analyze(1, strict, 50), name)
+
+  tab.click("Next experiment")
+  check_page(tab, analyze(2, strict, 50), name)
+
+  tab.click("Remove box 2")
+  tab.type("Overlap needed to fold", "95")
+  check_page(tab, analyze(2, strict[..1], 95), name)
+
+  for _ in 0..2 { tab.click("Undo") }
+  check_page(tab, analyze(1, strict, 95), name)
+
+  tab.press("ctrl+shift+z")
+  tab.click("Back to best lead")
+  last = analyze(2, strict, 95)
+  check_page(tab, last, last.leads[0].name)
+}
+
+test "a function that would pass by its p alone is called chance once it's corrected" {
+  plain = analyze(1, [box(1, 2, 1.5, 4.0)], 70)
+  lucky = plain.tests.first_where(it => it.p < 0.05 and it.q >= 0.05) else panic("there's one")
+  tab = open_page()
+  tab.click("Early alarm")
+  follow(tab, lucky.name)
+  check_page(tab, plain, lucky.name)
+}
