@@ -1,6 +1,8 @@
 import test_tabs { css, role }
 import ../page_helpers { boxes_shown, drag, open_page }
-import ../plain_model { active_genes, is_shown_as, plain_tests, rises_in_deep_drought }
+import ../plain_model {
+  active_genes, is_shown_as, plain_leads, plain_outcome, plain_tests, rises_in_deep_drought,
+}
 
 with test_tabs
 
@@ -26,6 +28,38 @@ test "the list of tests has the leads, the folded labels and the failures alike"
 
   tab.click(css("tbody button"))
   expect tab.texts(css("#lead-card h2")) == ["circadian rhythm"]
+}
+
+test "the list of tests starts with the best, and its outcomes follow the slider" {
+  background = active_genes()
+  tests = plain_tests(background, background.filter(rises_in_deep_drought))
+  tab = open_page()
+  tab.click(role(:tab, "Every test"))
+  for percent in [70, 45] {
+    tab.type("Overlap needed to fold", "{percent}")
+    leads = plain_leads(tests, percent)
+    cells = tab.texts(css("tbody td"))
+    for at, plain in tests[..10] {
+      expect cells[7 * at..7 * at + 2]
+        == ["{at + 1}", "{plain.name} {plain_outcome(plain.name, leads)}"]
+    }
+  }
+}
+
+test "every row of the hierarchy keeps up with the selection" {
+  background = active_genes(seed: 2)
+  tab = open_page()
+  tab.click(role(:tab, "Hierarchy"))
+  tab.click("Next experiment")
+  rows = tab.texts(role(:treeitem))
+  expect rows.size >= 9
+  for row in rows {
+    words = row.words().list()
+    name = words[..words.size - 4].join(" ")
+    members = background.filter(gene => gene.functions.has(name))
+    expect row
+      == "{name} {members.count(rises_in_deep_drought)} of {members.size.with_commas()} selected"
+  }
 }
 
 test "the hierarchy opens at the followed function, and counts a gene once at each level" {

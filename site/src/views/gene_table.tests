@@ -1,6 +1,6 @@
 import test_tabs { css }
 import ../page_helpers { drag, open_page }
-import ../plain_model { PlainGene, active_genes, rises_in_deep_drought }
+import ../plain_model { PlainGene, active_genes, meets, rises_in_deep_drought }
 
 with test_tabs
 
@@ -16,6 +16,34 @@ test "the table starts with the strongest gene, and says when it peaks" {
   expect tab.texts(css("#gene-count")) == ["{selected.size} genes"]
   expect tab.texts(css("tbody td")).filter(text => not text.is_empty())[..4]
     == [top.gene.name(), top.gene.code, "+5.9", "day 12"]
+}
+
+const times: List<Text> = [
+  "day 0", "day 2", "day 4", "day 6", "day 8", "day 10", "day 12",
+  "+1 h", "+6 h", "+1 d", "+2 d", "+4 d",
+]
+
+fn lowest(it: PlainGene) -> Int {
+  it.levels.map(level => (level * 100.0).round().to_int_clamped()).min() else 0
+}
+
+fn falling_row(it: PlainGene) -> List<Text> {
+  tenths = (5 - lowest(it)) / 10
+  sample = it.levels.find(F64(lowest(it)) / 100.0) else panic("it's one of them")
+  peak = "−{tenths / 10}.{tenths % 10}"
+  [it.gene.name(), it.gene.code, peak, times[sample], it.labels.join(", ")]
+}
+
+test "each row has its own gene's peak and labels, whether or not the table is narrowed" {
+  is_narrowed = each(false, true)
+  genes = active_genes().filter(it => {
+    meets(it.levels[5..8], -5.4, -2.8) and (not is_narrowed or it.functions.has("photosynthesis"))
+  })
+
+  tab = open_page()
+  tab.click("Shuts down")
+  if is_narrowed { tab.click("Only photosynthesis") }
+  expect tab.texts(css("tbody td"))[..50] == genes.sorted_by(lowest)[..10].flat_map(falling_row)
 }
 
 test "it can be narrowed to the followed function, and searched" {
@@ -41,6 +69,7 @@ test "a gene's name opens its card, from which its lookalikes can be selected" {
   tab = open_page()
   tab.click(gene.name())
   expect tab.texts(css("#gene-card .reads")) == gene.reads.map(reads => Int(reads).with_commas())
+  expect tab.texts(css("#gene-card .relatives button")) == top.labels
   expect tab.texts(css("#locus")) == [
     "{gene.code}, on chr {gene.chromosome + 1} at {(F64(gene.kilobase) / 1000.0).to_fixed(2)} Mb",
   ]

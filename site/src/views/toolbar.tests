@@ -19,6 +19,15 @@ test "the guide opens by its button or its key, and has this experiment's number
   expect tab.count(role(:dialog)) == 1
 }
 
+test "the guide states the rules that the page is using" {
+  tab = open_page()
+  tab.type("Overlap needed to fold", "55")
+  tab.click("How it works")
+  for words in ["with 5 to 400 active genes is tested", "over all 150 tests", "share 55% of"] {
+    expect tab.has_text(role(:dialog), words)
+  }
+}
+
 test "the two hidden responses that the guide promises can be found" {
   for boxes in [
     "5.6.-60.60.through_11.11.280.600.through", "5.6.-30.150.through_8.8.-500.-170.through",
