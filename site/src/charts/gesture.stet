@@ -17,10 +17,23 @@ pub table Handle | moves_first: Bool | moves_last: Bool | moves_low: Bool | move
 
 pub type Grip = new_box | whole(index: Size) | handle(index: Size, handle: Handle)
 
+spec fn Grip.holds(self, at: Int) -> Bool {
+  match self {
+    :new_box => false
+    :whole(index) | :handle(index, _) => index == at
+  }
+}
+
 pub data Drag { grip: Grip, from: Spot, to: Spot }
 
 // Returns the boxes as they'd be if the drag ended here.
 pub fn Drag.applied_to(self, boxes: [TimeBox]) -> List<TimeBox> {
+  // A drag changes only the box that's held, and never how a curve has to meet a box.
+  claim result.size == boxes.size + Int(@grip is :new_box)
+  claim every at, box in boxes {
+    result[at].fit == box.fit and (@grip.holds(at) or result[at] == box)
+  }
+
   samples =
     ((@to.x - @from.x) * F64(sample_count)).round().to_int_clamped(-last_sample, last_sample)
   levels = @to.nearest_level() - @from.nearest_level()
@@ -42,6 +55,14 @@ fn spanning(from: Spot, to: Spot) -> TimeBox {
 pub fn moved(box: TimeBox, samples: Int, levels: Int) -> TimeBox {
   claim result.last - result.first == box.last - box.first
   claim result.high - result.low == box.high - box.low
+  claim result.fit == box.fit
+  claim if box.first + samples >= 0 and box.last + samples <= last_sample {
+    result.first == box.first + samples
+  }
+
+  claim if box.low + levels >= -max_level and box.high + levels <= max_level {
+    result.low == box.low + levels
+  }
 
   across = samples.clamp(-box.first, last_sample - box.last)
   up = levels.clamp(-max_level - box.low, max_level - box.high)

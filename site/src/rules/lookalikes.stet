@@ -10,6 +10,9 @@ pub fn boxes_around(curve: Curve) -> List<TimeBox> {
   // The gene itself is always among those that are found.
   claim every box in result { box.admits(curve) }
 
+  // With no boxes, or with ones that a curve need only touch, unlike genes would be found too.
+  claim result.size == 4 and every box in result { box.fit == :inside }
+
   [around(curve, 1, 2), around(curve, 5, 6), around(curve, 7, 8), around(curve, 10, 11)]
 }
 
