@@ -1,6 +1,6 @@
 // Changes the selection in each way that the page offers, and compares the results with the plain
 // model. This is what checks that each rule is given the last one's answer, and never a stale one.
-import test_tabs { BrowserTab, css }
+import test_tabs { BrowserTab, TestColor, css, role, wait }
 import ./invented/experiment { Seed }
 import ./page_helpers { follow, leads_shown, open_page, purple_bars, selected_count, start_drag }
 import ./plain_model {
@@ -116,6 +116,61 @@ test "the results keep up with a drag before it ends, and go back if it's abando
   before = analyze(1, deep_drought, 70)
   expect during.selected < before.selected
   check_page(tab, before, before.leads[0].name)
+}
+
+// Samples the canvases down day 12, and reads the strip and the hierarchy.
+fn pictures(tab: BrowserTab) -> (List<TestColor>, List<Text>) {
+  colors = ["#selected-curves", "#heat-map canvas"].flat_map(canvas => {
+    frame = tab.bounding_box(css(canvas))
+    List.filled_by(20, step => {
+      tab.color_at(css(canvas), frame.width * 6.5 / 12.0, frame.height * (F64(step) + 0.5) / 20.0)
+    })
+  })
+
+  (colors, tab.texts(css("#stretch")) + tab.texts(role(:treeitem)).first_items(1))
+}
+
+test "every picture is already what it will be when the drag ends" {
+  tab = open_page()
+  tab.click(role(:tab, "Hierarchy"))
+
+  // With one function followed throughout, only the selection can cause a redrawing.
+  follow(tab, "response to stress")
+  before = pictures(tab)
+  start_drag(tab, (8.0, 2.0), (8.0, 5.0))
+  during = pictures(tab)
+  tab.pointer_up()
+  expect during == pictures(tab) and during.0 != before.0 and during.1 != before.1
+}
+
+test "after following another function, the pictures are those of a fresh page" {
+  // In two columns, a card of another height would resize the heat map, which repaints it anyway.
+  tab = open_page()
+  tab.resize(900, 1000)
+  before = pictures(tab)
+  follow(tab, "metabolism")
+  wait(1s)
+  after = pictures(tab)
+  fresh = open_page(tab.address())
+  fresh.resize(900, 1000)
+  expect after != before and after == pictures(fresh)
+}
+
+test "the genes that respond like one are those inside all four of its boxes" {
+  tab = open_page()
+  follow(tab, "starch breakdown")
+  tab.type("Find a gene or a function", "SGR15")
+  tab.press("enter")
+  tab.click("Select genes that respond like this")
+
+  // Its levels there are −0.06 and 0.62, 2.66 and 3.09, 3.54 and 3.63, and 3.92 and 3.72.
+  around = [
+    box(1, 2, -0.9, 1.5), box(5, 6, 1.8, 3.9), box(7, 8, 2.7, 4.5), box(10, 11, 2.9, 4.8),
+  ].map(it => PlainBox { ..it, stays_inside: true })
+  plain = analyze(1, around, 70)
+  check_charts(tab, plain)
+  expect plain.selected < analyze(1, around[..3], 70).selected
+  expect tab.count(css("#lead-card button", text: "Back to best lead")) == 0
 }
 
 test "the results stay right through a session that mixes every kind of change" {

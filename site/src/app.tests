@@ -1,5 +1,6 @@
 import test_tabs { css, open_tab }
 import ./invented/experiment { invent }
+import ./plain_model { active_genes }
 
 with test_tabs
 
@@ -11,6 +12,13 @@ test "a starting point selects the active genes that pass through its box" {
   expect tab.texts(css(".tally"))
     == ["{early} of {study.background.size.with_commas()} active genes"]
   expect tab.texts(css(".questions [aria-pressed=true]")) == ["Early alarm"]
+}
+
+test "the heading says how many genes were left out of the background" {
+  silent = 6000 - active_genes().size
+  expect open_tab("/").texts(css("#experiment")) == [
+    "Invented experiment 1: 6,000 genes, of which {silent.with_commas()} were silent and are left out",
+  ]
 }
 
 test "it fits a phone, a tablet and a small laptop" {

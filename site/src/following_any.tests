@@ -160,5 +160,7 @@ test "following a function changes no test, q, lead or download" {
   for name in ["response to water deprivation", "starch breakdown", "circadian rhythm"] {
     follow(tab, name)
     expect outcomes(tab) == before
+    tab.click(css("#lead-card input"))
+    expect outcomes(tab) == before
   }
 }

@@ -46,20 +46,37 @@ fn clear_time(gene: PlainGene, drawn: [PlainGene]) -> F64? {
   none
 }
 
-// Says how a curve is drawn, from six pixels along it, which is more than a dash and its gap.
-fn stroke_of(tab: BrowserTab, canvas: Str, gene: PlainGene, time: F64) -> Text {
+// Returns six pixels along a curve, which is more than a dash and its gap.
+fn inks_along(tab: BrowserTab, canvas: Str, gene: PlainGene, time: F64) -> List<TestColor> {
   (x, y) = chart_pixel(tab, time, level_at(gene, time))
-  inks = List.filled_by(6, step => {
+  List.filled_by(6, step => {
     column =
       List.filled_by(5, row => tab.color_at(css(canvas), x + F64(step - 3), y + F64(row - 2)))
     column.max_by(color => color.a) else panic("there are five")
   })
+}
 
+// A canvas stores a color times its opacity, so a pixel's is only known to a step of 255 / a.
+fn name_of(ink: TestColor) -> Text {
+  for (name, r, g, b) in [
+    ("purple", 176, 62, 200), ("green", 26, 158, 112), ("gray", 130, 138, 132),
+  ] {
+    if [Int(ink.r) - r, Int(ink.g) - g, Int(ink.b) - b].all(
+      gap => gap.abs() <= 1 + 255 / Int(ink.a)
+    ) {
+      return name
+    }
+  }
+
+  "{ink.r} {ink.g} {ink.b}"
+}
+
+fn stroke_of(tab: BrowserTab, canvas: Str, gene: PlainGene, time: F64) -> Text {
+  inks = inks_along(tab, canvas, gene, time)
   strongest = inks.max_by(color => color.a) else panic("there are six")
   if strongest.a == 0 { return "nothing" }
   pattern = if inks.any(color => color.a == 0) { "dashed" } else { "solid" }
-  lean = Int(strongest.r) - Int(strongest.g)
-  "{pattern} {if lean > 50 { "purple" } else if lean < -50 { "green" } else { "gray" }}"
+  "{pattern} {name_of(strongest)}"
 }
 
 test "hits are solid purple, missed genes dashed purple, and other selected genes solid green" {
@@ -83,6 +100,18 @@ test "hits are solid purple, missed genes dashed purple, and other selected gene
       expect stroke_of(tab, "#selected-curves", gene, time) == stroke
     }
   }
+}
+
+test "a hit isn't drawn again among the missed genes" {
+  genes = active_genes()
+  name = "hydrogen peroxide removal"
+  hit = genes.first_where(it => it.gene.name() == "APX14") else panic("it's active")
+  time = clear_time(hit, genes) else panic("it rises above the rest")
+  tab = open_page("/?experiment=1&boxes=6.6.510.600.through&function={name}")
+  before = inks_along(tab, "#selected-curves", hit, time)
+  tab.click(css("#lead-card input"))
+  expect stroke_of(tab, "#selected-curves", hit, time) == "solid purple"
+  expect inks_along(tab, "#selected-curves", hit, time) == before
 }
 
 test "a gene that isn't selected has a gray curve" {

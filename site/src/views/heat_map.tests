@@ -40,6 +40,21 @@ test "the map follows the boxes, and is wiped when they select nothing" {
   expect color_of_cell(tab, 6, 0.9).a == 0 and tab.is_visible("No genes are selected.")
 }
 
+test "with more genes than pixels, the bottom row is the mean of the last of them" {
+  genes = active_genes()
+  tab = open_page()
+  tab.click("Clear")
+  pixels = tab.bounding_box(css("#heat-map")).height.round().to_int_clamped()
+
+  // The map ends with the genes that are furthest down in the last sample, and the weakest last.
+  late = genes.filter(it => it.levels[..11].all(level => level.abs() < -it.levels[11]))
+  falls = late.map(it => (-100.0 * it.levels[11]).round().to_int_clamped()).sorted()
+  last = falls[..genes.size.ceil_div(pixels)]
+  color = color_of_cell(tab, 11, (F64(pixels) - 0.5) / F64(pixels))
+  expect color.b > color.r
+  expect F64(color.a).is_near(255.0 * F64(last.sum()) / F64(last.size) / 600.0, 1.0)
+}
+
 test "each row has the colors of the gene that pointing at it names" {
   selected = active_genes().filter(it => it.levels[6] >= 5.1)
   expect 5 <= selected.size <= 20

@@ -21,6 +21,8 @@ test "the card gives the best lead's counts, p and q, and plots them" {
   expect words[0] == "Significant" and words[9] == "{tests.size}"
   expect is_shown_as(best.p, words[3]) and is_shown_as(best.q, words[7])
 
+  expect tab.texts(css(".observed")) == ["{best.hits} found"]
+
   // Chance gives about 8.2, so the tallest bar is the one for 8.
   (bar, plot) =
     (tab.bounding_box(css("figure rect[height='1']")), tab.bounding_box(css("figure svg")))
