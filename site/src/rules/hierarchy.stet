@@ -45,6 +45,7 @@ pub fn leads_to(labels: [Label], narrow: Size, broad: Size) -> Bool {
   narrow == broad or labels[narrow].parents.any(parent => leads_to(labels, parent, broad))
 }
 
+// A path down to a label ends with a step from one of its parents, which is where the walk begins.
 proof fn included_through_a_parent(labels: [Label], broad: Int, narrow: Size) {
   require parents_come_first(labels), 0 <= broad, narrow < labels.size
   claim includes(labels, broad, narrow)

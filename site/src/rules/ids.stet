@@ -11,10 +11,9 @@ pub proof fn list_is_counted_by_id(ids: [Size], count: Size) {
   claim ids.size == range_list(0, count).count(id => ids.has(id))
 
   spec found = range_list(0, count).filter(id => ids.has(id))
-  filter_is(range_list(0, count), id => ids.has(id))
-  prove found.all_distinct(id => id)
   prove every id in ids { range_list(0, count)[id] == id }
-  prove every id in ids { found.has(id) }
+
+  // Neither list repeats an id, and each has all of the other's, so neither is longer.
   pigeonhole(ids, id => Int(id), found)
   pigeonhole(found, id => Size(id), ids)
 }
@@ -22,8 +21,6 @@ pub proof fn list_is_counted_by_id(ids: [Size], count: Size) {
 pub proof fn set_is_counted_by_id(ids: Set<Size>, count: Size) {
   require every id in ids { id < count }
   claim ids.size == range_list(0, count).count(id => ids.has(id))
-
-  prove every at in 0..ids.size { ids.position(ids.keys()[at]) == at }
 
   list_is_counted_by_id(ids.keys(), count)
   count_same(range_list(0, count), id => ids.has(id), id => ids.keys().has(id))

@@ -46,6 +46,7 @@ pub fn missed_genes(study: Study, selected: Set<Size>, function: Size) -> List<S
   study.members[function].filter(id => not selected.has(id))
 }
 
+// Two groups share no more than the smaller has, and at least as many as wouldn't fit side by side.
 proof fn overlap_is_possible(a: [Size], b: Set<Size>, both: Set<Size>, count: Size) {
   require a.all_distinct(id => id), every id in a { id < count }, every id in b { id < count }
   require every id: Size { both.has(id) == (a.has(id) and b.has(id)) }
