@@ -39,3 +39,12 @@ test "the heat map's top rows are the followed function's genes, and its last is
     expect gene.functions.has("osmotic adjustment") == is_marked
   }
 }
+
+test "a click on the heat map pins the gene that it names" {
+  tab = open_page()
+  tab.point_at(css("#heat-map"), 100.0, 10.75)
+  named = tab.texts(css("#trace-name"))
+  tab.pointer_down()
+  tab.pointer_up()
+  expect named.size == 1 and tab.texts(css("#gene-card h2")) == named
+}
