@@ -1,5 +1,6 @@
-import test_tabs { css }
-import ../page_helpers { drag, open_page, point_on_chart }
+import random
+import test_tabs { css, open_blank_tab }
+import ../page_helpers { chart_pixel, drag, open_page, point_on_chart }
 import ../plain_model { PlainGene, active_genes, rises_in_deep_drought }
 
 with test_tabs
@@ -47,4 +48,36 @@ test "a click on the heat map pins the gene that it names" {
   tab.pointer_down()
   tab.pointer_up()
   expect named.size == 1 and tab.texts(css("#gene-card h2")) == named
+}
+
+// A hand seldom keeps still through a click, and one pixel can hold dozens of genes.
+test "wherever a gene is named, a click pins that gene, even if the pointer slips" {
+  set_time_limit(2m)
+  chart = css(each("#box-layer", "#heat-map"))
+  slip = each(0.0, 2.0)
+  tab = open_page("/?experiment=1&boxes=")
+  frame = tab.bounding_box(chart)
+  var rng = random.new(1)
+  for _ in 0..8 {
+    (x, y) = (frame.width * (0.2 + 0.7 * rng.float()), frame.height * (0.4 + 0.2 * rng.float()))
+    tab.point_at(chart, x, y)
+    named = tab.texts(css("#trace-name"))
+    tab.pointer_down()
+    tab.point_at(chart, x, y + slip)
+    tab.pointer_up()
+    expect named.size == 1 and tab.texts(css("#gene-card h2")) == named
+  }
+}
+
+test "a finger names no gene beforehand, and pins the one that it lands on" {
+  lowest = lowest_on_day_6()
+  tab = open_blank_tab()
+  tab.add_touch_screen()
+  tab.visit("/?experiment=1&boxes=3.3.-600.-350.through")
+  (chart, (x, y)) =
+    each(("#box-layer", chart_pixel(tab, 9.0, lowest.levels[9])), ("#heat-map", (100.0, 10.0)))
+  tab.finger_down(css(chart), x, y)
+  tab.finger_up()
+  expect tab.texts(css("#gene-card .eyebrow, #gene-card h2"))
+    == ["Selected gene", lowest.gene.name()]
 }
