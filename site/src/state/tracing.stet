@@ -20,6 +20,12 @@ pub fn pin(id: Size?) {
   @last_pinned = id.map(it => GeneIn { seed: query.seed, id: it })
 }
 
+// A click pins the gene that's named, though it may land a pixel away, where there's another. A
+// finger names none, so it gets the one where it lands.
+pub fn pin_clicked(landed_on: Size?) {
+  pin(if @pointed is none { landed_on } else { @pointed })
+}
+
 fn id_here(gene: GeneIn?, seed: Seed) -> Size? {
   if gene?.seed == seed { gene?.id } else { none }
 }

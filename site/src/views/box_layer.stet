@@ -98,8 +98,8 @@ fn follow(event: PointerEvent) {
 // A click that didn't become a drag pins the gene that's there.
 fn finish(event: PointerEvent) {
   @press = none
+  if query.drag is none { tracing.pin_clicked(gene_under(event)) } else { query.finish_drag() }
   tracing.point_at(none)
-  if query.drag is none { tracing.pin(gene_under(event)) } else { query.finish_drag() }
 }
 
 // Selected curves are painted on top, so they're preferred.

@@ -31,9 +31,9 @@ pub view HeatMap() {
       <div
         id="heat-map"
         role="presentation"
-        on.pointermove={tracing.point_at(gene_under(event))}
+        on.pointermove={point(event)}
         on.pointerleave={tracing.point_at(none)}
-        on.click={tracing.pin(gene_under(event))}
+        on.click={tracing.pin_clicked(gene_under(event))}
       >
         <Canvas
           shows={(query.seed, @rows)}
@@ -49,6 +49,11 @@ pub view HeatMap() {
       <TimeAxis/>
     </div>
   </section>
+}
+
+// The named gene doesn't change while a button is down, so that a click can't slip onto another.
+fn point(event: PointerEvent) {
+  if event.pressure == 0.0 { tracing.point_at(gene_under(event)) }
 }
 
 fn gene_under(event: PointerEvent) -> Size? {
