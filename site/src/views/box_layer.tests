@@ -97,3 +97,9 @@ test "a drag that's interrupted by the guide doesn't stick to the pointer" {
   tab.point_at(css("#box-layer"), 20.0, 20.0)
   expect boxes_shown(tab) == after
 }
+
+test "a box's top edge can be dragged all the way up" {
+  tab = open_page()
+  drag(tab, (5.0, 5.8), (5.0, 8.0))
+  expect boxes_shown(tab)[0] == "+2.5 to +6.0, day 8 to day 12"
+}
