@@ -37,3 +37,28 @@ test "arrows move a box, and with Shift they resize it down to a point" {
   point = TimeBox { first: 3, last: 3, low: 0, high: 0 }
   expect nudged(point, each("ArrowLeft", "ArrowDown"), true) == point
 }
+
+// A handle may be outside the chart, and so may a pointer, so these reach well past each edge.
+type Column = Int where -12 <= it <= 24
+type Tenths = Int where -180 <= it <= 180
+
+fn anywhere(place: (Column, Tenths)) -> Spot {
+  Spot { x: (F64(place.0) + 0.5) / 12.0, y: 0.5 - F64(place.1) / 120.0 }
+}
+
+test "a corner goes as far as the pointer does, until the corner itself meets the chart's edge" (
+  from: (Column, Tenths),
+  to: (Column, Tenths),
+) {
+  (handle, held, opposite) = each(
+    (Handle.top_left, (3, 300), (5, 100)),
+    (Handle.top_right, (5, 300), (3, 100)),
+    (Handle.bottom_left, (3, 100), (5, 300)),
+    (Handle.bottom_right, (5, 100), (3, 300)),
+  )
+  sample = (held.0 + to.0 - from.0).clamp(0, 11)
+  level = (held.1 + 10 * (to.1 - from.1)).clamp(-600, 600)
+  after = dragged(:handle(0, handle), anywhere(from), anywhere(to))[0]
+  expect after.first == min(sample, opposite.0) and after.last == max(sample, opposite.0)
+  expect after.low == min(level, opposite.1) and after.high == max(level, opposite.1)
+}
