@@ -36,7 +36,7 @@ pub fn Drag.applied_to(self, boxes: [TimeBox]) -> List<TimeBox> {
 
   samples =
     ((@to.x - @from.x) * F64(sample_count)).round().to_int_clamped(-last_sample, last_sample)
-  levels = @to.nearest_level() - @from.nearest_level()
+  levels = @from.levels_up_to(@to)
   var next = boxes.list()
   match @grip {
     :new_box => next.push(spanning(@from, @to))

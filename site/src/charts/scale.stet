@@ -25,8 +25,14 @@ pub fn Spot.nearest_sample(self) -> Sample {
 
 // Boxes snap to tenths, so that they're exactly what their descriptions say.
 pub const level_step = 10
+const most_steps = max_level / level_step
 
 pub fn Spot.nearest_level(self) -> Level {
-  most_steps = max_level / level_step
   level_step * ((0.5 - @y) * F64(2 * most_steps)).round().to_int_clamped(-most_steps, most_steps)
+}
+
+// This counts the part of the way that's outside the chart, where a box's handle may be.
+pub fn Spot.levels_up_to(self, other: Spot) -> Int {
+  steps = ((@y - other.y) * F64(2 * most_steps)).round()
+  level_step * steps.to_int_clamped(-2 * most_steps, 2 * most_steps)
 }
