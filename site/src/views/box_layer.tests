@@ -103,3 +103,10 @@ test "a box's top edge can be dragged all the way up" {
   drag(tab, (5.0, 5.8), (5.0, 8.0))
   expect boxes_shown(tab)[0] == "+2.5 to +6.0, day 8 to day 12"
 }
+
+test "a box can still be moved after another is drawn around it" {
+  tab = open_page()
+  drag(tab, (9.0, 2.0), (11.4, -2.0))
+  drag(tab, (10.5, 0.0), (10.5, 0.5))
+  expect boxes_shown(tab)[1..] == ["−0.2 to +1.2, +2 d to +4 d", "−2.0 to +2.0, +1 d to +4 d"]
+}
