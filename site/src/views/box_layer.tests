@@ -1,4 +1,5 @@
 import test_tabs { css, open_blank_tab }
+import ../charts/gesture { Handle }
 import ../invented/experiment { invent }
 import ../page_helpers { boxes_shown, chart_pixel, drag, open_page, selected_count, start_drag }
 
@@ -109,4 +110,17 @@ test "a box can still be moved after another is drawn around it" {
   drag(tab, (9.0, 2.0), (11.4, -2.0))
   drag(tab, (10.5, 0.0), (10.5, 0.5))
   expect boxes_shown(tab)[1..] == ["−0.2 to +1.2, +2 d to +4 d", "−2.0 to +2.0, +1 d to +4 d"]
+}
+
+test "whatever order nested boxes were drawn in, each of their handles takes hold of its own box" {
+  set_time_limit(2m)
+  nested = ["5.5.-50.50.through", "3.7.-200.200.through", "1.9.-400.400.inside"]
+  order = each([0, 1, 2], [0, 2, 1], [1, 0, 2], [1, 2, 0], [2, 0, 1], [2, 1, 0])
+  tab = open_page("/?experiment=1&boxes={order.map(at => nested[at]).join("_")}")
+  for number in 1..=3 {
+    for handle in Handle.all {
+      tab.hover(css(".box:nth-child({number}) .at-{handle.name}"))
+      expect tab.texts(css(".box:hover .box-number")) == ["{number}"]
+    }
+  }
 }
