@@ -1,4 +1,4 @@
-#box-layer { position: absolute; inset: 0; cursor: crosshair; touch-action: none; user-select: none; outline: none }
+#box-layer { position: absolute; inset: 0; isolation: isolate; cursor: crosshair; touch-action: none; user-select: none; outline: none }
 
 /* A box reaches a little past its samples, so that one on a single sample can be seen and held. */
 .box {

@@ -56,6 +56,7 @@ view Outline(index: Size, box: TimeBox) {
     style.width="{100.0 * (x_of(box.last) - x_of(box.first))}%"
     style.top="{100.0 * y_of(box.high)}%"
     style.height="{100.0 * (y_of(box.low) - y_of(box.high))}%"
+    style.z-index={layer_of(box)}
     on.pointerdown={if event.target_is_self { @touched = :whole(index) }}
     on.keydown={press_key(index, event)}
   >
@@ -68,6 +69,9 @@ view Outline(index: Size, box: TimeBox) {
     }
   </div>
 }
+
+// A smaller box lies over a larger one, so that it can still be held when it's inside that one.
+fn layer_of(box: TimeBox) -> Int { -(box.last - box.first + 1) * (box.high - box.low + 1) }
 
 pub fn description(box: TimeBox) -> Text {
   until = if box.last == box.first { "" } else { " to {time_of(box.last)}" }
