@@ -124,3 +124,13 @@ test "whatever order nested boxes were drawn in, each of their handles takes hol
     }
   }
 }
+
+test "Undo lets go of a drag even when there's nothing earlier to undo" {
+  tab = open_page()
+  start_drag(tab, (1.0, -4.0), (3.0, -2.0))
+  tab.press("ctrl+z")
+  expect boxes_shown(tab) == first_boxes
+  tab.point_at(css("#box-layer"), 20.0, 20.0)
+  tab.pointer_up()
+  expect boxes_shown(tab) == first_boxes
+}
