@@ -134,3 +134,21 @@ test "Undo lets go of a drag even when there's nothing earlier to undo" {
   tab.pointer_up()
   expect boxes_shown(tab) == first_boxes
 }
+
+test "once a key has ended a drag, the rest of that press changes nothing" {
+  set_time_limit(2m)
+  key = each("escape", "ctrl+z", "ctrl+shift+z")
+  earlier: List<Text> = each(["Early alarm"], ["Early alarm", "Undo"])
+  tab = open_page()
+  tab.click("APX14")
+  for label in earlier { tab.click(label) }
+  for moves_on in [false, true] {
+    start_drag(tab, (1.0, -4.0), (3.0, -2.0))
+    tab.press(key)
+    shown = tab.texts(css(".extent, #gene-card h2"))
+    expect not shown.has("−4.0 to −2.0, day 2 to day 6")
+    if moves_on { tab.point_at(css("#box-layer"), 20.0, 20.0) }
+    tab.pointer_up()
+    expect tab.texts(css(".extent, #gene-card h2")) == shown
+  }
+}
