@@ -22,10 +22,11 @@ var press: Press? = none
 var touched = Grip.new_box
 
 // A drag's grip is a box's position in the list, so a press is dropped if the list is changed.
+// It's also dropped if its drag is ended from elsewhere, or the next move would start that again.
 task drop_stale_press {
-  restart on query.settled
+  restart on query.settled, query.drag is none
 
-  @press = none
+  if query.drag is none { @press = none }
 }
 
 pub view BoxLayer() {
