@@ -49,3 +49,10 @@ test "the next experiment has new genes under the same boxes, and can be undone"
   expect tab.has_text(css("#experiment"), "experiment 1:")
     and tab.texts(css("#trace-name")) == ["APX14"]
 }
+
+test "a link that names an unknown function says so, and keeps its boxes" {
+  tab = open_page("/?experiment=2&boxes=1.2.150.400.through&function=starch")
+  expect tab.is_visible("That link's function is damaged, so it isn't followed.")
+  expect boxes_shown(tab) == ["+1.5 to +4.0, day 2 to day 4"]
+  expect tab.texts(css("#lead-card .eyebrow")) == ["Best lead"]
+}
