@@ -56,3 +56,21 @@ test "a link that names an unknown function says so, and keeps its boxes" {
   expect boxes_shown(tab) == ["+1.5 to +4.0, day 2 to day 4"]
   expect tab.texts(css("#lead-card .eyebrow")) == ["Best lead"]
 }
+
+const whole_link: List<Text> = [
+  "experiment=42", "boxes=7.8.200.500.through", "function=ethylene%20response",
+]
+
+// The page writes what it's showing back into the address, so that shows what it took from a link.
+test "whichever part of a link is damaged, the page either shows just what it says, or warns" {
+  set_time_limit(2m)
+  at = each(0..whole_link.size)
+  part = whole_link[at]
+  var parts = whole_link
+  parts[at] = each(part, part[..part.size - 1], "{part}0", "{part}x", "{part.cut('=').0}=")
+  link = "/?{parts.join("&")}"
+  tab = open_page(link)
+  is_warned = tab.screen().contains("is damaged")
+  wait(1s)
+  expect is_warned == (tab.address() != link)
+}
