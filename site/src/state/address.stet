@@ -10,10 +10,16 @@ import ./results
 const pause = 200ms
 
 task read_link {
-  if router.query("function") is some(name) { results.choose(query.study.hierarchy.find(name)) }
+  if router.query("function") is some(name) {
+    match query.study.hierarchy.find(name) {
+      some(function) => results.choose(function)
+      none => warn("That link's function is damaged, so it isn't followed.")
+    }
+  }
+
   names_a_query = router.query("experiment") is not none or router.query("boxes") is not none
   if names_a_query and query.linked() is none {
-    toasts.show("That link is damaged, so this is the first example instead.", kind: :warning)
+    warn("That link is damaged, so this is the first example instead.")
   }
 }
 
@@ -31,9 +37,11 @@ pub action copy_link() {
   if await Clipboard.write(window.location.href) {
     toasts.show("Link copied", kind: :success)
   } else {
-    toasts.show("This browser wouldn't copy it. The address bar has the same link.", kind: :warning)
+    warn("This browser wouldn't copy it. The address bar has the same link.")
   }
 }
+
+fn warn(message: Str) { toasts.show(message, kind: :warning) }
 
 fn update() {
   (seed, boxes) = (query.settled.seed, write_boxes(query.settled.boxes))
