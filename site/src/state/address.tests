@@ -74,3 +74,10 @@ test "whichever part of a link is damaged, the page either shows just what it sa
   wait(1s)
   expect is_warned == (tab.address() != link)
 }
+
+test "a link's box is described exactly, even if an edge is between tenths" {
+  count = active_genes().count(it => meets(it.levels[4..7], 2.54, 5.6))
+  tab = open_page("/?experiment=1&boxes=4.6.254.560.through")
+  expect selected_count(tab) == "{count}"
+  expect boxes_shown(tab) == ["+2.54 to +5.6, day 8 to day 12"]
+}
