@@ -1,7 +1,7 @@
 // The boxes on the time chart, and the drags that draw, move and resize them.
 import ../charts/gesture { Drag, Grip, Handle, nudged }
 import ../charts/nearest { nearest_curve }
-import ../charts/scale { Spot, level_text, x_of, y_of }
+import ../charts/scale { Spot, exact_level_text, x_of, y_of }
 import ../rules/boxes { TimeBox }
 import ../rules/ids { ids_below }
 import ../rules/samples { time_of }
@@ -76,7 +76,7 @@ fn layer_of(box: TimeBox) -> Int { -(box.last - box.first + 1) * (box.high - box
 
 pub fn description(box: TimeBox) -> Text {
   until = if box.last == box.first { "" } else { " to {time_of(box.last)}" }
-  "{level_text(box.low)} to {level_text(box.high)}, {time_of(box.first)}{until}"
+  "{exact_level_text(box.low)} to {exact_level_text(box.high)}, {time_of(box.first)}{until}"
 }
 
 fn spot_of(event: PointerEvent) -> Spot {
