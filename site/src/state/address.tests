@@ -81,3 +81,11 @@ test "a link's box is described exactly, even if an edge is between tenths" {
   expect selected_count(tab) == "{count}"
   expect boxes_shown(tab) == ["+2.54 to +5.6, day 8 to day 12"]
 }
+
+test "a copied link opens on the same leads, after the slider has been moved" {
+  tab = open_page()
+  tab.type("Overlap needed to fold", "45")
+  tab.click("Copy link")
+  expect open_page(tab.address()).texts(css("#test-summary"))
+    == ["19 of 150 tested have q < 0.05, folded into 7 leads"]
+}
