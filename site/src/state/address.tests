@@ -1,5 +1,5 @@
-import test_tabs { css, wait }
-import ../page_helpers { boxes_shown, drag, open_page, selected_count }
+import test_tabs { BrowserTab, css, wait }
+import ../page_helpers { boxes_shown, drag, follow, open_page, selected_count }
 import ../plain_model { active_genes, meets, rises_in_deep_drought }
 
 with test_tabs
@@ -88,4 +88,54 @@ test "a copied link opens on the same leads, after the slider has been moved" {
   tab.click("Copy link")
   expect open_page(tab.address()).texts(css("#test-summary"))
     == ["19 of 150 tested have q < 0.05, folded into 7 leads"]
+}
+
+type Change =
+  | draw
+  | nudge
+  | fit
+  | remove
+  | question
+  | lookalikes
+  | experiment
+  | follow
+  | fold
+  | undo
+
+fn make(tab: BrowserTab, change: Change) {
+  match change {
+    :draw => drag(tab, (1.0, -1.0), (2.0, 1.0))
+    :nudge => tab.press_in(css(".box:first-child"), "down")
+    :fit => tab.type("How a curve meets box 1", "stays inside")
+    :remove => tab.click("Remove box 2")
+    :question => tab.click("Shuts down")
+    :lookalikes => tab.click("Select genes that respond like this")
+    :experiment => tab.click("Next experiment")
+    :follow => follow(tab, "starch breakdown")
+    :fold => tab.type("Overlap needed to fold", "100")
+    :undo => {
+      tab.click("Early alarm")
+      tab.click("Clear")
+      wait(1s)
+      tab.click("Undo")
+    }
+  }
+}
+
+// This is all the text on the charts and beside them.
+fn analysis_shown(tab: BrowserTab) -> List<Text> {
+  tab.texts(css("#experiment, .tally, .extent, #stretch, .function-chart, #lead-card"))
+}
+
+test "after any kind of change, a reload shows the same analysis" {
+  set_time_limit(2m)
+  tab = open_page()
+  for change in Change.all {
+    before = analysis_shown(tab)
+    make(tab, change)
+    after = analysis_shown(tab)
+    wait(1s)
+    tab.reload()
+    expect after != before and analysis_shown(tab) == after
+  }
 }
