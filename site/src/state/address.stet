@@ -1,10 +1,11 @@
-// Keeps the experiment, the boxes and the chosen function in the address, for reloads and links.
+// Keeps the experiment, the boxes, the chosen function and the slider in the address, for reloads
+// and links.
 import browser
 import router
 import widgets/toasts
 import ../rules/link { write_boxes }
 import ./query
-import ./results
+import ./results { Likeness, usual_likeness }
 
 // Browsers limit how often an address may change, and a held arrow key would pass that limit.
 const pause = 200ms
@@ -17,14 +18,23 @@ task read_link {
     }
   }
 
+  if router.query("fold") is some(text) {
+    match read_likeness(text) {
+      some(percent) => results.set_likeness(percent)
+      none => warn("That link's folding is damaged, so labels fold at {usual_likeness}%.")
+    }
+  }
+
   names_a_query = router.query("experiment") is not none or router.query("boxes") is not none
   if names_a_query and query.linked() is none {
     warn("That link is damaged, so this is the first example instead.")
   }
 }
 
+fn read_likeness(text: Str) -> Likeness? { Likeness.of(try text.to_int()) }
+
 task keep_up {
-  restart on query.settled, results.chosen
+  restart on query.settled, results.chosen, results.likeness
 
   await sleep(pause)
   update()
@@ -44,9 +54,8 @@ pub action copy_link() {
 fn warn(message: Str) { toasts.show(message, kind: :warning) }
 
 fn update() {
-  (seed, boxes) = (query.settled.seed, write_boxes(query.settled.boxes))
-  match results.chosen.map(results.name_of) {
-    some(name) => router.replace("?experiment={seed}&boxes={boxes}&function={name}")
-    none => router.replace("?experiment={seed}&boxes={boxes}")
-  }
+  var link: Href = "?experiment={query.settled.seed}&boxes={write_boxes(query.settled.boxes)}"
+  if results.chosen is some(function) { link = "{link}&function={results.name_of(function)}" }
+  if results.likeness != usual_likeness { link = "{link}&fold={results.likeness}" }
+  router.replace(link)
 }

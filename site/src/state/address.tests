@@ -58,7 +58,7 @@ test "a link that names an unknown function says so, and keeps its boxes" {
 }
 
 const whole_link: List<Text> = [
-  "experiment=42", "boxes=7.8.200.500.through", "function=ethylene%20response",
+  "experiment=42", "boxes=7.8.200.500.through", "function=ethylene%20response", "fold=45",
 ]
 
 // The page writes what it's showing back into the address, so that shows what it took from a link.

@@ -1,10 +1,16 @@
 // What the test finds in the selection, and the function that's being followed.
 import ../rules/enrichment { rank_functions }
-import ../rules/folding { Percent, leads_of }
+import ../rules/folding { leads_of }
 import ../rules/tally { Tally, missed_genes, tally_of }
 import ./query
 
-pub var likeness: Percent = 70
+// These are the percentages that the slider offers.
+pub const least_likeness = 40
+pub const likeness_step = 5
+pub type Likeness = Int where least_likeness <= it <= 100 and it % likeness_step == 0
+
+pub const usual_likeness: Likeness = 70
+pub var likeness: Likeness = usual_likeness
 
 // A chosen function stays chosen as the boxes change, so that they can be fitted to it.
 pub var chosen: Size? = none
@@ -33,6 +39,6 @@ pub live missed: List<Size> = match @subject {
 
 pub fn show_missed(is_shown: Bool) { @shows_missed = is_shown }
 pub fn choose(function: Size?) { @chosen = function }
-pub fn set_likeness(percent: Percent) { @likeness = percent }
+pub fn set_likeness(percent: Likeness) { @likeness = percent }
 
 pub fn name_of(function: Size) -> Text { query.study.hierarchy.name(function) }

@@ -98,9 +98,9 @@ view Likeness() {
     <input
       type="range"
       aria-label="Overlap needed to fold"
-      min="40"
+      min={results.least_likeness}
       max="100"
-      step="5"
+      step={results.likeness_step}
       value={results.likeness}
       on.input={results.set_likeness(value)}
     />
