@@ -139,3 +139,11 @@ test "after any kind of change, a reload shows the same analysis" {
     expect after != before and analysis_shown(tab) == after
   }
 }
+
+test "a box that was drawn just before a reload is kept" {
+  tab = open_page()
+  wait(1s)
+  drag(tab, (1.0, -1.0), (2.0, 1.0))
+  tab.reload()
+  expect boxes_shown(tab).size == 3
+}
