@@ -116,7 +116,6 @@ fn make(tab: BrowserTab, change: Change) {
     :undo => {
       tab.click("Early alarm")
       tab.click("Clear")
-      wait(1s)
       tab.click("Undo")
     }
   }
@@ -127,14 +126,13 @@ fn analysis_shown(tab: BrowserTab) -> List<Text> {
   tab.texts(css("#experiment, .tally, .extent, #stretch, .function-chart, #lead-card"))
 }
 
-test "after any kind of change, a reload shows the same analysis" {
+test "straight after any kind of change, a reload shows the same analysis" {
   set_time_limit(2m)
   tab = open_page()
   for change in Change.all {
     before = analysis_shown(tab)
     make(tab, change)
     after = analysis_shown(tab)
-    wait(1s)
     tab.reload()
     expect after != before and analysis_shown(tab) == after
   }
@@ -146,4 +144,22 @@ test "a box that was drawn just before a reload is kept" {
   drag(tab, (1.0, -1.0), (2.0, 1.0))
   tab.reload()
   expect boxes_shown(tab).size == 3
+}
+
+// Safari refuses to change the address more than 100 times in 30 seconds.
+test "quick presses are each saved at once, and a held key stays within the browser's limit" {
+  set_time_limit(2m)
+  tab = open_page("/?experiment=1&boxes=0.0.100.200.through")
+  tab.focus(css(".box"))
+  var writes = 0
+  for press in 0..200 {
+    before = tab.address()
+    tab.press(if press % 80 < 40 { "up" } else { "down" })
+    expect press >= 10 or tab.address() != before
+    wait(150ms)
+    if tab.address() != before { writes += 1 }
+  }
+
+  wait(400ms)
+  expect writes < 100 and tab.address() == "/?experiment=1&boxes=0.0.500.600.through"
 }
