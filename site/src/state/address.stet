@@ -7,8 +7,13 @@ import ../rules/link { write_boxes }
 import ./query
 import ./results { Likeness, usual_likeness }
 
-// Browsers limit how often an address may change, and a held arrow key would pass that limit.
-const pause = 200ms
+// Browsers limit how often an address may change, and a held arrow key would pass that limit. So
+// each change takes a turn, and it's only held back if its turn is a long way off.
+const turn_length = 400ms
+const head_start = 6s
+
+var next_turn = Clock.monotonic()
+var has_read_link = false
 
 task read_link {
   if router.query("function") is some(name) {
@@ -29,14 +34,19 @@ task read_link {
   if names_a_query and query.linked() is none {
     warn("That link is damaged, so this is the first example instead.")
   }
+
+  @has_read_link = true
 }
 
 fn read_likeness(text: Str) -> Likeness? { Likeness.of(try text.to_int()) }
 
 task keep_up {
+  run while @has_read_link
   restart on query.settled, results.chosen, results.likeness
 
-  await sleep(pause)
+  delay = @next_turn - Clock.monotonic() - head_start
+  if delay > 0s { await sleep(delay) }
+  @next_turn = max(@next_turn, Clock.monotonic()) + turn_length
   update()
 }
 
