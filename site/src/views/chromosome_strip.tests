@@ -50,3 +50,10 @@ test "pointing at a stretch gives its counts and names its genes" {
   expect tab.texts(css("#stretch")) == ["No genes are selected."]
     and tab.count(css(".strip rect")) == 0
 }
+
+test "the strip can be reached with Tab, and read with the arrows" {
+  tab = open_page()
+  tab.press_in("Clear", "tab")
+  tab.press("right")
+  expect tab.texts(css("#stretch"))[0].starts_with("chr 4, 10–11 Mb: ")
+}
