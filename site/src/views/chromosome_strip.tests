@@ -57,3 +57,28 @@ test "the strip can be reached with Tab, and read with the arrows" {
   tab.press("right")
   expect tab.texts(css("#stretch"))[0].starts_with("chr 4, 10–11 Mb: ")
 }
+
+test "the keys give each reading that the pointer does, in order, and stop at both ends" {
+  set_time_limit(2m)
+  tab = open_page()
+  var readings = List<List<Text>>()
+  for chromosome, length in [30, 20, 24, 18, 27] {
+    for megabase in 0..length {
+      tab.point_at(css(".chromosome:nth-child({chromosome + 1}) svg"), F64(megabase) + 0.5, 1.0)
+      readings.push(tab.texts(css("#stretch")))
+    }
+  }
+
+  tab.hover(css("h1"))
+  tab.press_in("Clear", "tab")
+  for (start, step, wanted) in [("home", "right", readings), ("end", "left", readings.reversed())] {
+    tab.press(start)
+    for reading in wanted + wanted.last_items(1) {
+      expect tab.texts(css("#stretch")) == reading
+      tab.press(step)
+    }
+  }
+
+  tab.press("tab")
+  expect tab.has_text(css("#stretch"), "The busiest stretch is")
+}
