@@ -7,7 +7,7 @@ import ../state/results
 // The readout names at most this many genes.
 const most_names = 4
 
-// This is the chromosome and the megabase that the pointer is on.
+// This is the chromosome and the megabase that the pointer is on, or that the keys have reached.
 var pointed: (Size, Size)? = none
 
 live strip = stretches_of(query.study.background, query.selected)
@@ -28,13 +28,40 @@ pub view ChromosomeStrip() {
         }
       </p>
     </header>
-    <div class="strip">
+    <div
+      class="strip"
+      role="group"
+      tabindex="0"
+      aria-label="Stretches of one megabase"
+      aria-describedby="stretch"
+      on.keydown={press_key(event)}
+      on.blur={@pointed = none}
+    >
       for index, stretches in @strip key index {
         <ChromosomeBars index={index} stretches={stretches}/>
       }
     </div>
   </section>
 }
+
+// The keys start from the stretch that the readout is describing.
+fn press_key(event: KeyEvent) {
+  if event.ctrl or event.meta or event.alt { return }
+  places = @strip.flatten().map(position_of)
+  current = if @pointed is none { @busiest.map(position_of) } else { @pointed }
+  at = places.find_where(place => place == current) else panic("the readout is of some stretch")
+  @pointed = match event.key {
+    "ArrowLeft" => places[max(at - 1, 0)]
+    "ArrowRight" => places[min(at + 1, places.size - 1)]
+    "Home" => places[0]
+    "End" => places[places.size - 1]
+    else => return
+  }
+
+  event.prevent_default()
+}
+
+fn position_of(stretch: Stretch) -> (Size, Size) { (stretch.chromosome, stretch.megabase) }
 
 view ChromosomeBars(index: Size, stretches: [Stretch]) {
   fn point(event: PointerEvent) {

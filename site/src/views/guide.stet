@@ -20,7 +20,8 @@ pub view Guide(on.close, children: view()) {
     </p>
     <h3>"Keys"</h3>
     <p>
-      "Tab to a box. The arrows move it, Shift and the arrows resize it, and Delete removes it."
+      "Tab to a box. The arrows move it, Shift and the arrows resize it, and Delete removes it. "
+      "Tab to the chromosomes, and the left and right arrows, Home and End go along them."
     </p>
     children()
     <footer><button class="primary" on.click={on.close()}>"Close"</button></footer>
