@@ -24,6 +24,18 @@ spec fn Grip.holds(self, at: Int) -> Bool {
   }
 }
 
+spec fn is_same_size(a: TimeBox, b: TimeBox) -> Bool {
+  a.last - a.first == b.last - b.first and a.high - a.low == b.high - b.low
+}
+
+// Whether each edge that the handle doesn't hold is still an edge, perhaps on the other side.
+spec fn Handle.leaves_other_edges(self, before: TimeBox, after: TimeBox) -> Bool {
+  (@moves_first or before.first == after.first or before.first == after.last)
+    and (@moves_last or before.last == after.first or before.last == after.last)
+    and (@moves_low or before.low == after.low or before.low == after.high)
+    and (@moves_high or before.high == after.low or before.high == after.high)
+}
+
 pub data Drag { grip: Grip, from: Spot, to: Spot }
 
 // Returns the boxes as they'd be if the drag ended here.
@@ -32,6 +44,11 @@ pub fn Drag.applied_to(self, boxes: [TimeBox]) -> List<TimeBox> {
   claim result.size == boxes.size + Int(@grip is :new_box)
   claim every at, box in boxes {
     result[at].fit == box.fit and (@grip.holds(at) or result[at] == box)
+  }
+
+  claim if @grip is :whole(index) { is_same_size(result[index], boxes[index]) }
+  claim if @grip is :handle(index, handle) {
+    handle.leaves_other_edges(boxes[index], result[index])
   }
 
   samples =
@@ -63,6 +80,11 @@ pub fn moved(box: TimeBox, samples: Int, levels: Int) -> TimeBox {
   claim if box.low + levels >= -max_level and box.high + levels <= max_level {
     result.low == box.low + levels
   }
+
+  claim if box.first + samples < 0 { result.first == 0 }
+  claim if box.last + samples > last_sample { result.last == last_sample }
+  claim if box.low + levels < -max_level { result.low == -max_level }
+  claim if box.high + levels > max_level { result.high == max_level }
 
   across = samples.clamp(-box.first, last_sample - box.last)
   up = levels.clamp(-max_level - box.low, max_level - box.high)
