@@ -81,3 +81,17 @@ test "a finger names no gene beforehand, and pins the one that it lands on" {
   expect tab.texts(css("#gene-card .eyebrow, #gene-card h2"))
     == ["Selected gene", lowest.gene.name()]
 }
+
+test "a tap pins its own gene, though a resting mouse is naming another" {
+  (resting, tapped) = each(("#box-layer", "#heat-map"), ("#heat-map", "#box-layer"))
+  tab = open_blank_tab()
+  tab.add_touch_screen()
+  tab.resize(1440, 1000)
+  tab.visit("/")
+  tab.tap(css(tapped))
+  alone = tab.texts(css("#gene-card h2"))
+  tab.hover(css(resting))
+  expect tab.count(css("#trace-name")) == 1 and tab.texts(css("#trace-name")) != alone
+  tab.tap(css(tapped))
+  expect tab.texts(css("#gene-card h2")) == alone
+}
