@@ -90,6 +90,9 @@ fn begin(event: PointerEvent) {
   grip = replace(edit @touched, :new_box)
   if event.button != 0 or query.drag is not none { return }
   @press = Press { pointer: event.id, grip, from: spot_of(event) }
+
+  // A gene that a resting mouse is naming isn't the one that a finger means.
+  if event.touch { tracing.point_at(none) }
 }
 
 fn follow(event: PointerEvent) {
