@@ -27,6 +27,9 @@ pub type Study {
   }
 
 pub fn Study.new(take hierarchy: Hierarchy, genes: [Gene]) -> Study {
+  // A label from outside the hierarchy leads nowhere, so its gene would quietly go uncounted.
+  require genes.all(gene => gene.labels.all(label => label < hierarchy.labels.size))
+
   claim result.background == genes.filter(gene => gene.is_active())
   claim result.silent == genes.filter(gene => not gene.is_active())
   claim identical(result.hierarchy, hierarchy)
