@@ -1,0 +1,45 @@
+// The figures that are written for a gene go past ±6, where the charts stop.
+import csv
+import test_tabs { BrowserTab, css }
+import ./page_helpers { follow, open_page, selected_count }
+
+with test_tabs
+
+// Returns the name, the peak and its time, for each of the table's first rows.
+fn top_rows(tab: BrowserTab, count: Size) -> List<Text> {
+  cells = tab.texts(css("tbody td"))
+  List.filled_by(count, row => "{cells[5 * row]} {cells[5 * row + 2]} {cells[5 * row + 3]}")
+}
+
+// Each row has a gene's name, and then its twelve levels.
+fn downloaded_levels(tab: BrowserTab) -> Map<Text, List<Text>> {
+  tab.click("Download the genes")
+  Map.of(csv.rows(tab.downloads()[0].text(), ',')[1..], row => (row[1], row[5..].list()))
+}
+
+test "a gene that falls from 128 reads to none is given as −7, and is ranked first" {
+  tab = open_page("/?experiment=3&boxes=")
+  expect top_rows(tab, 5) == [
+    "APR1 −7.0 day 10", "GOX7 −6.5 +1 h", "GOX3 −6.3 day 12", "LHC9 −6.2 day 12",
+    "ABAH3 −6.0 day 12",
+  ]
+  expect downloaded_levels(tab).get("APR1")?.get(5) == "-7.01"
+}
+
+test "the strongest hit is the one that goes furthest past the chart's edge" {
+  tab = open_page("/?experiment=3&boxes=")
+  follow(tab, "photorespiration")
+  expect tab.texts(css("#gene-card .eyebrow, #gene-card h2"))
+    == ["Strongest hit in photorespiration", "GOX7"]
+}
+
+test "a gene that's past +6 twice peaks at the higher, and is still selected as it's drawn" {
+  tab = open_page("/?experiment=36&boxes=5.6.500.600.inside")
+  expect selected_count(tab) == "1" and top_rows(tab, 1) == ["PCS8 +6.1 day 12"]
+  levels = downloaded_levels(tab).get("PCS8") else panic("it's selected")
+  expect levels[5..7] == ["6.02", "6.09"]
+
+  tab.click("PCS8")
+  points = (tab.attribute(css("#trace"), "points") else "").words().list()
+  expect points[5..7] == ["0.4583,0.0000", "0.5417,0.0000"]
+}
