@@ -80,14 +80,11 @@ fn check_heat_map(tab: BrowserTab, genes: Split) {
   }
 }
 
-fn strength(it: PlainGene) -> Int {
-  it.levels.map(level => (level.abs() * 100.0).round().to_int_clamped(0, 600)).max() else 0
-}
-
 fn check_table_and_gene_card(tab: BrowserTab, genes: Split) {
   expect tab.is_checked("Only {genes.name}")
   expect tab.texts(css("#gene-count")) == [genes.hits.size.with_noun("gene")]
-  expect tab.texts(css("#gene-card .eyebrow, #gene-card h2")) == match genes.hits.max_by(strength) {
+  strongest = genes.hits.max_by(it => it.strength())
+  expect tab.texts(css("#gene-card .eyebrow, #gene-card h2")) == match strongest {
     some(top) => ["Strongest hit in {genes.name}", top.gene.name()]
     none => []
   }

@@ -5,8 +5,20 @@ import ./invented/experiment { Seed, invent }
 import ./rules/gene { Gene }
 import ./rules/hierarchy { Label }
 
+// `true_levels` are what its reads give, and `levels` are those as they're drawn, within ±6.
 // `labels` are those that it was given, and `functions` are all that it belongs under.
-pub data PlainGene { gene: Gene, levels: List<F64>, labels: List<Text>, functions: Set<Text> }
+pub data PlainGene {
+  gene: Gene,
+  true_levels: List<F64>,
+  levels: List<F64>,
+  labels: List<Text>,
+  functions: Set<Text>,
+}
+
+// This is how far it gets from day 0, either way, in hundredths.
+pub fn PlainGene.strength(self) -> Int {
+  @true_levels.map(level => (level.abs() * 100.0).round().to_int_clamped()).max() else 0
+}
 
 pub data PlainTest {
   name: Text,
@@ -25,12 +37,15 @@ pub fn active_genes(seed: Seed = 1) -> List<PlainGene> {
   active = (study.background + study.silent).filter(gene => gene.reads.sorted()[10] >= 10)
   active.map(gene => PlainGene {
     gene,
-    levels: gene.reads.map(n => {
-      ((F64(n) + 1.0).log2() - (F64(gene.reads[0]) + 1.0).log2()).round_to(2).clamp(-6.0, 6.0)
-    }),
+    true_levels: levels_from(gene.reads),
+    levels: levels_from(gene.reads).map(level => level.clamp(-6.0, 6.0)),
     labels: gene.labels.map(id => study.hierarchy.labels[id].name),
     functions: names_above(gene.labels, study.hierarchy.labels),
   })
+}
+
+fn levels_from(reads: [u32]) -> List<F64> {
+  reads.map(n => ((F64(n) + 1.0).log2() - (F64(reads[0]) + 1.0).log2()).round_to(2))
 }
 
 fn names_above(given: [Size], labels: [Label]) -> Set<Text> {

@@ -2,6 +2,8 @@
 import csv
 import test_tabs { BrowserTab, css }
 import ./page_helpers { follow, open_page, selected_count }
+import ./plain_model { PlainGene, active_genes }
+import ./rules/samples { time_of }
 
 with test_tabs
 
@@ -42,4 +44,43 @@ test "a gene that's past +6 twice peaks at the higher, and is still selected as 
   tab.click("PCS8")
   points = (tab.attribute(css("#trace"), "points") else "").words().list()
   expect points[5..7] == ["0.4583,0.0000", "0.5417,0.0000"]
+}
+
+fn plain_row(it: PlainGene) -> Text {
+  sample = it.true_levels.find_where(level => level.abs() == F64(it.strength()) / 100.0)
+    else panic("it's one of them")
+  sign = if it.true_levels[sample] < 0.0 { "−" } else { "+" }
+  tenths = (it.strength() + 5) / 10
+  "{it.gene.name()} {sign}{tenths / 10}.{tenths % 10} {time_of(sample)}"
+}
+
+// Experiment 39 has seven genes that reach ±6, and 84 has two that reach it more than once.
+test "the table, the download and the card all go by the levels that the reads give" {
+  set_time_limit(2m)
+  seed = each(3, 36, 39, 84)
+  genes = active_genes(seed: seed).sorted_by(it => -it.strength())
+  tab = open_page("/?experiment={seed}&boxes=")
+  expect top_rows(tab, 10) == genes[..10].map(plain_row)
+
+  written = downloaded_levels(tab)
+  expect written.size == genes.size
+  for it in genes {
+    expect written.get(it.gene.name())?.filter_map(cell => cell.to_float()) == it.true_levels
+  }
+
+  for name in Set.of(genes.filter(it => it.strength() > 600).flat_map(it => it.labels)) {
+    follow(tab, name)
+    expect tab.texts(css("#gene-card h2"))
+      == genes.filter(it => it.functions.has(name))[..1].map(it => it.gene.name())
+  }
+}
+
+test "a box at the chart's edge holds the genes that go past it" {
+  genes = active_genes(seed: 39)
+  for (edge, level) in [("600", 6.0), ("-600", -6.0)] {
+    tab = open_page("/?experiment=39&boxes=6.6.{edge}.{edge}.inside")
+    at_edge = genes.filter(it => it.levels[6] == level)
+    expect at_edge.any(it => it.true_levels[6] != level)
+    expect tab.texts(css("tbody button")).sorted() == at_edge.map(it => it.gene.name()).sorted()
+  }
 }

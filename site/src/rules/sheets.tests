@@ -1,7 +1,7 @@
 import ./enrichment { rank_functions }
 import ./fixtures
 import ./folding { leads_of }
-import ./gene { Gene }
+import ./gene { Gene, Reads }
 
 // The writer may put any cell in quotes, so this reads the cells back.
 fn rows_of(sheet: Str) -> List<Text> { csv.rows(sheet, ',').map(cells => cells.join("|")) }
@@ -31,6 +31,19 @@ test "the genes' sheet has each selected gene's own row, under the right heading
     "Dr5g0001|Dr5g0001|5|20|" + "|0.00".repeat(12),
   ]
   expect rows_of(genes_sheet(study, [])) == [headings]
+}
+
+test "each level in the genes' sheet is what the gene's reads give" (drawn: Reads) {
+  // Two samples of 10 reads make it active.
+  reads = drawn[..10] + [10, 10]
+  study = Study(fixtures.small_hierarchy(), [Gene { code: "g", reads }])
+  levels = csv.rows(genes_sheet(study, [0]), ',')[1][5..]
+  expect levels.size == 12
+  for sample, cell in levels {
+    level = cell.to_float() else panic("{cell} isn't a number")
+    change = (F64(reads[sample]) + 1.0) / (F64(reads[0]) + 1.0)
+    expect (level - 0.00500001).exp2() <= change <= (level + 0.00500001).exp2()
+  }
 }
 
 // Of the 38,760 selections, 1, 15, 28 and 280 do as well as this one (see enrichment.tests).

@@ -23,7 +23,7 @@ test "the genes' file has each selected gene, with its place, its labels and its
     expect rows[at][..4]
       == [it.gene.code, it.gene.name(), "{it.gene.chromosome + 1}", "{it.gene.kilobase}"]
     expect rows[at][4] == it.labels.join("; ")
-    expect rows[at][5..].map(cell => number(cell)) == it.levels
+    expect rows[at][5..].map(cell => number(cell)) == it.true_levels
   }
 }
 
