@@ -1,16 +1,6 @@
 // The heat map's rows.
-import ../rules/gene { Curve }
-import ../rules/samples { Sample, sample_count }
-
-// Returns the first sample at which a curve is furthest from where it began.
-pub fn peak_of(curve: Curve) -> Sample {
-  var peak: Sample = 0
-  for sample, level in curve {
-    if level.abs() > curve[peak].abs() { peak = sample }
-  }
-
-  peak
-}
+import ../rules/gene { Curve, peak_of }
+import ../rules/samples { sample_count }
 
 // Marked genes come first. Then rising ones come before falling ones, and early before late.
 pub fn heat_order(curves: [Curve], selected: [Size], marked: Set<Size>) -> List<Size> {

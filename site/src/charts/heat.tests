@@ -1,3 +1,5 @@
+import ../rules/samples { Sample }
+
 fn spike(sample: Sample, level: Int) -> Curve {
   List.filled_by(sample_count, at => if at == sample { level } else { 0 })
 }

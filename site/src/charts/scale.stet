@@ -7,7 +7,7 @@ pub fn x_of(sample: Sample) -> F64 { (F64(sample) + 0.5) / F64(sample_count) }
 pub fn y_of(level: Level) -> F64 { 0.5 - F64(level) / F64(2 * max_level) }
 
 // Gives a level as a signed log2, such as "+2.5".
-pub fn level_text(level: Level) -> Text {
+pub fn level_text(level: Int) -> Text {
   tenths = (level.abs() + 5) / 10
   sign = if tenths == 0 { "" } else { sign_of(level) }
   "{sign}{tenths / 10}.{tenths % 10}"
@@ -22,7 +22,7 @@ pub fn exact_level_text(level: Level) -> Text {
   "{sign_of(level)}{level.abs() / 100}.{(level.abs() % 100).zero_pad(2)}"
 }
 
-fn sign_of(level: Level) -> Str {
+fn sign_of(level: Int) -> Str {
   if level > 0 { "+" } else { "−" }
 }
 

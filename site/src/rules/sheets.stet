@@ -13,7 +13,7 @@ pub fn genes_sheet(study: Study, selected: [Size]) -> Text {
   for id in selected {
     gene = study.background[id]
     labels = gene.labels.map(label => study.hierarchy.name(label)).join("; ")
-    levels = study.curves[id].map(level => (F64(level) / 100.0).to_fixed(2))
+    levels = gene.true_levels().map(level => (F64(level) / 100.0).to_fixed(2))
     sheet.write_row(
       [gene.code, gene.name(), "{gene.chromosome + 1}", "{gene.kilobase}", labels] + levels
     )

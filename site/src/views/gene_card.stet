@@ -1,6 +1,5 @@
 // One gene: its place, its raw reads and its labels.
 import icons { Icon }
-import ../charts/heat { peak_of }
 import ../charts/strip { megabases }
 import ../rules/gene { Reads }
 import ../rules/lookalikes { boxes_around }
@@ -10,10 +9,9 @@ import ../state/results
 import ../state/tracing
 
 // Until a gene is pinned, the card offers the followed function's strongest responder.
-live strongest: Size? = query.selected.filter(id => results.marked.has(id)).max_by(id => {
-  curve = query.study.curves[id]
-  curve[peak_of(curve)].abs()
-})
+live strongest: Size? = query.selected
+  .filter(id => results.marked.has(id))
+  .max_by(id => { query.study.background[id].peak().true_level.abs() })
 
 pub view GeneCard() {
   <section id="gene-card" class="panel" aria-label="One gene" tabindex="-1">

@@ -1,9 +1,7 @@
 // The selected genes, to sort, search and pin.
 import fields
 import extra/data_table { column }
-import ../charts/heat { peak_of }
 import ../charts/scale { level_text }
-import ../rules/gene { Level }
 import ../rules/samples { Sample, time_of }
 import ../state/query
 import ../state/results
@@ -14,7 +12,7 @@ data GeneRow {
   name: Text,
   code: Text,
   strength: Int,
-  peak: Level,
+  peak: Int,
   sample: Sample,
   labels: Text,
 }
@@ -78,16 +76,16 @@ fn listed_genes(only_under: Size?) -> List<Size> {
 }
 
 fn row_of(id: Size) -> GeneRow {
-  (gene, curve) = (query.study.background[id], query.study.curves[id])
-  sample = peak_of(curve)
+  gene = query.study.background[id]
+  peak = gene.peak()
   labels = gene.labels.map(label => results.name_of(label)).join(", ")
   GeneRow {
     id,
     name: gene.name(),
     code: gene.code,
-    strength: curve[sample].abs(),
-    peak: curve[sample],
-    sample,
+    strength: peak.true_level.abs(),
+    peak: peak.true_level,
+    sample: peak.sample,
     labels,
   }
 }

@@ -23,7 +23,13 @@ test "the guide states the rules that the page is using" {
   tab = open_page()
   tab.type("Overlap needed to fold", "55")
   tab.click("How it works")
-  for words in ["with 5 to 400 active genes is tested", "over all 150 tests", "share 55% of"] {
+  for words in [
+    "with 5 to 400 active genes is tested",
+    "over all 150 tests",
+    "share 55% of",
+    "The charts stop at ±6, and the boxes judge a curve as it's drawn",
+    "go by the true level",
+  ] {
     expect tab.has_text(role(:dialog), words)
   }
 }

@@ -1,7 +1,6 @@
 // One gene's curve, drawn over the others, and the time chart's key.
-import ../charts/heat { peak_of }
 import ../charts/scale { x_of, y_of }
-import ../rules/gene { Curve }
+import ../rules/gene { Curve, peak_of }
 import ../rules/samples { sample_count }
 import ../state/query
 import ../state/results
