@@ -1,0 +1,47 @@
+// How a q is written when it's close to 0.05.
+import test_tabs { BrowserTab, css, role }
+import ./page_helpers { follow, open_page, unfold_all }
+
+with test_tabs
+
+// There's none unless the function is significant.
+fn q_on_bar(tab: BrowserTab, name: Str) -> Text? {
+  unfold_all(tab)
+  row = try tab.texts(css(".finding .name")).find(name)
+  tab.texts(css(".finding .q"))[row]
+}
+
+fn verdict_on_card(tab: BrowserTab, name: Str) -> List<Text> {
+  follow(tab, name)
+  tab.texts(css("#verdict .badge, #verdict b"))
+}
+
+fn p_and_q_in_table(tab: BrowserTab, name: Str) -> List<Text> {
+  tab.click(role(:tab, "Every test"))
+  tab.type("Search the tests", name)
+  row = tab.texts(css("tbody button")).find(name) else panic("{name} isn't tested")
+  tab.texts(css("tbody td"))[7 * row + 5..7 * row + 7]
+}
+
+test "a q that's just under 0.05 is written as under it" {
+  name = "ethylene response"
+  tab = open_page("/?experiment=1&boxes=7.8.190.600.through")
+  expect q_on_bar(tab, name) == "0.0498"
+  expect verdict_on_card(tab, name) == ["Significant", "q = 0.0498"]
+  expect p_and_q_in_table(tab, name) == ["0.011", "0.0498"]
+}
+
+test "a q that's just over 0.05 is written as over it" {
+  name = "anthocyanin biosynthesis"
+  tab = open_page("/?experiment=1&boxes=7.8.210.600.through")
+  expect q_on_bar(tab, name) is none
+  expect verdict_on_card(tab, name) == ["Could be chance", "q = 0.0502"]
+  expect p_and_q_in_table(tab, name) == ["0.0097", "0.0502"]
+}
+
+test "a p that's close to 0.05 keeps its two digits" {
+  name = "lipid transfer"
+  tab = open_page("/?experiment=1&boxes=5.6.210.600.through&function={name}")
+  expect tab.has_text(css("#verdict"), "p = 0.050, and q = 0.25 after")
+  expect p_and_q_in_table(tab, name) == ["0.050", "0.25"]
+}
