@@ -4,7 +4,8 @@ import test_tabs { BrowserTab, TestColor, css, role, wait }
 import ./invented/experiment { Seed }
 import ./page_helpers { follow, leads_shown, open_page, purple_bars, selected_count, start_drag }
 import ./plain_model {
-  PlainGene, PlainLead, PlainTest, active_genes, is_shown_as, meets, plain_leads, plain_tests,
+  PlainGene, PlainLead, PlainTest, active_genes, is_q_shown_as, is_shown_as, meets, plain_leads,
+  plain_tests,
 }
 
 with test_tabs
@@ -54,7 +55,7 @@ fn check_charts(tab: BrowserTab, plain: Analysis) {
   leads = plain.leads.map(lead => plain.test_of(lead.name))
   expect tab.texts(css(".lead > .finding .name")) == leads.map(it => it.name)
   expect tab.texts(css(".lead > .finding .hits")) == leads.map(it => "{it.hits} of {it.members}")
-  for at, q in tab.texts(css(".lead > .finding .q")) { expect is_shown_as(leads[at].q, q) }
+  for at, q in tab.texts(css(".lead > .finding .q")) { expect is_q_shown_as(leads[at].q, q) }
 }
 
 fn check_followed(tab: BrowserTab, plain: Analysis, name: Str) {
@@ -71,7 +72,9 @@ fn check_followed(tab: BrowserTab, plain: Analysis, name: Str) {
       .list()
       .last_items(10)
     else panic("the verdict is too short")
-  expect is_shown_as(followed.p, p) and is_shown_as(followed.q, q) and tests == "{plain.tests.size}"
+  expect is_shown_as(followed.p, p)
+    and is_q_shown_as(followed.q, q)
+    and tests == "{plain.tests.size}"
 }
 
 fn check_page(tab: BrowserTab, plain: Analysis, followed: Str) {

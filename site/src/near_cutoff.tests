@@ -1,6 +1,7 @@
 // How a q is written when it's close to 0.05.
 import test_tabs { BrowserTab, css, role }
 import ./page_helpers { follow, open_page, unfold_all }
+import ./plain_model { active_genes, is_q_shown_as, meets, plain_tests }
 
 with test_tabs
 
@@ -44,4 +45,26 @@ test "a p that's close to 0.05 keeps its two digits" {
   tab = open_page("/?experiment=1&boxes=5.6.210.600.through&function={name}")
   expect tab.has_text(css("#verdict"), "p = 0.050, and q = 0.25 after")
   expect p_and_q_in_table(tab, name) == ["0.050", "0.25"]
+}
+
+// Each of these boxes gives some function a q from 0.0495 to 0.0505.
+test "wherever a q near the cutoff is written, it's the plain model's, and bears out the verdict" {
+  set_time_limit(2m)
+  (first, low, high) = each((1, -600, -150), (3, -600, -200), (5, -600, -270), (8, 120, 600))
+  background = active_genes()
+  selected = background.filter(it => {
+    meets(it.levels[first..first + 2], F64(low) / 100.0, F64(high) / 100.0)
+  })
+
+  near = plain_tests(background, selected).filter(it => 0.04 < it.q < 0.06)
+  expect near.any(it => it.q.to_fixed(3) == "0.050")
+  tab = open_page("/?experiment=1&boxes={first}.{first + 1}.{low}.{high}.through")
+  for plain in near {
+    q = p_and_q_in_table(tab, plain.name)[1]
+    reads_as_significant = (q.to_float() else panic("{q} isn't a number")) < 0.05
+    expect verdict_on_card(tab, plain.name)
+      == [if reads_as_significant { "Significant" } else { "Could be chance" }, "q = {q}"]
+    expect q_on_bar(tab, plain.name) == if reads_as_significant { some(q) } else { none }
+    expect is_q_shown_as(plain.q, q)
+  }
 }

@@ -140,3 +140,9 @@ pub fn is_shown_as(chance: F64, text: Str) -> Bool {
   last_digit = F64(10.0).pow((shown * 1.001).log10().floor() - 1.0)
   (shown - chance).abs() <= 0.501 * last_digit
 }
+
+// A q that two digits would give as 0.050 is shown with four places, rounded down.
+pub fn is_q_shown_as(q: F64, text: Str) -> Bool {
+  if q.to_fixed(3) != "0.050" { return is_shown_as(q, text) }
+  text == ((q * 10_000.0).floor() / 10_000.0).to_fixed(4)
+}

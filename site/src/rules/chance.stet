@@ -19,3 +19,5 @@ pub fn chance_text(rarity: Rarity) -> Text {
   if exponent > 3 { return "{digits.to_fixed(1)}e-{exponent}" }
   (digits / F64(10.0).powi(exponent)).to_fixed(exponent + 1)
 }
+
+pub fn q_text(q: Rarity) -> Text { chance_text(q) }

@@ -26,3 +26,28 @@ test "any probability is written to within half of its last digit" (rarity: Rari
   last_digit = F64(10.0).pow((digits * 1.001).log10().floor() - 1.0)
   expect (digits - exact).abs() <= 0.501 * last_digit
 }
+
+fn check_written_q(q: Rarity) {
+  text = q_text(q)
+  written = text.to_float() else panic("{text} isn't a number")
+  expect (written < 0.05) == (q >= five_percent)
+  if chance_text(q) == "0.050" {
+    expect text.size == 6 and written <= F64(10.0).pow(-decades(q)) < written + 0.0001
+  } else {
+    expect text == chance_text(q)
+  }
+}
+
+test "every q from 0.048 to 0.052 is written on its own side of the cutoff" {
+  for q in 1_283_000..1_319_000 { check_written_q(q) }
+}
+
+test "any q is written on its own side of the cutoff" (q: Rarity) { check_written_q(q) }
+
+test "a q that would be written as 0.050 has four places, rounded down" {
+  expect q_text(1_301_117) == "0.0499"  // This is 0.04999.
+  expect q_text(five_percent) == "0.0499"
+
+  // The correction gives this for exactly 0.05 (see correction.tests).
+  expect q_text(five_percent - 1) == "0.0500"
+}

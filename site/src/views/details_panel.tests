@@ -1,7 +1,8 @@
 import test_tabs { css, role }
 import ../page_helpers { boxes_shown, drag, open_page }
 import ../plain_model {
-  active_genes, is_shown_as, plain_leads, plain_outcome, plain_tests, rises_in_deep_drought,
+  active_genes, is_q_shown_as, is_shown_as, plain_leads, plain_outcome, plain_tests,
+  rises_in_deep_drought,
 }
 
 with test_tabs
@@ -22,7 +23,7 @@ test "the list of tests has the leads, the folded labels and the failures alike"
     cells = tab.texts(css("tbody td")).filter(text => not text.is_empty())
     expect cells[2..5] == ["{plain.hits}", "{plain.members}", plain.expected.to_fixed(1)]
     expect is_shown_as(plain.p, cells[5])
-      and is_shown_as(plain.q, cells[6])
+      and is_q_shown_as(plain.q, cells[6])
       and tab.texts(css("tbody button, .outcome")) == [name, outcome]
   }
 

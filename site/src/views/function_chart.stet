@@ -1,6 +1,6 @@
 // The ranked bars of the functions that are unusually common in the selection.
 import icons { Icon }
-import ../rules/chance { chance_text, decades }
+import ../rules/chance { decades, q_text }
 import ../rules/enrichment { Finding }
 import ../rules/folding { Lead }
 import ../state/query
@@ -85,7 +85,7 @@ view Bar(finding: Finding) {
     <span class="name">{name_of(finding.function)}</span>
     <span class="hits">"{finding.hits.size} of {finding.draw.members}"</span>
     <span class="times">"{finding.enrichment().to_fixed(1)}×"</span>
-    <span class="q">{chance_text(finding.q)}</span>
+    <span class="q">{q_text(finding.q)}</span>
     <span class="track">
       <span class="bar" style.width="{100.0 * decades(finding.q) / longest}%"></span>
     </span>

@@ -1,7 +1,7 @@
 import test_tabs { BrowserTab, css }
 import ../page_helpers { drag, leads_shown, open_page, unfold_all }
 import ../plain_model {
-  active_genes, is_shown_as, plain_leads, plain_tests, rises_in_deep_drought, shares,
+  active_genes, is_q_shown_as, plain_leads, plain_tests, rises_in_deep_drought, shares,
 }
 
 with test_tabs
@@ -31,7 +31,7 @@ test "the leads and their folded labels are just the significant functions, with
     plain = tests.first_where(it => it.name == name) else panic("it was found above")
     expect hits[row] == "{plain.hits} of {plain.members}"
     expect times[row] == "{(F64(plain.hits) / plain.expected).to_fixed(1)}×"
-    expect is_shown_as(plain.q, qs[row])
+    expect is_q_shown_as(plain.q, qs[row])
     expect (bars[row].width / track[row].width).is_near(plain.q.log10() / tests[0].q.log10(), 0.01)
   }
 }

@@ -1,7 +1,7 @@
 // Every test that the correction counted, including those that the chart folds away or leaves out.
 import fields
 import extra/data_table { column }
-import ../rules/chance { chance_text }
+import ../rules/chance { chance_text, q_text }
 import ../rules/enrichment { Finding }
 import ../rules/folding { outcome_of }
 import ../state/query
@@ -69,7 +69,7 @@ fn row_of(finding: Finding, rank: Size) -> TestRow {
     members: finding.draw.members,
     expected: finding.draw.expected_hits(),
     p: chance_text(finding.p),
-    q: chance_text(finding.q),
+    q: q_text(finding.q),
     outcome: outcome_of(finding, results.leads, query.study.hierarchy),
   }
 }

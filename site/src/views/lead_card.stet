@@ -1,5 +1,5 @@
 // The evidence for the function that's being followed.
-import ../rules/chance { chance_text }
+import ../rules/chance { chance_text, q_text }
 import ../rules/enrichment { Finding }
 import ../rules/study { least_members, most_members }
 import ../rules/tally { Tally }
@@ -60,7 +60,7 @@ view Verdict(finding: Finding) {
       if finding.is_significant() { "Significant" } else { "Could be chance" }
     </span>
     " p = {chance_text(finding.p)}, and "
-    <b>"q = {chance_text(finding.q)}"</b>
+    <b>"q = {q_text(finding.q)}"</b>
     " after {results.findings.size} tests"
   </p>
 }

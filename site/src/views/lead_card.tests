@@ -1,6 +1,8 @@
 import test_tabs { css }
 import ../page_helpers { open_page }
-import ../plain_model { active_genes, is_shown_as, plain_tests, rises_in_deep_drought }
+import ../plain_model {
+  active_genes, is_q_shown_as, is_shown_as, plain_tests, rises_in_deep_drought,
+}
 
 with test_tabs
 
@@ -19,7 +21,7 @@ test "the card gives the best lead's counts, p and q, and plots them" {
   expect tab.is_visible("Also draw the {best.members - best.hits} genes that the boxes miss")
   words = tab.texts(css("#verdict"))[0].replace(",", "").words().list()
   expect words[0] == "Significant" and words[9] == "{tests.size}"
-  expect is_shown_as(best.p, words[3]) and is_shown_as(best.q, words[7])
+  expect is_shown_as(best.p, words[3]) and is_q_shown_as(best.q, words[7])
 
   expect tab.texts(css(".observed")) == ["{best.hits} found"]
 
