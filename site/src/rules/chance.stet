@@ -20,4 +20,10 @@ pub fn chance_text(rarity: Rarity) -> Text {
   (digits / F64(10.0).powi(exponent)).to_fixed(exponent + 1)
 }
 
-pub fn q_text(q: Rarity) -> Text { chance_text(q) }
+// "0.050" could be on either side of the cutoff, so such a q gets four places. It's rounded down,
+// or 0.04999 would read as 0.0500.
+pub fn q_text(q: Rarity) -> Text {
+  text = chance_text(q)
+  if text != "0.050" { return text }
+  ((F64(10.0).pow(-decades(q)) * 10_000.0).floor() / 10_000.0).to_fixed(4)
+}
