@@ -1,4 +1,5 @@
 // What Undo and Redo do to the boxes and to the followed function.
+import random
 import test_tabs { BrowserTab, css }
 import ../page_helpers { follow, open_page, selected_count }
 
@@ -38,4 +39,83 @@ test "undoing a search for genes that respond like one follows the function agai
   expect standing(tab) == ["204", "Following", "starch breakdown"]
   tab.press("ctrl+shift+z")
   expect standing(tab) == after
+}
+
+test "undoing or redoing a step that let go of nothing leaves what's followed alone" {
+  tab = open_page()
+  tab.click("Rises in deep drought")
+  expect tab.is_disabled("Undo")
+  tab.click("Shuts down")
+  follow(tab, "starch breakdown")
+  tab.click("Undo")
+  expect standing(tab) == ["204", "Following", "starch breakdown"] and tab.is_disabled("Undo")
+  tab.click("Redo")
+  expect standing(tab) == ["211", "Following", "starch breakdown"]
+}
+
+// This is a plain model of the history. It takes the experiment and its boxes from the page.
+data PlainStep { before: List<Text>, after: List<Text>, let_go_of: Text? }
+
+type PlainSession {
+  shown: List<Text>,
+  followed: Text? = none,
+  done: List<PlainStep> = [],
+  undone: List<PlainStep> = [],
+}
+
+fn query_shown(tab: BrowserTab) -> List<Text> { tab.texts(css("#experiment, .extent")) }
+
+fn PlainSession.change(edit self, tab: BrowserTab, button: Str, lets_go: Bool) {
+  tab.click(button)
+  let_go_of = if lets_go { @followed.take() } else { none }
+  step = PlainStep { before: @shown, after: query_shown(tab), let_go_of }
+  if step.after == step.before and step.let_go_of is none { return }
+  @shown = step.after
+  @done.push(step)
+  @undone.clear()
+}
+
+fn PlainSession.undo(edit self, tab: BrowserTab) {
+  step = @done.pop() else return
+  tab.click("Undo")
+  @shown = step.before
+  if step.let_go_of is not none { @followed = step.let_go_of }
+  @undone.push(step)
+}
+
+fn PlainSession.redo(edit self, tab: BrowserTab) {
+  step = @undone.pop() else return
+  tab.click("Redo")
+  @shown = step.after
+  if step.let_go_of is not none { @followed = none }
+  @done.push(step)
+}
+
+test "in any session, Undo and Redo give the plain model's boxes and followed function" {
+  set_time_limit(3m)
+  var rng = random.new(each(1, 2, 3))
+  tab = open_page()
+  var plain = PlainSession { shown: query_shown(tab) }
+  for _ in 0..40 {
+    match rng.below(12) {
+      0..=1 => plain.change(tab, ["Rises in deep drought", "Shuts down"][rng.below(2)], true)
+      2 => if tab.is_visible("Select genes that respond like this") {
+        plain.change(tab, "Select genes that respond like this", true)
+      }
+      3 => plain.change(tab, ["Add box", "Next experiment"][rng.below(2)], false)
+      4..=6 => {
+        name = ["starch breakdown", "metabolism", "photosynthesis"][rng.below(3)]
+        follow(tab, name)
+        plain.followed = name
+      }
+      7..=9 => plain.undo(tab)
+      else => plain.redo(tab)
+    }
+
+    card = tab.texts(css("#lead-card .eyebrow, #lead-card h2"))
+    expect (if card.first() == "Following" { card.last() } else { none }) == plain.followed
+    expect query_shown(tab) == plain.shown
+    expect tab.is_disabled("Undo") == plain.done.is_empty()
+    expect tab.is_disabled("Redo") == plain.undone.is_empty()
+  }
 }
