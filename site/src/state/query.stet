@@ -6,13 +6,19 @@ import ../invented/experiment { Seed, invent, seed_after }
 import ../rules/boxes { TimeBox, select }
 import ../rules/link { read_boxes }
 import ../rules/questions { Question }
+import ./results
 
 pub data Query { seed: Seed, boxes: List<TimeBox> }
 
-// A drag doesn't change this until it ends, so it's one step to undo, and is easy to abandon.
-pub var settled = linked() else Query { seed: 1, boxes: Question.deep_drought.boxes() }
-var history = undo.History<Query>.new()
+// A step to undo has the query that it led to, and any followed function that it let go of.
+data Step { query: Query, let_go_of: Size? = none }
+
+var current = Step { query: linked() else Query { seed: 1, boxes: Question.deep_drought.boxes() } }
+var history = undo.History<Step>.new()
 pub var drag: Drag? = none
+
+// A drag doesn't change this until it ends, so it's one step to undo, and is easy to abandon.
+pub live settled = @current.query
 
 pub live seed = @settled.seed
 pub live boxes = if @drag is some(drag) { drag.applied_to(@settled.boxes) } else { @settled.boxes }
@@ -38,6 +44,12 @@ pub fn next_experiment() {
 pub fn set_boxes(take next: List<TimeBox>) { change(Query { seed: @seed, boxes: next }) }
 pub fn add_box(box: TimeBox) { set_boxes(@boxes + [box]) }
 
+// These boxes ask a new question, so the page goes back to following the best lead.
+pub fn start_over(take next: List<TimeBox>) {
+  change(Query { seed: @seed, boxes: next }, let_go_of: results.chosen)
+  results.choose(none)
+}
+
 pub fn replace_box(index: Size, box: TimeBox) {
   var next = @boxes
   next[index] = box
@@ -52,15 +64,17 @@ pub fn cancel_drag() { @drag = none }
 
 pub fn undo_step() {
   cancel_drag()
-  @history.undo(edit @settled)
+  let_go_of = @current.let_go_of
+  if @history.undo(edit @current) and let_go_of is not none { results.choose(let_go_of) }
 }
 
 pub fn redo_step() {
   cancel_drag()
-  @history.redo(edit @settled)
+  if @history.redo(edit @current) and @current.let_go_of is not none { results.choose(none) }
 }
 
-fn change(take next: Query) {
+fn change(take next: Query, let_go_of: Size? = none) {
   cancel_drag()
-  if next != @settled { @history.record(replace(edit @settled, next)) }
+  if next == @settled and let_go_of is none { return }
+  @history.record(replace(edit @current, Step { query: next, let_go_of }))
 }

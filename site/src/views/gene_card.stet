@@ -85,7 +85,6 @@ view ReadBars(reads: Reads) {
 
 fn select_lookalikes(id: Size) {
   tracing.pin(id)
-  query.set_boxes(boxes_around(query.study.curves[id]))
-  results.choose(none)
+  query.start_over(boxes_around(query.study.curves[id]))
   Window.scroll_into_view("selection-panel")
 }

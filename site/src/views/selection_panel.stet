@@ -1,7 +1,6 @@
 // The panel in which genes are selected by their response.
 import ../rules/questions { Question }
 import ../state/query
-import ../state/results
 import ./box_list { BoxList }
 import ./curves { TimeChart }
 
@@ -26,14 +25,9 @@ pub view SelectionPanel() {
 view Questions() {
   <div class="questions" role="group" aria-label="Starting points">
     for question in Question.all {
-      <button class="small" aria-pressed={query.boxes == question.boxes()} on.click={ask(question)}>
+      <button class="small" aria-pressed={query.boxes == question.boxes()} on.click={query.start_over(question.boxes())}>
         {question.label}
       </button>
     }
   </div>
-}
-
-fn ask(question: Question) {
-  query.set_boxes(question.boxes())
-  results.choose(none)
 }
