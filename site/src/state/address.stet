@@ -1,11 +1,12 @@
-// Keeps the experiment, the boxes, the chosen function and the slider in the address, for reloads
-// and links.
+// Keeps the experiment, the boxes, the chosen function, the slider and the pinned gene in the
+// address, for reloads and links.
 import browser
 import router
 import widgets/toasts
 import ../rules/link { write_boxes }
 import ./query
 import ./results { Likeness, usual_likeness }
+import ./tracing
 
 // Browsers limit how often an address may change, and a held arrow key would pass that limit. So
 // each change takes a turn, and it's only held back if its turn is a long way off.
@@ -30,6 +31,8 @@ task read_link {
     }
   }
 
+  if router.query("gene") is some(code) { pin_linked(code) }
+
   names_a_query = router.query("experiment") is not none or router.query("boxes") is not none
   if names_a_query and query.linked() is none {
     warn("That link is damaged, so this is the first example instead.")
@@ -40,9 +43,22 @@ task read_link {
 
 fn read_likeness(text: Str) -> Likeness? { Likeness.of(try text.to_int()) }
 
+fn pin_linked(code: Str) {
+  // A damaged link opens the first example, where another experiment's locus is a different gene.
+  if router.query("experiment") is some(number) and number.to_int() != query.seed {
+    warn("That link's gene is from another experiment, so it isn't pinned.")
+  } else if query.study.background.find_where(gene => gene.code == code) is some(id) {
+    tracing.pin(id)
+  } else if query.study.silent.any(gene => gene.code == code) {
+    warn("That link's gene, {code}, is silent, so it has no curve and isn't pinned.")
+  } else {
+    warn("That link's gene is unknown, so it isn't pinned.")
+  }
+}
+
 task keep_up {
   run while @has_read_link
-  restart on query.settled, results.chosen, results.likeness
+  restart on query.settled, results.chosen, results.likeness, tracing.pinned
 
   delay = @next_turn - Clock.monotonic() - head_start
   if delay > 0s { await sleep(delay) }
@@ -67,5 +83,6 @@ fn update() {
   var link: Href = "?experiment={query.settled.seed}&boxes={write_boxes(query.settled.boxes)}"
   if results.chosen is some(function) { link = "{link}&function={results.name_of(function)}" }
   if results.likeness != usual_likeness { link = "{link}&fold={results.likeness}" }
+  if tracing.pinned is some(id) { link = "{link}&gene={query.study.background[id].code}" }
   router.replace(link)
 }

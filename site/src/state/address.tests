@@ -1,5 +1,5 @@
 import test_tabs { BrowserTab, css, wait }
-import ../page_helpers { boxes_shown, drag, follow, open_page, selected_count }
+import ../page_helpers { boxes_shown, drag, follow, open_page, point_on_chart, selected_count }
 import ../plain_model { active_genes, meets, rises_in_deep_drought }
 
 with test_tabs
@@ -59,6 +59,7 @@ test "a link that names an unknown function says so, and keeps its boxes" {
 
 const whole_link: List<Text> = [
   "experiment=42", "boxes=7.8.200.500.through", "function=ethylene%20response", "fold=45",
+  "gene=Dr2g0100",
 ]
 
 // The page writes what it's showing back into the address, so that shows what it took from a link.
@@ -70,9 +71,10 @@ test "whichever part of a link is damaged, the page either shows just what it sa
   parts[at] = each(part, part[..part.size - 1], "{part}0", "{part}x", "{part.cut('=').0}=")
   link = "/?{parts.join("&")}"
   tab = open_page(link)
-  is_warned = tab.screen().contains("is damaged")
+  is_warned = tab.screen().contains("That link")
   wait(1s)
   expect is_warned == (tab.address() != link)
+  expect parts != whole_link or not is_warned
 }
 
 test "a link's box is described exactly, even if an edge is between tenths" {
@@ -100,6 +102,7 @@ type Change =
   | experiment
   | follow
   | fold
+  | pin
   | undo
 
 fn make(tab: BrowserTab, change: Change) {
@@ -113,6 +116,7 @@ fn make(tab: BrowserTab, change: Change) {
     :experiment => tab.click("Next experiment")
     :follow => follow(tab, "starch breakdown")
     :fold => tab.type("Overlap needed to fold", "100")
+    :pin => tab.click(css("tbody tr:nth-child(3) button"))
     :undo => {
       tab.click("Early alarm")
       tab.click("Clear")
@@ -123,7 +127,7 @@ fn make(tab: BrowserTab, change: Change) {
 
 // This is all the text on the charts and beside them.
 fn analysis_shown(tab: BrowserTab) -> List<Text> {
-  tab.texts(css("#experiment, .tally, .extent, #stretch, .function-chart, #lead-card"))
+  tab.texts(css("#experiment, .tally, .extent, #stretch, .function-chart, #lead-card, #gene-card"))
 }
 
 test "straight after any kind of change, a reload shows the same analysis" {
@@ -162,4 +166,66 @@ test "quick presses are each saved at once, and a held key stays within the brow
 
   wait(400ms)
   expect writes < 100 and tab.address() == "/?experiment=1&boxes=0.0.500.600.through"
+}
+
+const opening_link = "/?experiment=1&boxes=4.6.250.560.through_10.11.-70.70.through"
+
+// Returns the card's words for the pinned gene, if there is one.
+fn pinned(tab: BrowserTab) -> List<Text> {
+  if tab.count(css("#gene-card [aria-label^=Unpin]")) == 0 { return [] }
+  tab.texts(css("#gene-card .eyebrow, #gene-card h2, #trace-name")).sorted()
+}
+
+test "the address has the pinned gene, selected or not, until it's unpinned" {
+  tab = open_page()
+  tab.click("DHN1")
+  expect tab.address() == "{opening_link}&gene=Dr4g0465"
+  tab.reload()
+  expect pinned(tab) == ["DHN1", "DHN1", "Selected gene"]
+
+  tab.click("Early alarm")
+  tab.click("Copy link")
+  expect (tab.copied() else "").ends_with("/?experiment=1&boxes=1.2.150.400.through&gene=Dr4g0465")
+  tab.reload()
+  expect pinned(tab) == ["DHN1", "DHN1", "Not selected"]
+
+  tab.click("Unpin DHN1")
+  expect tab.address() == "/?experiment=1&boxes=1.2.150.400.through"
+}
+
+test "pointing at a gene and ticking the checkboxes leave the address alone" {
+  pin = each("", "&gene=Dr4g0465")
+  tab = open_page("{opening_link}{pin}")
+  tab.click(css("#lead-card input"))
+  tab.click("Only osmotic adjustment")
+  point_on_chart(tab, 3.0, 0.0)
+  wait(1s)
+  expect tab.count(css("#trace-name")) == 1 and tab.texts(css("#trace-name")) != ["DHN1"]
+  expect tab.address() == "{opening_link}{pin}"
+}
+
+test "a pinned gene leaves the address with its experiment, and comes back with it" {
+  tab = open_page("{opening_link}&gene=Dr4g0465")
+  tab.click("Next experiment")
+  expect tab.address() == opening_link.replace("experiment=1", "experiment=2")
+  tab.click("Undo")
+  expect tab.address() == "{opening_link}&gene=Dr4g0465"
+}
+
+test "a link that names a silent or unknown gene says so, pins nothing and opens the rest" {
+  (code, warning) = each(
+    ("Dr1g0002", "That link's gene, Dr1g0002, is silent, so it has no curve and isn't pinned."),
+    ("nothing", "That link's gene is unknown, so it isn't pinned."),
+  )
+  tab = open_page("{opening_link}&function=metabolism&gene={code}")
+  expect tab.is_visible(warning) and pinned(tab) == [] and selected_count(tab) == "204"
+  expect tab.address() == "{opening_link}&function=metabolism"
+}
+
+test "a damaged link pins its gene only if the first example is the experiment that it names" {
+  tab = open_page("/?experiment=2&boxes=4.6.25&gene=Dr4g0465")
+  expect tab.is_visible("That link's gene is from another experiment, so it isn't pinned.")
+  expect pinned(tab) == []
+  tab.visit("/?experiment=1&boxes=4.6.25&gene=Dr4g0465")
+  expect pinned(tab) == ["DHN1", "DHN1", "Selected gene"]
 }
