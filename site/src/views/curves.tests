@@ -143,3 +143,15 @@ test "after a change, the curves are painted as they would be on a fresh page" {
     expect colors_down_day_12(tab, canvas) == colors_down_day_12(fresh, canvas)
   }
 }
+
+test "a broad function's missed genes make a pale band, and are in the key while they're drawn" {
+  offer = "Also draw the 939 genes that the boxes miss"
+  tab = open_page("/?experiment=1&boxes=4.6.250.560.through&function=metabolism")
+  tab.click(offer)
+  (missed, hits) = (ink_near(tab, 6, 0.0), ink_near(tab, 6, 4.0))
+  expect missed.r > missed.g and hits.r > hits.g and 50 < missed.a < hits.a / 3
+  expect tab.texts(css(".chart-key li"))
+    == ["not selected", "selected", "metabolism", "metabolism, missed by the boxes"]
+  tab.click(offer)
+  expect tab.texts(css(".chart-key li")) == ["not selected", "selected", "metabolism"]
+}
