@@ -155,3 +155,32 @@ test "a broad function's missed genes make a pale band, and are in the key while
   tab.click(offer)
   expect tab.texts(css(".chart-key li")) == ["not selected", "selected", "metabolism"]
 }
+
+// The boxes run from one that misses nearly all of a function to one that misses few.
+test "however many there are of each, missed genes at their thickest are fainter than a lone hit" {
+  set_time_limit(2m)
+  genes = active_genes()
+  (name, low) = each(
+    ("hydrogen peroxide removal", 510),
+    ("metabolism", 510),
+    ("metabolism", 250),
+    ("metabolism", 0),
+    ("metabolism", -100),
+  )
+  selected = genes.filter(it => it.levels[6] >= F64(low) / 100.0)
+  drawn = selected + genes.filter(it => it.functions.has(name) and it.levels[6] < F64(low) / 100.0)
+  hits = selected.filter(it => it.functions.has(name)).sorted_by(it => -it.strength())
+  (hit, time) = hits.first_items(20).filter_map(gene => (gene, try clear_time(gene, drawn)))[0]
+
+  // Nothing that's selected goes below the box on day 12.
+  tab = open_page("/?experiment=1&boxes=6.6.{low}.600.through&function={name}")
+  tab.click(css("#lead-card input"))
+  below = List.filled_by(60, step => {
+    (x, y) = chart_pixel(tab, 6.0, min(F64(low) / 100.0 - 0.2, 0.5) - F64(step) / 30.0)
+    Int(tab.color_at(css("#selected-curves"), x, y).a)
+  })
+
+  thickest = below.max() else 0
+  alone = inks_along(tab, "#selected-curves", hit, time).map(ink => Int(ink.a)).max() else 0
+  expect thickest > 30 and 3 * thickest <= 2 * alone
+}
