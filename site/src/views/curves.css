@@ -18,6 +18,10 @@
 }
 
 .plot :global(#all-curves) { opacity: 0.7 }
+
+/* The gray curves would darken the missed genes' pale band, and hide their faint dashes. */
+.plot.has-missed :global(#all-curves) { opacity: 0.35 }
+
 .unit { position: absolute; left: 0.5rem; top: 0.2rem; font-size: 0.72rem; color: var(--muted-foreground) }
 
 @media (max-width: 40rem) {

@@ -14,7 +14,7 @@ pub view TimeChart() {
   <div class="charted time-chart">
     <Phases/>
     <LevelAxis/>
-    <div class="plot">
+    <div class="plot" class.has-missed={not results.missed.is_empty()}>
       <Canvas
         id="all-curves"
         shows={query.seed}
@@ -63,11 +63,28 @@ fn paint_background(surface: Surface) {
 fn paint_selection(surface: Surface) {
   marked = query.selected.filter(id => results.marked.has(id))
   others = query.selected.filter(id => not results.marked.has(id))
+  var marked_opacity = opacity_for(marked.size)
+  if not results.missed.is_empty() {
+    // A crowd of hits would otherwise be so faint that nothing fainter could be seen.
+    marked_opacity = max(marked_opacity, 0.6)
+    paint_missed(surface, most_opacity: 0.4 * marked_opacity)
+  }
+
   paint_curves(surface, others, Ink.selected.color(opacity_for(others.size)), 1.0)
-  surface.pen.set_line_dash([2.0, 3.0])
-  paint_curves(surface, results.missed, Ink.marked.color(opacity_for(results.missed.size)), 1.0)
-  surface.pen.set_line_dash([])
-  paint_curves(surface, marked, Ink.marked.color(opacity_for(marked.size)), 1.1)
+  paint_curves(surface, marked, Ink.marked.color(marked_opacity), 1.1)
+}
+
+// These are faded all together, so that no number of them can build up to a solid color. That fades
+// the whole surface, so they have to be painted first.
+fn paint_missed(surface: Surface, most_opacity: F64) {
+  pen = surface.pen
+  pen.save()
+  pen.set_line_dash([2.0, 3.0])
+  paint_curves(surface, results.missed, Ink.marked.color(), 1.0)
+  pen.global_composite_operation = :destination_in
+  pen.fill_style = Ink.marked.color(most_opacity)
+  pen.fill_rect(0, 0, surface.width, surface.height)
+  pen.restore()
 }
 
 // A few curves should be solid, and a thousand should show where they're thickest.

@@ -11,3 +11,5 @@ li::before { content: ""; display: inline-block; width: 0.9rem; margin-right: 0.
 .background { --ink: var(--ink-background) }
 .selected { --ink: var(--ink-selected) }
 .marked { --ink: var(--ink-marked) }
+.missed { --ink: color-mix(in srgb, var(--ink-marked) 45%, transparent) }
+.missed::before { border-top-style: dashed }

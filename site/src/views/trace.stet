@@ -37,6 +37,9 @@ pub view ChartKey() {
     <li class="selected">"selected"</li>
     if results.subject is some(function) {
       <li class="marked">{results.name_of(function)}</li>
+      if not results.missed.is_empty() {
+        <li class="missed">"{results.name_of(function)}, missed by the boxes"</li>
+      }
     }
   </ul>
 }
