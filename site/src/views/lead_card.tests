@@ -1,5 +1,5 @@
 import test_tabs { css }
-import ../page_helpers { open_page }
+import ../page_helpers { follow, open_page }
 import ../plain_model {
   active_genes, is_q_shown_as, is_shown_as, plain_tests, rises_in_deep_drought,
 }
@@ -59,4 +59,12 @@ test "the card leads up and down the hierarchy, and says when a function isn't t
   tab.click(css("#lead-card .relatives button", text: "response to heat"))
   expect tab.texts(css("#lead-card .relatives button"))
     == ["response to stress", "heat acclimation"]
+}
+
+test "there's no offer to draw missed genes when the boxes miss none" {
+  tab = open_page("/?experiment=3&boxes=")
+  follow(tab, "photorespiration")
+  expect not tab.has_text(css("#lead-card"), "Also draw")
+  tab.click("Shuts down")
+  expect tab.has_text(css("#lead-card"), "Also draw")
 }
