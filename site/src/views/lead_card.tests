@@ -1,7 +1,7 @@
 import test_tabs { css }
 import ../page_helpers { follow, open_page }
 import ../plain_model {
-  active_genes, is_q_shown_as, is_shown_as, plain_tests, rises_in_deep_drought,
+  active_genes, is_q_shown_as, is_shown_as, meets, plain_tests, rises_in_deep_drought,
 }
 
 with test_tabs
@@ -67,4 +67,25 @@ test "there's no offer to draw missed genes when the boxes miss none" {
   expect not tab.has_text(css("#lead-card"), "Also draw")
   tab.click("Shuts down")
   expect tab.has_text(css("#lead-card"), "Also draw")
+}
+
+test "the offer and the key's entry are there just when some gene is missed" {
+  name = "lignin biosynthesis"
+  members = active_genes().filter(it => it.functions.has(name))
+  tab = open_page("/?experiment=1&boxes=6.6.-30.600.through&function={name}")
+  tab.click(css("#lead-card input"))
+
+  // The box moves down a tenth at a time, until it misses none, and then back up.
+  var low = -3, counts = Set<Int>()
+  for key in List.filled(8, "down") + List.filled(8, "up") {
+    tab.press_in(css(".box"), key)
+    low += if key == "up" { 1 } else { -1 }
+    missed = members.count(it => not meets(it.levels[6..7], F64(low) / 10.0, F64(low + 63) / 10.0))
+    counts.add(missed)
+    offers = ["Also draw the {missed.with_noun("gene")} that the boxes miss"]
+    expect tab.texts(css("#lead-card label")) == if missed > 0 { offers } else { [] }
+    expect tab.count(css(".chart-key .missed")) == Int(missed > 0)
+  }
+
+  expect counts.has(0) and counts.has(1)
 }
