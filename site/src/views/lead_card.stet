@@ -47,10 +47,16 @@ view Evidence(tally: Tally) {
       "Only functions with {least_members} to {most_members} active genes are tested."
     </p>
   }
-  <label>
-    <input type="checkbox" checked={results.shows_missed} on.change={results.show_missed(checked)}/>
-    "Also draw the {(draw.members - hits).with_noun("gene", "genes")} that the boxes miss"
-  </label>
+  if hits < draw.members {
+    <label>
+      <input
+        type="checkbox"
+        checked={results.shows_missed}
+        on.change={results.show_missed(checked)}
+      />
+      "Also draw the {(draw.members - hits).with_noun("gene", "genes")} that the boxes miss"
+    </label>
+  }
 }
 
 view Verdict(finding: Finding) {
