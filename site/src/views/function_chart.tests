@@ -1,5 +1,5 @@
 import test_tabs { BrowserTab, css }
-import ../page_helpers { drag, leads_shown, open_page, unfold_all }
+import ../page_helpers { drag, leads_shown, open_page, selected_count, unfold_all }
 import ../plain_model {
   active_genes, is_q_shown_as, plain_leads, plain_tests, rises_in_deep_drought, shares,
 }
@@ -93,4 +93,12 @@ test "with no leads, it says why" {
   expect tab.has_text(reason, "every active gene is selected")
   drag(tab, (0.0, 1.0), (1.0, -1.0))
   expect tab.has_text(reason, "Nothing here is more common than chance")
+}
+
+const too_few = "So few genes seldom give a lead. Widen a box, or remove one."
+
+test "when a handful of genes give no lead, the advice is about how few they are" {
+  tab = open_page()
+  tab.click("Select genes that respond like this")
+  expect selected_count(tab) == "11" and tab.texts(css(".function-chart .empty")) == [too_few]
 }
