@@ -102,3 +102,18 @@ test "when a handful of genes give no lead, the advice is about how few they are
   tab.click("Select genes that respond like this")
   expect selected_count(tab) == "11" and tab.texts(css(".function-chart .empty")) == [too_few]
 }
+
+test "the advice is about how few genes there are from 1 to 29 of them, and at no other count" {
+  (levels, count, advice) = each(
+    ("600.600", "0", "No curve passes through every box. Widen one, or remove one."),
+    ("71.71", "1", too_few),
+    ("32.33", "29", too_few),
+    (
+      "18.18",
+      "30",
+      "Nothing here is more common than chance could explain. Try a box away from the flat middle.",
+    ),
+  )
+  tab = open_page("/?experiment=1&boxes=8.8.{levels}.through")
+  expect selected_count(tab) == count and tab.texts(css(".function-chart .empty")) == [advice]
+}
