@@ -6,6 +6,9 @@ import ../rules/folding { Lead }
 import ../state/query
 import ../state/results { name_of }
 
+// A selection of up to this many genes seldom gives a lead, wherever its boxes are.
+const most_of_a_few = 29
+
 pub view FunctionChart() {
   live significant = results.findings.count(finding => finding.is_significant())
 
@@ -43,6 +46,8 @@ fn why_there_are_no_leads() -> Str {
     "With no boxes, every active gene is selected, so nothing can stand out. Draw a box on the chart."
   } else if query.selected.is_empty() {
     "No curve passes through every box. Widen one, or remove one."
+  } else if query.selected.size <= most_of_a_few {
+    "So few genes seldom give a lead. Widen a box, or remove one."
   } else {
     "Nothing here is more common than chance could explain. Try a box away from the flat middle."
   }
