@@ -117,3 +117,15 @@ test "the advice is about how few genes there are from 1 to 29 of them, and at n
   tab = open_page("/?experiment=1&boxes=8.8.{levels}.through")
   expect selected_count(tab) == count and tab.texts(css(".function-chart .empty")) == [advice]
 }
+
+test "the heading over the counts says that they're a share of the function's genes" {
+  tab = open_page()
+  tab.resize(each(340, 1024, 1440), 1000)
+  expect tab.texts(css(".hits"))[0] == "47 of 187"
+  expect tab.texts(css(".headings > span"))[1] == "Function's genes selected"
+
+  (headings, count) =
+    (tab.bounding_boxes(css(".headings > span")), tab.bounding_boxes(css(".hits"))[0])
+  expect headings[0].x + headings[0].width <= headings[1].x
+  expect (headings[1].x + headings[1].width).is_near(count.x + count.width, 1.0)
+}
