@@ -3,8 +3,12 @@
 .empty { flex: 1; margin: 0 }
 
 .headings, .finding { display: grid; grid-template-columns: minmax(0, 1fr) var(--figures); padding-inline: 0.4rem; text-align: right }
-.headings { padding-right: calc(var(--unfold) + 0.4rem); font-size: 0.72rem; color: var(--muted-foreground) }
+.headings { align-items: end; line-height: 1.2; padding-right: calc(var(--unfold) + 0.4rem); font-size: 0.72rem; color: var(--muted-foreground) }
 .headings > :first-child, .name { text-align: left }
+
+/* This heading is wider than its column, so it takes some room from the first. */
+.share { margin-left: -2.4rem }
+.headings > :first-child { margin-right: 2.5rem }
 
 .leads, .folded { margin: 0; padding: 0; list-style: none }
 .leads { flex: 1; overflow-y: auto; scrollbar-width: thin }

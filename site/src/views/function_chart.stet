@@ -29,7 +29,7 @@ pub view FunctionChart() {
     } else {
       <div class="headings" aria-hidden="true">
         <span>"Bars: −log₁₀ q"</span>
-        <span>"Selected"</span>
+        <span class="share">"Function's genes selected"</span>
         <span>"Excess"</span>
         <span>"q"</span>
       </div>
