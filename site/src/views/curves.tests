@@ -151,7 +151,7 @@ test "a broad function's missed genes make a pale band, and are in the key while
   (missed, hits) = (ink_near(tab, 6, 0.0), ink_near(tab, 6, 4.0))
   expect missed.r > missed.g and hits.r > hits.g and 50 < missed.a < hits.a / 3
   expect tab.texts(css(".chart-key li"))
-    == ["not selected", "selected", "metabolism", "metabolism, missed by the boxes"]
+    == ["not selected", "selected", "metabolism", "its genes that the boxes miss"]
   tab.click(offer)
   expect tab.texts(css(".chart-key li")) == ["not selected", "selected", "metabolism"]
 }

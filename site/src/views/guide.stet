@@ -12,10 +12,6 @@ pub view Guide(on.close, children: view()) {
       "An imaginary plant went twelve days without water, and was then watered again. Each curve is "
       "one gene's activity, where +1 is double day 0 and −1 is half. All of it is invented."
     </p>
-    <p>
-      "The charts stop at ±6, and the boxes judge a curve as it's drawn. The table, the genes' "
-      "download and the strongest hit go by the true level, which has no limit."
-    </p>
     <Method/>
     <h3>"Something to hunt for"</h3>
     <p>
@@ -34,6 +30,11 @@ pub view Guide(on.close, children: view()) {
 
 view Method() {
   <ol>
+    <li>
+      <b>"The charts stop at ±6, "</b>
+      "and the boxes judge a curve as it's drawn. The table, the genes' download and the strongest "
+      "hit go by the true level, which has no limit."
+    </li>
     <li>
       <b>"Only active genes are compared. "</b>
       "{query.study.background.size.with_commas()} genes had at least {least_reads} reads in "

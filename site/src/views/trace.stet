@@ -38,7 +38,7 @@ pub view ChartKey() {
     if results.subject is some(function) {
       <li class="marked">{results.name_of(function)}</li>
       if not results.missed.is_empty() {
-        <li class="missed">"{results.name_of(function)}, missed by the boxes"</li>
+        <li class="missed">"its genes that the boxes miss"</li>
       }
     }
   </ul>
