@@ -5,7 +5,7 @@ import ../plain_model { PlainGene, active_genes, meets, rises_in_deep_drought }
 with test_tabs
 
 fn highest(it: PlainGene) -> Int {
-  it.levels.map(level => (level * 100.0).round().to_int_clamped()).max() else 0
+  it.true_levels.map(level => (level * 100.0).round().to_int_clamped()).max() else 0
 }
 
 test "the table starts with the strongest gene, and says when it peaks" {
@@ -24,12 +24,12 @@ const times: List<Text> = [
 ]
 
 fn lowest(it: PlainGene) -> Int {
-  it.levels.map(level => (level * 100.0).round().to_int_clamped()).min() else 0
+  it.true_levels.map(level => (level * 100.0).round().to_int_clamped()).min() else 0
 }
 
 fn falling_row(it: PlainGene) -> List<Text> {
   tenths = (5 - lowest(it)) / 10
-  sample = it.levels.find(F64(lowest(it)) / 100.0) else panic("it's one of them")
+  sample = it.true_levels.find(F64(lowest(it)) / 100.0) else panic("it's one of them")
   peak = "−{tenths / 10}.{tenths % 10}"
   [it.gene.name(), it.gene.code, peak, times[sample], it.labels.join(", ")]
 }
