@@ -25,7 +25,11 @@ pub view SelectionPanel() {
 view Questions() {
   <div class="questions" role="group" aria-label="Starting points">
     for question in Question.all {
-      <button class="small" aria-pressed={query.boxes == question.boxes()} on.click={query.start_over(question.boxes())}>
+      <button
+        class="small"
+        aria-pressed={query.boxes == question.boxes()}
+        on.click={query.start_over(question.boxes())}
+      >
         {question.label}
       </button>
     }
