@@ -1,7 +1,7 @@
 // What a drag or a key does to the boxes.
 import ../rules/boxes { TimeBox }
 import ../rules/gene { Level, max_level }
-import ../rules/samples { Sample, last_sample, sample_count }
+import ../rules/samples { Time, last_time, time_count }
 import ./scale { Spot, level_step }
 
 pub table Handle | moves_first: Bool | moves_last: Bool | moves_low: Bool | moves_high: Bool {
@@ -51,42 +51,41 @@ pub fn Drag.applied_to(self, boxes: [TimeBox]) -> List<TimeBox> {
     handle.leaves_other_edges(boxes[index], result[index])
   }
 
-  samples =
-    ((@to.x - @from.x) * F64(sample_count)).round().to_int_clamped(-last_sample, last_sample)
+  times = ((@to.x - @from.x) * F64(time_count)).round().to_int_clamped(-last_time, last_time)
   levels = @from.levels_up_to(@to)
   var next = boxes.list()
   match @grip {
     :new_box => next.push(spanning(@from, @to))
-    :whole(index) => next[index] = moved(boxes[index], samples, levels)
-    :handle(index, handle) => next[index] = resized(boxes[index], handle, samples, levels)
+    :whole(index) => next[index] = moved(boxes[index], times, levels)
+    :handle(index, handle) => next[index] = resized(boxes[index], handle, times, levels)
   }
 
   next
 }
 
 fn spanning(from: Spot, to: Spot) -> TimeBox {
-  between((from.nearest_sample(), to.nearest_sample()), (from.nearest_level(), to.nearest_level()))
+  between((from.nearest_time(), to.nearest_time()), (from.nearest_level(), to.nearest_level()))
 }
 
 // A box that's pushed against an edge of the chart stops there.
-pub fn moved(box: TimeBox, samples: Int, levels: Int) -> TimeBox {
+pub fn moved(box: TimeBox, times: Int, levels: Int) -> TimeBox {
   claim result.last - result.first == box.last - box.first
   claim result.high - result.low == box.high - box.low
   claim result.fit == box.fit
-  claim if box.first + samples >= 0 and box.last + samples <= last_sample {
-    result.first == box.first + samples
+  claim if box.first + times >= 0 and box.last + times <= last_time {
+    result.first == box.first + times
   }
 
   claim if box.low + levels >= -max_level and box.high + levels <= max_level {
     result.low == box.low + levels
   }
 
-  claim if box.first + samples < 0 { result.first == 0 }
-  claim if box.last + samples > last_sample { result.last == last_sample }
+  claim if box.first + times < 0 { result.first == 0 }
+  claim if box.last + times > last_time { result.last == last_time }
   claim if box.low + levels < -max_level { result.low == -max_level }
   claim if box.high + levels > max_level { result.high == max_level }
 
-  across = samples.clamp(-box.first, last_sample - box.last)
+  across = times.clamp(-box.first, last_time - box.last)
   up = levels.clamp(-max_level - box.low, max_level - box.high)
   TimeBox {
     ..box,
@@ -98,9 +97,9 @@ pub fn moved(box: TimeBox, samples: Int, levels: Int) -> TimeBox {
 }
 
 // An edge that's pulled past the opposite one turns the box inside out.
-pub fn resized(box: TimeBox, handle: Handle, samples: Int, levels: Int) -> TimeBox {
-  first = if handle.moves_first { (box.first + samples).clamp(0, last_sample) } else { box.first }
-  last = if handle.moves_last { (box.last + samples).clamp(0, last_sample) } else { box.last }
+pub fn resized(box: TimeBox, handle: Handle, times: Int, levels: Int) -> TimeBox {
+  first = if handle.moves_first { (box.first + times).clamp(0, last_time) } else { box.first }
+  last = if handle.moves_last { (box.last + times).clamp(0, last_time) } else { box.last }
   low = if handle.moves_low { (box.low + levels).clamp(-max_level, max_level) } else { box.low }
   high = if handle.moves_high { (box.high + levels).clamp(-max_level, max_level) } else { box.high }
   TimeBox { ..between((first, last), (low, high)), fit: box.fit }
@@ -108,7 +107,7 @@ pub fn resized(box: TimeBox, handle: Handle, samples: Int, levels: Int) -> TimeB
 
 // An arrow moves a box by one step. With Shift, it moves just the top or the right edge.
 pub fn nudged(box: TimeBox, key: Str, is_resizing: Bool) -> TimeBox? {
-  (samples, levels) = match key {
+  (times, levels) = match key {
     "ArrowLeft" => (-1, 0)
     "ArrowRight" => (1, 0)
     "ArrowUp" => (0, level_step)
@@ -116,14 +115,14 @@ pub fn nudged(box: TimeBox, key: Str, is_resizing: Bool) -> TimeBox? {
     else => return none
   }
 
-  if not is_resizing { return moved(box, samples, levels) }
-  resized(box, :top_right, max(samples, box.first - box.last), max(levels, box.low - box.high))
+  if not is_resizing { return moved(box, times, levels) }
+  resized(box, :top_right, max(times, box.first - box.last), max(levels, box.low - box.high))
 }
 
-fn between(samples: (Sample, Sample), levels: (Level, Level)) -> TimeBox {
+fn between(times: (Time, Time), levels: (Level, Level)) -> TimeBox {
   TimeBox {
-    first: min(samples.0, samples.1),
-    last: max(samples.0, samples.1),
+    first: min(times.0, times.1),
+    last: max(times.0, times.1),
     low: min(levels.0, levels.1),
     high: max(levels.0, levels.1),
   }

@@ -2,7 +2,7 @@ import ./scale { x_of, y_of }
 
 const box = TimeBox { first: 3, last: 5, low: 100, high: 300, fit: :inside }
 
-fn at(sample: Sample, level: Level) -> Spot { Spot { x: x_of(sample), y: y_of(level) } }
+fn at(time: Time, level: Level) -> Spot { Spot { x: x_of(time), y: y_of(level) } }
 
 fn dragged(grip: Grip, from: Spot, to: Spot) -> List<TimeBox> {
   Drag { grip, from, to }.applied_to([box])
@@ -56,9 +56,9 @@ test "a corner goes as far as the pointer does, until the corner itself meets th
     (Handle.bottom_left, (3, 100), (5, 300)),
     (Handle.bottom_right, (5, 100), (3, 300)),
   )
-  sample = (held.0 + to.0 - from.0).clamp(0, 11)
+  time = (held.0 + to.0 - from.0).clamp(0, 11)
   level = (held.1 + 10 * (to.1 - from.1)).clamp(-600, 600)
   after = dragged(:handle(0, handle), anywhere(from), anywhere(to))[0]
-  expect after.first == min(sample, opposite.0) and after.last == max(sample, opposite.0)
+  expect after.first == min(time, opposite.0) and after.last == max(time, opposite.0)
   expect after.low == min(level, opposite.1) and after.high == max(level, opposite.1)
 }

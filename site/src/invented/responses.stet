@@ -3,7 +3,7 @@
 pub data Response {
   genes: Size,
 
-  // This is a typical gene's log2 change at each sample.
+  // This is a typical gene's log2 change at each time.
   shape: List<F64>,
 
   // About half of its genes are from these families. With none, each experiment picks its own, so

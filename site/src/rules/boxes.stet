@@ -1,15 +1,15 @@
 // The boxes that are drawn on the time curves, and the genes that they select.
 import ./gene { Curve, Level }
 import ./ids { ids_below }
-import ./samples { Sample }
+import ./samples { Time }
 
 pub table Fit | label: Str {
   through     | "passes through"
   inside      | "stays inside"
 }
 
-// A box runs from one sample to another, and includes its edges.
-pub data TimeBox { first: Sample, last: Sample, low: Level, high: Level, fit: Fit = :through }
+// A box runs from one time to another, and includes its edges.
+pub data TimeBox { first: Time, last: Time, low: Level, high: Level, fit: Fit = :through }
   where first <= last and low <= high
 
 pub fn TimeBox.admits(self, curve: Curve) -> Bool {
@@ -23,7 +23,7 @@ pub fn TimeBox.admits(self, curve: Curve) -> Bool {
 
   levels = curve[@first..@last + 1]
   match @fit {
-    // A curve has no gaps, so it meets the box even if it jumps across between two samples.
+    // A curve has no gaps, so it meets the box even if it jumps across between two times.
     :through => levels.any(level => level >= @low) and levels.any(level => level <= @high)
     :inside => levels.all(level => @low <= level <= @high)
   }

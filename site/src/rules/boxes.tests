@@ -8,18 +8,18 @@ test "a curve passes through a box that it meets anywhere, edges included" {
   expect not TimeBox { first: 5, last: 6, low: 0, high: 299 }.admits(peak)
 }
 
-test "a curve passes through a box that it crosses between two samples" {
+test "a curve passes through a box that it crosses between two times" {
   expect TimeBox { first: 6, last: 7, low: 0, high: 10 }.admits(peak)
 }
 
-test "a curve stays inside only if every sample does" {
+test "a curve stays inside only if every time does" {
   expect TimeBox { first: 4, last: 6, low: 200, high: 300, fit: :inside }.admits(peak)
   expect not TimeBox { first: 4, last: 7, low: 200, high: 300, fit: :inside }.admits(peak)
 }
 
 test "passing through means that one of the curve's lines meets the box" (
   curve: Curve,
-  times: (Sample, Sample),
+  times: (Time, Time),
   levels: (Level, Level),
 ) {
   (first, last) = (min(times.0, times.1), max(times.0, times.1))

@@ -1,5 +1,5 @@
 // A gene, as the experiment measured it.
-import ./samples { Sample, sample_count }
+import ./samples { Time, time_count }
 
 // A gene is measurably active if it has this many reads, in at least this many samples.
 pub const least_reads = 10
@@ -10,11 +10,11 @@ pub const least_samples = 2
 pub const max_level = 600
 pub type Level = Int where -max_level <= it <= max_level
 
-pub type Reads = List<u32> where it.size == sample_count
-pub type TrueLevels = List<Int> where it.size == sample_count
-pub type Curve = List<Level> where it.size == sample_count
+pub type Reads = List<u32> where it.size == time_count
+pub type TrueLevels = List<Int> where it.size == time_count
+pub type Curve = List<Level> where it.size == time_count
 
-pub data Peak { sample: Sample, true_level: Int }
+pub data Peak { time: Time, true_level: Int }
 
 pub data Gene {
   code: Text,
@@ -42,32 +42,30 @@ pub fn Gene.true_levels(self) -> TrueLevels {
 
 // This is what the charts draw, and what the boxes judge.
 pub fn Gene.curve(self) -> Curve {
-  claim every sample, level in @true_levels() {
-    result[sample] == if level > 600 { 600 } else if level < -600 { -600 } else { level }
+  claim every time, level in @true_levels() {
+    result[time] == if level > 600 { 600 } else if level < -600 { -600 } else { level }
   }
 
   @true_levels().map(level => level.clamp(-max_level, max_level))
 }
 
 pub fn Gene.peak(self) -> Peak {
-  claim result.true_level == @true_levels()[result.sample]
+  claim result.true_level == @true_levels()[result.time]
   claim every level in @true_levels() { level.abs() <= result.true_level.abs() }
-  claim every earlier in 0..result.sample {
-    @true_levels()[earlier].abs() < result.true_level.abs()
-  }
+  claim every earlier in 0..result.time { @true_levels()[earlier].abs() < result.true_level.abs() }
 
   levels = @true_levels()
-  sample = peak_of(levels)
-  Peak { sample, true_level: levels[sample] }
+  time = peak_of(levels)
+  Peak { time, true_level: levels[time] }
 }
 
-// Returns the first sample whose level is furthest from zero.
-pub fn peak_of(levels: [Int]) -> Sample {
-  require levels.size == sample_count
+// Returns the first time whose level is furthest from zero.
+pub fn peak_of(levels: [Int]) -> Time {
+  require levels.size == time_count
 
-  var peak: Sample = 0
-  for sample, level in levels {
-    if level.abs() > levels[peak].abs() { peak = sample }
+  var peak: Time = 0
+  for time, level in levels {
+    if level.abs() > levels[peak].abs() { peak = time }
   }
 
   peak

@@ -22,8 +22,8 @@ test "a level is the nearest hundredth of a doubling, from day 0" (before: u32, 
 
 test "a peak is the true level that's furthest from day 0, and the earlier of two equal ones" {
   expect gene_with([127, 9000, 0, 127, 127, 127, 127, 127, 127, 127, 16383, 0]).peak()
-    == Peak { sample: 2, true_level: -700 }
+    == Peak { time: 2, true_level: -700 }
   expect gene_with([0, 0, 0, 0, 0, 0, 0, 0, 0, 0, 100, 4_294_967_295]).peak()
-    == Peak { sample: 11, true_level: 3200 }
-  expect gene_with(List.filled(12, u32(50))).peak() == Peak { sample: 0, true_level: 0 }
+    == Peak { time: 11, true_level: 3200 }
+  expect gene_with(List.filled(12, u32(50))).peak() == Peak { time: 0, true_level: 0 }
 }

@@ -1,7 +1,7 @@
 // How boxes are written in the page's address, as in "4.6.250.560.through_10.11.-70.70.inside".
 import ./boxes { Fit, TimeBox }
 import ./gene { Level }
-import ./samples { Sample }
+import ./samples { Time }
 
 pub fn write_boxes(boxes: [TimeBox]) -> Text {
   boxes.map(box => "{box.first}.{box.last}.{box.low}.{box.high}.{box.fit.name}").join("_")
@@ -17,7 +17,7 @@ pub fn read_boxes(text: Str) -> List<TimeBox>? {
 
 fn read_box(text: Str) -> TimeBox? {
   [a, b, c, d, fit] = text.split('.').list() else return none
-  (first, last) = (try Sample.of(try a.to_int()), try Sample.of(try b.to_int()))
+  (first, last) = (try Time.of(try a.to_int()), try Time.of(try b.to_int()))
   (low, high) = (try Level.of(try c.to_int()), try Level.of(try d.to_int()))
   if first > last or low > high { return none }
   TimeBox { first, last, low, high, fit: try Fit.from_name(fit) }

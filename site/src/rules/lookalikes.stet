@@ -1,7 +1,7 @@
 // Boxes for finding the genes that respond as a given one does.
 import ./boxes { TimeBox }
 import ./gene { Curve, max_level }
-import ./samples { Sample }
+import ./samples { Time }
 
 const margin = 80
 
@@ -16,7 +16,7 @@ pub fn boxes_around(curve: Curve) -> List<TimeBox> {
   [around(curve, 1, 2), around(curve, 5, 6), around(curve, 7, 8), around(curve, 10, 11)]
 }
 
-fn around(curve: Curve, first: Sample, last: Sample) -> TimeBox {
+fn around(curve: Curve, first: Time, last: Time) -> TimeBox {
   require last == first + 1
 
   low = min(curve[first], curve[last]).floor_div(10) * 10 - margin

@@ -3,12 +3,12 @@ import csv
 import ./chance { decades }
 import ./enrichment { Finding }
 import ./folding { Lead, outcome_of }
-import ./samples { sample_count, time_of }
+import ./samples { time_count, time_name }
 import ./study { Study }
 
 pub fn genes_sheet(study: Study, selected: [Size]) -> Text {
   var sheet = csv.Writer.for_people(',')
-  times = List.filled_by(sample_count, sample => "log2 at {time_of(sample)}")
+  times = List.filled_by(time_count, time => "log2 at {time_name(time)}")
   sheet.write_row(["locus", "name", "chromosome", "kilobase", "labels"] + times)
   for id in selected {
     gene = study.background[id]

@@ -1,6 +1,6 @@
 #box-layer { position: absolute; inset: 0; isolation: isolate; cursor: crosshair; touch-action: none; user-select: none; outline: none }
 
-/* A box reaches a little past its samples, so that one on a single sample can be seen and held. */
+/* A box reaches a little past its times, so that one on a single time can be seen and held. */
 .box {
   position: absolute;
   box-sizing: content-box;

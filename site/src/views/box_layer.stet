@@ -4,7 +4,7 @@ import ../charts/nearest { nearest_curve }
 import ../charts/scale { Spot, exact_level_text, x_of, y_of }
 import ../rules/boxes { TimeBox }
 import ../rules/ids { ids_below }
-import ../rules/samples { time_of }
+import ../rules/samples { time_name }
 import ../state/query
 import ../state/tracing
 
@@ -75,8 +75,8 @@ view Outline(index: Size, box: TimeBox) {
 fn layer_of(box: TimeBox) -> Int { -(box.last - box.first + 1) * (box.high - box.low + 1) }
 
 pub fn description(box: TimeBox) -> Text {
-  until = if box.last == box.first { "" } else { " to {time_of(box.last)}" }
-  "{exact_level_text(box.low)} to {exact_level_text(box.high)}, {time_of(box.first)}{until}"
+  until = if box.last == box.first { "" } else { " to {time_name(box.last)}" }
+  "{exact_level_text(box.low)} to {exact_level_text(box.high)}, {time_name(box.first)}{until}"
 }
 
 fn spot_of(event: PointerEvent) -> Spot {

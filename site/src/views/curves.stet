@@ -2,7 +2,7 @@
 import browser
 import ../charts/scale { x_of, y_of }
 import ../rules/ids { ids_below }
-import ../rules/samples { last_dry_sample, sample_count, time_of }
+import ../rules/samples { last_dry_time, time_count, time_name }
 import ../state/query
 import ../state/results
 import ./box_layer { BoxLayer }
@@ -39,8 +39,8 @@ pub view TimeChart() {
 
 view Phases() {
   <div class="phases">
-    <span class="dry" style.flex-grow={last_dry_sample + 1}>"Drought"</span>
-    <span class="wet" style.flex-grow={sample_count - last_dry_sample - 1}>"Rewatered"</span>
+    <span class="dry" style.flex-grow={last_dry_time + 1}>"Drought"</span>
+    <span class="wet" style.flex-grow={time_count - last_dry_time - 1}>"Rewatered"</span>
   </div>
 }
 
@@ -52,7 +52,7 @@ view LevelAxis() {
 
 pub view TimeAxis() {
   <div class="time-axis" aria-hidden="true">
-    for sample in 0..sample_count { <span>{time_of(sample)}</span> }
+    for time in 0..time_count { <span>{time_name(time)}</span> }
   </div>
 }
 
@@ -97,8 +97,8 @@ fn paint_curves(surface: Surface, genes: [Size], color: Str, thickness: F64) {
   pen.line_width = thickness
   for id in genes {
     pen.begin_path()
-    for sample, level in query.study.curves[id] {
-      pen.line_to(x_of(sample) * surface.width, y_of(level) * surface.height)
+    for time, level in query.study.curves[id] {
+      pen.line_to(x_of(time) * surface.width, y_of(level) * surface.height)
     }
 
     pen.stroke()

@@ -3,7 +3,7 @@ import icons { Icon }
 import ../charts/strip { megabases }
 import ../rules/gene { Reads }
 import ../rules/lookalikes { boxes_around }
-import ../rules/samples { last_dry_sample, time_of }
+import ../rules/samples { last_dry_time, time_name }
 import ../state/query
 import ../state/results
 import ../state/tracing
@@ -73,9 +73,9 @@ view ReadBars(reads: Reads) {
 
   <h3 id="reads-title">"Reads in each sample"</h3>
   <ol aria-labelledby="reads-title">
-    for sample, count in reads key sample {
-      <li class.wet={sample > last_dry_sample}>
-        <span class="time">{time_of(sample)}</span>
+    for time, count in reads key time {
+      <li class.wet={time > last_dry_time}>
+        <span class="time">{time_name(time)}</span>
         <span class="reads-bar" style.width="{100.0 * F64(count) / most}%"></span>
         <span class="reads">{Int(count).with_commas()}</span>
       </li>

@@ -2,7 +2,7 @@
 import fields
 import extra/data_table { column }
 import ../charts/scale { level_text }
-import ../rules/samples { Sample, time_of }
+import ../rules/samples { Time, time_name }
 import ../state/query
 import ../state/results
 import ../state/tracing
@@ -13,7 +13,7 @@ data GeneRow {
   code: Text,
   strength: Int,
   peak: Int,
-  sample: Sample,
+  time: Time,
   labels: Text,
 }
 
@@ -28,7 +28,7 @@ pub view GeneTable() {
     column("name", "Gene", width: 110),
     column("code", "Locus", width: 110),
     column("strength", "Peak change", width: 130, searchable: false),
-    column("sample", "Peak at", width: 100, searchable: false),
+    column("time", "Peak at", width: 100, searchable: false),
     column("labels", "Labels"),
   ]
   live table =
@@ -63,7 +63,7 @@ pub view GeneTable() {
           {row.name}
         </button>
         "strength" => "{level_text(row.peak)}"
-        "sample" => "{time_of(row.sample)}"
+        "time" => "{time_name(row.time)}"
         else => "{@table.cell_text(row, field)}"
       }
     }
@@ -85,7 +85,7 @@ fn row_of(id: Size) -> GeneRow {
     code: gene.code,
     strength: peak.true_level.abs(),
     peak: peak.true_level,
-    sample: peak.sample,
+    time: peak.time,
     labels,
   }
 }

@@ -2,7 +2,7 @@
 import browser
 import ../charts/heat { bands_of, heat_order }
 import ../rules/gene { max_level }
-import ../rules/samples { sample_count }
+import ../rules/samples { time_count }
 import ../state/query
 import ../state/results
 import ../state/tracing
@@ -63,12 +63,12 @@ fn gene_under(event: PointerEvent) -> Size? {
 // Edges are rounded to whole pixels, or seams would show between the cells.
 fn paint(surface: Surface) {
   pixels = surface.height.to_int_clamped(1, 1000)
-  column = surface.width / F64(sample_count)
+  column = surface.width / F64(time_count)
   bands = bands_of(query.study.curves, @rows, pixels)
   for row, band in bands {
     (top, bottom) = (F64(row * pixels / bands.size), F64((row + 1) * pixels / bands.size))
-    for sample, level in band.levels {
-      (left, right) = ((F64(sample) * column).round(), (F64(sample + 1) * column).round())
+    for time, level in band.levels {
+      (left, right) = ((F64(time) * column).round(), (F64(time + 1) * column).round())
       surface.pen.fill_style = color_of(level)
       surface.pen.fill_rect(left, top, right - left - 1.0, bottom - top)
     }

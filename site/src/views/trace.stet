@@ -1,7 +1,7 @@
 // One gene's curve, drawn over the others, and the time chart's key.
 import ../charts/scale { x_of, y_of }
 import ../rules/gene { Curve, peak_of }
-import ../rules/samples { sample_count }
+import ../rules/samples { time_count }
 import ../state/query
 import ../state/results
 import ../state/tracing
@@ -26,9 +26,7 @@ pub view Trace() {
 }
 
 fn points_of(curve: Curve) -> Text {
-  List
-    .filled_by(sample_count, at => "{x_of(at).to_fixed(4)},{y_of(curve[at]).to_fixed(4)}")
-    .join(" ")
+  List.filled_by(time_count, at => "{x_of(at).to_fixed(4)},{y_of(curve[at]).to_fixed(4)}").join(" ")
 }
 
 pub view ChartKey() {
