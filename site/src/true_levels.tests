@@ -3,7 +3,7 @@ import csv
 import test_tabs { BrowserTab, css }
 import ./page_helpers { follow, open_page, selected_count }
 import ./plain_model { PlainGene, active_genes }
-import ./rules/samples { time_name }
+import ./rules/samples { invented_sampling }
 
 with test_tabs
 
@@ -51,7 +51,7 @@ fn plain_row(it: PlainGene) -> Text {
     else panic("it's one of them")
   sign = if it.true_levels[sample] < 0.0 { "−" } else { "+" }
   tenths = (it.strength() + 5) / 10
-  "{it.gene.name()} {sign}{tenths / 10}.{tenths % 10} {time_name(sample)}"
+  "{it.gene.name()} {sign}{tenths / 10}.{tenths % 10} {invented_sampling.times[sample]}"
 }
 
 // Experiment 39 has seven genes that reach ±6, and 84 has two that reach it more than once.

@@ -1,7 +1,7 @@
 // What a drag or a key does to the boxes.
 import ../rules/boxes { TimeBox }
 import ../rules/gene { Level, max_level }
-import ../rules/samples { Time, last_time, time_count }
+import ../rules/samples { Time, TimeCount }
 import ./scale { Spot, level_step }
 
 pub table Handle | moves_first: Bool | moves_last: Bool | moves_low: Bool | moves_high: Bool {
@@ -39,7 +39,7 @@ spec fn Handle.leaves_other_edges(self, before: TimeBox, after: TimeBox) -> Bool
 pub data Drag { grip: Grip, from: Spot, to: Spot }
 
 // Returns the boxes as they'd be if the drag ended here.
-pub fn Drag.applied_to(self, boxes: [TimeBox]) -> List<TimeBox> {
+pub fn Drag.applied_to(self, boxes: [TimeBox], time_count: TimeCount) -> List<TimeBox> {
   // A drag changes only the box that's held, and never how a curve has to meet a box.
   claim result.size == boxes.size + Int(@grip is :new_box)
   claim every at, box in boxes {
@@ -51,24 +51,29 @@ pub fn Drag.applied_to(self, boxes: [TimeBox]) -> List<TimeBox> {
     handle.leaves_other_edges(boxes[index], result[index])
   }
 
+  last_time = time_count - 1
   times = ((@to.x - @from.x) * F64(time_count)).round().to_int_clamped(-last_time, last_time)
   levels = @from.levels_up_to(@to)
   var next = boxes.list()
   match @grip {
-    :new_box => next.push(spanning(@from, @to))
-    :whole(index) => next[index] = moved(boxes[index], times, levels)
-    :handle(index, handle) => next[index] = resized(boxes[index], handle, times, levels)
+    :new_box => next.push(spanning(@from, @to, time_count))
+    :whole(index) => next[index] = moved(boxes[index], times, levels, last_time)
+    :handle(index, handle) => next[index] = resized(boxes[index], handle, times, levels, last_time)
   }
 
   next
 }
 
-fn spanning(from: Spot, to: Spot) -> TimeBox {
-  between((from.nearest_time(), to.nearest_time()), (from.nearest_level(), to.nearest_level()))
+fn spanning(from: Spot, to: Spot, time_count: TimeCount) -> TimeBox {
+  between(
+    (from.nearest_time(time_count), to.nearest_time(time_count)),
+    (from.nearest_level(), to.nearest_level()),
+  )
 }
 
 // A box that's pushed against an edge of the chart stops there.
-pub fn moved(box: TimeBox, times: Int, levels: Int) -> TimeBox {
+pub fn moved(box: TimeBox, times: Int, levels: Int, last_time: Time) -> TimeBox {
+  require box.last <= last_time
   claim result.last - result.first == box.last - box.first
   claim result.high - result.low == box.high - box.low
   claim result.fit == box.fit
@@ -97,7 +102,7 @@ pub fn moved(box: TimeBox, times: Int, levels: Int) -> TimeBox {
 }
 
 // An edge that's pulled past the opposite one turns the box inside out.
-pub fn resized(box: TimeBox, handle: Handle, times: Int, levels: Int) -> TimeBox {
+pub fn resized(box: TimeBox, handle: Handle, times: Int, levels: Int, last_time: Time) -> TimeBox {
   first = if handle.moves_first { (box.first + times).clamp(0, last_time) } else { box.first }
   last = if handle.moves_last { (box.last + times).clamp(0, last_time) } else { box.last }
   low = if handle.moves_low { (box.low + levels).clamp(-max_level, max_level) } else { box.low }
@@ -106,7 +111,7 @@ pub fn resized(box: TimeBox, handle: Handle, times: Int, levels: Int) -> TimeBox
 }
 
 // An arrow moves a box by one step. With Shift, it moves just the top or the right edge.
-pub fn nudged(box: TimeBox, key: Str, is_resizing: Bool) -> TimeBox? {
+pub fn nudged(box: TimeBox, key: Str, is_resizing: Bool, last_time: Time) -> TimeBox? {
   (times, levels) = match key {
     "ArrowLeft" => (-1, 0)
     "ArrowRight" => (1, 0)
@@ -115,8 +120,14 @@ pub fn nudged(box: TimeBox, key: Str, is_resizing: Bool) -> TimeBox? {
     else => return none
   }
 
-  if not is_resizing { return moved(box, times, levels) }
-  resized(box, :top_right, max(times, box.first - box.last), max(levels, box.low - box.high))
+  if not is_resizing { return moved(box, times, levels, last_time) }
+  resized(
+    box,
+    :top_right,
+    max(times, box.first - box.last),
+    max(levels, box.low - box.high),
+    last_time,
+  )
 }
 
 fn between(times: (Time, Time), levels: (Level, Level)) -> TimeBox {

@@ -2,10 +2,10 @@ import ./scale { x_of, y_of }
 
 const box = TimeBox { first: 3, last: 5, low: 100, high: 300, fit: :inside }
 
-fn at(time: Time, level: Level) -> Spot { Spot { x: x_of(time), y: y_of(level) } }
+fn at(time: Time, level: Level) -> Spot { Spot { x: x_of(time, 12), y: y_of(level) } }
 
 fn dragged(grip: Grip, from: Spot, to: Spot) -> List<TimeBox> {
-  Drag { grip, from, to }.applied_to([box])
+  Drag { grip, from, to }.applied_to([box], 12)
 }
 
 test "a new box is the same whichever corner it's drawn from, and snaps to tenths" {
@@ -31,11 +31,11 @@ test "a handle moves only its own edges, and may cross the others" {
 }
 
 test "arrows move a box, and with Shift they resize it down to a point" {
-  expect nudged(box, "ArrowLeft", false) == TimeBox { ..box, first: 2, last: 4 }
-  expect nudged(box, "ArrowUp", true) == TimeBox { ..box, high: 310 }
-  expect nudged(box, "x", false) is none
+  expect nudged(box, "ArrowLeft", false, 11) == TimeBox { ..box, first: 2, last: 4 }
+  expect nudged(box, "ArrowUp", true, 11) == TimeBox { ..box, high: 310 }
+  expect nudged(box, "x", false, 11) is none
   point = TimeBox { first: 3, last: 3, low: 0, high: 0 }
-  expect nudged(point, each("ArrowLeft", "ArrowDown"), true) == point
+  expect nudged(point, each("ArrowLeft", "ArrowDown"), true, 11) == point
 }
 
 // A handle may be outside the chart, and so may a pointer, so these reach well past each edge.
@@ -61,4 +61,12 @@ test "a corner goes as far as the pointer does, until the corner itself meets th
   after = dragged(:handle(0, handle), anywhere(from), anywhere(to))[0]
   expect after.first == min(time, opposite.0) and after.last == max(time, opposite.0)
   expect after.low == min(level, opposite.1) and after.high == max(level, opposite.1)
+}
+
+test "on a chart of three times, a box is drawn in thirds and stops at the third" {
+  (left, middle) = (Spot { x: 0.1, y: 0.5 }, Spot { x: 0.6, y: 0.25 })
+  drawn = Drag { grip: :new_box, from: left, to: middle }.applied_to([], 3)
+  expect drawn == [TimeBox { first: 0, last: 1, low: 0, high: 300 }]
+  expect Drag { grip: :whole(0), from: left, to: Spot { x: 4.0, y: 0.5 } }.applied_to(drawn, 3)
+    == [TimeBox { first: 1, last: 2, low: 0, high: 300 }]
 }

@@ -1,6 +1,5 @@
 // The heat map's rows.
 import ../rules/gene { Curve, peak_of }
-import ../rules/samples { time_count }
 
 // Marked genes come first. Then rising ones come before falling ones, and early before late.
 pub fn heat_order(curves: [Curve], selected: [Size], marked: Set<Size>) -> List<Size> {
@@ -28,6 +27,7 @@ pub fn bands_of(curves: [Curve], rows: [Size], most_bands: Size) -> List<Band> {
   count = min(rows.size, most_bands)
   List.filled_by(count, band => {
     (start, end) = (band * rows.size / count, (band + 1) * rows.size / count)
+    time_count = curves[rows[start]].size
     totals = List.filled_by(time_count, time => rows[start..end].sum(id => curves[id][time]))
     Band { start, end, levels: totals.map(total => total / (end - start)) }
   })

@@ -1,7 +1,7 @@
 import ../rules/samples { Time }
 
 fn spike(time: Time, level: Int) -> Curve {
-  List.filled_by(time_count, at => if at == time { level } else { 0 })
+  List.filled_by(12, at => if at == time { level } else { 0 })
 }
 
 test "marked genes come first, then risers, early ones and strong ones" {

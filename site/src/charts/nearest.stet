@@ -1,6 +1,6 @@
 // Finds the curve that's under the pointer.
 import ../rules/gene { Curve }
-import ../rules/samples { Time, last_time, time_count }
+import ../rules/samples { Time }
 import ./scale { Spot, y_of }
 
 // Returns the nearest of these genes, if it's within `reach`, a fraction of the chart's height.
@@ -15,7 +15,8 @@ pub fn nearest_curve(curves: [Curve], genes: [Size], spot: Spot, reach: F64) -> 
 }
 
 fn height_at(curve: Curve, x: F64) -> F64 {
-  along = (x * F64(time_count) - 0.5).clamp(0.0, F64(last_time))
+  last_time = curve.size - 1
+  along = (x * F64(curve.size) - 0.5).clamp(0.0, F64(last_time))
   before: Time = along.floor().to_int_clamped(0, last_time - 1)
   (from, to) = (y_of(curve[before]), y_of(curve[before + 1]))
   from + (to - from) * (along - F64(before))

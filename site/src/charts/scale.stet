@@ -1,9 +1,9 @@
 // Where times and levels go on the time chart, as fractions of its width and height. Each time
 // is in the middle of a column, so that the heat map lines up below it.
 import ../rules/gene { Level, max_level }
-import ../rules/samples { Time, time_count }
+import ../rules/samples { Time, TimeCount }
 
-pub fn x_of(time: Time) -> F64 { (F64(time) + 0.5) / F64(time_count) }
+pub fn x_of(time: Time, time_count: TimeCount) -> F64 { (F64(time) + 0.5) / F64(time_count) }
 pub fn y_of(level: Level) -> F64 { 0.5 - F64(level) / F64(2 * max_level) }
 
 // Gives a level as a signed log2, such as "+2.5".
@@ -29,7 +29,7 @@ fn sign_of(level: Int) -> Str {
 // A place on a chart. It's outside 0 to 1 when a drag goes past the edge.
 pub data Spot { x: F64, y: F64 }
 
-pub fn Spot.nearest_time(self) -> Time {
+pub fn Spot.nearest_time(self, time_count: TimeCount) -> Time {
   (@x * F64(time_count)).floor().to_int_clamped(0, time_count - 1)
 }
 

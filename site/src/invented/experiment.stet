@@ -2,7 +2,7 @@
 import random { Rng }
 import ../rules/gene { Gene, Reads }
 import ../rules/genome { chromosomes }
-import ../rules/samples { time_count }
+import ../rules/samples { invented_sampling }
 import ../rules/study { Study }
 import ./catalog { Catalog, Family }
 import ./responses { Response, responses, silent_families }
@@ -21,7 +21,7 @@ pub fn invent(seed: Seed) -> Study {
   for response in responses { inventor.add_responders(response) }
   for _ in 0..quiet_count { inventor.add_quiet_gene() }
   while inventor.genes.size < gene_count { inventor.add_steady_gene() }
-  Study(inventor.catalog.hierarchy, with_codes(inventor.genes))
+  Study(inventor.catalog.hierarchy, invented_sampling, with_codes(inventor.genes))
 }
 
 data Place { chromosome: Size, kilobase: Size }
@@ -49,7 +49,7 @@ fn Inventor.add_responders(edit self, response: Response) {
 }
 
 fn Inventor.add_steady_gene(edit self) {
-  reads = @measure(List.filled(time_count, 0.0), @active_baseline())
+  reads = @measure(List.filled(invented_sampling.times.size, 0.0), @active_baseline())
   @add(@usual_family(), @any_place(), reads)
 }
 
@@ -57,7 +57,7 @@ fn Inventor.add_steady_gene(edit self) {
 fn Inventor.add_quiet_gene(edit self) {
   symbol = silent_families[@rng.below(silent_families.size)]
   family = if @rng.chance(0.4) { some(@catalog.family(symbol)) } else { @usual_family() }
-  reads = @measure(List.filled(time_count, 0.0), 6.0 * @rng.float().powi(3))
+  reads = @measure(List.filled(invented_sampling.times.size, 0.0), 6.0 * @rng.float().powi(3))
   @add(family, @any_place(), reads)
 }
 

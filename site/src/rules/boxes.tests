@@ -22,7 +22,8 @@ test "passing through means that one of the curve's lines meets the box" (
   times: (Time, Time),
   levels: (Level, Level),
 ) {
-  (first, last) = (min(times.0, times.1), max(times.0, times.1))
+  (one, other) = (times.0 % curve.size, times.1 % curve.size)
+  (first, last) = (min(one, other), max(one, other))
   (low, high) = (min(levels.0, levels.1), max(levels.0, levels.1))
   meets = any from in first..=last {
     to = min(from + 1, last)

@@ -1,6 +1,7 @@
 // A study that's small enough to work out by hand.
 import ./gene { Gene, Reads }
 import ./hierarchy { Hierarchy, Label }
+import ./samples { invented_sampling }
 import ./study { Study }
 
 const rising: Reads = [99, 99, 99, 199, 399, 799, 799, 399, 199, 99, 99, 99]
@@ -45,5 +46,7 @@ pub fn small_study() -> Study {
     several(7, faint, [pollen]),
   ]
 
-  Study(small_hierarchy(), genes.flatten())
+  study_of(genes.flatten())
 }
+
+pub fn study_of(genes: [Gene]) -> Study { Study(small_hierarchy(), invented_sampling, genes) }

@@ -3,17 +3,16 @@ import csv
 import ./chance { decades }
 import ./enrichment { Finding }
 import ./folding { Lead, outcome_of }
-import ./samples { time_count, time_name }
 import ./study { Study }
 
 pub fn genes_sheet(study: Study, selected: [Size]) -> Text {
   var sheet = csv.Writer.for_people(',')
-  times = List.filled_by(time_count, time => "log2 at {time_name(time)}")
+  times = study.sampling.times.map(time => "log2 at {time}")
   sheet.write_row(["locus", "name", "chromosome", "kilobase", "labels"] + times)
   for id in selected {
     gene = study.background[id]
     labels = gene.labels.map(label => study.hierarchy.name(label)).join("; ")
-    levels = gene.true_levels().map(level => (F64(level) / 100.0).to_fixed(2))
+    levels = gene.true_levels(study.sampling).map(level => (F64(level) / 100.0).to_fixed(2))
     sheet.write_row(
       [gene.code, gene.name(), "{gene.chromosome + 1}", "{gene.kilobase}", labels] + levels
     )

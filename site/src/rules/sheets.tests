@@ -7,7 +7,7 @@ import ./gene { Gene, Reads }
 fn rows_of(sheet: Str) -> List<Text> { csv.rows(sheet, ',').map(cells => cells.join("|")) }
 
 test "the genes' sheet has each selected gene's own row, under the right headings" {
-  study = Study(fixtures.small_hierarchy(), [
+  study = fixtures.study_of([
     Gene { code: "silent", reads: List.filled(12, u32(0)), labels: [fixtures.pollen] },
     Gene { code: "left out", reads: List.filled(12, u32(50)), labels: [fixtures.growth] },
     Gene {
@@ -33,10 +33,12 @@ test "the genes' sheet has each selected gene's own row, under the right heading
   expect rows_of(genes_sheet(study, [])) == [headings]
 }
 
-test "each level in the genes' sheet is what the gene's reads give" (drawn: Reads) {
+type TwelveReads = Reads where it.size == 12
+
+test "each level in the genes' sheet is what the gene's reads give" (drawn: TwelveReads) {
   // Two samples of 10 reads make it active.
   reads = drawn[..10] + [10, 10]
-  study = Study(fixtures.small_hierarchy(), [Gene { code: "g", reads }])
+  study = fixtures.study_of([Gene { code: "g", reads }])
   levels = csv.rows(genes_sheet(study, [0]), ',')[1][5..]
   expect levels.size == 12
   for sample, cell in levels {

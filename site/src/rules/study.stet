@@ -4,6 +4,7 @@
 import ./gene { Curve, Gene }
 import ./hierarchy { Hierarchy }
 import ./ids { ids_below }
+import ./samples { Sampling }
 
 // A function is tested if it has this many active genes. With fewer it can't show much, and with
 // more, as "metabolism" has, it's too vague to be a lead.
@@ -12,6 +13,7 @@ pub const most_members = 400
 
 pub type Study {
   pub readonly hierarchy: Hierarchy,
+  pub readonly sampling: Sampling,
   pub readonly background: List<Gene>,
   pub readonly silent: List<Gene>,
   pub readonly curves: List<Curve>,
@@ -20,25 +22,25 @@ pub type Study {
   pub readonly members: List<List<Size>>,
 }
   claim every gene in @background { gene.is_active() }
-  claim @curves == @background.map(gene => gene.curve())
+  claim @curves == @background.map(gene => gene.curve(@sampling))
   claim @members.size == @hierarchy.labels.size
   claim every function, genes in @members {
     genes == genes_under(function, @hierarchy, @background)
   }
 
-pub fn Study.new(take hierarchy: Hierarchy, genes: [Gene]) -> Study {
+pub fn Study.new(take hierarchy: Hierarchy, take sampling: Sampling, genes: [Gene]) -> Study {
   // A label from outside the hierarchy leads nowhere, so its gene would quietly go uncounted.
   require genes.all(gene => gene.labels.all(label => label < hierarchy.labels.size))
 
   claim result.background == genes.filter(gene => gene.is_active())
   claim result.silent == genes.filter(gene => not gene.is_active())
-  claim identical(result.hierarchy, hierarchy)
+  claim identical(result.hierarchy, hierarchy) and identical(result.sampling, sampling)
 
   background = genes.filter(gene => gene.is_active())
   silent = genes.filter(gene => not gene.is_active())
-  curves = background.map(gene => gene.curve())
+  curves = background.map(gene => gene.curve(sampling))
   members = List.filled_by(hierarchy.labels.size, id => genes_under(id, hierarchy, background))
-  Study { hierarchy, background, silent, curves, members }
+  Study { hierarchy, sampling, background, silent, curves, members }
 }
 
 // Each gene is asked about once, so it doesn't matter how many of its labels lead to the function.

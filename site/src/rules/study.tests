@@ -17,11 +17,11 @@ test "a function needs five active genes to be tested, whatever its silent ones"
 
 test "a function with more than 400 active genes isn't tested" {
   gene = Gene { code: "gene", reads: List.filled(12, u32(50)), labels: [fixtures.growth] }
-  expect Study(fixtures.small_hierarchy(), List.filled(400, gene)).tested_functions() == [4]
-  expect Study(fixtures.small_hierarchy(), List.filled(401, gene)).tested_functions() == []
+  expect fixtures.study_of(List.filled(400, gene)).tested_functions() == [4]
+  expect fixtures.study_of(List.filled(401, gene)).tested_functions() == []
 }
 
 test "a study may have no genes" {
-  study = Study(fixtures.small_hierarchy(), [])
+  study = fixtures.study_of([])
   expect study.gene_count() == 0 and study.tested_functions() == []
 }

@@ -7,7 +7,7 @@ test "a function with too few active genes to be tested still has a tally" {
 }
 
 test "so does a function with no active genes" {
-  tally = tally_of(Study(fixtures.small_hierarchy(), []), Set(), fixtures.pollen)
+  tally = tally_of(fixtures.study_of([]), Set(), fixtures.pollen)
   expect tally.hits.size == 0 and tally.draw.expected_hits() == 0.0
 }
 

@@ -6,6 +6,7 @@ import ../invented/experiment { Seed, invent, seed_after }
 import ../rules/boxes { TimeBox, select }
 import ../rules/link { read_boxes }
 import ../rules/questions { Question }
+import ../rules/samples { TimeCount, invented_sampling }
 import ./results
 
 pub data Query { seed: Seed, boxes: List<TimeBox> }
@@ -21,8 +22,16 @@ pub var drag: Drag? = none
 pub live settled = @current.query
 
 pub live seed = @settled.seed
-pub live boxes = if @drag is some(drag) { drag.applied_to(@settled.boxes) } else { @settled.boxes }
+
+pub live boxes = if @drag is some(drag) {
+  drag.applied_to(@settled.boxes, @time_count)
+} else {
+  @settled.boxes
+}
+
 pub live study = invent(@seed)
+pub live sampling = @study.sampling
+pub live time_count: TimeCount = @sampling.times.size
 pub live selected = select(@study.curves, @boxes)
 
 // This waits for a drag to end, for lists that are too costly to redraw at each move.
@@ -34,7 +43,8 @@ pub live can_redo = @history.can_redo()
 // Returns the query that the page's address asks for.
 pub fn linked() -> Query? {
   number = try (try router.query("experiment")).to_int()
-  Query { seed: try Seed.of(number), boxes: try read_boxes(try router.query("boxes")) }
+  drawn = try read_boxes(try router.query("boxes"), invented_sampling.times.size)
+  Query { seed: try Seed.of(number), boxes: drawn }
 }
 
 pub fn next_experiment() {

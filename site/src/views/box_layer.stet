@@ -4,7 +4,6 @@ import ../charts/nearest { nearest_curve }
 import ../charts/scale { Spot, exact_level_text, x_of, y_of }
 import ../rules/boxes { TimeBox }
 import ../rules/ids { ids_below }
-import ../rules/samples { time_name }
 import ../state/query
 import ../state/tracing
 
@@ -51,10 +50,10 @@ view Outline(index: Size, box: TimeBox) {
     class="box fit-{box.fit.name}"
     role="group"
     tabindex="0"
-    aria-label="Box {index + 1}: {description(box)}"
+    aria-label="Box {index + 1}: {description(box, query.sampling.times)}"
     aria-description="Arrows move it, Shift and arrows resize it, and Delete removes it."
-    style.left="{100.0 * x_of(box.first)}%"
-    style.width="{100.0 * (x_of(box.last) - x_of(box.first))}%"
+    style.left="{100.0 * x_of(box.first, query.time_count)}%"
+    style.width="{100.0 * (x_of(box.last, query.time_count) - x_of(box.first, query.time_count))}%"
     style.top="{100.0 * y_of(box.high)}%"
     style.height="{100.0 * (y_of(box.low) - y_of(box.high))}%"
     style.z-index={layer_of(box)}
@@ -74,9 +73,9 @@ view Outline(index: Size, box: TimeBox) {
 // A smaller box lies over a larger one, so that it can still be held when it's inside that one.
 fn layer_of(box: TimeBox) -> Int { -(box.last - box.first + 1) * (box.high - box.low + 1) }
 
-pub fn description(box: TimeBox) -> Text {
-  until = if box.last == box.first { "" } else { " to {time_name(box.last)}" }
-  "{exact_level_text(box.low)} to {exact_level_text(box.high)}, {time_name(box.first)}{until}"
+pub fn description(box: TimeBox, times: [Text]) -> Text {
+  until = if box.last == box.first { "" } else { " to {times[box.last]}" }
+  "{exact_level_text(box.low)} to {exact_level_text(box.high)}, {times[box.first]}{until}"
 }
 
 fn spot_of(event: PointerEvent) -> Spot {
@@ -127,7 +126,8 @@ fn press_key(index: Size, event: KeyEvent) {
   if event.key is "Delete" | "Backspace" {
     query.remove_box(index)
   } else {
-    query.replace_box(index, nudged(query.boxes[index], event.key, event.shift) else return)
+    box = nudged(query.boxes[index], event.key, event.shift, query.time_count - 1) else return
+    query.replace_box(index, box)
   }
 
   event.prevent_default()

@@ -16,7 +16,7 @@ pub view BoxList() {
         >
           for fit in Fit.all { <option value={fit.name}>{fit.label}</option> }
         </select>
-        <span class="extent">{description(box)}</span>
+        <span class="extent">{description(box, query.sampling.times)}</span>
         <button
           class="ghost icon small"
           aria-label="Remove box {index + 1}"
@@ -27,15 +27,15 @@ pub view BoxList() {
       </div>
     }
     <span class="box-buttons">
-      <button
-        class="ghost small"
-        on.click={query.add_box(TimeBox { first: 2, last: 3, low: -100, high: 100 })}
-      >
-        "Add box"
-      </button>
+      <button class="ghost small" on.click={add_box()}>"Add box"</button>
       <button class="ghost small" disabled={query.boxes.is_empty()} on.click={query.set_boxes([])}>
         "Clear"
       </button>
     </span>
   </div>
+}
+
+fn add_box() {
+  last = min(3, query.time_count - 1)
+  query.add_box(TimeBox { first: last - 1, last, low: -100, high: 100 })
 }

@@ -1,5 +1,5 @@
 .phases { grid-column: 2; display: flex; font-size: 0.7rem; font-weight: 600; letter-spacing: 0.06em; text-transform: uppercase }
-.phases span { flex-basis: 0; min-width: 0; padding-block: 0.1rem; text-indent: 0.5rem }
+.phases span { flex-basis: 0; min-width: 0; padding-block: 0.1rem; text-indent: 0.5rem; overflow: hidden; text-overflow: ellipsis }
 .dry { color: var(--dry); background: linear-gradient(to right, rgb(222 150 40 / 0.06), rgb(222 150 40 / 0.28)) }
 .wet { color: var(--wet); background: linear-gradient(to right, rgb(50 140 220 / 0.24), rgb(50 140 220 / 0.08)) }
 
@@ -8,13 +8,13 @@
 .time-axis { grid-column: 2; padding-top: 0.2rem }
 .time-axis span { flex: 1 1 0; min-width: 0; text-align: center; white-space: nowrap }
 
-/* The layers are the grid lines, and then the seven dry columns and the five wet ones. */
+/* The layers are the grid lines, and then the dry columns and the wet ones. */
 .plot {
   position: relative;
   height: clamp(17rem, 34vh, 32rem);
   background:
     linear-gradient(to top, var(--rule) 1px, transparent 1px) 0 0 / 100% calc(100% / 6),
-    linear-gradient(to right, transparent, rgb(222 150 40 / 0.1) 58.33%, rgb(50 140 220 / 0.09) 58.33%, transparent);
+    linear-gradient(to right, transparent, rgb(222 150 40 / 0.1) var(--dry-share), rgb(50 140 220 / 0.09) var(--dry-share), transparent);
 }
 
 .plot :global(#all-curves) { opacity: 0.7 }

@@ -2,7 +2,6 @@
 import browser
 import ../charts/scale { x_of, y_of }
 import ../rules/ids { ids_below }
-import ../rules/samples { last_dry_time, time_count, time_name }
 import ../state/query
 import ../state/results
 import ./box_layer { BoxLayer }
@@ -14,7 +13,11 @@ pub view TimeChart() {
   <div class="charted time-chart">
     <Phases/>
     <LevelAxis/>
-    <div class="plot" class.has-missed={not results.missed.is_empty()}>
+    <div
+      class="plot"
+      class.has-missed={not results.missed.is_empty()}
+      style.--dry-share="{100.0 * F64(query.sampling.dry_times()) / F64(query.time_count)}%"
+    >
       <Canvas
         id="all-curves"
         shows={query.seed}
@@ -28,7 +31,7 @@ pub view TimeChart() {
         aria-label="The curves of {query.selected.size.with_noun("selected gene", "selected genes")}"
         on.paint={paint_selection(value)}
       />
-      <span class="unit">"log₂ change since day 0"</span>
+      <span class="unit">"log₂ change since {query.sampling.times[0]}"</span>
       <ChartKey/>
       <Trace/>
       <BoxLayer/>
@@ -38,9 +41,12 @@ pub view TimeChart() {
 }
 
 view Phases() {
+  dry = query.sampling.dry_times()
+  wet = query.time_count - dry
+
   <div class="phases">
-    <span class="dry" style.flex-grow={last_dry_time + 1}>"Drought"</span>
-    <span class="wet" style.flex-grow={time_count - last_dry_time - 1}>"Rewatered"</span>
+    if dry > 0 { <span class="dry" style.flex-grow={dry}>"Drought"</span> }
+    if wet > 0 { <span class="wet" style.flex-grow={wet}>"Rewatered"</span> }
   </div>
 }
 
@@ -52,7 +58,7 @@ view LevelAxis() {
 
 pub view TimeAxis() {
   <div class="time-axis" aria-hidden="true">
-    for time in 0..time_count { <span>{time_name(time)}</span> }
+    for time in query.sampling.times { <span>{time}</span> }
   </div>
 }
 
@@ -93,12 +99,13 @@ fn opacity_for(count: Size) -> F64 { (5.0 / F64(count + 1).sqrt()).clamp(0.06, 0
 // Each curve is stroked by itself, so that color builds up where they overlap.
 fn paint_curves(surface: Surface, genes: [Size], color: Str, thickness: F64) {
   pen = surface.pen
+  (curves, time_count) = (query.study.curves, query.time_count)
   pen.stroke_style = color
   pen.line_width = thickness
   for id in genes {
     pen.begin_path()
-    for time, level in query.study.curves[id] {
-      pen.line_to(x_of(time) * surface.width, y_of(level) * surface.height)
+    for time, level in curves[id] {
+      pen.line_to(x_of(time, time_count) * surface.width, y_of(level) * surface.height)
     }
 
     pen.stroke()

@@ -3,15 +3,14 @@ import icons { Icon }
 import ../charts/strip { megabases }
 import ../rules/gene { Reads }
 import ../rules/lookalikes { boxes_around }
-import ../rules/samples { last_dry_time, time_name }
 import ../state/query
 import ../state/results
 import ../state/tracing
 
 // Until a gene is pinned, the card offers the followed function's strongest responder.
-live strongest: Size? = query.selected
-  .filter(id => results.marked.has(id))
-  .max_by(id => { query.study.background[id].peak().true_level.abs() })
+live strongest: Size? = query.selected.filter(id => results.marked.has(id)).max_by(id => {
+  query.study.background[id].peak(query.sampling).true_level.abs()
+})
 
 pub view GeneCard() {
   <section id="gene-card" class="panel" aria-label="One gene" tabindex="-1">
@@ -73,9 +72,10 @@ view ReadBars(reads: Reads) {
 
   <h3 id="reads-title">"Reads in each sample"</h3>
   <ol aria-labelledby="reads-title">
-    for time, count in reads key time {
-      <li class.wet={time > last_dry_time}>
-        <span class="time">{time_name(time)}</span>
+    for sample, count in reads key sample {
+      time = query.sampling.samples[sample].time
+      <li class.wet={time >= query.sampling.dry_times()}>
+        <span class="time">{query.sampling.times[time]}</span>
         <span class="reads-bar" style.width="{100.0 * F64(count) / most}%"></span>
         <span class="reads">{Int(count).with_commas()}</span>
       </li>

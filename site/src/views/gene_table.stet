@@ -2,7 +2,7 @@
 import fields
 import extra/data_table { column }
 import ../charts/scale { level_text }
-import ../rules/samples { Time, time_name }
+import ../rules/samples { Time }
 import ../state/query
 import ../state/results
 import ../state/tracing
@@ -63,7 +63,7 @@ pub view GeneTable() {
           {row.name}
         </button>
         "strength" => "{level_text(row.peak)}"
-        "time" => "{time_name(row.time)}"
+        "time" => "{query.sampling.times[row.time]}"
         else => "{@table.cell_text(row, field)}"
       }
     }
@@ -77,7 +77,7 @@ fn listed_genes(only_under: Size?) -> List<Size> {
 
 fn row_of(id: Size) -> GeneRow {
   gene = query.study.background[id]
-  peak = gene.peak()
+  peak = gene.peak(query.sampling)
   labels = gene.labels.map(label => results.name_of(label)).join(", ")
   GeneRow {
     id,

@@ -2,7 +2,6 @@
 import browser
 import ../charts/heat { bands_of, heat_order }
 import ../rules/gene { max_level }
-import ../rules/samples { time_count }
 import ../state/query
 import ../state/results
 import ../state/tracing
@@ -63,7 +62,7 @@ fn gene_under(event: PointerEvent) -> Size? {
 // Edges are rounded to whole pixels, or seams would show between the cells.
 fn paint(surface: Surface) {
   pixels = surface.height.to_int_clamped(1, 1000)
-  column = surface.width / F64(time_count)
+  column = surface.width / F64(query.time_count)
   bands = bands_of(query.study.curves, @rows, pixels)
   for row, band in bands {
     (top, bottom) = (F64(row * pixels / bands.size), F64((row + 1) * pixels / bands.size))

@@ -1,7 +1,6 @@
 // One gene's curve, drawn over the others, and the time chart's key.
 import ../charts/scale { x_of, y_of }
 import ../rules/gene { Curve, peak_of }
-import ../rules/samples { time_count }
 import ../state/query
 import ../state/results
 import ../state/tracing
@@ -18,7 +17,7 @@ pub view Trace() {
   <span
     id="trace-name"
     class.below={curve[peak] < 0}
-    style.left="{100.0 * x_of(peak).clamp(0.07, 0.93)}%"
+    style.left="{100.0 * x_of(peak, curve.size).clamp(0.07, 0.93)}%"
     style.top="{100.0 * y_of(curve[peak])}%"
   >
     {query.study.background[id].name()}
@@ -26,7 +25,9 @@ pub view Trace() {
 }
 
 fn points_of(curve: Curve) -> Text {
-  List.filled_by(time_count, at => "{x_of(at).to_fixed(4)},{y_of(curve[at]).to_fixed(4)}").join(" ")
+  List
+    .filled_by(curve.size, at => "{x_of(at, curve.size).to_fixed(4)},{y_of(curve[at]).to_fixed(4)}")
+    .join(" ")
 }
 
 pub view ChartKey() {
