@@ -63,7 +63,7 @@ fn check_time_chart(tab: BrowserTab, genes: Split) {
 fn check_strip(tab: BrowserTab, genes: Split) {
   var bars = Map<(Int, Int), Int>()
   for hit in genes.hits {
-    bars.get_or_insert((hit.gene.chromosome, hit.gene.kilobase / 1000), 0) += 1
+    bars.get_or_insert((hit.place.chromosome, hit.place.kilobase / 1000), 0) += 1
   }
 
   expect purple_bars(tab) == bars

@@ -1,14 +1,16 @@
 // A slow, plain version of the whole analysis, for the page's tests to compare with. It shares no
 // code with the rules, and takes only the invented genes and labels from them.
 import ./invented/catalog { Catalog }
-import ./invented/experiment { Seed, invent }
+import ./invented/experiment { Seed, invent, place_of }
 import ./rules/gene { Gene }
+import ./rules/genome { Place }
 import ./rules/hierarchy { Label }
 
 // `true_levels` are what its reads give, and `levels` are those as they're drawn, within ±6.
 // `labels` are those that it was given, and `functions` are all that it belongs under.
 pub data PlainGene {
   gene: Gene,
+  place: Place,
   true_levels: List<F64>,
   levels: List<F64>,
   labels: List<Text>,
@@ -37,6 +39,7 @@ pub fn active_genes(seed: Seed = 1) -> List<PlainGene> {
   active = (study.background + study.silent).filter(gene => gene.reads.sorted()[10] >= 10)
   active.map(gene => PlainGene {
     gene,
+    place: place_of(gene),
     true_levels: levels_from(gene.reads),
     levels: levels_from(gene.reads).map(level => level.clamp(-6.0, 6.0)),
     labels: gene.labels.map(id => study.hierarchy.labels[id].name),

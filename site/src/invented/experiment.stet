@@ -1,7 +1,7 @@
 // Invents an experiment. The same seed always gives the same one.
 import random { Rng }
 import ../rules/gene { Gene, Reads }
-import ../rules/genome { chromosomes }
+import ../rules/genome { Place, invented_chromosomes }
 import ../rules/samples { invented_sampling }
 import ../rules/study { Study }
 import ./catalog { Catalog, Family }
@@ -21,10 +21,13 @@ pub fn invent(seed: Seed) -> Study {
   for response in responses { inventor.add_responders(response) }
   for _ in 0..quiet_count { inventor.add_quiet_gene() }
   while inventor.genes.size < gene_count { inventor.add_steady_gene() }
-  Study(inventor.catalog.hierarchy, invented_sampling, with_codes(inventor.genes))
+  Study(
+    inventor.catalog.hierarchy,
+    invented_sampling,
+    invented_chromosomes,
+    with_codes(inventor.genes),
+  )
 }
-
-data Place { chromosome: Size, kilobase: Size }
 
 type Inventor {
   rng: Rng,
@@ -62,8 +65,7 @@ fn Inventor.add_quiet_gene(edit self) {
 }
 
 fn Inventor.add(edit self, family: Family?, place: Place, take reads: Reads) {
-  Place { chromosome, kilobase } = place
-  var gene = Gene { code: "", chromosome, kilobase, reads }
+  var gene = Gene { code: "", place, reads }
   if family is some(main) {
     @family_sizes.get_or_insert(main.symbol, 0) += 1
     gene.symbol = "{main.symbol}{@family_sizes.get_or_insert(main.symbol, 0)}"
@@ -114,26 +116,31 @@ fn Inventor.measure(edit self, shape: [F64], baseline: F64) -> Reads {
 // Genes are scarce around a centromere.
 fn Inventor.any_place(edit self) -> Place {
   loop {
-    chromosome = @rng.weighted(chromosomes.map(it => F64(it.length))) else panic("no chromosomes")
-    kilobase = @rng.below(chromosomes[chromosome].length)
-    distance = (kilobase - chromosomes[chromosome].centromere).abs()
+    chromosome =
+      @rng.weighted(invented_chromosomes.map(it => F64(it.length))) else panic("no chromosomes")
+    kilobase = @rng.below(invented_chromosomes[chromosome].length)
+    centromere = invented_chromosomes[chromosome].centromere else panic("each has one")
+    distance = (kilobase - centromere).abs()
     if distance > 300 + @rng.below(2000) { return Place { chromosome, kilobase } }
   }
 }
 
 fn Inventor.place_near(edit self, center: Place) -> Place {
-  last = chromosomes[center.chromosome].length - 1
+  last = invented_chromosomes[center.chromosome].length - 1
   Place { ..center, kilobase: (center.kilobase + @rng.between(-150, 150)).clamp(0, last) }
 }
 
 // Puts the genes in the genome's order, and numbers them along each chromosome.
 fn with_codes(genes: [Gene]) -> List<Gene> {
-  var ordered = genes.sorted_by(gene => (gene.chromosome, gene.kilobase))
-  var counts = List.filled(chromosomes.size, 0)
+  var ordered = genes.sorted_by(gene => (place_of(gene).chromosome, place_of(gene).kilobase))
+  var counts = List.filled(invented_chromosomes.size, 0)
   for edit gene in ordered {
-    counts[gene.chromosome] += 1
-    gene.code = "Dr{gene.chromosome + 1}g{counts[gene.chromosome].zero_pad(4)}"
+    chromosome = place_of(gene).chromosome
+    counts[chromosome] += 1
+    gene.code = "Dr{chromosome + 1}g{counts[chromosome].zero_pad(4)}"
   }
 
   ordered
 }
+
+pub fn place_of(gene: Gene) -> Place { gene.place else panic("every invented gene has a place") }

@@ -8,7 +8,7 @@ test "an experiment has thousands of active and silent genes, each with its own 
   expect genes.size == 6000 and 1200 < study.silent.size < 1450
   expect Set.of(genes.map(gene => gene.code)).size == 6000
   expect Set.of(genes.map(gene => gene.name())).size == 6000
-  expect genes.all(gene => gene.kilobase < chromosomes[gene.chromosome].length)
+  expect genes.map(place_of).all(it => it.kilobase < study.chromosomes[it.chromosome].length)
 }
 
 test "a seed always gives the same genes, and another seed gives others" {

@@ -1,5 +1,6 @@
 // A study that's small enough to work out by hand.
 import ./gene { Gene, Reads }
+import ./genome { invented_chromosomes }
 import ./hierarchy { Hierarchy, Label }
 import ./samples { invented_sampling }
 import ./study { Study }
@@ -49,4 +50,6 @@ pub fn small_study() -> Study {
   study_of(genes.flatten())
 }
 
-pub fn study_of(genes: [Gene]) -> Study { Study(small_hierarchy(), invented_sampling, genes) }
+pub fn study_of(genes: [Gene]) -> Study {
+  Study(small_hierarchy(), invented_sampling, invented_chromosomes, genes)
+}

@@ -1,4 +1,5 @@
 // A gene, as the experiment measured it.
+import ./genome { Place }
 import ./samples { Sampling, Time, least_times, most_times }
 
 // A gene is measurably active if it has this many reads, in at least this many samples.
@@ -20,8 +21,7 @@ pub data Peak { time: Time, true_level: Int }
 pub data Gene {
   code: Text,
   symbol: Text? = none,
-  chromosome: Size = 0,
-  kilobase: Size = 0,
+  place: Place? = none,
   reads: Reads,
 
   // These are the labels that it was given directly, without the broader ones that they lead to.

@@ -3,6 +3,7 @@ import csv
 import ./chance { decades }
 import ./enrichment { Finding }
 import ./folding { Lead, outcome_of }
+import ./gene { Gene }
 import ./study { Study }
 
 pub fn genes_sheet(study: Study, selected: [Size]) -> Text {
@@ -11,14 +12,17 @@ pub fn genes_sheet(study: Study, selected: [Size]) -> Text {
   sheet.write_row(["locus", "name", "chromosome", "kilobase", "labels"] + times)
   for id in selected {
     gene = study.background[id]
-    labels = gene.labels.map(label => study.hierarchy.name(label)).join("; ")
     levels = gene.true_levels(study.sampling).map(level => (F64(level) / 100.0).to_fixed(2))
-    sheet.write_row(
-      [gene.code, gene.name(), "{gene.chromosome + 1}", "{gene.kilobase}", labels] + levels
-    )
+    sheet.write_row([gene.code, gene.name()] + place_and_labels(study, gene) + levels)
   }
 
   sheet.take_text()
+}
+
+fn place_and_labels(study: Study, gene: Gene) -> List<Text> {
+  labels = gene.labels.map(label => study.hierarchy.name(label)).join("; ")
+  place = gene.place else return ["", "", labels]
+  [study.chromosomes[place.chromosome].name, "{place.kilobase}", labels]
 }
 
 // A p may be too small for a spreadsheet's numbers, so its logarithm is written.

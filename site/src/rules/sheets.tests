@@ -1,7 +1,8 @@
 import ./enrichment { rank_functions }
 import ./fixtures
 import ./folding { leads_of }
-import ./gene { Gene, Reads }
+import ./gene { Reads }
+import ./genome { Place }
 
 // The writer may put any cell in quotes, so this reads the cells back.
 fn rows_of(sheet: Str) -> List<Text> { csv.rows(sheet, ',').map(cells => cells.join("|")) }
@@ -13,12 +14,15 @@ test "the genes' sheet has each selected gene's own row, under the right heading
     Gene {
       code: "Dr2g0007",
       symbol: "PCS1",
-      chromosome: 1,
-      kilobase: 1500,
+      place: Place { chromosome: 1, kilobase: 1500 },
       reads: [99, 199, 399, 49, 24, 149, 99, 99, 99, 99, 99, 98],
       labels: [fixtures.proline, fixtures.salt],
     },
-    Gene { code: "Dr5g0001", chromosome: 4, kilobase: 20, reads: List.filled(12, u32(50)) },
+    Gene {
+      code: "Dr5g0001",
+      place: Place { chromosome: 4, kilobase: 20 },
+      reads: List.filled(12, u32(50)),
+    },
   ])
 
   headings = "locus|name|chromosome|kilobase|labels|log2 at day 0|log2 at day 2|log2 at day 4|"

@@ -2,6 +2,7 @@
 // else on the page refers to a gene by its position in `background`, so a silent gene has no id,
 // and can't be selected or counted.
 import ./gene { Curve, Gene }
+import ./genome { Chromosome }
 import ./hierarchy { Hierarchy }
 import ./ids { ids_below }
 import ./samples { Sampling }
@@ -14,6 +15,7 @@ pub const most_members = 400
 pub type Study {
   pub readonly hierarchy: Hierarchy,
   pub readonly sampling: Sampling,
+  pub readonly chromosomes: List<Chromosome>,
   pub readonly background: List<Gene>,
   pub readonly silent: List<Gene>,
   pub readonly curves: List<Curve>,
@@ -28,7 +30,12 @@ pub type Study {
     genes == genes_under(function, @hierarchy, @background)
   }
 
-pub fn Study.new(take hierarchy: Hierarchy, take sampling: Sampling, genes: [Gene]) -> Study {
+pub fn Study.new(
+  take hierarchy: Hierarchy,
+  take sampling: Sampling,
+  take chromosomes: List<Chromosome>,
+  genes: [Gene],
+) -> Study {
   // A label from outside the hierarchy leads nowhere, so its gene would quietly go uncounted.
   require genes.all(gene => gene.labels.all(label => label < hierarchy.labels.size))
 
@@ -40,7 +47,7 @@ pub fn Study.new(take hierarchy: Hierarchy, take sampling: Sampling, genes: [Gen
   silent = genes.filter(gene => not gene.is_active())
   curves = background.map(gene => gene.curve(sampling))
   members = List.filled_by(hierarchy.labels.size, id => genes_under(id, hierarchy, background))
-  Study { hierarchy, sampling, background, silent, curves, members }
+  Study { hierarchy, sampling, chromosomes, background, silent, curves, members }
 }
 
 // Each gene is asked about once, so it doesn't matter how many of its labels lead to the function.

@@ -1,17 +1,24 @@
 // Where the selected genes lie along the chromosomes.
-import ../charts/strip { Stretch, megabases, stretches_of }
-import ../rules/genome { chromosomes }
+import ../charts/strip { Stretch, megabases, megabases_per_stretch, stretches_of }
 import ../state/query
 import ../state/results
 
 // The readout names at most this many genes.
 const most_names = 4
 
-// This is the chromosome and the megabase that the pointer is on, or that the keys have reached.
+// With more chromosomes than this, their names are set upright.
+const most_level_names = 10
+
+// This is the chromosome and the stretch that the pointer is on, or that the keys have reached.
 var pointed: (Size, Size)? = none
 
-live strip = stretches_of(query.study.background, query.selected)
+live stretch_size = megabases_per_stretch(query.study.chromosomes)
+live strip = stretches_of(query.study.chromosomes, query.study.background, query.selected)
 live busiest: Stretch? = @strip.flatten().max_by(stretch => stretch.selected.size)
+live left_off = query.selected.size - @strip.flatten().sum(stretch => stretch.selected.size)
+
+// An Undo may bring other chromosomes while the keys are on the strip.
+live pointed_stretch: Stretch? = @strip.flatten().first_where(it => position_of(it) == @pointed)
 live tallest = max(5, @busiest?.selected.size else 0)
 
 pub view ChromosomeStrip() {
@@ -19,20 +26,32 @@ pub view ChromosomeStrip() {
     <header>
       <h2>"Chromosomes"</h2>
       <p id="stretch" class="readout">
-        if @pointed is some((chromosome, megabase)) {
-          {description(@strip[chromosome][megabase])}
+        if @pointed_stretch is some(stretch) {
+          {description(stretch)}
         } else if @busiest is some(stretch) and not stretch.selected.is_empty() {
           "The busiest stretch is {description(stretch)}"
-        } else {
+        } else if query.selected.is_empty() {
           "No genes are selected."
         }
       </p>
+      if @left_off > 0 {
+        <p id="left-off" class="key">
+          "Leaves off {@left_off.with_noun("selected gene", "selected genes")} with no position"
+        </p>
+      }
     </header>
     <div
       class="strip"
+      class.crowded={@strip.size > most_level_names}
       role="group"
       tabindex="0"
-      aria-label="Stretches of one megabase"
+      aria-label={
+        if @stretch_size == 1 {
+          "Stretches of one megabase"
+        } else {
+          "Stretches of {@stretch_size} megabases"
+        }
+      }
       aria-describedby="stretch"
       on.keydown={press_key(event)}
       on.blur={@pointed = none}
@@ -48,7 +67,7 @@ pub view ChromosomeStrip() {
 fn press_key(event: KeyEvent) {
   if event.ctrl or event.meta or event.alt { return }
   places = @strip.flatten().map(position_of)
-  current = if @pointed is none { @busiest.map(position_of) } else { @pointed }
+  current = position_of(@pointed_stretch else @busiest else return)
   at = places.find_where(place => place == current) else panic("the readout is of some stretch")
   @pointed = match event.key {
     "ArrowLeft" => places[max(at - 1, 0)]
@@ -61,7 +80,7 @@ fn press_key(event: KeyEvent) {
   event.prevent_default()
 }
 
-fn position_of(stretch: Stretch) -> (Size, Size) { (stretch.chromosome, stretch.megabase) }
+fn position_of(stretch: Stretch) -> (Size, Size) { (stretch.chromosome, stretch.number) }
 
 view ChromosomeBars(index: Size, stretches: [Stretch]) {
   fn point(event: PointerEvent) {
@@ -71,32 +90,38 @@ view ChromosomeBars(index: Size, stretches: [Stretch]) {
     )
   }
 
-  centromere = 100.0 * megabases(chromosomes[index].centromere) / F64(stretches.size)
+  chromosome = query.study.chromosomes[index]
+  percent_per_megabase = 100.0 / F64(stretches.size * @stretch_size)
 
   <div class="chromosome" style.flex-grow={stretches.size}>
     <svg
       viewBox="0 0 {stretches.size} {@tallest}"
       preserveAspectRatio="none"
       role="img"
-      aria-label="Chromosome {index + 1} has {stretches.sum(it => it.selected.size)} of the selected genes"
+      aria-label="Chromosome {chromosome.name} has {stretches.sum(it => it.selected.size)} of the selected genes"
       on.pointerdown={point(event)}
       on.pointermove={point(event)}
       on.pointerleave={if not event.touch { @pointed = none }}
     >
-      for stretch in stretches key stretch.megabase {
-        if @pointed == (index, stretch.megabase) {
-          <Bar class="pointed" at={stretch.megabase} count={@tallest}/>
+      for stretch in stretches key stretch.number {
+        if @pointed == (index, stretch.number) {
+          <Bar class="pointed" at={stretch.number} count={@tallest}/>
         }
-        <Bar class="selected" at={stretch.megabase} count={stretch.selected.size}/>
+        <Bar class="selected" at={stretch.number} count={stretch.selected.size}/>
         <Bar
           class="marked"
-          at={stretch.megabase}
+          at={stretch.number}
           count={stretch.selected.count(id => results.marked.has(id))}
         />
       }
     </svg>
-    <div class="arms"><span style.width="{centromere}%"></span><span></span></div>
-    <span class="caption">"chr {index + 1}"</span>
+    <div class="arms" style.width="{percent_per_megabase * megabases(chromosome.length)}%">
+      if chromosome.centromere is some(centromere) {
+        <span style.width="{100.0 * F64(centromere) / F64(chromosome.length)}%"></span>
+      }
+      <span></span>
+    </div>
+    <span class="caption">"chr {chromosome.name}"</span>
   </div>
 }
 
@@ -107,7 +132,8 @@ view Bar(at: Size, count: Int, ...rect) {
 }
 
 fn description(stretch: Stretch) -> Text {
-  place = "chr {stretch.chromosome + 1}, {stretch.megabase}–{stretch.megabase + 1} Mb"
+  chromosome = query.study.chromosomes[stretch.chromosome]
+  place = "chr {chromosome.name}, {stretch.start}–{stretch.end} Mb"
   counts = "{place}: {stretch.selected.size} of its {stretch.active} active genes"
   if stretch.selected.is_empty() { return counts }
   names = stretch.selected.first_items(most_names).map(id => query.study.background[id].name())

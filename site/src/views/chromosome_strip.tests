@@ -4,7 +4,7 @@ import ../plain_model { PlainGene, active_genes, rises_in_deep_drought }
 
 with test_tabs
 
-fn place_of(it: PlainGene) -> (Int, Int) { (it.gene.chromosome, it.gene.kilobase / 1000) }
+fn place_of(it: PlainGene) -> (Int, Int) { (it.place.chromosome, it.place.kilobase / 1000) }
 
 test "every bar counts the selected genes in its megabase, or the followed function's" {
   kind = each("selected", "marked")

@@ -1,7 +1,7 @@
 // One gene: its place, its raw reads and its labels.
 import icons { Icon }
 import ../charts/strip { megabases }
-import ../rules/gene { Reads }
+import ../rules/gene { Gene, Reads }
 import ../rules/lookalikes { boxes_around }
 import ../state/query
 import ../state/results
@@ -39,9 +39,7 @@ view Details(id: Size) {
     <hgroup>
       <p class="eyebrow">{standing_of(id)}</p>
       <h2>{gene.name()}</h2>
-      <p id="locus">
-        "{gene.code}, on chr {gene.chromosome + 1} at {megabases(gene.kilobase).to_fixed(2)} Mb"
-      </p>
+      <p id="locus">"{gene.code}, {whereabouts(gene)}"</p>
     </hgroup>
     if tracing.pinned is not none {
       <button
@@ -65,6 +63,12 @@ view Details(id: Size) {
   <button class="primary" on.click={select_lookalikes(id)}>
     "Select genes that respond like this"
   </button>
+}
+
+fn whereabouts(gene: Gene) -> Text {
+  place = gene.place else return "with no position"
+  chromosome = query.study.chromosomes[place.chromosome]
+  "on chr {chromosome.name} at {megabases(place.kilobase).to_fixed(2)} Mb"
 }
 
 view ReadBars(reads: Reads) {

@@ -1,4 +1,5 @@
 import test_tabs { css }
+import ../invented/experiment { place_of }
 import ../page_helpers { drag, open_page }
 import ../plain_model { PlainGene, active_genes, meets, rises_in_deep_drought }
 
@@ -71,7 +72,7 @@ test "a gene's name opens its card, from which its lookalikes can be selected" {
   expect tab.texts(css("#gene-card .reads")) == gene.reads.map(reads => Int(reads).with_commas())
   expect tab.texts(css("#gene-card .relatives button")) == top.labels
   expect tab.texts(css("#locus")) == [
-    "{gene.code}, on chr {gene.chromosome + 1} at {(F64(gene.kilobase) / 1000.0).to_fixed(2)} Mb",
+    "{gene.code}, on chr {place_of(gene).chromosome + 1} at {(F64(place_of(gene).kilobase) / 1000.0).to_fixed(2)} Mb",
   ]
 
   // Day 12 has the most reads, so its bar is the full width.
