@@ -7,15 +7,18 @@ pub data Label { name: Text, parents: List<Size> = [] }
 pub type Hierarchy {
   pub readonly labels: List<Label>,
 
-  // This holds `leads_to` for every pair, since it's asked about a million times at the start.
-  reach: List<List<Bool>>,
+  // For each label, these are the functions that include it, itself among them.
+  pub readonly above: List<List<Size>>,
 }
   claim parents_come_first(@labels)
-  claim @reach.size == @labels.size
-  claim every narrow, row in @reach {
-    row.size == @labels.size
-      and every broad, reaches in row { reaches == leads_to(@labels, narrow, broad) }
+  claim @above.size == @labels.size
+  claim every narrow, functions in @above { is_all_above(@labels, narrow, functions) }
+
+spec fn is_all_above(labels: [Label], narrow: Int, functions: [Size]) -> Bool {
+  every broad: Size {
+    functions.has(broad) == (broad <= narrow and includes(labels, broad, narrow))
   }
+}
 
 // This order rules out cycles.
 pub fn parents_come_first(labels: [Label]) -> Bool {
@@ -33,19 +36,7 @@ pub spec fn includes(labels: [Label], broad: Int, narrow: Int) -> Bool {
   }
 }
 
-// Whether `broad` is `narrow` itself, or can be reached from it by going up through parents.
-pub fn leads_to(labels: [Label], narrow: Size, broad: Size) -> Bool {
-  proved require parents_come_first(labels), narrow < labels.size
-  claim result == includes(labels, broad, narrow)
-  claim terminates
-  claim never panics except ["deep recursion"]
-  decreases narrow
-
-  proof included_through_a_parent(labels, broad, narrow)
-  narrow == broad or labels[narrow].parents.any(parent => leads_to(labels, parent, broad))
-}
-
-// A path down to a label ends with a step from one of its parents, which is where the walk begins.
+// A path down to a label ends with a step from one of its parents.
 proof fn included_through_a_parent(labels: [Label], broad: Int, narrow: Size) {
   require parents_come_first(labels), 0 <= broad, narrow < labels.size
   claim includes(labels, broad, narrow)
@@ -67,19 +58,28 @@ pub fn Hierarchy.of(take labels: List<Label>) -> Hierarchy? {
   claim if result is some(hierarchy) { hierarchy.labels == labels }
 
   if not parents_come_first(labels) { return none }
-  reach = List.filled_by(labels.size, narrow => {
-    List.filled_by(labels.size, broad => leads_to(labels, narrow, broad))
-  })
+  var above = List<List<Size>>()
+  for narrow, label in labels {
+    var functions = Set.of([Size(narrow)])
+    for parent in label.parents { functions.extend(above[parent]) }
+    prove every broad: Size {
+      functions.has(broad) == (broad <= narrow and includes(labels, broad, narrow))
+    } by {
+      included_through_a_parent(labels, broad, narrow)
+    }
 
-  Hierarchy { labels, reach }
+    above.push(functions.into_list())
+  }
+
+  Hierarchy { labels, above }
 }
 
 // Whether a gene that was given these labels belongs under `function`.
 pub fn Hierarchy.covers(self, function: Size, given: [Size]) -> Bool {
   require function < @labels.size
-  claim result == any label in given { label < @labels.size and leads_to(@labels, label, function) }
+  claim result == any label in given { label < @labels.size and includes(@labels, function, label) }
 
-  given.any(label => label < @labels.size and @reach[label][function])
+  given.any(label => label < @labels.size and @above[label].has(function))
 }
 
 pub fn Hierarchy.name(self, id: Size) -> Str { @labels[id].name }

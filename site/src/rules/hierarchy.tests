@@ -31,3 +31,12 @@ test "labels are found by name, and know their children" {
   expect diamond().find("salt") == 2 and diamond().find("frost") is none
   expect diamond().children(0) == [1, 2] and diamond().children(2) == [3]
 }
+
+test "a ladder with 2 to the 99th paths from its foot is read at once" {
+  rungs = List.filled_by(200, id => {
+    Label { name: "{id}", parents: if id < 2 { [] } else { [id / 2 * 2 - 2, id / 2 * 2 - 1] } }
+  })
+
+  ladder = Hierarchy.of(rungs) else panic("the parents come first")
+  expect ids_below(200).filter(id => not ladder.covers(id, [199])) == [198]
+}

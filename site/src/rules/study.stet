@@ -46,15 +46,33 @@ pub fn Study.new(
   background = genes.filter(gene => gene.is_active())
   silent = genes.filter(gene => not gene.is_active())
   curves = background.map(gene => gene.curve(sampling))
-  members = List.filled_by(hierarchy.labels.size, id => genes_under(id, hierarchy, background))
+  members = members_of(hierarchy, background)
   Study { hierarchy, sampling, chromosomes, background, silent, curves, members }
 }
 
 // Each gene is asked about once, so it doesn't matter how many of its labels lead to the function.
-fn genes_under(function: Size, hierarchy: Hierarchy, genes: [Gene]) -> List<Size> {
+spec fn genes_under(function: Size, hierarchy: Hierarchy, genes: [Gene]) -> List<Size> {
   require function < hierarchy.labels.size
 
   ids_below(genes.size).filter(id => hierarchy.covers(function, genes[id].labels))
+}
+
+// Asking each of 5,000 functions about 40,000 genes would be too slow, so this goes up from the
+// genes.
+fn members_of(hierarchy: Hierarchy, genes: [Gene]) -> List<List<Size>> {
+  claim result.size == hierarchy.labels.size
+  claim every function, members in result { members == genes_under(function, hierarchy, genes) }
+
+  var members = List.filled(hierarchy.labels.size, List<Size>())
+  for id, gene in genes {
+    for label in gene.labels {
+      for function in hierarchy.above[label] {
+        if members[function].last() != id { members[function].push(id) }
+      }
+    }
+  }
+
+  members
 }
 
 pub proof fn each_gene_counts_once(study: Study, function: Size) {

@@ -94,3 +94,12 @@ test "the hierarchy doesn't scroll the page as a drag changes the best lead" {
   expect tab.bounding_box(css("#box-layer")) == chart
   expect boxes_shown(tab) == ["−5.0 to −3.0, day 10 to day 12"]
 }
+
+test "a closed branch of the hierarchy opens with a click, and then so does one inside it" {
+  tab = open_page()
+  tab.click(role(:tab, "Hierarchy"))
+  for name in ["signaling", "hormone signaling", "auxin response"] {
+    tab.click(css("[role=treeitem] *", text: name))
+    expect tab.texts(css("#lead-card h2")) == [name]
+  }
+}

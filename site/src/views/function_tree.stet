@@ -1,14 +1,24 @@
 // The whole hierarchy of labels. One that has several parents appears under each of them.
 import extra/tree_view { Item }
+import extra/viewers/trees
 import ../rules/ids { ids_below }
 import ../state/query
 import ../state/results
 
 pub view FunctionTree() {
-  live selected = Set.of(query.selected)
-  live items = roots().map(root => item_for(root, "", @selected))
-
   var current = results.subject.map(first_path_to) else ""
+  var open_paths = List<Text>()
+
+  live selected = Set.of(query.selected)
+  live branches = Set.of(query.study.hierarchy.labels.flat_map(label => label.parents))
+
+  // Only the open branches are made, since a large hierarchy can have millions of paths.
+  live items = trees.open_items(
+    @open_paths,
+    @current,
+    path => items_under(path else "", @branches, @selected),
+    path => parent_of(path),
+  )
 
   // The tree scrolls the page to a new selection, which would ruin a drag. So when the function is
   // changed from elsewhere, the tree lets go of it and doesn't follow.
@@ -28,6 +38,7 @@ pub view FunctionTree() {
     selected={@current}
     selects_branches={true}
     class="long-table"
+    on.request={@open_paths = value}
     on.select={
       @current = value
       results.choose(function_at(value))
@@ -41,21 +52,31 @@ fn roots() -> List<Size> {
 }
 
 // An item's id is the path of functions that leads to it, such as "/0/1/2".
-fn item_for(function: Size, parent_path: Str, selected: Set<Size>) -> Item {
-  path = "{parent_path}/{function}"
-  members = query.study.members[function]
-  Item {
-    id: path,
-    label: results.name_of(function),
-    detail: "{members.count(id => selected.has(id)).with_commas()} of {members.size.with_commas()} selected",
-    children: query.study.hierarchy.children(function)
-      .map(child => item_for(child, path, selected)),
-  }
+fn items_under(path: Str, branches: Set<Size>, selected: Set<Size>) -> List<Item> {
+  functions = function_at(path).map(parent => query.study.hierarchy.children(parent)) else roots()
+  functions.map(function => {
+    members = query.study.members[function]
+    Item {
+      id: "{path}/{function}",
+      label: results.name_of(function),
+      detail: "{members.count(id => selected.has(id)).with_commas()} of {members.size.with_commas()} selected",
+      needs_children: branches.has(function),
+    }
+  })
+}
+
+fn parent_of(path: Str) -> Text? {
+  parent = path.cut_last('/').0
+  if parent.is_empty() { none } else { parent }
 }
 
 fn function_at(path: Str) -> Size? { Size.of(try (try path.cut_last('/').1).to_int()) }
 
 fn first_path_to(function: Size) -> Text {
-  parent = query.study.hierarchy.labels[function].parents.first() else return "/{function}"
-  "{first_path_to(parent)}/{function}"
+  var path = "/{function}", top = function
+  while query.study.hierarchy.labels[top].parents.first() is some(parent) {
+    (path, top) = ("/{parent}{path}", parent)
+  }
+
+  path
 }

@@ -72,7 +72,8 @@ pub view GeneTable() {
 
 fn listed_genes(only_under: Size?) -> List<Size> {
   function = only_under else return query.settled_selection
-  query.settled_selection.filter(id => query.study.members[function].has(id))
+  members = Set.of(query.study.members[function])
+  query.settled_selection.filter(id => members.has(id))
 }
 
 fn row_of(id: Size) -> GeneRow {
