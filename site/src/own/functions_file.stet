@@ -1,0 +1,90 @@
+// Reads a researcher's functions file, which has a row for each parent of each function.
+import ../rules/hierarchy { Hierarchy, Label }
+import ../rules/ids { ids_below }
+import ./rows { Fault, Sheet, quoted, read_sheet }
+
+pub const function_columns: List<Text> = ["function", "parent"]
+pub const most_functions = 5000
+
+// Here a function is numbered by where it first appears in the file.
+data Link { line: Size, child: Size, parent: Size }
+
+pub fn read_functions(text: Str) -> Hierarchy {
+  sheet = read_sheet(text, function_columns)
+  if sheet.heading.cells.get(2) is some(extra) {
+    fail sheet.heading.fault("Column 3 is headed {quoted(extra)}, but there should be only two.")
+  }
+
+  names = Set.of(sheet.rows.map(row => row.cells[0]))
+  var links = List<Link>(), fault: Fault? = none
+  _ = add_links(edit links, sheet, names) catch found { fault = found }
+
+  // The links are from the lines above that fault, so a circle among them comes first.
+  order = parents_first(names.size, links) else fail circle_in(links, names)
+  if fault is some(first) { fail first }
+
+  var ids: List<Size> = List.filled(order.size, 0)
+  for id, function in order { ids[function] = id }
+  var labels = order.map(function => Label { name: names.key_at(function) })
+  for link in links {
+    labels[ids[link.child]].parents.push_unique(ids[link.parent])
+  }
+
+  Hierarchy.of(labels) else panic("each function was put after its parents")
+}
+
+fn add_links(edit links: List<Link>, sheet: Sheet, names: Set<Text>) {
+  for row in sheet.rows {
+    row.check_length(sheet.heading)
+    (name, parent_name) = (row.cells[0], row.cells[1])
+    if name.is_empty() {
+      fail row.fault("The function under {quoted(parent_name)} is blank.")
+    }
+
+    child = names.position(name) else panic("every row's function is listed")
+    if child >= most_functions {
+      fail row.fault("{quoted(name)} passes the limit of {most_functions.with_commas()} functions.")
+    }
+
+    if parent_name.is_empty() { continue }
+    if names.position(parent_name) is some(parent) {
+      links.push(Link { line: row.line, child, parent })
+    } else if sheet.damage is none {
+      // In a damaged file, it may be listed in the part that can't be read.
+      fail row.fault("The parent {quoted(parent_name)} isn't listed as a function.")
+    }
+  }
+
+  if sheet.damage is some(damage) { fail damage }
+}
+
+// Takes next, each time, the first function whose parents have all been taken. So a file that's
+// already in such an order keeps it. Returns none if the links make a circle.
+fn parents_first(count: Size, links: [Link]) -> List<Size>? {
+  var children = List.filled(count, List<Size>()), parents_left = List.filled(count, 0)
+  for link in links {
+    children[link.parent].push(link.child)
+    parents_left[link.child] += 1
+  }
+
+  var ready = Heap.of(ids_below(count).filter(it => parents_left[it] == 0), (a, b) => a < b)
+  var order = List<Size>()
+  while ready.pop((a, b) => a < b) is some(function) {
+    order.push(function)
+    for child in children[function] {
+      parents_left[child] -= 1
+      if parents_left[child] == 0 { ready.push(child, (a, b) => a < b) }
+    }
+  }
+
+  if order.size == count { order } else { none }
+}
+
+// The fault is on the first line that closes a circle.
+fn circle_in(links: [Link], names: Set<Text>) -> Fault {
+  closing = ids_below(links.size)
+    .partition_point(last => parents_first(names.size, links[..last + 1]) is not none)
+  Link { line, child, parent } = links[closing]
+  (name, parent_name) = (quoted(names.key_at(child)), quoted(names.key_at(parent)))
+  Fault { line, reason: "The parent {parent_name} makes {name} include itself." }
+}
