@@ -19,7 +19,7 @@ pub fn genes_sheet(study: Study, selected: [Size]) -> Text {
   sheet.take_text()
 }
 
-fn place_and_labels(study: Study, gene: Gene) -> List<Text> {
+pub fn place_and_labels(study: Study, gene: Gene) -> List<Text> {
   labels = gene.labels.map(label => study.hierarchy.name(label)).join("; ")
   place = gene.place else return ["", "", labels]
   [study.chromosomes[place.chromosome].name, "{place.kilobase}", labels]
