@@ -9,6 +9,7 @@ import ./views/function_chart { FunctionChart }
 import ./views/gene_card { GeneCard }
 import ./views/heat_map { HeatMap }
 import ./views/lead_card { LeadCard }
+import ./views/open_data { OpenDialog }
 import ./views/selection_panel { SelectionPanel }
 import ./views/toolbar { Toolbar, press_shortcut }
 
@@ -18,21 +19,29 @@ view Page() {
       <Icon name={icons.sprout}/>
       <hgroup>
         <h1>"Drought Gene Explorer"</h1>
-        <p id="experiment">
-          "Invented experiment {query.seed}: {query.study.gene_count().with_commas()} genes, "
-          "of which {query.study.silent.size.with_commas()} were silent and are left out"
-        </p>
+        <p id="experiment">{summary()}</p>
       </hgroup>
       <Finder/>
       <Toolbar/>
     </header>
-    <main class="dashboard">
+
+    // What the tables and the tree remember is about one hierarchy and its times.
+    <main class="dashboard" key={query.own_experiment}>
       <div class="column"><SelectionPanel/><HeatMap/><ChromosomeStrip/></div>
       <div class="column"><FunctionChart/><LeadCard/></div>
       <DetailsPanel/>
       <GeneCard/>
     </main>
+    <OpenDialog/>
     <toasts.ToastList/>
     <tooltips.Tooltips/>
   </div>
+}
+
+fn summary() -> Text {
+  name = query.own?.file_name else "Invented experiment {query.seed}"
+  silent = query.study.silent.size
+  left_out = if silent == 1 { "was silent and is" } else { "were silent and are" }
+  genes = query.study.gene_count().with_noun("gene", "genes")
+  "{name}: {genes}, of which {silent.with_commas()} {left_out} left out"
 }

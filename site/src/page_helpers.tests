@@ -1,5 +1,6 @@
 // Steps and questions that the page's tests share.
-import test_tabs { BrowserTab, TestColor, css, open_blank_tab }
+import test_tabs { BrowserTab, TestColor, becomes_true, css, open_blank_tab }
+import ./own/small_files { small_functions, small_genes }
 import ./plain_model { PlainLead }
 
 pub fn open_page(address: Str = "/") -> BrowserTab {
@@ -83,4 +84,27 @@ pub fn purple_bars(tab: BrowserTab) -> Map<(Int, Int), Int> {
   }
 
   bars
+}
+
+// Chooses two files in the form that's showing, as leaves.csv and go.csv, and presses Open.
+pub fn give_files(tab: BrowserTab, genes: Str = small_genes(), functions: Str = small_functions) {
+  for (kind, name, text) in [("genes", "leaves.csv", genes), ("functions", "go.csv", functions)] {
+    tab.add_file(name, "text/csv", text.bytes)
+    tab.type("Choose the {kind} file", name)
+  }
+
+  tab.click("Open")
+  expect becomes_true(60s, () => tab.count(css("form [aria-busy=true]")) == 0)
+}
+
+pub fn open_files(
+  tab: BrowserTab,
+  genes: Str = small_genes(),
+  functions: Str = small_functions,
+  corrects_depth: Bool = true,
+) {
+  tab.click("Open your data")
+  checkbox = "Correct for sequencing depth"
+  if tab.is_checked(checkbox) != corrects_depth { tab.click(checkbox) }
+  give_files(tab, genes: genes, functions: functions)
 }

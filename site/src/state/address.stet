@@ -80,7 +80,7 @@ pub action copy_link() {
 fn warn(message: Str) { toasts.show(message, kind: :warning) }
 
 fn update() {
-  var link: Href = "?experiment={query.settled.seed}&boxes={write_boxes(query.settled.boxes)}"
+  var link: Href = "?experiment={query.short_name}&boxes={write_boxes(query.settled.boxes)}"
   if results.chosen is some(function) { link = "{link}&function={results.name_of(function)}" }
   if results.likeness != usual_likeness { link = "{link}&fold={results.likeness}" }
   if tracing.pinned is some(id) { link = "{link}&gene={query.study.background[id].code}" }

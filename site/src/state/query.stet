@@ -7,21 +7,46 @@ import ../rules/boxes { TimeBox, select }
 import ../rules/link { read_boxes }
 import ../rules/questions { Question }
 import ../rules/samples { TimeCount, invented_sampling }
+import ../rules/study { Study }
 import ./results
 
-pub data Query { seed: Seed, boxes: List<TimeBox> }
+// An experiment of her own is known by its position in `opened`.
+pub type Experiment = invented(Seed) | own(Size)
+
+pub data Query { experiment: Experiment, boxes: List<TimeBox> }
+
+pub data Opened { file_name: Text, corrects_depth: Bool, study: Study }
 
 // A step to undo has the query that it led to, and any followed function that it let go of.
-data Step { query: Query, let_go_of: Size? = none }
+// `last_invented` is where "Invented experiment" goes from there.
+data Step { query: Query, last_invented: Query, let_go_of: Size? = none }
 
-var current = Step { query: linked() else Query { seed: 1, boxes: Question.deep_drought.boxes() } }
+const first_example = Query { experiment: :invented(1), boxes: Question.deep_drought.boxes() }
+
+// These are kept, so that Undo and Redo needn't ask for the files again.
+var opened = List<Frozen<Opened>>()
+
+var current = step_to(linked() else first_example, first_example, none)
 var history = undo.History<Step>.new()
 pub var drag: Drag? = none
 
 // A drag doesn't change this until it ends, so it's one step to undo, and is easy to abandon.
 pub live settled = @current.query
 
-pub live seed = @settled.seed
+pub live experiment = @settled.experiment
+pub live own: Frozen<Opened>? = if @experiment is :own(number) { @opened[number] } else { none }
+
+// This is the invented experiment that's showing, or else the last that was.
+pub live seed: Seed = match @current.last_invented.experiment {
+  :invented(last) => last
+  else => panic("it's invented")
+}
+
+// Every invented experiment has the same functions and times, so this is none for them all.
+pub live own_experiment: Experiment? = if @experiment is :invented(_) { none } else { @experiment }
+
+// This is what the address and the downloads call the experiment.
+pub live short_name = if @experiment is :invented(number) { "{number}" } else { "own" }
 
 pub live boxes = if @drag is some(drag) {
   drag.applied_to(@settled.boxes, @time_count)
@@ -29,7 +54,7 @@ pub live boxes = if @drag is some(drag) {
   @settled.boxes
 }
 
-pub live study = invent(@seed)
+pub live study = if @own is some(it) { it.study } else { invent(@seed) }
 pub live sampling = @study.sampling
 pub live time_count: TimeCount = @sampling.times.size
 pub live selected = select(@study.curves, @boxes)
@@ -44,19 +69,28 @@ pub live can_redo = @history.can_redo()
 pub fn linked() -> Query? {
   number = try (try router.query("experiment")).to_int()
   drawn = try read_boxes(try router.query("boxes"), invented_sampling.times.size)
-  Query { seed: try Seed.of(number), boxes: drawn }
+  Query { experiment: :invented(try Seed.of(number)), boxes: drawn }
 }
 
 pub fn next_experiment() {
-  change(Query { seed: seed_after(@seed), boxes: @settled.boxes })
+  change(Query { experiment: :invented(seed_after(@seed)), boxes: @settled.boxes })
 }
 
-pub fn set_boxes(take next: List<TimeBox>) { change(Query { seed: @seed, boxes: next }) }
+pub fn open(take files: Opened) {
+  @opened.push(Frozen.of(files))
+  ask_afresh(Query { experiment: :own(@opened.size - 1), boxes: [] })
+}
+
+pub fn return_to_invented() { ask_afresh(@current.last_invented) }
+
+pub fn set_boxes(take next: List<TimeBox>) { change(Query { ..@settled, boxes: next }) }
 pub fn add_box(box: TimeBox) { set_boxes(@boxes + [box]) }
 
-// These boxes ask a new question, so the page goes back to following the best lead.
-pub fn start_over(take next: List<TimeBox>) {
-  change(Query { seed: @seed, boxes: next }, let_go_of: results.chosen)
+pub fn start_over(take next: List<TimeBox>) { ask_afresh(Query { ..@settled, boxes: next }) }
+
+// This is a new question, so the page goes back to following the best lead.
+fn ask_afresh(take next: Query) {
+  change(next, let_go_of: results.chosen)
   results.choose(none)
 }
 
@@ -72,19 +106,28 @@ pub fn show_drag(next: Drag) { @drag = next }
 pub fn finish_drag() { set_boxes(@boxes) }
 pub fn cancel_drag() { @drag = none }
 
+// A function's id means nothing in another hierarchy, so these let go of it when they cross to one.
 pub fn undo_step() {
   cancel_drag()
-  let_go_of = @current.let_go_of
-  if @history.undo(edit @current) and let_go_of is not none { results.choose(let_go_of) }
+  (let_go_of, before) = (@current.let_go_of, @own_experiment)
+  if not @history.undo(edit @current) { return }
+  if let_go_of is not none or @own_experiment != before { results.choose(let_go_of) }
 }
 
 pub fn redo_step() {
   cancel_drag()
-  if @history.redo(edit @current) and @current.let_go_of is not none { results.choose(none) }
+  before = @own_experiment
+  if not @history.redo(edit @current) { return }
+  if @current.let_go_of is not none or @own_experiment != before { results.choose(none) }
+}
+
+fn step_to(query: Query, invented_before: Query, let_go_of: Size?) -> Step {
+  last_invented = if query.experiment is :invented(_) { query } else { invented_before }
+  Step { query, last_invented, let_go_of }
 }
 
 fn change(take next: Query, let_go_of: Size? = none) {
   cancel_drag()
   if next == @settled and let_go_of is none { return }
-  @history.record(replace(edit @current, Step { query: next, let_go_of }))
+  @history.record(replace(edit @current, step_to(next, @current.last_invented, let_go_of)))
 }

@@ -1,7 +1,7 @@
 // What Undo and Redo do to the boxes and to the followed function.
 import random
 import test_tabs { BrowserTab, css }
-import ../page_helpers { follow, open_page, selected_count }
+import ../page_helpers { follow, open_files, open_page, selected_count }
 
 with test_tabs
 
@@ -51,6 +51,45 @@ test "undoing or redoing a step that let go of nothing leaves what's followed al
   expect standing(tab) == ["204", "Following", "starch breakdown"] and tab.is_disabled("Undo")
   tab.click("Redo")
   expect standing(tab) == ["211", "Following", "starch breakdown"]
+}
+
+test "opening is one step, and Redo doesn't ask for the files again" {
+  tab = open_page()
+  follow(tab, "starch breakdown")
+  open_files(tab)
+  follow(tab, "growth")
+  tab.click("Undo")
+  expect standing(tab) == ["204", "Following", "starch breakdown"] and tab.is_disabled("Undo")
+  expect tab.has_text(css("#experiment"), "Invented experiment 1:")
+  tab.click("Redo")
+  expect standing(tab) == ["21"] and tab.has_text(css("#experiment"), "leaves.csv:")
+}
+
+test "a function is never followed into another hierarchy" {
+  tab = open_page()
+  open_files(tab)
+  follow(tab, "growth")
+  tab.click("Undo")
+  expect standing(tab) == ["204", "Best lead", "osmotic adjustment"]
+  follow(tab, "starch breakdown")
+  tab.click("Redo")
+  expect standing(tab) == ["21"]
+}
+
+test "Invented experiment returns to the last one and its boxes, however many files were opened" {
+  tab = open_page()
+  tab.click("Next experiment")
+  tab.click("Early alarm")
+  before = query_shown(tab)
+  open_files(tab)
+  open_files(tab, corrects_depth: false)
+  tab.click("Add box")
+  follow(tab, "growth")
+  expect not tab.is_visible("Next experiment")
+  tab.click("Invented experiment")
+  expect query_shown(tab) == before and not standing(tab).has("Following")
+  tab.click("Undo")
+  expect standing(tab) == ["20", "Following", "growth"]
 }
 
 // This is a plain model of the history. It takes the experiment and its boxes from the page.

@@ -1,23 +1,22 @@
 // The one gene whose curve is picked out: the one under the pointer, or else the pinned one.
-import ../invented/experiment { Seed }
-import ./query
+import ./query { Experiment }
 
 // An id only means something in its own experiment.
-data GeneIn { seed: Seed, id: Size }
+data GeneIn { experiment: Experiment, id: Size }
 
 var last_pointed: GeneIn? = none
 var last_pinned: GeneIn? = none
 
-pub live pinned = id_here(@last_pinned, query.seed)
-pub live pointed = if query.drag is none { id_here(@last_pointed, query.seed) } else { none }
+pub live pinned = id_here(@last_pinned, query.experiment)
+pub live pointed = if query.drag is none { id_here(@last_pointed, query.experiment) } else { none }
 pub live traced: Size? = @pointed else @pinned
 
 pub fn point_at(id: Size?) {
-  @last_pointed = id.map(it => GeneIn { seed: query.seed, id: it })
+  @last_pointed = id.map(it => GeneIn { experiment: query.experiment, id: it })
 }
 
 pub fn pin(id: Size?) {
-  @last_pinned = id.map(it => GeneIn { seed: query.seed, id: it })
+  @last_pinned = id.map(it => GeneIn { experiment: query.experiment, id: it })
 }
 
 // A click pins the gene that's named, though it may land a pixel away, where there's another. A
@@ -26,6 +25,6 @@ pub fn pin_clicked(landed_on: Size?) {
   pin(if @pointed is none { landed_on } else { @pointed })
 }
 
-fn id_here(gene: GeneIn?, seed: Seed) -> Size? {
-  if gene?.seed == seed { gene?.id } else { none }
+fn id_here(gene: GeneIn?, experiment: Experiment) -> Size? {
+  if gene?.experiment == experiment { gene?.id } else { none }
 }

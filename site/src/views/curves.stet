@@ -20,13 +20,13 @@ pub view TimeChart() {
     >
       <Canvas
         id="all-curves"
-        shows={query.seed}
+        shows={query.experiment}
         aria-hidden="true"
         on.paint={paint_background(value)}
       />
       <Canvas
         id="selected-curves"
-        shows={(query.seed, query.selected, results.followed?.function, results.shows_missed)}
+        shows={(query.experiment, query.selected, results.followed?.function, results.shows_missed)}
         role="img"
         aria-label="The curves of {query.selected.size.with_noun("selected gene", "selected genes")}"
         on.paint={paint_selection(value)}

@@ -28,5 +28,5 @@ pub view Downloads() {
 }
 
 fn download(what: Str, sheet: Str) {
-  Files.download(File([sheet], "drought-{query.seed}-{what}.csv"))
+  Files.download(File([sheet], "drought-{query.short_name}-{what}.csv"))
 }

@@ -35,7 +35,7 @@ pub view HeatMap() {
         on.click={tracing.pin_clicked(gene_under(event))}
       >
         <Canvas
-          shows={(query.seed, @rows)}
+          shows={(query.experiment, @rows)}
           role="img"
           aria-label="A heat map of {@rows.size.with_noun("gene", "genes")}"
           on.paint={paint(value)}

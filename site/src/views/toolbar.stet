@@ -4,6 +4,7 @@ import widgets/shortcuts { Command }
 import ../state/address
 import ../state/query
 import ./guide { Guide }
+import ./open_data { OpenButton }
 
 type Action = undo | redo | find | explain
 
@@ -46,14 +47,8 @@ pub view Toolbar() {
     >
       <Icon name={icons.redo_2}/>
     </button>
-    <button
-      class="ghost"
-      data-tip="Invent new genes, and keep the boxes"
-      on.click={query.next_experiment()}
-    >
-      <Icon name={icons.flask_conical}/>
-      "Next experiment"
-    </button>
+    <OpenButton/>
+    <ExperimentButton/>
     <button
       class="ghost icon"
       aria-label="Copy link"
@@ -74,4 +69,23 @@ pub view Toolbar() {
   if @shows_guide {
     <Guide on.close={@shows_guide = false}><shortcuts.Sheet commands={commands}/></Guide>
   }
+}
+
+view ExperimentButton() {
+  is_own = query.own_experiment is not none
+
+  <button
+    class="ghost"
+    data-tip={
+      if is_own {
+        "Go back to experiment {query.seed}"
+      } else {
+        "Invent new genes, and keep the boxes"
+      }
+    }
+    on.click={if is_own { query.return_to_invented() } else { query.next_experiment() }}
+  >
+    <Icon name={icons.flask_conical}/>
+    if is_own { "Invented experiment" } else { "Next experiment" }
+  </button>
 }
