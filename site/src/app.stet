@@ -9,7 +9,7 @@ import ./views/function_chart { FunctionChart }
 import ./views/gene_card { GeneCard }
 import ./views/heat_map { HeatMap }
 import ./views/lead_card { LeadCard }
-import ./views/open_data { OpenDialog }
+import ./views/open_data { FilesRequest, OpenDialog }
 import ./views/selection_panel { SelectionPanel }
 import ./views/toolbar { Toolbar, press_shortcut }
 
@@ -21,24 +21,33 @@ view Page() {
         <h1>"Drought Gene Explorer"</h1>
         <p id="experiment">{summary()}</p>
       </hgroup>
-      <Finder/>
+      if query.experiment is not :awaited { <Finder/> }
       <Toolbar/>
     </header>
 
-    // What the tables and the tree remember is about one hierarchy and its times.
-    <main class="dashboard" key={query.own_experiment}>
-      <div class="column"><SelectionPanel/><HeatMap/><ChromosomeStrip/></div>
-      <div class="column"><FunctionChart/><LeadCard/></div>
-      <DetailsPanel/>
-      <GeneCard/>
-    </main>
+    // What the tables and the tree remember is about one hierarchy and its times, hence the key.
+    if query.experiment is :awaited {
+      <FilesRequest/>
+    } else {
+      <Dashboard key={query.own_experiment}/>
+    }
     <OpenDialog/>
     <toasts.ToastList/>
     <tooltips.Tooltips/>
   </div>
 }
 
+view Dashboard() {
+  <main class="dashboard">
+    <div class="column"><SelectionPanel/><HeatMap/><ChromosomeStrip/></div>
+    <div class="column"><FunctionChart/><LeadCard/></div>
+    <DetailsPanel/>
+    <GeneCard/>
+  </main>
+}
+
 fn summary() -> Text {
+  if query.experiment is :awaited { return "Your experiment's files aren't open yet" }
   name = query.own?.file_name else "Invented experiment {query.seed}"
   silent = query.study.silent.size
   left_out = if silent == 1 { "was silent and is" } else { "were silent and are" }

@@ -5,7 +5,7 @@ import ./gene { Curve, Gene }
 import ./genome { Chromosome }
 import ./hierarchy { Hierarchy }
 import ./ids { ids_below }
-import ./samples { Sampling }
+import ./samples { Sampling, invented_sampling }
 
 // A function is tested if it has this many active genes. With fewer it can't show much, and with
 // more, as "metabolism" has, it's too vague to be a lead.
@@ -48,6 +48,11 @@ pub fn Study.new(
   curves = background.map(gene => gene.curve(sampling))
   members = members_of(hierarchy, background)
   Study { hierarchy, sampling, chromosomes, background, silent, curves, members }
+}
+
+// This has no genes and no functions, so nothing can be found in it.
+pub fn Study.empty() -> Study {
+  Study(Hierarchy.of([]) else panic("it has no parents"), invented_sampling, [], [])
 }
 
 // Each gene is asked about once, so it doesn't matter how many of its labels lead to the function.

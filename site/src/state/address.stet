@@ -3,8 +3,8 @@
 import browser
 import router
 import widgets/toasts
-import ../rules/link { write_boxes }
-import ./query
+import ../rules/link { read_boxes, write_boxes }
+import ./query { Opened }
 import ./results { Likeness, usual_likeness }
 import ./tracing
 
@@ -16,12 +16,19 @@ const head_start = 6s
 var next_turn = Clock.monotonic()
 var has_read_link = false
 
+// A link to her own experiment can't be followed until she gives its files, so its parts are kept.
+var awaited_link = router.with_current_query("?experiment=own")
+var linked_boxes = router.query("boxes") else ""
+var linked_function = router.query("function")
+var linked_gene = router.query("gene")
+var linked_depth = if query.experiment is :awaited { router.query("depth") } else { none }
+
+pub live link_corrects_depth = @linked_depth != "uncorrected"
+
 task read_link {
-  if router.query("function") is some(name) {
-    match query.study.hierarchy.find(name) {
-      some(function) => results.choose(function)
-      none => warn("That link's function is damaged, so it isn't followed.")
-    }
+  if query.experiment is not :awaited { follow_and_pin() }
+  if @linked_depth is some(depth) and depth != "uncorrected" {
+    warn("That link's choice about depth is damaged, so the correction is ticked.")
   }
 
   if router.query("fold") is some(text) {
@@ -31,8 +38,6 @@ task read_link {
     }
   }
 
-  if router.query("gene") is some(code) { pin_linked(code) }
-
   names_a_query = router.query("experiment") is not none or router.query("boxes") is not none
   if names_a_query and query.linked() is none {
     warn("That link is damaged, so this is the first example instead.")
@@ -41,11 +46,37 @@ task read_link {
   @has_read_link = true
 }
 
+// Opens her files, and restores the rest of any link that was waiting for them.
+pub fn open(take files: Opened) {
+  if query.experiment is not :awaited { return query.open(files) }
+  boxes = read_boxes(@linked_boxes, files.study.sampling.times.size)
+  if boxes is none {
+    warn("That link's boxes don't fit these files, so none is drawn.")
+  }
+
+  query.open(files, linked_boxes: boxes else [])
+  follow_and_pin()
+}
+
+fn follow_and_pin() {
+  if @linked_function is some(name) {
+    match query.study.hierarchy.find(name) {
+      some(function) => results.choose(function)
+      none if query.own is none => warn("That link's function is damaged, so it isn't followed.")
+      none => warn("That link's function isn't in these files, so it isn't followed.")
+    }
+  }
+
+  if @linked_gene is some(code) { pin_linked(code) }
+}
+
 fn read_likeness(text: Str) -> Likeness? { Likeness.of(try text.to_int()) }
 
 fn pin_linked(code: Str) {
   // A damaged link opens the first example, where another experiment's locus is a different gene.
-  if router.query("experiment") is some(number) and number.to_int() != query.seed {
+  if query.own is none
+      and router.query("experiment") is some(number)
+      and number.to_int() != query.seed {
     warn("That link's gene is from another experiment, so it isn't pinned.")
   } else if query.study.background.find_where(gene => gene.code == code) is some(id) {
     tracing.pin(id)
@@ -80,7 +111,9 @@ pub action copy_link() {
 fn warn(message: Str) { toasts.show(message, kind: :warning) }
 
 fn update() {
+  if query.experiment is :awaited { return router.replace(@awaited_link) }
   var link: Href = "?experiment={query.short_name}&boxes={write_boxes(query.settled.boxes)}"
+  if query.own?.corrects_depth == false { link = "{link}&depth=uncorrected" }
   if results.chosen is some(function) { link = "{link}&function={results.name_of(function)}" }
   if results.likeness != usual_likeness { link = "{link}&fold={results.likeness}" }
   if tracing.pinned is some(id) { link = "{link}&gene={query.study.background[id].code}" }

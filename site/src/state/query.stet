@@ -10,8 +10,9 @@ import ../rules/samples { TimeCount, invented_sampling }
 import ../rules/study { Study }
 import ./results
 
-// An experiment of her own is known by its position in `opened`.
-pub type Experiment = invented(Seed) | own(Size)
+// An experiment of her own is known by its position in `opened`. It's `awaited` when a link has
+// named one, until she gives its files.
+pub type Experiment = invented(Seed) | own(Size) | awaited
 
 pub data Query { experiment: Experiment, boxes: List<TimeBox> }
 
@@ -54,7 +55,12 @@ pub live boxes = if @drag is some(drag) {
   @settled.boxes
 }
 
-pub live study = if @own is some(it) { it.study } else { invent(@seed) }
+pub live study = match @experiment {
+  :invented(number) => invent(number)
+  :own(number) => @opened[number].study
+  :awaited => Study.empty()
+}
+
 pub live sampling = @study.sampling
 pub live time_count: TimeCount = @sampling.times.size
 pub live selected = select(@study.curves, @boxes)
@@ -67,6 +73,7 @@ pub live can_redo = @history.can_redo()
 
 // Returns the query that the page's address asks for.
 pub fn linked() -> Query? {
+  if router.query("experiment") == "own" { return Query { experiment: :awaited, boxes: [] } }
   number = try (try router.query("experiment")).to_int()
   drawn = try read_boxes(try router.query("boxes"), invented_sampling.times.size)
   Query { experiment: :invented(try Seed.of(number)), boxes: drawn }
@@ -76,9 +83,9 @@ pub fn next_experiment() {
   change(Query { experiment: :invented(seed_after(@seed)), boxes: @settled.boxes })
 }
 
-pub fn open(take files: Opened) {
+pub fn open(take files: Opened, take linked_boxes: List<TimeBox> = []) {
   @opened.push(Frozen.of(files))
-  ask_afresh(Query { experiment: :own(@opened.size - 1), boxes: [] })
+  ask_afresh(Query { experiment: :own(@opened.size - 1), boxes: linked_boxes })
 }
 
 pub fn return_to_invented() { ask_afresh(@current.last_invented) }

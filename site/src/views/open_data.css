@@ -8,3 +8,5 @@ p { margin: 0 }
 .chooser p { font-size: 0.85rem; color: var(--muted-foreground) }
 pre { margin: 0; padding: 0.4rem 0.6rem; font-size: 0.8rem; overflow-x: auto }
 .chosen, #refusal { overflow-wrap: anywhere }
+
+#files-request { max-width: 44rem; margin-inline: auto }

@@ -9,6 +9,7 @@ import ../own/functions_file { most_functions }
 import ../own/genes_file { most_chromosomes, most_genes, most_samples }
 import ../own/opening { Refusal, TextFile, study_from }
 import ../rules/samples { least_times, most_times }
+import ../state/address
 import ../state/query { Opened }
 
 data Chosen { name: Text, file: File }
@@ -16,7 +17,7 @@ data Chosen { name: Text, file: File }
 // These stay chosen, so that she can mend one file, or try the other choice about depth.
 var genes_file: Chosen? = none
 var functions_file: Chosen? = none
-var corrects_depth = true
+var corrects_depth = address.link_corrects_depth
 
 var shows_dialog = false
 var refusal: Text? = none
@@ -35,6 +36,15 @@ pub view OpenDialog() {
       <FilesForm><button type="button" on.click={close()}>"Cancel"</button></FilesForm>
     </dialog.Dialog>
   }
+}
+
+// This stands in for the results while a link is waiting for its files.
+pub view FilesRequest() {
+  <main id="files-request" class="panel">
+    <h2>"This link needs its files"</h2>
+    <p>"Choose the two that it was made with, and the rest will be as it was."</p>
+    <FilesForm/>
+  </main>
 }
 
 fn close() {
@@ -56,7 +66,7 @@ action open_files(genes: Chosen, functions: Chosen, is_corrected: Bool) {
     return
   }
 
-  query.open(files)
+  address.open(files)
   @shows_dialog = false
 }
 
@@ -70,7 +80,7 @@ fn read(chosen: Chosen) -> TextFile {
 }
 
 // Its children are any other buttons.
-view FilesForm(children: view()) {
+view FilesForm(children: view() = view() {}) {
   fn submit() {
     open_files(@genes_file else return, @functions_file else return, @corrects_depth)
   }

@@ -47,7 +47,7 @@ pub view Toolbar() {
     >
       <Icon name={icons.redo_2}/>
     </button>
-    <OpenButton/>
+    if query.experiment is not :awaited { <OpenButton/> }
     <ExperimentButton/>
     <button
       class="ghost icon"
