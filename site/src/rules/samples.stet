@@ -24,6 +24,9 @@ pub const invented_sampling = Sampling {
   samples: List.filled_by(12, time => Sample { time }),
 }
 
+// The starting points were made for these times, and mean nothing at others.
+pub fn Sampling.has_invented_times(self) -> Bool { @times == invented_sampling.times }
+
 // Returns how many times come before rewatering, which begins with the first that starts with "+".
 pub fn Sampling.dry_times(self) -> Int {
   @times.find_where(name => name.starts_with("+")) else @times.size

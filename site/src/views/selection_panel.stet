@@ -16,7 +16,7 @@ pub view SelectionPanel() {
         " of {query.study.background.size.with_commas()} active genes"
       </p>
     </header>
-    <Questions/>
+    if query.sampling.has_invented_times() { <Questions/> }
     <TimeChart/>
     <BoxList/>
   </section>
