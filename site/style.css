@@ -27,7 +27,7 @@ html, body { background: var(--paper) }
 
 .masthead { display: flex; flex-wrap: wrap; align-items: center; gap: 0.5rem 0.75rem; padding-block: 0.8rem }
 .masthead > svg { width: 2.1rem; height: 2.1rem; color: var(--primary-text) }
-.masthead hgroup { flex: 1 1 16rem }
+.masthead hgroup { flex: 1 1 16rem; overflow-wrap: anywhere }
 .masthead h1 { font-size: 1.45rem; line-height: 1.15 }
 
 .toolbar, .downloads { --gap: 0.2rem }

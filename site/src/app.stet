@@ -3,6 +3,7 @@ import widgets/toasts
 import widgets/tooltips
 import ./state/query
 import ./views/chromosome_strip { ChromosomeStrip }
+import ./views/depths { Depths }
 import ./views/details_panel { DetailsPanel }
 import ./views/finder { Finder }
 import ./views/function_chart { FunctionChart }
@@ -39,7 +40,12 @@ view Page() {
 
 view Dashboard() {
   <main class="dashboard">
-    <div class="column"><SelectionPanel/><HeatMap/><ChromosomeStrip/></div>
+    <div class="column">
+      <SelectionPanel/>
+      <HeatMap/>
+      <ChromosomeStrip/>
+      if query.own is some(own) { <Depths corrects_depth={own.corrects_depth}/> }
+    </div>
     <div class="column"><FunctionChart/><LeadCard/></div>
     <DetailsPanel/>
     <GeneCard/>

@@ -1,6 +1,7 @@
 // What each part of the page shows of a researcher's own experiment.
-import test_tabs { css }
-import ./page_helpers { boxes_shown, open_files, open_page, selected_count }
+import test_tabs { css, role }
+import ./own/small_files { small_genes }
+import ./page_helpers { boxes_shown, follow, open_files, open_page, selected_count }
 
 with test_tabs
 
@@ -14,4 +15,96 @@ test "her three times have no starting points, and a gene's lookalikes are still
   expect boxes_shown(tab) == ["+2.1 to +3.8, dry", "−0.8 to +0.8, +1 d"]
     and selected_count(tab) == "6"
   expect tab.texts(css("tbody button")) == ["G1", "G2", "G3", "G4", "G5", "G6"]
+}
+
+test "the charts have her times, and the page gives each depth" {
+  tab = open_page()
+  expect tab.count(css("#depths")) == 0
+  open_files(tab)
+  expect tab.texts(css(".time-axis span")) == ["wet", "dry", "+1 d", "wet", "dry", "+1 d"]
+  expect tab.texts(css(".unit")) == ["log₂ change since wet"]
+  [dry, wet] = tab.bounding_boxes(css(".phases span")) else panic("there are two phases")
+  expect dry.width.is_near(2.0 * wet.width, 1.0)
+  expect tab.texts(css("#depths dt, #depths dd"))
+    == ["wet", "0.76, 1.52", "dry", "0.76, 1.52", "+1 d", "0.76"]
+
+  open_files(tab, genes: small_genes().replace("+1 d", "drier"), corrects_depth: false)
+  expect tab.texts(css(".phases span")) == ["Drought"]
+  expect tab.texts(css("#depths dd")) == ["1.00, 1.00", "1.00, 1.00", "1.00"]
+}
+
+test "her curves and her heat map are painted in thirds" {
+  tab = open_page()
+  open_files(tab)
+  chart = tab.bounding_box(css("#selected-curves"))
+  for (level, is_painted) in [(2.99, true), (1.5, false), (0.0, true), (-3.45, true)] {
+    y = chart.height * (6.0 - level) / 12.0
+    inks =
+      [-1.0, 0.0, 1.0].map(it => tab.color_at(css("#selected-curves"), chart.width / 2.0, y + it))
+    expect inks.any(ink => ink.a > 0) == is_painted
+  }
+
+  // The 14 flat genes are on top, then G1 to G6, and then G22.
+  map = tab.bounding_box(css("#heat-map canvas"))
+  for (y, colored) in [
+    (map.height * 17.0 / 21.0, [false, true, false]),
+    (map.height - 2.0, [false, true, true]),
+  ] {
+    expect [0.3, 0.4, 0.7].map(x => tab.color_at(css("#heat-map canvas"), x * map.width, y).a > 0)
+      == colored
+  }
+}
+
+test "a gene's card has its reads as given, and the table has its peak" {
+  tab = open_page()
+  open_files(tab)
+  expect tab.texts(css("tbody td"))[..9]
+    == ["G22", "G22", "−3.5", "dry", "", "G1", "G1", "+3.0", "dry"]
+  tab.click("G1")
+  expect tab.texts(css("#locus")) == ["G1, on chr 2A at 0.50 Mb"]
+  expect tab.texts(css("#gene-card .time")) == ["wet", "wet", "dry", "dry", "+1 d"]
+  expect tab.texts(css("#gene-card .reads")) == ["100", "200", "700", "1,800", "100"]
+  expect tab.texts(css("#gene-card .wet .time")) == ["+1 d"]
+  tab.click("G22")
+  expect tab.texts(css("#locus")) == ["G22, with no position"]
+}
+
+test "the strip has her chromosomes, with no centromere, and says what it leaves off" {
+  tab = open_page()
+  open_files(tab)
+  expect tab.texts(css(".strip .caption")) == ["chr 2A", "chr 7B"]
+  expect tab.count(css(".arms span")) == 2
+    and not tab.overflows_horizontally(css(".chromosome:first-child .caption"))
+  expect tab.texts(css("#left-off")) == ["Leaves off 1 selected gene with no position"]
+  expect tab.has_text(css("#stretch"), "chr 7B, 695–700 Mb: 14 of its 14 active genes")
+  tab.click("Add box")
+  expect selected_count(tab) == "20" and tab.count(css("#left-off")) == 0
+}
+
+test "the strip's keys are safe with no positions at all, and after an Undo takes its stretch away" {
+  tab = open_page()
+  open_files(
+    tab,
+    genes: small_genes().replace("2A,500", ",").replace("2A,900", ",").replace("7B,700000", ","),
+  )
+  expect tab.texts(css("#left-off")) == ["Leaves off 21 selected genes with no position"]
+  tab.press_in(css(".strip"), "right")
+  open_files(tab)
+  tab.press_in(css(".strip"), "end")
+  for _ in 0..2 { tab.press_in(css(".strip"), "ctrl+z") }
+  expect tab.has_text(css("#stretch"), "The busiest stretch is chr 4")
+}
+
+test "the search and the hierarchy have her names, even if genes share one" {
+  tab = open_page()
+  twins = "T1,twin,,,,10,10,10,10,10\nT2,twin,,,,10,10,10,10,10\nT3,twin,,,,0,0,0,0,0\nT4,twin,,,,0,0,0,0,0"
+  open_files(tab, genes: small_genes() + twins)
+  tab.type("Find a gene or a function", "twin")
+  expect tab.texts(css(".found")) == ["twin", "twin", "twin", "twin"]
+  follow(tab, "dehydrins")
+  tab.click(role(:tab, "Hierarchy"))
+  expect tab.texts(role(:treeitem)) == [
+    "stress 6 of 6 selected", "drying 6 of 6 selected", "dehydrins 6 of 6 selected",
+    "protection 6 of 6 selected", "growth 14 of 14 selected",
+  ]
 }

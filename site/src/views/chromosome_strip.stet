@@ -121,7 +121,7 @@ view ChromosomeBars(index: Size, stretches: [Stretch]) {
       }
       <span></span>
     </div>
-    <span class="caption">"chr {chromosome.name}"</span>
+    <span class="caption">{chromosome.title()}</span>
   </div>
 }
 
@@ -133,7 +133,7 @@ view Bar(at: Size, count: Int, ...rect) {
 
 fn description(stretch: Stretch) -> Text {
   chromosome = query.study.chromosomes[stretch.chromosome]
-  place = "chr {chromosome.name}, {stretch.start}–{stretch.end} Mb"
+  place = "{chromosome.title()}, {stretch.start}–{stretch.end} Mb"
   counts = "{place}: {stretch.selected.size} of its {stretch.active} active genes"
   if stretch.selected.is_empty() { return counts }
   names = stretch.selected.first_items(most_names).map(id => query.study.background[id].name())

@@ -57,8 +57,20 @@ view LevelAxis() {
 }
 
 pub view TimeAxis() {
-  <div class="time-axis" aria-hidden="true">
-    for time in query.sampling.times { <span>{time}</span> }
+  times = query.sampling.times
+  is_own = not query.sampling.has_invented_times()
+
+  // This is about how many characters wide the axis has to be, for every name to lie flat.
+  needed = times.size * (1 + (times.map(time => time.char_count()).max() else 0))
+
+  <div
+    class="time-axis"
+    class.own={is_own}
+    class.upright={is_own and needed > 90}
+    class.upright-on-phone={is_own and needed > 45}
+    aria-hidden="true"
+  >
+    for time in times { <span>{time}</span> }
   </div>
 }
 

@@ -68,7 +68,7 @@ view Details(id: Size) {
 fn whereabouts(gene: Gene) -> Text {
   place = gene.place else return "with no position"
   chromosome = query.study.chromosomes[place.chromosome]
-  "on chr {chromosome.name} at {megabases(place.kilobase).to_fixed(2)} Mb"
+  "on {chromosome.title()} at {megabases(place.kilobase).to_fixed(2)} Mb"
 }
 
 view ReadBars(reads: Reads) {
