@@ -2,5 +2,5 @@
 h2 { font-family: var(--font-heading); font-size: 1.4rem; outline: none }
 h3 { margin-block: 1rem 0.2rem; font-size: 1rem }
 p { margin: 0 }
-ol { margin-block: 0.8rem 0; padding-left: 1.3rem }
+ol, ul { margin-block: 0.8rem 0; padding-left: 1.3rem }
 li + li { margin-top: 0.45rem }

@@ -1,5 +1,7 @@
 // A dialog that explains the method, with this experiment's own numbers.
 import widgets/dialog
+import ../own/functions_file { most_functions }
+import ../own/genes_file { most_chromosomes, most_genes, most_samples }
 import ../rules/gene { least_reads, least_samples }
 import ../rules/study { least_members, most_members }
 import ../state/query
@@ -9,15 +11,26 @@ pub view Guide(on.close, children: view()) {
   <dialog.Dialog class="guide" aria-labelledby="guide-title" on.close={on.close()}>
     <h2 id="guide-title" tabindex="-1" autofocus>"How it works"</h2>
     <p>
-      "An imaginary plant went twelve days without water, and was then watered again. Each curve is "
-      "one gene's activity, where +1 is double day 0 and −1 is half. All of it is invented."
+      if query.own_experiment is none {
+        "An imaginary plant went twelve days without water, and was then watered again. Each curve is "
+        "one gene's activity, where +1 is double day 0 and −1 is half. All of it is invented."
+      } else {
+        "Each curve is the activity of one of your genes, where +1 is double your first time and −1 "
+        "is half."
+      }
     </p>
-    <Method/>
-    <h3>"Something to hunt for"</h3>
-    <p>
-      "Each experiment hides two small responses that no starting point asks about. Look among the "
-      "stray curves after rewatering."
-    </p>
+
+    // The method is told with the experiment's numbers, which a link doesn't have without its
+    // files.
+    if query.experiment is not :awaited { <Method/> }
+    if query.own_experiment is none {
+      <h3>"Something to hunt for"</h3>
+      <p>
+        "Each experiment hides two small responses that no starting point asks about. Look among the "
+        "stray curves after rewatering."
+      </p>
+    }
+    <OwnData/>
     <h3>"Keys"</h3>
     <p>
       "Tab to a box. The arrows move it, Shift and the arrows resize it, and Delete removes it. "
@@ -39,7 +52,7 @@ view Method() {
       <b>"Only active genes are compared. "</b>
       "{query.study.background.size.with_commas()} genes had at least {least_reads} reads in "
       "{least_samples} samples or more. Counting the {query.study.silent.size.with_commas()} silent "
-      "ones, which could never be selected, would make ordinary leaf functions look special."
+      "ones, which could never be selected, would make ordinary functions look special."
     </li>
     <li>
       <b>"A gene counts once. "</b>
@@ -61,4 +74,36 @@ view Method() {
       "either has. That changes no q."
     </li>
   </ol>
+}
+
+view OwnData() {
+  <h3>"Your own data"</h3>
+  <ul>
+    <li>
+      <b>"Your files never leave the browser. "</b>
+      "“Open your data” explains their form. A link or a reload asks for them again, and the address "
+      "has no more of them than the function that you follow and the gene that you pin."
+    </li>
+    <li>
+      <b>"They open whole or not at all. "</b>
+      "A refusal changes nothing, and gives the first fault's file, line and value, or else says why. "
+      "The limits are {most_genes.with_commas()} genes, {most_samples} samples, "
+      "{most_functions.with_commas()} functions and {most_chromosomes} chromosomes."
+    </li>
+    <li>
+      <b>"Reads are corrected for sequencing depth, "</b>
+      "unless you untick that, which makes every depth 1. Take the genes with reads in every sample. "
+      "A sample's depth is the median, over those, of the gene's reads there divided by its "
+      "geometric mean across samples."
+    </li>
+    <li>
+      <b>"Replicates are averaged, "</b>
+      "after they're divided by depth. A level is then log₂ of (reads + 1) over (the first time's "
+      "reads + 1). Whether a gene is active goes by its reads as given, with each replicate a sample."
+    </li>
+    <li>
+      <b>"A gene with no position counts everywhere but on the strip. "</b>
+      "A chromosome runs to its last gene."
+    </li>
+  </ul>
 }

@@ -1,5 +1,5 @@
 import test_tabs { css, role }
-import ../page_helpers { boxes_shown, open_page }
+import ../page_helpers { boxes_shown, open_files, open_page }
 import ../plain_model { active_genes }
 
 with test_tabs
@@ -50,4 +50,28 @@ test "a slash goes to the search field, where Undo is the field's own" {
   expect tab.is_focused(css("#finder"))
   tab.press("ctrl+z")
   expect boxes_shown(tab) == []
+}
+
+test "the guide has the rules for her own data, and nothing calls that invented" {
+  tab = open_page()
+  tab.click("How it works")
+  expect tab.has_text(role(:dialog), "All of it is invented")
+  tab.press("escape")
+  open_files(tab)
+  tab.click("How it works")
+  for words in ["21 genes had at least 10 reads", "geometric mean", "never leave the browser"] {
+    expect tab.has_text(role(:dialog), words)
+  }
+
+  // The one button that says so goes back to an invented experiment.
+  words = tab.texts(css("body"))[0].replace("Invented experiment", "").lower_ascii()
+  expect not ["invent", "imaginary", "day 0", "hides"].any(word => words.contains(word))
+  expect not tab.has_text(css("#experiment"), "Invented")
+}
+
+test "while a link waits for its files, the guide has no experiment's numbers" {
+  tab = open_page("/?experiment=own")
+  tab.click("How it works")
+  expect tab.has_text(role(:dialog), "geometric mean")
+    and not tab.has_text(role(:dialog), "genes had")
 }
