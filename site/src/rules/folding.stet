@@ -2,6 +2,7 @@
 // correction, and only arranges the findings, so it can't change a q.
 import ./enrichment { Finding, is_ranked, outranks, rank_functions }
 import ./hierarchy { Hierarchy }
+import ./overlaps { Overlaps }
 import ./study { Study }
 
 pub type Percent = Int where 1 <= it <= 100
@@ -10,11 +11,21 @@ pub type Percent = Int where 1 <= it <= 100
 pub data Lead { finding: Finding, folded: List<Finding> }
 
 // Whether the genes that two findings share are at least `percent` of those that either has.
-pub fn are_alike(a: Finding, b: Finding, percent: Percent) -> Bool {
-  claim result == (100 * a.hits.intersection(b.hits).size >= percent * a.hits.union(b.hits).size)
+pub spec fn are_alike(a: Finding, b: Finding, percent: Percent) -> Bool {
+  100 * a.hits.intersection(b.hits).size >= percent * a.hits.union(b.hits).size
+}
 
-  shared = a.hits.count(id => b.hits.has(id))
-  100 * shared >= percent * (a.hits.size + b.hits.size - shared)
+// Returns the position of the first of the sets that shares enough genes with these hits.
+fn first_alike(overlaps: Overlaps, hits: Set<Size>, percent: Percent) -> Int? {
+  claim result == overlaps.sets.find_where(set => {
+    100 * set.intersection(hits).size >= percent * set.union(hits).size
+  })
+
+  for at, shared in overlaps.shared_with(hits) {
+    if 100 * shared >= percent * (overlaps.sets[at].size + hits.size - shared) { return at }
+  }
+
+  none
 }
 
 // How many rows a function has, whether as a lead or folded under one.
@@ -70,8 +81,9 @@ pub fn leads_of(findings: [Finding], percent: Percent) -> List<Lead> {
     }
   }
 
-  var leads = List<Lead>()
+  var leads = List<Lead>(), overlaps = Overlaps()
   for done, finding in findings {
+    invariant identical(overlaps.sets, leads.map(lead => lead.finding.hits))
     invariant every function: Size {
       times_shown(leads, function) == times_significant(findings[..done], function)
     }
@@ -100,9 +112,12 @@ pub fn leads_of(findings: [Finding], percent: Percent) -> List<Lead> {
     if not finding.is_significant() { continue }
 
     // Only a lead is compared, so a chain of small differences can't join unrelated labels.
-    match leads.find_where(lead => are_alike(lead.finding, finding, percent)) {
+    match first_alike(overlaps, finding.hits, percent) {
       some(at) => leads[at].folded.push(finding)
-      none => leads.push(Lead { finding, folded: [] })
+      none => {
+        leads.push(Lead { finding, folded: [] })
+        overlaps.add(finding.hits)
+      }
     }
   }
 

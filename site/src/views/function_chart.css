@@ -14,6 +14,10 @@
 .leads { flex: 1; overflow-y: auto; scrollbar-width: thin }
 .leads li { margin: 0 }
 .lead { display: grid; grid-template-columns: minmax(0, 1fr) var(--unfold); align-items: center }
+
+/* Her own experiment may have thousands of leads, which would take most of a second to lay out. */
+.lead:nth-child(n + 50) { content-visibility: auto; contain-intrinsic-size: auto 2.6rem }
+
 .folded { grid-column: 1; margin-bottom: 0.2rem }
 
 .finding { width: 100%; gap: 0.15rem 0; align-items: baseline; padding-block: 0.22rem 0.35rem; border-radius: 6px; font-size: 0.8rem; font-variant-numeric: tabular-nums; outline-offset: -2px; --ink: var(--ink-selected) }
