@@ -89,7 +89,11 @@ fn paint_selection(surface: Surface) {
   }
 
   paint_curves(surface, others, Ink.selected.color(opacity_for(others.size)), 1.0)
-  paint_curves(surface, marked, Ink.marked.color(marked_opacity), 1.1)
+
+  // A line that's wider than a pixel takes ten times as long to paint, which tells in a large
+  // crowd.
+  thickness = if marked.size <= 5000 { 1.1 } else { 1.0 }
+  paint_curves(surface, marked, Ink.marked.color(marked_opacity), thickness)
 }
 
 // These are faded all together, so that no number of them can build up to a solid color. That fades

@@ -1,0 +1,88 @@
+// Files at the limits: 40,000 genes, 24 times of 3 replicates, 5,000 functions and 21 chromosomes.
+import random
+import test_tabs { BrowserTab, css, role }
+import ./page_helpers { boxes_shown, open_files, open_page, selected_count }
+
+with test_tabs
+
+// Each function but the first ten has two parents, so there are a great many paths down.
+fn largest_functions() -> Text {
+  var text = "function,parent\n"
+  for id in reverse 0..5000 {
+    if id < 10 {
+      text.add("function {id},\n")
+    } else {
+      text.add("function {id},function {id / 3}\nfunction {id},function {id / 2}\n")
+    }
+  }
+
+  text
+}
+
+// A quarter of the genes rise eightfold from the seventh time to the twelfth, and those have the
+// last 1,000 functions to themselves.
+fn largest_genes(count: Size = 40_000) -> Text {
+  var rng = random.new(1), text = "locus,name,chromosome,kilobase,labels"
+  for time in 0..24 {
+    text.add((if time < 16 { ",day {2 * time}" } else { ",+{12 * (time - 15)} hours" }).repeat(3))
+  }
+
+  for id in 0..count {
+    rises = id % 4 == 0
+    labels = List.filled_by(3, _ => if rises { 4000 + rng.below(1000) } else { rng.below(4000) })
+    text.add("\nGene{id},,{id % 21 + 1},{800_000 - id / 21 * 400},")
+    text.add(labels.map(label => "function {label}").join(";"))
+    for sample in 0..72 {
+      text.add(",{(200 + rng.below(100)) * if rises and 18 <= sample < 36 { 8 } else { 1 }}")
+    }
+  }
+
+  text
+}
+
+fn point_on_chart(tab: BrowserTab, time: F64, level: F64) {
+  chart = tab.bounding_box(css("#box-layer"))
+  (x, y) = (chart.width * (time + 0.5) / 24.0, chart.height * (6.0 - level) / 12.0)
+  tab.point_at(css("#box-layer"), x, y)
+}
+
+fn drag(tab: BrowserTab, from: (F64, F64), to: (F64, F64)) {
+  point_on_chart(tab, from.0, from.1)
+  tab.pointer_down()
+  point_on_chart(tab, to.0, to.1)
+  tab.pointer_up()
+}
+
+test "files at the limits open, their times don't overlap, and a box can be drawn and moved" {
+  set_time_limit(10m)
+  tab = open_page()
+  open_files(tab, genes: largest_genes(), functions: largest_functions())
+  expect selected_count(tab) == "40,000" and tab.count(css(".chromosome")) == 21
+
+  drag(tab, (7.0, 1.5), (9.0, 4.5))
+  expect boxes_shown(tab) == ["+1.5 to +4.5, day 14 to day 18"] and selected_count(tab) == "10,000"
+  expect tab.count(css(".lead")) > 1000
+  tab.click(role(:tab, "Hierarchy"))
+  expect tab.count(role(:treeitem)) > 10
+
+  tab.hover(css("h1"))
+  drag(tab, (8.0, 3.0), (22.0, 3.0))
+  expect boxes_shown(tab) == ["+1.5 to +4.5, +72 hours to +96 hours"] and selected_count(tab) == "0"
+
+  for width in [1440, 390] {
+    tab.resize(width, 1000)
+    names = tab.bounding_boxes(css(".time-chart .time-axis span"))
+    expect names.size == 24 and not tab.overflows_horizontally(css("html"))
+    for at in 1..24 {
+      expect names[at].x >= names[at - 1].x + names[at - 1].width - 0.1
+      expect not tab.overflows_horizontally(css(".time-chart .time-axis span:nth-child({at + 1})"))
+    }
+  }
+}
+
+test "with one more gene they're refused, and the message gives the limit" {
+  set_time_limit(10m)
+  tab = open_page()
+  open_files(tab, genes: largest_genes(count: 40_001), functions: largest_functions())
+  expect tab.has_text(css("#refusal"), "line 40002: “Gene40000” passes the limit of 40,000 genes.")
+}
