@@ -21,7 +21,18 @@ pub fn read_gene_rows(text: Str) -> Sheet {
   read_sheet(text, gene_columns, most_rows: most_genes + 1)
 }
 
+// Whether the file was read to its end, and each of its rows is the gene in that position.
+pub spec fn is_whole(sheet: Sheet, genes: [Gene]) -> Bool {
+  sheet.damage is none
+    and sheet.rows.size <= 40_000
+    and genes.size == sheet.rows.size
+    and every at, gene in genes { sheet.rows[at].cells.first() == gene.code }
+}
+
 pub fn read_genes(text: Str, hierarchy: Hierarchy) -> GenesFile {
+  claim if succeeds { is_whole(read_gene_rows(text), result.genes) }
+  claim if succeeds { result.genes.all_distinct(gene => gene.code) }
+
   sheet = read_gene_rows(text)
   sampling = sampling_of(sheet.heading)
   functions = Map.of(ids_below(hierarchy.labels.size), id => (hierarchy.labels[id].name, id))

@@ -3,13 +3,23 @@ import ../rules/depth { depths_of }
 import ../rules/gene { least_reads, least_samples }
 import ../rules/study { Study }
 import ./functions_file { read_functions }
-import ./genes_file { read_genes }
+import ./genes_file { read_gene_rows, read_genes }
 import ./rows { Fault }
 
 pub data TextFile { name: Text, text: Text }
 pub data Refusal { reason: Text }
 
 pub fn study_from(genes_file: TextFile, functions_file: TextFile, corrects_depth: Bool) -> Study {
+  // No row is dropped or counted twice, and there's something to look at.
+  claim if succeeds {
+    result.background.size + result.silent.size == read_gene_rows(genes_file.text).rows.size
+  }
+
+  claim if succeeds { result.background.size > 0 }
+  claim if succeeds and not corrects_depth {
+    every sample in result.sampling.samples { sample.depth == 1.0 }
+  }
+
   hierarchy = read_functions(functions_file.text) catch fault {
     fail refusal_at(fault, "functions", functions_file.name)
   }

@@ -13,6 +13,8 @@ pub data TimeBox { first: Time, last: Time, low: Level, high: Level, fit: Fit = 
   where first <= last and low <= high
 
 pub fn TimeBox.admits(self, curve: Curve) -> Bool {
+  require @last < curve.size
+
   spec span = curve[@first..@last + 1]
   spec is_all_above = every level in span { level > @high }
   spec is_all_below = every level in span { level < @low }
@@ -29,8 +31,13 @@ pub fn TimeBox.admits(self, curve: Curve) -> Bool {
   }
 }
 
+fn are_on_the_chart(boxes: [TimeBox], curves: [Curve]) -> Bool {
+  curves.all(curve => boxes.all(box => box.last < curve.size))
+}
+
 // Returns the ids of the curves that every box admits, in order.
 pub fn select(curves: [Curve], boxes: [TimeBox]) -> List<Size> {
+  require are_on_the_chart(boxes, curves)
   claim every id in result { id < curves.size }
   claim every id, curve in curves {
     result.has(id) == every box in boxes { box.admits(curve) }
@@ -42,6 +49,6 @@ pub fn select(curves: [Curve], boxes: [TimeBox]) -> List<Size> {
 }
 
 pub proof fn another_box_never_adds_a_gene(curves: [Curve], boxes: [TimeBox], more: [TimeBox]) {
-  require every box in boxes { more.has(box) }
+  require are_on_the_chart(more, curves), every box in boxes { more.has(box) }
   claim every id in select(curves, more) { select(curves, boxes).has(id) }
 }

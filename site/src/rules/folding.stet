@@ -11,18 +11,29 @@ pub type Percent = Int where 1 <= it <= 100
 pub data Lead { finding: Finding, folded: List<Finding> }
 
 // Whether the genes that two findings share are at least `percent` of those that either has.
-pub spec fn are_alike(a: Finding, b: Finding, percent: Percent) -> Bool {
-  100 * a.hits.intersection(b.hits).size >= percent * a.hits.union(b.hits).size
+pub fn are_alike(a: Finding, b: Finding, percent: Percent) -> Bool {
+  claim result == (100 * a.hits.intersection(b.hits).size >= percent * a.hits.union(b.hits).size)
+
+  is_enough(b.hits.count(id => a.hits.has(id)), a.hits, b.hits, percent)
 }
 
-// Returns the position of the first of the sets that shares enough genes with these hits.
-fn first_alike(overlaps: Overlaps, hits: Set<Size>, percent: Percent) -> Int? {
-  claim result == overlaps.sets.find_where(set => {
-    100 * set.intersection(hits).size >= percent * set.union(hits).size
-  })
+fn is_enough(shared: Int, a: Set<Size>, b: Set<Size>, percent: Percent) -> Bool {
+  100 * shared >= percent * (a.size + b.size - shared)
+}
 
-  for at, shared in overlaps.shared_with(hits) {
-    if 100 * shared >= percent * (overlaps.sets[at].size + hits.size - shared) { return at }
+// Returns the position of the first lead that's alike, without comparing the finding with each.
+fn first_alike(leads: [Lead], overlaps: Overlaps, finding: Finding, percent: Percent) -> Int? {
+  proved require identical(overlaps.sets, leads.map(lead => lead.finding.hits))
+  claim every at in 0..(result else leads.size) {
+    not are_alike(leads[at].finding, finding, percent)
+  }
+
+  claim if result is some(at) {
+    0 <= at < leads.size and are_alike(leads[at].finding, finding, percent)
+  }
+
+  for at, shared in overlaps.shared_with(finding.hits) {
+    if is_enough(shared, overlaps.sets[at], finding.hits, percent) { return at }
   }
 
   none
@@ -112,7 +123,7 @@ pub fn leads_of(findings: [Finding], percent: Percent) -> List<Lead> {
     if not finding.is_significant() { continue }
 
     // Only a lead is compared, so a chain of small differences can't join unrelated labels.
-    match first_alike(overlaps, finding.hits, percent) {
+    match first_alike(leads, overlaps, finding, percent) {
       some(at) => leads[at].folded.push(finding)
       none => {
         leads.push(Lead { finding, folded: [] })

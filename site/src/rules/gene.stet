@@ -38,6 +38,7 @@ pub fn Gene.is_active(self) -> Bool {
 
 // Any figure that's written for a gene comes from these, and never from its curve.
 pub fn Gene.true_levels(self, sampling: Sampling) -> TrueLevels {
+  require @reads.size == sampling.samples.size
   claim result.size == sampling.times.size
 
   means = mean_reads(@reads, sampling)
@@ -46,6 +47,7 @@ pub fn Gene.true_levels(self, sampling: Sampling) -> TrueLevels {
 
 // This is what the charts draw, and what the boxes judge.
 pub fn Gene.curve(self, sampling: Sampling) -> Curve {
+  require @reads.size == sampling.samples.size
   claim every time, level in @true_levels(sampling) {
     result[time] == if level > 600 { 600 } else if level < -600 { -600 } else { level }
   }
@@ -54,6 +56,7 @@ pub fn Gene.curve(self, sampling: Sampling) -> Curve {
 }
 
 pub fn Gene.peak(self, sampling: Sampling) -> Peak {
+  require @reads.size == sampling.samples.size
   claim result.true_level == @true_levels(sampling)[result.time]
   claim every level in @true_levels(sampling) { level.abs() <= result.true_level.abs() }
   claim every earlier in 0..result.time {
@@ -81,14 +84,16 @@ pub fn peak_of(levels: [Int]) -> Time {
 fn mean_reads(reads: [u32], sampling: Sampling) -> List<F64> {
   require reads.size == sampling.samples.size
   claim result.size == sampling.times.size
+  claim never panics
+  claim terminates
 
-  var totals = List.filled(sampling.times.size, 0.0), counts = List.filled(sampling.times.size, 0)
+  var totals = List.filled(sampling.times.size, 0.0), counts = List.filled(sampling.times.size, 0.0)
   for at, sample in sampling.samples {
     totals[sample.time] += F64(reads[at]) / sample.depth
-    counts[sample.time] += 1
+    counts[sample.time] += 1.0
   }
 
-  List.filled_by(sampling.times.size, time => totals[time] / F64(counts[time]))
+  List.filled_by(sampling.times.size, time => totals[time] / counts[time])
 }
 
 // One read is added to each side, so that a time with no reads still has a level.

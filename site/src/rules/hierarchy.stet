@@ -15,9 +15,7 @@ pub type Hierarchy {
   claim every narrow, functions in @above { is_all_above(@labels, narrow, functions) }
 
 spec fn is_all_above(labels: [Label], narrow: Int, functions: [Size]) -> Bool {
-  every broad: Size {
-    functions.has(broad) == (broad <= narrow and includes(labels, broad, narrow))
-  }
+  every broad: Size { functions.has(broad) == includes(labels, broad, narrow) }
 }
 
 // This order rules out cycles.
@@ -29,6 +27,7 @@ pub fn parents_come_first(labels: [Label]) -> Bool {
 // any of its children includes.
 pub spec fn includes(labels: [Label], broad: Int, narrow: Int) -> Bool {
   require 0 <= broad
+  claim if result { broad <= narrow }
   decreases max(0, labels.size - broad)
 
   narrow == broad or any child in broad + 1..labels.size {
@@ -60,11 +59,20 @@ pub fn Hierarchy.of(take labels: List<Label>) -> Hierarchy? {
   if not parents_come_first(labels) { return none }
   var above = List<List<Size>>()
   for narrow, label in labels {
+    invariant above.size == narrow
+    invariant every done, functions in above { is_all_above(labels, done, functions) }
+
     var functions = Set.of([Size(narrow)])
-    for parent in label.parents { functions.extend(above[parent]) }
-    prove every broad: Size {
-      functions.has(broad) == (broad <= narrow and includes(labels, broad, narrow))
-    } by {
+    for done, parent in label.parents {
+      invariant every broad: Size {
+        functions.has(broad)
+          == (broad == narrow or any it in label.parents[..done] { includes(labels, broad, it) })
+      }
+
+      functions.extend(above[parent])
+    }
+
+    prove every broad: Size { functions.has(broad) == includes(labels, broad, narrow) } by {
       included_through_a_parent(labels, broad, narrow)
     }
 

@@ -22,7 +22,18 @@ pub fn Overlaps.new() -> Overlaps { Overlaps { sets: [], holders: Map() } }
 pub fn Overlaps.add(edit self, genes: Set<Size>) {
   claim identical(@sets, old @sets + [genes])
 
-  for id in genes { @holders.get_or_insert(id, []).push(@sets.size) }
+  for id in genes {
+    invariant every gene: Size {
+      every at: Size {
+        times_listed(@holders, gene, at)
+          == times_listed(old @holders, gene, at)
+            + Int(at == @sets.size and genes.has(gene) and not _rest.has(gene))
+      }
+    }
+
+    @holders.get_or_insert(id, []).push(@sets.size)
+  }
+
   @sets.push(genes)
 }
 
@@ -32,8 +43,19 @@ pub fn Overlaps.shared_with(self, genes: Set<Size>) -> List<Int> {
   claim every at, set in @sets { result[at] == genes.count(id => set.has(id)) }
 
   var shared = List.filled(@sets.size, 0)
-  for id in genes {
-    for at in @holders.get(id) else continue { shared[at] += 1 }
+  ids = genes.keys()
+  for done, id in ids {
+    invariant every at, set in @sets { shared[at] == ids[..done].count(it => set.has(it)) }
+
+    spec before = shared
+    holders = @holders.get(id) else continue
+    for counted, holder in holders {
+      invariant every at, count in shared {
+        count == before[at] + holders[..counted].count(it => it == at)
+      }
+
+      shared[holder] += 1
+    }
   }
 
   shared

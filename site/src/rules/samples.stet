@@ -13,6 +13,7 @@ pub type Time = Int where 0 <= it < most_times
 pub data Sample { time: Time, depth: F64 = 1.0 }
 
 pub data Sampling { times: Times, samples: List<Sample> }
+  where samples.all(sample => sample.time < times.size)
 
 // An invented experiment has one sample at each of these times. Watering stops on day 0, and starts
 // again just after the sample on day 12.

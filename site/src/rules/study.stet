@@ -24,11 +24,10 @@ pub type Study {
   pub readonly members: List<List<Size>>,
 }
   claim every gene in @background { gene.is_active() }
+  claim every gene in @background { gene.reads.size == @sampling.samples.size }
   claim @curves == @background.map(gene => gene.curve(@sampling))
   claim @members.size == @hierarchy.labels.size
-  claim every function, genes in @members {
-    genes == genes_under(function, @hierarchy, @background)
-  }
+  claim every function, genes in @members { are_members(genes, function, @hierarchy, @background) }
 
 pub fn Study.new(
   take hierarchy: Hierarchy,
@@ -38,9 +37,11 @@ pub fn Study.new(
 ) -> Study {
   // A label from outside the hierarchy leads nowhere, so its gene would quietly go uncounted.
   require genes.all(gene => gene.labels.all(label => label < hierarchy.labels.size))
+  require genes.all(gene => gene.reads.size == sampling.samples.size)
 
   claim result.background == genes.filter(gene => gene.is_active())
   claim result.silent == genes.filter(gene => not gene.is_active())
+  claim result.background.size + result.silent.size == genes.size
   claim identical(result.hierarchy, hierarchy) and identical(result.sampling, sampling)
 
   background = genes.filter(gene => gene.is_active())
@@ -55,29 +56,59 @@ pub fn Study.empty() -> Study {
   Study(Hierarchy.of([]) else panic("it has no parents"), invented_sampling, [], [])
 }
 
-// Each gene is asked about once, so it doesn't matter how many of its labels lead to the function.
-spec fn genes_under(function: Size, hierarchy: Hierarchy, genes: [Gene]) -> List<Size> {
+// Whether these are the ids of the genes under a function, in order. So each is there once, however
+// many of its labels lead to the function.
+spec fn are_members(ids: [Size], function: Size, hierarchy: Hierarchy, genes: [Gene]) -> Bool {
   require function < hierarchy.labels.size
 
-  ids_below(genes.size).filter(id => hierarchy.covers(function, genes[id].labels))
+  is_in_order = every later in 0..ids.size {
+    every earlier in 0..later { ids[earlier] < ids[later] }
+  }
+
+  is_in_order
+    and (every id in ids { id < genes.size })
+    and every id, gene in genes { ids.has(id) == hierarchy.covers(function, gene.labels) }
 }
 
 // Asking each of 5,000 functions about 40,000 genes would be too slow, so this goes up from the
 // genes.
 fn members_of(hierarchy: Hierarchy, genes: [Gene]) -> List<List<Size>> {
   claim result.size == hierarchy.labels.size
-  claim every function, members in result { members == genes_under(function, hierarchy, genes) }
+  claim every function, members in result { are_members(members, function, hierarchy, genes) }
 
   var members = List.filled(hierarchy.labels.size, List<Size>())
   for id, gene in genes {
-    for label in gene.labels {
-      for function in hierarchy.above[label] {
-        if members[function].last() != id { members[function].push(id) }
-      }
-    }
+    invariant every function, ids in members { are_members(ids, function, hierarchy, genes[..id]) }
+
+    count_under(edit members, hierarchy, id, gene.labels)
   }
 
   members
+}
+
+// Adds a gene once to each function that includes any of its labels.
+fn count_under(edit members: List<List<Size>>, hierarchy: Hierarchy, id: Size, labels: [Size]) {
+  proved require members.size == hierarchy.labels.size, every ids in members { not ids.has(id) }
+  claim members.size == old members.size
+  claim every function, ids in old members {
+    members[function] == if hierarchy.covers(function, labels) { ids + [id] } else { ids }
+  }
+
+  for done, label in labels {
+    invariant every function, ids in old members {
+      members[function] == if hierarchy.covers(function, labels[..done]) { ids + [id] } else { ids }
+    }
+
+    spec before = members
+    above = hierarchy.above[label]
+    for reached, function in above {
+      invariant every other, ids in old members {
+        members[other] == if above[..reached].has(other) { ids + [id] } else { before[other] }
+      }
+
+      if members[function].last() != id { members[function].push(id) }
+    }
+  }
 }
 
 pub proof fn each_gene_counts_once(study: Study, function: Size) {
