@@ -56,6 +56,9 @@ fn close() {
 action open_files(genes: Chosen, functions: Chosen, is_corrected: Bool) {
   skip if running
 
+  // A refusal changes nothing.
+  claim before address.open(_) { study_from returned _ }
+
   @refusal = none
   files = {
     (genes_text, functions_text) = (await read(genes), await read(functions))
