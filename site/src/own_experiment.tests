@@ -108,3 +108,18 @@ test "the search and the hierarchy have her names, even if genes share one" {
     "protection 6 of 6 selected", "growth 14 of 14 selected",
   ]
 }
+
+test "long loci aren't cut off, a lone gray curve can be seen, and it all fits a phone" {
+  tab = open_page()
+  open_files(tab, genes: small_genes().replace("\nG", "\nTraesCS2A02G12340"))
+  for column in [1, 2] {
+    expect not tab.overflows_horizontally(css("tbody tr:nth-child(3) td:nth-child({column})"))
+  }
+
+  chart = tab.bounding_box(css("#all-curves"))
+  (x, y) = (chart.width * 0.7, chart.height * (6.0 + 3.45) / 12.0)
+  expect [-1.0, 0.0, 1.0].sum(it => tab.color_at(css("#all-curves"), x, y + it).a) > 100
+  tab.resize(340, 800)
+  expect not tab.overflows_horizontally(css("html"))
+  expect not tab.overflows_horizontally(css(".chromosome:first-child .caption"))
+}

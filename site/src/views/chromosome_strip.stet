@@ -91,7 +91,9 @@ view ChromosomeBars(index: Size, stretches: [Stretch]) {
   }
 
   chromosome = query.study.chromosomes[index]
-  percent_per_megabase = 100.0 / F64(stretches.size * @stretch_size)
+
+  // It may end partway through its last stretch. One with a single stretch is as wide as its bar.
+  share = megabases(chromosome.length) / F64(stretches.size * @stretch_size)
 
   <div class="chromosome" style.flex-grow={stretches.size}>
     <svg
@@ -115,7 +117,7 @@ view ChromosomeBars(index: Size, stretches: [Stretch]) {
         />
       }
     </svg>
-    <div class="arms" style.width="{percent_per_megabase * megabases(chromosome.length)}%">
+    <div class="arms" style.width="{if stretches.size == 1 { 100.0 } else { 100.0 * share }}%">
       if chromosome.centromere is some(centromere) {
         <span style.width="{100.0 * F64(centromere) / F64(chromosome.length)}%"></span>
       }

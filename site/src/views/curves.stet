@@ -75,7 +75,8 @@ pub view TimeAxis() {
 }
 
 fn paint_background(surface: Surface) {
-  paint_curves(surface, ids_below(query.study.curves.size), Ink.background.color(0.09), 0.8)
+  count = query.study.curves.size
+  paint_curves(surface, ids_below(count), Ink.background.color(max(0.09, opacity_for(count))), 0.8)
 }
 
 fn paint_selection(surface: Surface) {

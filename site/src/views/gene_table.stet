@@ -25,10 +25,10 @@ pub view GeneTable() {
   live only_under: Size? = if @shows_only_marked { results.followed?.function } else { none }
   live rows = listed_genes(@only_under).map(row_of)
   live columns = [
-    column("name", "Gene", width: 110),
-    column("code", "Locus", width: 110),
+    column("name", "Gene", width: width_for(query.study.background.map(gene => gene.name()), 110)),
+    column("code", "Locus", width: width_for(query.study.background.map(gene => gene.code), 110)),
     column("strength", "Peak change", width: 130, searchable: false),
-    column("time", "Peak at", width: 100, searchable: false),
+    column("time", "Peak at", width: width_for(query.sampling.times, 100), searchable: false),
     column("labels", "Labels"),
   ]
   live table =
@@ -68,6 +68,11 @@ pub view GeneTable() {
       }
     }
   </data_table.Table>
+}
+
+// Her loci may be twice as long as the invented ones, and differ only at the end.
+fn width_for(names: [Text], least: Int) -> Int {
+  (10 * (names.map(name => name.char_count()).max() else 0) + 20).clamp(least, 280)
 }
 
 fn listed_genes(only_under: Size?) -> List<Size> {

@@ -164,8 +164,8 @@ view Example() {
 
   <p>
     "The limits are {most_genes.with_commas()} genes, {most_samples} samples, "
-    "{most_functions.with_commas()} functions and {most_chromosomes} chromosomes. For an example to "
-    "copy, download "
+    "{most_functions.with_commas()} functions and {most_chromosomes} chromosomes. For an invented "
+    "example to copy, download "
     <button
       type="button"
       class="link"
