@@ -32,6 +32,9 @@ pub spec fn is_whole(sheet: Sheet, genes: [Gene]) -> Bool {
 pub fn read_genes(text: Str, hierarchy: Hierarchy) -> GenesFile {
   claim if succeeds { is_whole(read_gene_rows(text), result.genes) }
   claim if succeeds { result.genes.all_distinct(gene => gene.code) }
+  claim if succeeds {
+    every sample in result.sampling.samples { sample.depth == 1.0 }
+  }
 
   sheet = read_gene_rows(text)
   sampling = sampling_of(sheet.heading)
@@ -67,6 +70,10 @@ pub fn read_genes(text: Str, hierarchy: Hierarchy) -> GenesFile {
 }
 
 fn sampling_of(heading: Row) -> Sampling {
+  claim if succeeds {
+    every sample in result.samples { sample.depth == 1.0 }
+  }
+
   var times = List<Text>(), samples = List<Sample>()
   for at, name in heading.cells[gene_columns.size..] {
     column = "Column {gene_columns.size + at + 1}"
