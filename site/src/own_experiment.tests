@@ -123,3 +123,10 @@ test "long loci aren't cut off, a lone gray curve can be seen, and it all fits a
   expect not tab.overflows_horizontally(css("html"))
   expect not tab.overflows_horizontally(css(".chromosome:first-child .caption"))
 }
+
+test "random use of her experiment doesn't break it" {
+  set_time_limit(5m)
+  tab = open_page()
+  open_files(tab)
+  tab.run_random_steps(60)
+}
