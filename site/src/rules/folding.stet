@@ -11,6 +11,7 @@ pub type Percent = Int where 1 <= it <= 100
 pub data Lead { finding: Finding, folded: List<Finding> }
 
 // Whether the genes that two findings share are at least `percent` of those that either has.
+// The claims are written with this, and `first_alike` is the quick way to the same answer.
 pub fn are_alike(a: Finding, b: Finding, percent: Percent) -> Bool {
   claim result == (100 * a.hits.intersection(b.hits).size >= percent * a.hits.union(b.hits).size)
 
