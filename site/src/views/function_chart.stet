@@ -17,7 +17,7 @@ pub view FunctionChart() {
       <hgroup>
         <h2>"Unusually common functions"</h2>
         <p id="test-summary">
-          "{@significant} of {results.findings.size} tested have q < 0.05"
+          "{@significant.with_commas()} of {results.findings.size.with_commas()} tested have q < 0.05"
           if @significant > results.leads.size {
             ", folded into {results.leads.size.with_noun("lead", "leads")}"
           }
@@ -61,12 +61,12 @@ view LeadRow(lead: Lead) {
     if not lead.folded.is_empty() {
       <button
         class="ghost small unfold"
-        aria-label="{lead.folded.size} folded under {name_of(lead.finding.function)}"
+        aria-label="{lead.folded.size.with_commas()} folded under {name_of(lead.finding.function)}"
         aria-expanded={@is_open}
         data-tip="Labels for nearly the same genes"
         on.click={@is_open = not @is_open}
       >
-        "+{lead.folded.size}"
+        "+{lead.folded.size.with_commas()}"
         <Icon name={icons.chevron_down}/>
       </button>
       if @is_open {

@@ -38,7 +38,7 @@ pub view FunctionTable() {
 
   <div class="row table-tools">
     <data_table.Search table={@table} label="Search the tests"/>
-    <span class="muted end">"All {@rows.size} count in the correction"</span>
+    <span class="muted end">"All {@rows.size.with_commas()} count in the correction"</span>
   </div>
   <data_table.Table table={@table} label="Every test" cards={false} class="long-table">
     view cell(row, field) {

@@ -65,8 +65,8 @@ view Method() {
     </li>
     <li>
       <b>"Every test is corrected for. "</b>
-      "q is the Benjamini–Hochberg correction over all {results.findings.size} tests, shown or not. "
-      "It can't correct for how many boxes you try, so treat a lead as a lead."
+      "q is the Benjamini–Hochberg correction over all {results.findings.size.with_commas()} tests, "
+      "shown or not. It can't correct for how many boxes you try, so treat a lead as a lead."
     </li>
     <li>
       <b>"Look-alike labels are folded last. "</b>

@@ -67,7 +67,7 @@ view Verdict(finding: Finding) {
     </span>
     " p = {chance_text(finding.p)}, and "
     <b>"q = {q_text(finding.q)}"</b>
-    " after {results.findings.size} tests"
+    " after {results.findings.size.with_commas()} tests"
   </p>
 }
 
