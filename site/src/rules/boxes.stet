@@ -31,7 +31,7 @@ pub fn TimeBox.admits(self, curve: Curve) -> Bool {
   }
 }
 
-fn are_on_the_chart(boxes: [TimeBox], curves: [Curve]) -> Bool {
+pub fn are_on_the_chart(boxes: [TimeBox], curves: [Curve]) -> Bool {
   curves.all(curve => boxes.all(box => box.last < curve.size))
 }
 

@@ -1,0 +1,103 @@
+import ./fixtures { small_study, study_of }
+
+test entries_in {
+  "a b\tc,d;e\nf\r\ng\rh" => ["a", "b", "c", "d", "e", "f", "g", "h"]
+  " ,a;; ,\n\nb;"         => ["a", "b"]
+  "\u{feff}a\u{a0}b"      => ["a", "b"]
+  "PIP1.2 Lhcb-1 a|b"     => ["PIP1.2", "Lhcb-1", "a|b"]
+  ""                      => []
+  " \n;,"                 => []
+}
+
+fn gene(code: Str, symbol: Text?, is_active: Bool = true) -> Gene {
+  Gene { code, symbol, reads: List.filled(12, if is_active { u32(99) } else { 0 }) }
+}
+
+// The first six are active, and have the ids 0 to 5.
+fn awkward_study() -> Study {
+  study_of([
+    gene("G1", "DHN1"),
+    gene("g1", none),
+    gene("G2", "dhn1"),
+    gene("G3", "G2"),
+    gene("G4", "Ψ-Étude"),
+    gene("G5", "TWIN"),
+    gene("G6", "TWIN", is_active: false),
+    gene("G7", "QUIET", is_active: false),
+  ])
+}
+
+fn read_list(text: Str) -> GeneList { list_of(awkward_study(), entries_in(text)) }
+
+test "an entry matches every gene that has it as its whole locus or name, ignoring capitals" {
+  (text, ids) = each(("G1", [0, 1]), ("Dhn1", [0, 2]), ("g2", [2, 3]), ("G4 ψ-éTUDE twin", [4, 5]))
+  expect read_list(text) == GeneList { genes: Set.of(ids.map(id => Size(id))), unused: [] }
+  expect read_list("DHN G DHN11").genes.is_empty()
+}
+
+test "an unused entry is given once, as it was first written, with its reason" {
+  list = read_list("nope quiet G5 NOPE g6 g5 Quiet")
+  expect list.genes == Set.of([5])
+  expect list.unused.map(it => (it.entry, it.reason))
+    == [("nope", :unknown), ("quiet", :silent), ("g6", :silent)]
+}
+
+// With so few words, genes and entries often share one.
+table Word | text: Str {
+  a        | "ab"
+  b        | "AB"
+  c        | "cd"
+  d        | "Cd"
+  e        | "ef"
+  f        | "gh"
+}
+
+table Gap   | text: Str {
+  space     | " "
+  tab       | "\t"
+  comma     | ", "
+  semicolon | ";"
+  line_end  | "\r\n"
+}
+
+test "any list gives what a plain search gives" (
+  rows: List<(Word, Word?, Bool)>,
+  written: List<(Word, Gap)>,
+) {
+  genes = rows.map(
+    ((code, name, is_active)) => gene(
+      code.text,
+      name.map(it => Text(it.text)),
+      is_active: is_active,
+    )
+  )
+  study = study_of(genes)
+  text = written.map(((word, gap)) => "{word.text}{gap.text}").join("")
+
+  var ids = Set<Size>(), unused = List<Unused>()
+  for (word, _) in written {
+    for id, it in study.background {
+      if is_called(it, word.text) { ids.add(id) }
+    }
+
+    is_repeat = unused.any(it => it.entry.equals_no_case_ascii(word.text))
+    if is_repeat or study.background.any(it => is_called(it, word.text)) { continue }
+    reason: Reason = if genes.any(it => is_called(it, word.text)) { :silent } else { :unknown }
+    unused.push(Unused { entry: word.text, reason })
+  }
+
+  expect list_of(study, entries_in(text)) == GeneList { genes: ids, unused }
+}
+
+fn is_called(it: Gene, word: Str) -> Bool {
+  it.code.equals_no_case_ascii(word) or (it.symbol else "").equals_no_case_ascii(word)
+}
+
+test "a list selects its genes in the background's order, and boxes narrow it" {
+  curves = small_study().curves
+  list = GeneList { genes: Set.of([Size(9), 4, 0]), unused: [] }
+  up = TimeBox { first: 5, last: 6, low: 200, high: 400 }
+  expect select_listed(curves, [], list) == [0, 4, 9]
+  expect select_listed(curves, [up], list) == [0, 4]
+  expect select_listed(curves, [up], none) == [0, 1, 2, 3, 4, 5]
+}
