@@ -108,3 +108,14 @@ pub fn open_files(
   if tab.is_checked(checkbox) != corrects_depth { tab.click(checkbox) }
   give_files(tab, genes: genes, functions: functions)
 }
+
+// These are DHN1 to DHN6, by name and by locus.
+pub const six_dehydrins = "DHN1, dhn2; DHN3 DHN4 dr4g0375 Dr2g0748"
+
+pub fn use_list(tab: BrowserTab, text: Str) {
+  tab.click("Paste a list")
+  tab.paste("Loci or names", text)
+  tab.click("Use this list")
+}
+
+pub fn list_shown(tab: BrowserTab) -> Text? { tab.texts(css("#list-chip")).first() }

@@ -1,9 +1,10 @@
-// The experiment, and the boxes that are drawn on it.
+// The experiment, the boxes that are drawn on it, and any list of its genes.
 import router
 import extra/undo
 import ../charts/gesture { Drag }
 import ../invented/experiment { Seed, invent, seed_after }
-import ../rules/boxes { TimeBox, select }
+import ../rules/boxes { TimeBox }
+import ../rules/gene_list { GeneList, select_listed }
 import ../rules/link { read_boxes }
 import ../rules/questions { Question }
 import ../rules/samples { TimeCount, invented_sampling }
@@ -14,7 +15,8 @@ import ./results
 // named one, until she gives its files.
 pub type Experiment = invented(Seed) | own(Size) | awaited
 
-pub data Query { experiment: Experiment, boxes: List<TimeBox> }
+// A list's ids only mean something in its own experiment, so it never goes on to another.
+pub data Query { experiment: Experiment, boxes: List<TimeBox>, list: Frozen<GeneList>? = none }
 
 pub data Opened { file_name: Text, corrects_depth: Bool, study: Study }
 
@@ -55,6 +57,8 @@ pub live boxes = if @drag is some(drag) {
   @settled.boxes
 }
 
+pub live list = @settled.list
+
 pub live study = match @experiment {
   :invented(number) => invent(number)
   :own(number) => @opened[number].study
@@ -63,10 +67,10 @@ pub live study = match @experiment {
 
 pub live sampling = @study.sampling
 pub live time_count: TimeCount = @sampling.times.size
-pub live selected = select(@study.curves, @boxes)
+pub live selected = select_listed(@study.curves, @boxes, @list?.value)
 
 // This waits for a drag to end, for lists that are too costly to redraw at each move.
-pub live settled_selection = select(@study.curves, @settled.boxes)
+pub live settled_selection = select_listed(@study.curves, @settled.boxes, @list?.value)
 
 pub live can_undo = @history.can_undo()
 pub live can_redo = @history.can_redo()
@@ -88,12 +92,22 @@ pub fn open(take files: Opened, take linked_boxes: List<TimeBox> = []) {
   ask_afresh(Query { experiment: :own(@opened.size - 1), boxes: linked_boxes })
 }
 
-pub fn return_to_invented() { ask_afresh(@current.last_invented) }
+pub fn return_to_invented() { ask_afresh(Query { ..@current.last_invented, list: none }) }
 
 pub fn set_boxes(take next: List<TimeBox>) { change(Query { ..@settled, boxes: next }) }
 pub fn add_box(box: TimeBox) { set_boxes(@boxes + [box]) }
 
-pub fn start_over(take next: List<TimeBox>) { ask_afresh(Query { ..@settled, boxes: next }) }
+pub fn clear() { change(Query { experiment: @experiment, boxes: [] }) }
+
+// A starting point narrows any list, but a search for lookalikes is among all the genes.
+pub fn start_from(question: Question) { ask_afresh(Query { ..@settled, boxes: question.boxes() }) }
+pub fn start_over(take next: List<TimeBox>) { ask_afresh(Query { experiment: @experiment, boxes: next }) }
+
+pub fn use_list(take next: GeneList) {
+  ask_afresh(Query { experiment: @experiment, boxes: [], list: Frozen.of(next) })
+}
+
+pub fn remove_list() { change(Query { ..@settled, list: none }) }
 
 // This is a new question, so the page goes back to following the best lead.
 fn ask_afresh(take next: Query) {

@@ -1,11 +1,21 @@
-// The boxes in words, with their controls.
+// The boxes and any pasted list in words, with their controls.
 import icons { Icon }
 import ../rules/boxes { Fit, TimeBox }
 import ../state/query
 import ./box_layer { description }
+import ./pasted_list { PasteButton }
 
 pub view BoxList() {
   <div class="box-list" tabindex="-1">
+    if query.list is some(list) {
+      <div id="list-chip" class="box-chip">
+        <Icon name={icons.list}/>
+        <span>"List of {list.genes.size.with_noun("gene", "genes")}"</span>
+        <button class="ghost icon small" aria-label="Remove the list" on.click={query.remove_list()}>
+          <Icon name={icons.x}/>
+        </button>
+      </div>
+    }
     for index, box in query.boxes key index {
       <div class="box-chip">
         <span class="box-number">"{index + 1}"</span>
@@ -28,7 +38,8 @@ pub view BoxList() {
     }
     <span class="box-buttons">
       <button class="ghost small" on.click={add_box()}>"Add box"</button>
-      <button class="ghost small" disabled={query.boxes.is_empty()} on.click={query.set_boxes([])}>
+      <PasteButton/>
+      <button class="ghost small" disabled={query.boxes.is_empty() and query.list is none} on.click={query.clear()}>
         "Clear"
       </button>
     </span>

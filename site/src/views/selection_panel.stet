@@ -3,6 +3,7 @@ import ../rules/questions { Question }
 import ../state/query
 import ./box_list { BoxList }
 import ./curves { TimeChart }
+import ./pasted_list { ListReport }
 
 pub view SelectionPanel() {
   <section id="selection-panel" class="panel" aria-label="Response over time">
@@ -19,6 +20,7 @@ pub view SelectionPanel() {
     if query.sampling.has_invented_times() { <Questions/> }
     <TimeChart/>
     <BoxList/>
+    if query.list is some(list) { <ListReport list={list.value}/> }
   </section>
 }
 
@@ -28,7 +30,7 @@ view Questions() {
       <button
         class="small"
         aria-pressed={query.boxes == question.boxes()}
-        on.click={query.start_over(question.boxes())}
+        on.click={query.start_from(question)}
       >
         {question.label}
       </button>
