@@ -112,7 +112,7 @@ pub fn open_files(
 // These are DHN1 to DHN6, by name and by locus.
 pub const six_dehydrins = "DHN1, dhn2; DHN3 DHN4 dr4g0375 Dr2g0748"
 
-pub fn use_list(tab: BrowserTab, text: Str) {
+pub fn paste_list(tab: BrowserTab, text: Str) {
   tab.click("Paste a list")
   tab.paste("Loci or names", text)
   tab.click("Use this list")

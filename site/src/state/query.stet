@@ -101,7 +101,10 @@ pub fn clear() { change(Query { experiment: @experiment, boxes: [] }) }
 
 // A starting point narrows any list, but a search for lookalikes is among all the genes.
 pub fn start_from(question: Question) { ask_afresh(Query { ..@settled, boxes: question.boxes() }) }
-pub fn start_over(take next: List<TimeBox>) { ask_afresh(Query { experiment: @experiment, boxes: next }) }
+
+pub fn start_over(take next: List<TimeBox>) {
+  ask_afresh(Query { experiment: @experiment, boxes: next })
+}
 
 pub fn use_list(take next: GeneList) {
   ask_afresh(Query { experiment: @experiment, boxes: [], list: Frozen.of(next) })

@@ -1,7 +1,9 @@
-// What Undo and Redo do to the boxes and to the followed function.
+// What Undo and Redo do to the boxes, the list and the followed function.
 import random
 import test_tabs { BrowserTab, css }
-import ../page_helpers { follow, open_files, open_page, selected_count }
+import ../page_helpers {
+  boxes_shown, follow, list_shown, open_files, open_page, selected_count, six_dehydrins, paste_list,
+}
 
 with test_tabs
 
@@ -92,7 +94,72 @@ test "Invented experiment returns to the last one and its boxes, however many fi
   expect standing(tab) == ["20", "Following", "growth"]
 }
 
-// This is a plain model of the history. It takes the experiment and its boxes from the page.
+test "using a list lets go of the followed function, and removing it doesn't" {
+  tab = open_page()
+  follow(tab, "starch breakdown")
+  paste_list(tab, six_dehydrins)
+  expect standing(tab) == ["6", "Best lead", "cellular response to drying"]
+  tab.click("Undo")
+  expect standing(tab) == ["204", "Following", "starch breakdown"] and tab.is_disabled("Undo")
+  tab.click("Redo")
+  follow(tab, "photosynthesis")
+  tab.click("Remove the list")
+  expect standing(tab) == ["4,625", "Following", "photosynthesis"]
+}
+
+test "a list that's refused leaves the earlier one, and what's followed" {
+  tab = open_page()
+  paste_list(tab, six_dehydrins)
+  follow(tab, "starch breakdown")
+  paste_list(tab, "DHN999")
+  tab.click("Cancel")
+  expect standing(tab) == ["6", "Following", "starch breakdown"]
+}
+
+test "Clear removes the list with the boxes, or without any, in one step" {
+  tab = open_page()
+  paste_list(tab, six_dehydrins)
+  if each(false, true) { tab.click("Rises in deep drought") }
+  before = query_shown(tab)
+  tab.click("Clear")
+  expect selected_count(tab) == "4,625" and list_shown(tab) is none and tab.is_disabled("Clear")
+  tab.click("Undo")
+  expect query_shown(tab) == before
+}
+
+test "a listed gene's lookalikes are found among all the genes" {
+  (tab, unlisted) = (open_page(), open_page())
+  paste_list(tab, "DHN1")
+  for it in [tab, unlisted] {
+    it.type("Find a gene or a function", "DHN1")
+    it.press("enter")
+    it.click("Select genes that respond like this")
+    it.click("Download the genes")
+  }
+
+  expect list_shown(tab) is none and query_shown(tab) == query_shown(unlisted)
+  expect tab.downloads()[0].text() == unlisted.downloads()[0].text() and selected_count(tab) != "1"
+  tab.click("Undo")
+  expect list_shown(tab) == "List of 1 gene" and selected_count(tab) == "1"
+}
+
+test "a list is left behind by each change of experiment, and only Undo brings it back" {
+  tab = open_page()
+  paste_list(tab, six_dehydrins)
+  tab.click("Rises in deep drought")
+  drawn = boxes_shown(tab)
+  open_files(tab)
+  expect list_shown(tab) is none and selected_count(tab) == "21"
+  paste_list(tab, "G1 G2")
+  tab.click("Invented experiment")
+  expect list_shown(tab) is none and boxes_shown(tab) == drawn and selected_count(tab) == "204"
+  for count in ["2", "21", "5"] {
+    tab.click("Undo")
+    expect selected_count(tab) == count
+  }
+}
+
+// This is a plain model of the history. It takes the experiment, boxes and list from the page.
 data PlainStep { before: List<Text>, after: List<Text>, let_go_of: Text? }
 
 type PlainSession {
@@ -102,10 +169,14 @@ type PlainSession {
   undone: List<PlainStep> = [],
 }
 
-fn query_shown(tab: BrowserTab) -> List<Text> { tab.texts(css("#experiment, .extent")) }
+fn query_shown(tab: BrowserTab) -> List<Text> { tab.texts(css("#experiment, .extent, #list-chip")) }
 
 fn PlainSession.change(edit self, tab: BrowserTab, button: Str, lets_go: Bool) {
   tab.click(button)
+  @record(tab, lets_go)
+}
+
+fn PlainSession.record(edit self, tab: BrowserTab, lets_go: Bool) {
   let_go_of = if lets_go { @followed.take() } else { none }
   step = PlainStep { before: @shown, after: query_shown(tab), let_go_of }
   if step.after == step.before and step.let_go_of is none { return }
@@ -130,13 +201,13 @@ fn PlainSession.redo(edit self, tab: BrowserTab) {
   @done.push(step)
 }
 
-test "in any session, Undo and Redo give the plain model's boxes and followed function" {
+test "in any session, Undo and Redo give the plain model's boxes, list and followed function" {
   set_time_limit(3m)
   var rng = random.new(each(1, 2, 3))
   tab = open_page()
   var plain = PlainSession { shown: query_shown(tab) }
-  for _ in 0..40 {
-    match rng.below(12) {
+  for _ in 0..50 {
+    match rng.below(15) {
       0..=1 => plain.change(tab, ["Rises in deep drought", "Shuts down"][rng.below(2)], true)
       2 => if tab.is_visible("Select genes that respond like this") {
         plain.change(tab, "Select genes that respond like this", true)
@@ -148,7 +219,14 @@ test "in any session, Undo and Redo give the plain model's boxes and followed fu
         plain.followed = name
       }
       7..=9 => plain.undo(tab)
-      else => plain.redo(tab)
+      10..=11 => plain.redo(tab)
+      12..=13 => {
+        paste_list(tab, ["DHN1 DHN2 DHN3", "dhn3 dhn2 dhn1", "DHN1"][rng.below(3)])
+        plain.record(tab, true)
+      }
+      else => if list_shown(tab) is not none {
+        plain.change(tab, ["Remove the list", "Clear"][rng.below(2)], false)
+      }
     }
 
     card = tab.texts(css("#lead-card .eyebrow, #lead-card h2"))

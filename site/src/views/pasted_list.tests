@@ -3,7 +3,7 @@ import test_tabs { BrowserTab, css, role }
 import ../invented/experiment { invent }
 import ../page_helpers {
   boxes_shown, leads_shown, list_shown, open_files, open_page, selected_count, six_dehydrins,
-  use_list,
+  paste_list,
 }
 import ../plain_model { PlainLead }
 
@@ -19,7 +19,7 @@ test "the downloaded genes, listed last first, give the same tests and leads as 
   tab.click("Download the genes")
   tab.click("Download the tests")
   loci = csv.rows(tab.downloads()[0].text(), ',')[1..].map(row => row[0])
-  use_list(tab, loci.reversed().join("\n"))
+  paste_list(tab, loci.reversed().join("\n"))
   expect boxes_shown(tab) == [] and tab.texts(css(".tally")) == ["204 of 4,625 active genes"]
   expect tab.texts(css("#test-summary")) == ["19 of 150 tested have q < 0.05, folded into 8 leads"]
   expect leads_shown(tab) == leads
@@ -32,7 +32,7 @@ test "the downloaded genes, listed last first, give the same tests and leads as 
 
 test "names and loci select their genes, whatever their capitals and separators" {
   tab = open_page()
-  use_list(tab, six_dehydrins)
+  paste_list(tab, six_dehydrins)
   expect genes_shown(tab) == ["DHN1", "DHN2", "DHN3", "DHN4", "DHN5", "DHN6"]
   expect list_shown(tab) == "List of 6 genes" and tab.is_focused("Paste a list")
   expect report(tab) == ["The list gave 6 genes. Every entry was used."]
@@ -47,7 +47,7 @@ test "names and loci select their genes, whatever their capitals and separators"
 test "a starting point narrows the list, and using and removing it are each one step" {
   tab = open_page()
   opening_boxes = boxes_shown(tab)
-  use_list(tab, six_dehydrins)
+  paste_list(tab, six_dehydrins)
   tab.click("Rises in deep drought")
   expect genes_shown(tab) == ["DHN1", "DHN2", "DHN4", "DHN5", "DHN6"]
   expect tab.texts(css(".finding .name, .finding .hits, .finding .q"))
@@ -70,8 +70,8 @@ test "a starting point narrows the list, and using and removing it are each one 
 
 test "the entries that weren't used are named, and a new list replaces the last" {
   tab = open_page()
-  use_list(tab, six_dehydrins)
-  use_list(tab, "DHN1 AT5G52310 DHN999")
+  paste_list(tab, six_dehydrins)
+  paste_list(tab, "DHN1 AT5G52310 DHN999")
   expect genes_shown(tab) == ["DHN1"] and list_shown(tab) == "List of 1 gene"
   expect report(tab) == [
     "The list gave 1 gene. 2 entries weren't used:",
@@ -89,7 +89,7 @@ test "only the first 20 unused entries are named, and a silent gene is told from
   silent = invent(1).silent[0].code
   unknown = List.filled_by(count - 1, at => "x{at}")
   tab = open_page()
-  use_list(tab, "{silent} DHN1 {unknown.join(" ")}")
+  paste_list(tab, "{silent} DHN1 {unknown.join(" ")}")
   expect report(tab)
     == ["The list gave 1 gene. {words}", "“{silent}” is silent, with too few reads"]
       + unknown[..19].map(entry => "“{entry}” is unknown")
@@ -97,7 +97,7 @@ test "only the first 20 unused entries are named, and a silent gene is told from
 
 test "a list with nothing to use says so, and changes nothing" {
   tab = open_page()
-  use_list(tab, "AT5G52310")
+  paste_list(tab, "AT5G52310")
   expect refusal(tab) == [
     "There's nothing to use, so nothing has changed. 1 entry wasn't used:",
     "“AT5G52310” is unknown",
@@ -113,7 +113,7 @@ test "a list with nothing to use says so, and changes nothing" {
 test "a list works in her own experiment, where a gene may have no position" {
   tab = open_page()
   open_files(tab)
-  use_list(tab, "g1 g2 g3 g4 g5 g22")
+  paste_list(tab, "g1 g2 g3 g4 g5 g22")
   expect tab.texts(css(".tally")) == ["6 of 21 active genes"]
   expect tab.texts(css("#left-off")) == ["Leaves off 1 selected gene with no position"]
   expect tab.texts(css(".finding .name, .finding .hits, .finding .q"))
