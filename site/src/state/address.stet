@@ -1,5 +1,5 @@
 // Keeps the experiment, the boxes, the chosen function, the slider and the pinned gene in the
-// address, for reloads and links.
+// address, for reloads and links. A pasted list stays out of it.
 import browser
 import router
 import widgets/toasts
@@ -105,6 +105,10 @@ pub action copy_link() {
     toasts.show("Link copied", kind: :success)
   } else {
     warn("This browser wouldn't copy it. The address bar has the same link.")
+  }
+
+  if query.list is not none {
+    warn("The link leaves the list out, so it opens as if there were none.")
   }
 }
 

@@ -1,5 +1,8 @@
 import test_tabs { BrowserTab, css, wait }
-import ../page_helpers { boxes_shown, drag, follow, open_page, point_on_chart, selected_count }
+import ../page_helpers {
+  boxes_shown, drag, follow, list_shown, open_page, paste_list, point_on_chart, selected_count,
+  six_dehydrins,
+}
 import ../plain_model { active_genes, meets, rises_in_deep_drought }
 
 with test_tabs
@@ -31,6 +34,26 @@ test "a copied link is whole, and has the very latest change" {
   tab.click("Copy link")
   link = tab.copied() else ""
   expect link.starts_with("http") and link.ends_with("/?experiment=1&boxes=1.2.150.400.through")
+}
+
+test "a list stays out of the link, which warns of that, and out of the next experiment" {
+  warning = "The link leaves the list out, so it opens as if there were none."
+  tab = open_page()
+  tab.click("Copy link")
+  expect tab.is_visible("Link copied") and not tab.is_visible(warning)
+  paste_list(tab, six_dehydrins)
+  tab.click("Copy link")
+  expect tab.is_visible(warning) and tab.address() == "/?experiment=1&boxes="
+  expect (tab.copied() else "").ends_with("/?experiment=1&boxes=")
+
+  tab.click("Next experiment")
+  expect list_shown(tab) is none and tab.texts(css(".tally")) == ["4,621 of 4,621 active genes"]
+  tab.click("Undo")
+  expect tab.has_text(css("#experiment"), "experiment 1:") and selected_count(tab) == "6"
+
+  tab.click("Rises in deep drought")
+  tab.reload()
+  expect list_shown(tab) is none and selected_count(tab) == "204"
 }
 
 test "a damaged link says so" {

@@ -52,7 +52,7 @@ pub view Toolbar() {
     <button
       class="ghost icon"
       aria-label="Copy link"
-      data-tip="Copy a link to this selection"
+      data-tip={if query.list is none { "Copy a link to this selection" } else { "Copy a link, without the list" }}
       on.click={address.copy_link()}
     >
       <Icon name={icons.link}/>
@@ -79,6 +79,8 @@ view ExperimentButton() {
     data-tip={
       if is_own {
         "Go back to experiment {query.seed}"
+      } else if query.list is not none {
+        "Invent new genes, keep any boxes and remove the list"
       } else {
         "Invent new genes, and keep the boxes"
       }
