@@ -37,6 +37,9 @@ pub live missed: List<Size> = match @subject {
   else => []
 }
 
+// With a list, a gene may pass through every box and still be missed.
+pub live what_misses = if query.list is none { "the boxes miss" } else { "the selection misses" }
+
 pub fn show_missed(is_shown: Bool) { @shows_missed = is_shown }
 pub fn choose(function: Size?) { @chosen = function }
 pub fn set_likeness(percent: Likeness) { @likeness = percent }

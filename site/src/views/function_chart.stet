@@ -42,14 +42,29 @@ pub view FunctionChart() {
 }
 
 fn why_there_are_no_leads() -> Str {
-  if query.boxes.is_empty() {
+  // If all of a list is selected, widening a box can't help.
+  if query.list?.genes.size == query.selected.size {
+    why_the_list_has_no_leads()
+  } else if query.boxes.is_empty() {
     "With no boxes, every active gene is selected, so nothing can stand out. Draw a box on the chart."
+  } else if query.selected.is_empty() and query.list is not none {
+    "No listed gene's curve passes through every box. Widen one, or remove one."
   } else if query.selected.is_empty() {
     "No curve passes through every box. Widen one, or remove one."
   } else if query.selected.size <= most_of_a_few {
     "So few genes seldom give a lead. Widen a box, or remove one."
   } else {
     "Nothing here is more common than chance could explain. Try a box away from the flat middle."
+  }
+}
+
+fn why_the_list_has_no_leads() -> Str {
+  if query.selected.size == query.study.background.size {
+    "The list has every active gene, so nothing can stand out. Try a shorter list."
+  } else if query.selected.size <= most_of_a_few {
+    "So few genes seldom give a lead. Try a longer list."
+  } else {
+    "Nothing in this list is more common than chance could explain."
   }
 }
 

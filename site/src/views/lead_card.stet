@@ -54,7 +54,7 @@ view Evidence(tally: Tally) {
         checked={results.shows_missed}
         on.change={results.show_missed(checked)}
       />
-      "Also draw the {(draw.members - hits).with_noun("gene", "genes")} that the boxes miss"
+      "Also draw the {(draw.members - hits).with_noun("gene", "genes")} that {results.what_misses}"
     </label>
   }
 }

@@ -120,6 +120,53 @@ test "a list works in her own experiment, where a gene may have no position" {
     == ["dehydrins", "5 of 6", "0.0021"]
 }
 
+test "with a list and no lead, the advice is only to widen a box if that could add a gene" {
+  loci = invent(1).background.map(gene => gene.code)
+  (text, question, count, advice) = each(
+    ("DHN1 AT5G52310 DHN999", "", "1", "So few genes seldom give a lead. Try a longer list."),
+    ("DHN1", "Rises in deep drought", "1", "So few genes seldom give a lead. Try a longer list."),
+    (
+      "DHN1 DHN3",
+      "Rises in deep drought",
+      "1",
+      "So few genes seldom give a lead. Widen a box, or remove one.",
+    ),
+    (
+      "DHN1",
+      "Shuts down",
+      "0",
+      "No listed gene's curve passes through every box. Widen one, or remove one.",
+    ),
+    (loci[..29].join(" "), "", "29", "So few genes seldom give a lead. Try a longer list."),
+    (
+      loci[..30].join(" "),
+      "",
+      "30",
+      "Nothing in this list is more common than chance could explain.",
+    ),
+    (
+      loci.join(" "),
+      "",
+      "4,625",
+      "The list has every active gene, so nothing can stand out. Try a shorter list.",
+    ),
+  )
+  tab = open_page()
+  paste_list(tab, text)
+  if not question.is_empty() { tab.click(question) }
+  expect selected_count(tab) == count and tab.texts(css(".function-chart .empty")) == [advice]
+}
+
+test "with a list, nothing says to draw a box, or that the boxes miss a gene" {
+  tab = open_page()
+  tab.click(css("#lead-card input"))
+  for words in ["draw a box", "the boxes miss"] { expect tab.has_text(css("body"), words) }
+  paste_list(tab, six_dehydrins)
+  for words in ["draw a box", "the boxes miss"] { expect not tab.has_text(css("body"), words) }
+  expect tab.is_checked("Also draw the 53 genes that the selection misses")
+  expect tab.texts(css(".chart-key .missed")) == ["its genes that the selection misses"]
+}
+
 test "the page's shortcuts leave the list's field alone" {
   tab = open_page()
   tab.click("Add box")

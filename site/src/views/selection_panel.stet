@@ -10,7 +10,13 @@ pub view SelectionPanel() {
     <header>
       <hgroup>
         <h2>"Response over time"</h2>
-        <p>"Drag on the chart to draw a box that curves must pass through."</p>
+        <p>
+          if query.list is none {
+            "Drag on the chart to draw a box that curves must pass through."
+          } else {
+            "Only listed genes are selected, and any boxes narrow them."
+          }
+        </p>
       </hgroup>
       <p class="tally" role="status">
         <strong>{query.selected.size.with_commas()}</strong>

@@ -37,7 +37,7 @@ pub view ChartKey() {
     if results.subject is some(function) {
       <li class="marked">{results.name_of(function)}</li>
       if not results.missed.is_empty() {
-        <li class="missed">"its genes that the boxes miss"</li>
+        <li class="missed">"its genes that {results.what_misses}"</li>
       }
     }
   </ul>
