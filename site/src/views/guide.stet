@@ -6,6 +6,7 @@ import ../rules/gene { least_reads, least_samples }
 import ../rules/study { least_members, most_members }
 import ../state/query
 import ../state/results
+import ./pasted_list { most_named }
 
 pub view Guide(on.close, children: view()) {
   <dialog.Dialog class="guide" aria-labelledby="guide-title" on.close={on.close()}>
@@ -30,6 +31,7 @@ pub view Guide(on.close, children: view()) {
         "stray curves after rewatering."
       </p>
     }
+    <PastedLists/>
     <OwnData/>
     <h3>"Keys"</h3>
     <p>
@@ -66,7 +68,7 @@ view Method() {
     <li>
       <b>"Every test is corrected for. "</b>
       "q is the Benjamini–Hochberg correction over all {results.findings.size.with_commas()} tests, "
-      "shown or not. It can't correct for how many boxes you try, so treat a lead as a lead."
+      "shown or not. It can't correct for how many boxes or lists you try, so treat a lead as a lead."
     </li>
     <li>
       <b>"Look-alike labels are folded last. "</b>
@@ -74,6 +76,32 @@ view Method() {
       "either has. That changes no q."
     </li>
   </ol>
+}
+
+view PastedLists() {
+  <h3>"A list of genes"</h3>
+  <ul>
+    <li>
+      <b>"“Paste a list” selects genes by locus or name. "</b>
+      "Spaces, tabs, commas, semicolons and line ends separate the entries. An entry matches every "
+      "gene that has it as its locus or its name, ignoring capitals, and a repeated one counts once."
+    </li>
+    <li>
+      <b>"A silent or unknown entry isn't used. "</b>
+      "The page counts those, and names the first {most_named}. If it can use no entry, nothing "
+      "changes."
+    </li>
+    <li>
+      <b>"A list is tested like any other selection, "</b>
+      "against all the active genes. Using one removes the boxes and any earlier list. Boxes and "
+      "starting points then narrow it."
+    </li>
+    <li>
+      <b>"A link or a reload leaves the list out. "</b>
+      "Its own button removes it, and so do “Clear”, “Select genes that respond like this” and a "
+      "change of experiment. Undo brings it back."
+    </li>
+  </ul>
 }
 
 view OwnData() {

@@ -4,7 +4,7 @@ import ../own/rows { quoted }
 import ../rules/gene_list { GeneList, Unused, entries_in, list_of }
 import ../state/query
 
-const most_named = 20
+pub const most_named = 20
 
 pub view PasteButton() {
   var shows_dialog = false

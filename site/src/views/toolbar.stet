@@ -52,7 +52,13 @@ pub view Toolbar() {
     <button
       class="ghost icon"
       aria-label="Copy link"
-      data-tip={if query.list is none { "Copy a link to this selection" } else { "Copy a link, without the list" }}
+      data-tip={
+        if query.list is none {
+          "Copy a link to this selection"
+        } else {
+          "Copy a link, without the list"
+        }
+      }
       on.click={address.copy_link()}
     >
       <Icon name={icons.link}/>

@@ -29,6 +29,9 @@ test "the guide states the rules that the page is using" {
     "share 55% of",
     "The charts stop at ±6, and the boxes judge a curve as it's drawn",
     "go by the true level",
+    "as its locus or its name, ignoring capitals",
+    "names the first 20",
+    "A link or a reload leaves the list out",
   ] {
     expect tab.has_text(role(:dialog), words)
   }
