@@ -1,7 +1,7 @@
 // Files at the limits: 40,000 genes, 24 times of 3 replicates, 5,000 functions and 21 chromosomes.
 import random
 import test_tabs { BrowserTab, css, role }
-import ./page_helpers { boxes_shown, open_files, open_page, selected_count }
+import ./page_helpers { boxes_shown, open_files, open_page, paste_list, selected_count }
 
 with test_tabs
 
@@ -78,6 +78,26 @@ test "files at the limits open, their times don't overlap, and a box can be draw
       expect not tab.overflows_horizontally(css(".time-chart .time-axis span:nth-child({at + 1})"))
     }
   }
+}
+
+test "a list of 40,000 entries is used, and gives the same tests as a box with its genes" {
+  set_time_limit(10m)
+  tab = open_page()
+  open_files(tab, genes: largest_genes(), functions: largest_functions())
+  paste_list(tab, List.filled_by(40_000, id => "GENE{39_999 - id}").join("\n"))
+  expect tab.texts(css("#list-report")) == ["The list gave 40,000 genes. Every entry was used."]
+  drag(tab, (7.0, 1.5), (9.0, 4.5))
+  expect selected_count(tab) == "10,000"
+  tab.click("Download the tests")
+
+  paste_list(
+    tab,
+    List.filled_by(40_000, id => if id % 4 == 0 { "gene{id}" } else { "x{id}" }).join(","),
+  )
+  expect boxes_shown(tab) == [] and selected_count(tab) == "10,000"
+  expect tab.has_text(css("#list-report"), "30,000 entries weren't used")
+  tab.click("Download the tests")
+  expect tab.downloads()[1].text() == tab.downloads()[0].text()
 }
 
 test "with one more gene they're refused, and the message gives the limit" {

@@ -1,9 +1,9 @@
-.paste-dialog { width: min(36rem, 100% - 1.5rem); max-width: none }
-h2 { font-family: var(--font-heading); font-size: 1.4rem }
+.paste-dialog { width: min(36rem, 100% - 1.5rem); max-width: none; font-size: 1rem }
+#paste-title { font-family: var(--font-heading); font-size: 1.4rem }
 form { max-width: none; gap: 0.7rem }
 p { margin: 0 }
 
-/* The look lets a field grow with its text, and a list may have 40,000 lines. */
+/* A list may have 40,000 lines, so the field mustn't grow with its text. */
 textarea { field-sizing: fixed }
 
 #list-report { font-size: 0.8rem; color: var(--muted-foreground) }
