@@ -48,7 +48,10 @@ pub fn list_of(study: Study, entries: [Text]) -> GeneList {
 
   claim result.unused.all_distinct(it => unicode.name_key(it.entry))
 
-  GeneList { genes: genes_named(study.background, entries), unused: unused_of(study, entries) }
+  GeneList {
+    genes: genes_named(study.background, entries),
+    unused: unused_of(entries, all_keys(study.background), all_keys(study.silent)),
+  }
 }
 
 fn genes_named(genes: [Gene], entries: [Text]) -> Set<Size> {
@@ -56,11 +59,26 @@ fn genes_named(genes: [Gene], entries: [Text]) -> Set<Size> {
   Set.of(ids_below(genes.size).filter(id => keys_of(genes[id]).any(key => wanted.has(key))))
 }
 
-fn unused_of(study: Study, entries: [Text]) -> List<Unused> {
-  active = Set.of(study.background.flat_map(keys_of))
-  silent = Set.of(study.silent.flat_map(keys_of))
+// `active` and `silent` are the keys of those genes' loci and names.
+fn unused_of(entries: [Text], active: Set<Text>, silent: Set<Text>) -> List<Unused> {
+  claim every entry in entries {
+    active.has(unicode.name_key(entry)) or any it in result { is_same_entry(it.entry, entry) }
+  }
+
+  claim every it in result {
+    entries.has(it.entry)
+      and not active.has(unicode.name_key(it.entry))
+      and (it.reason == :silent) == silent.has(unicode.name_key(it.entry))
+  }
+
+  claim result.all_distinct(it => unicode.name_key(it.entry))
+
   var unused = List<Unused>(), seen = Set<Text>()
   for entry in entries {
+    invariant every key: Text {
+      seen.has(key) == any it in unused { unicode.name_key(it.entry) == key }
+    }
+
     key = unicode.name_key(entry)
     if active.has(key) or seen.has(key) { continue }
     unused.push(Unused { entry, reason: if silent.has(key) { :silent } else { :unknown } })
@@ -68,6 +86,14 @@ fn unused_of(study: Study, entries: [Text]) -> List<Unused> {
   }
 
   unused
+}
+
+fn all_keys(genes: [Gene]) -> Set<Text> {
+  claim every entry: Text {
+    result.has(unicode.name_key(entry)) == matches_any(entry, genes)
+  }
+
+  Set.of(genes.flat_map(keys_of))
 }
 
 fn keys_of(gene: Gene) -> List<Text> {
@@ -85,4 +111,21 @@ pub fn select_listed(curves: [Curve], boxes: [TimeBox], list: GeneList?) -> List
   admitted = select(curves, boxes)
   listed = list else return admitted
   admitted.filter(id => listed.genes.has(id))
+}
+
+// The tests and the leads go by these ids, and aren't told how they were selected.
+pub proof fn a_list_selects_as_its_boxes_do(curves: [Curve], boxes: [TimeBox], list: GeneList) {
+  require are_on_the_chart(boxes, curves)
+  require every id in 0..curves.size { list.genes.has(id) == select(curves, boxes).has(id) }
+  claim select_listed(curves, [], list) == select(curves, boxes)
+
+  same_members_sorted(select_listed(curves, [], list), select(curves, boxes), (a, b) => a < b)
+}
+
+// Whatever the boxes, she's never shown a result that rests on a gene that she didn't list.
+pub proof fn only_listed_genes_are_selected(study: Study, boxes: [TimeBox], entries: [Text]) {
+  require are_on_the_chart(boxes, study.curves)
+  claim every id in select_listed(study.curves, boxes, list_of(study, entries)) {
+    id < study.background.size and any entry in entries { matches(entry, study.background[id]) }
+  }
 }

@@ -11,7 +11,11 @@ pub view BoxList() {
       <div id="list-chip" class="box-chip">
         <Icon name={icons.list}/>
         <span>"List of {list.genes.size.with_noun("gene", "genes")}"</span>
-        <button class="ghost icon small" aria-label="Remove the list" on.click={query.remove_list()}>
+        <button
+          class="ghost icon small"
+          aria-label="Remove the list"
+          on.click={query.remove_list()}
+        >
           <Icon name={icons.x}/>
         </button>
       </div>
@@ -39,7 +43,11 @@ pub view BoxList() {
     <span class="box-buttons">
       <button class="ghost small" on.click={add_box()}>"Add box"</button>
       <PasteButton/>
-      <button class="ghost small" disabled={query.boxes.is_empty() and query.list is none} on.click={query.clear()}>
+      <button
+        class="ghost small"
+        disabled={query.boxes.is_empty() and query.list is none}
+        on.click={query.clear()}
+      >
         "Clear"
       </button>
     </span>
