@@ -2,7 +2,9 @@
 // model. This is what checks that each rule is given the last one's answer, and never a stale one.
 import test_tabs { BrowserTab, TestColor, css, role, wait }
 import ./invented/experiment { Seed }
-import ./page_helpers { follow, leads_shown, open_page, purple_bars, selected_count, start_drag }
+import ./page_helpers {
+  follow, leads_shown, open_page, paste_list, purple_bars, selected_count, start_drag,
+}
 import ./plain_model {
   PlainGene, PlainLead, PlainTest, active_genes, is_q_shown_as, is_shown_as, meets, plain_leads,
   plain_tests,
@@ -26,9 +28,16 @@ fn passes(gene: PlainGene, through: PlainBox) -> Bool {
   meets(levels, through.low, through.high)
 }
 
-fn analyze(seed: Seed, boxes: [PlainBox], percent: Int) -> Analysis {
+fn is_listed(it: PlainGene, entries: [Text]) -> Bool {
+  entries.any(entry => {
+    entry.equals_no_case_ascii(it.gene.code) or entry.equals_no_case_ascii(it.gene.name())
+  })
+}
+
+fn analyze(seed: Seed, boxes: [PlainBox], percent: Int, list: List<Text>? = none) -> Analysis {
   background = active_genes(seed: seed)
-  selected = background.filter(gene => boxes.all(it => passes(gene, it)))
+  listed = background.filter(gene => list.map(entries => is_listed(gene, entries)) else true)
+  selected = listed.filter(gene => boxes.all(it => passes(gene, it)))
   tests = plain_tests(background, selected)
   Analysis { selected: selected.size, tests, leads: plain_leads(tests, percent) }
 }
@@ -202,6 +211,25 @@ test "the results stay right through a session that mixes every kind of change" 
   tab.click("Back to best lead")
   last = analyze(2, strict, 95)
   check_page(tab, last, last.leads[0].name)
+}
+
+test "a list gives the plain model's results, alone, in a drag and under a starting point" {
+  set_time_limit(2m)
+  names = ["DHN", "LEA", "GOLS", "APX"].flat_map(family => List.filled_by(60, at => "{family}{at}"))
+  list = names + List.filled_by(200, at => "DR2G{at.zero_pad(4)}")
+  tab = open_page()
+  paste_list(tab, list.join(" "))
+  alone = analyze(1, [], 70, list: list)
+  check_page(tab, alone, alone.leads[0].name)
+
+  start_drag(tab, (8.0, 2.0), (8.0, 5.0))
+  check_charts(tab, analyze(1, [box(8, 8, 2.0, 5.0)], 70, list: list))
+  tab.pointer_up()
+
+  tab.click("Rises in deep drought")
+  narrowed = analyze(1, deep_drought, 70, list: list)
+  expect narrowed.selected < min(alone.selected, 204)
+  check_page(tab, narrowed, narrowed.leads[0].name)
 }
 
 test "a function that would pass by its p alone is called chance once it's corrected" {
