@@ -71,3 +71,61 @@ the small files, changed as it says.
 - **Which spaces around a cell are dropped (rule 13)?** A no-break space isn't. One after the second
   `dry` heading splits the replicates into two times that both read "dry". And a plain space beside a
   quoted cell, as in `500, "dehydrins; drying"`, is refused as a stray quote.
+
+## 2027-01-09, a second review, of 7b88819
+
+I looked where the review above didn't: at what's drawn, and at the tables, the search and long names.
+I found two more bugs, and neither is in the counts, p or q. The code hasn't changed, so the four above
+are still open. I used the built page in Chromium, at 1440 × 900 unless I say otherwise.
+
+### What I tried
+
+- 120 random drags and key presses on boxes. After each, the count and every selected bar of the strip
+  agreed with a separate model of the boxes in the address.
+- Sorting both tables, searching the genes, shrinking a table that's scrolled to its end, and the tree.
+- Leaving the page and coming Back, Undo under a dialog, dropping files, opening them twice, and giving
+  a link the wrong files before the right ones.
+- Files with no positions, huge positions, shared names, UTF-16 or CR line ends. Long function names,
+  also at a phone's width.
+- 40,000 genes with ten labels each, under 5,000 functions, with about 2,500 leads. They opened in under
+  4 s, and each tab, sort, search and download took under a second.
+
+### Bugs, worst first
+
+1. **When the followed function has many children, the heat map's colors are on the wrong genes' rows.**
+   - Input: the small files, with 100 more rows in the functions file, from
+     `regulation of the response to drying 1,drying` to `regulation of the response to drying 100,drying`.
+     Open them at `?experiment=own&boxes=&function=drying`, and click the heat map's one blue row.
+   - Right: that pins G22, the only gene that falls, as it does without the added rows. The purple bar
+     runs beside just the six orange rows, G1 to G6 (rule 7).
+   - It pins G10, which is flat, and a click on the last orange row pins G3. The purple bar is twice as
+     long as the orange block, so half of the function's genes seem not to respond, though all do. The
+     map is 2,057 pixels tall, and all 21 rows are painted in the top 1,000. There's no warning.
+   - With names of that length, it begins at about 50 children, and grows with each one.
+2. **Long function names cover a lead's figures, and run off the page.**
+   - Input: in the small files, rename `dehydrins` to `GOBP_RESPONSE_TO_WATER_DEPRIVATION`, as gene sets
+     are often named, and `protection` to
+     `positive regulation of transcription from RNA polymerase II promoter in response to stress`. Open
+     them at `?experiment=own&boxes=1.1.200.400.through`.
+   - Right: the lead's "6 of 6" and "3.5×" can be read, and names stay inside their cards. No rule limits
+     a name's length.
+   - The lead's name is printed on top of both figures, and neither can be read. Under "Part of", the
+     second name leaves its card and is cut off at the window's edge, and the page doesn't scroll
+     sideways. A long label does the same under "Labeled" on a gene's card.
+
+### For the owner to decide
+
+- **Should "respond like this" warn of a gene that's past ±6 (rules 3 and 18)?** Take the small genes
+  file's heading, 20 flat genes, A with `10,10,50000,50000,10` and B with `10,10,450,450,10`. A's button
+  selects B too, though the table gives their peaks as +12.2 and +5.4, about a hundredfold apart.
+- **Should the search find part of a named gene's locus?** Give G5 the locus `LOC_Os11g26790` and a
+  name, and G15 the locus `LOC_Os11g26780` and none. `Os11g26780` finds its gene, but `Os11g26790` gets
+  "Nothing has that name", so she may think that it wasn't measured.
+- **Should the search tell apart genes that share a name?** Name G1 to G12 `LEA`. It offers eight rows
+  that all read "LEA gene", with no locus, and no sign that there are four more.
+- **Should the downloads be made safe for Excel?** They have no byte-order mark, and write names such as
+  `SEP3` and `OCT1` as they are. `stet doc csv.Writer.for_people` says that Excel then garbles letters
+  such as the β in a label, and reads such names as dates. I saw the bytes, but had no Excel to try.
+- **Should a genes file with no last line end get a warning (rule 17)?** Cut the small one off two
+  characters before the end of G12's row. That's valid CSV, so it opens with 12 genes. G12, which is
+  flat, then heads the table with a peak of −5.5.
