@@ -25,12 +25,12 @@ pub fn boxes_around(curve: Curve, has_invented_times: Bool) -> List<TimeBox> {
   List.filled_by(curve.size - 1, at => around(curve, at + 1, at + 1))
 }
 
-// At her own times, a gene is found if it's within 0.8 of this one all along, and never if it's
+// In any experiment, a gene is found if it's within 0.8 of this one all along, and never if it's
 // 0.9 away at any time after the baseline.
-pub proof fn finds_just_the_like(curve: Curve, other: Curve) {
-  require other.size == curve.size
+pub proof fn finds_just_the_like(curve: Curve, other: Curve, has_invented_times: Bool) {
+  require other.size == curve.size, not has_invented_times or curve.size == 12
 
-  spec is_found = every box in boxes_around(curve, false) { box.admits(other) }
+  spec is_found = every box in boxes_around(curve, has_invented_times) { box.admits(other) }
   claim if every time in 1..curve.size { (other[time] - curve[time]).abs() <= 80 } { is_found }
   claim if is_found {
     every time in 1..curve.size { (other[time] - curve[time]).abs() < 90 }
