@@ -168,20 +168,22 @@ test "after following another function, the pictures are those of a fresh page" 
   expect after != before and after == pictures(fresh)
 }
 
-test "the genes that respond like one are those inside all four of its boxes" {
+test "the genes that respond like one are those inside all eleven of its boxes" {
   tab = open_page()
   follow(tab, "starch breakdown")
-  tab.type("Find a gene or a function", "SGR15")
+  tab.type("Find a gene or a function", "DHN2")
   tab.press("enter")
   tab.click("Select genes that respond like this")
 
-  // Its levels there are −0.06 and 0.62, 2.66 and 3.09, 3.54 and 3.63, and 3.92 and 3.72.
-  around = [
-    box(1, 2, -0.9, 1.5), box(5, 6, 1.8, 3.9), box(7, 8, 2.7, 4.5), box(10, 11, 2.9, 4.8),
-  ].map(it => PlainBox { ..it, stays_inside: true })
+  gene = active_genes().first_where(it => it.gene.name() == "DHN2") else panic("it's active")
+  around = List.filled_by(11, at => {
+    tenths = gene.levels[at + 1] * 10.0
+    box(at + 1, at + 1, (tenths.floor() - 8.0) / 10.0, (tenths.ceil() + 8.0) / 10.0)
+  })
+
   plain = analyze(1, around, 70)
   check_charts(tab, plain)
-  expect plain.selected < analyze(1, around[..3], 70).selected
+  expect plain.selected < analyze(1, around[..10], 70).selected
   expect tab.count(css("#lead-card button", text: "Back to best lead")) == 0
 }
 

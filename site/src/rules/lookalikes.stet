@@ -5,53 +5,46 @@ import ./samples { Time }
 
 const margin = 80
 
-pub fn boxes_around(curve: Curve, has_invented_times: Bool) -> List<TimeBox> {
-  require not has_invented_times or curve.size == 12
-
+// A gene may leap from one time to the next, and a box over both would let flat ones in. So each
+// time after the baseline has its own.
+pub fn boxes_around(curve: Curve) -> List<TimeBox> {
   // The gene itself is always among those that are found.
   claim every box in result { box.last < curve.size and box.admits(curve) }
 
   // With no boxes, or with ones that a curve need only touch, unlike genes would be found too.
-  claim result.size == if has_invented_times { 4 } else { curve.size - 1 }
+  claim result.size == curve.size - 1
   claim every box in result { box.fit == :inside }
 
-  // These are the early drought, the deep drought, the first hours of water and the recovery.
-  if has_invented_times {
-    return [around(curve, 1, 2), around(curve, 5, 6), around(curve, 7, 8), around(curve, 10, 11)]
-  }
-
-  // At other times a gene may leap from one to the next, and a box over both would let flat ones
-  // in.
-  List.filled_by(curve.size - 1, at => around(curve, at + 1, at + 1))
+  List.filled_by(curve.size - 1, at => around(curve, at + 1))
 }
 
 // In any experiment, a gene is found if it's within 0.8 of this one all along, and never if it's
 // 0.9 away at any time after the baseline.
-pub proof fn finds_just_the_like(curve: Curve, other: Curve, has_invented_times: Bool) {
-  require other.size == curve.size, not has_invented_times or curve.size == 12
+pub proof fn finds_just_the_like(curve: Curve, other: Curve) {
+  require other.size == curve.size
 
-  spec is_found = every box in boxes_around(curve, has_invented_times) { box.admits(other) }
+  spec is_found = every box in boxes_around(curve) { box.admits(other) }
   claim if every time in 1..curve.size { (other[time] - curve[time]).abs() <= 80 } { is_found }
   claim if is_found {
     every time in 1..curve.size { (other[time] - curve[time]).abs() < 90 }
   }
 }
 
-fn around(curve: Curve, first: Time, last: Time) -> TimeBox {
-  require first <= last <= first + 1 and last < curve.size
+fn around(curve: Curve, time: Time) -> TimeBox {
+  require time < curve.size
 
-  low = min(curve[first], curve[last]).floor_div(10) * 10 - margin
-  high = max(curve[first], curve[last]).ceil_div(10) * 10 + margin
-  TimeBox { first, last, low: max(low, -max_level), high: min(high, max_level), fit: :inside }
+  low = max(curve[time].floor_div(10) * 10 - margin, -max_level)
+  high = min(curve[time].ceil_div(10) * 10 + margin, max_level)
+  TimeBox { first: time, last: time, low, high, fit: :inside }
 }
 
 test "a box leaves a margin, in whole tenths, and stops at the chart's edge" {
-  boxes = boxes_around([0, -15, 42, 0, 0, 500, 590, 0, 0, 0, 0, 0], true)
-  expect boxes.map(box => (box.low, box.high)) == [(-100, 130), (420, 600), (-80, 80), (-80, 80)]
+  expect boxes_around([0, -15, 42, 500, 590, -590]).map(box => (box.low, box.high))
+    == [(-100, 70), (-40, 130), (420, 580), (510, 600), (-600, -510)]
 }
 
-test "at other times, each one after the baseline has a box of its own" {
-  expect boxes_around([0, 299, 0], false) == [
+test "each time after the baseline has a box of its own" {
+  expect boxes_around([0, 299, 0]) == [
     TimeBox { first: 1, last: 1, low: 210, high: 380, fit: :inside },
     TimeBox { first: 2, last: 2, low: -80, high: 80, fit: :inside },
   ]

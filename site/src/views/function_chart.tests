@@ -100,7 +100,7 @@ const too_few = "So few genes seldom give a lead. Widen a box, or remove one."
 test "when a handful of genes give no lead, the advice is about how few they are" {
   tab = open_page()
   tab.click("Select genes that respond like this")
-  expect selected_count(tab) == "11" and tab.texts(css(".function-chart .empty")) == [too_few]
+  expect selected_count(tab) == "5" and tab.texts(css(".function-chart .empty")) == [too_few]
 }
 
 test "the advice is about how few genes there are from 1 to 29 of them, and at no other count" {

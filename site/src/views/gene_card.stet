@@ -89,6 +89,6 @@ view ReadBars(reads: Reads) {
 
 fn select_lookalikes(id: Size) {
   tracing.pin(id)
-  query.start_over(boxes_around(query.study.curves[id], query.sampling.has_invented_times()))
+  query.start_over(boxes_around(query.study.curves[id]))
   Window.scroll_into_view("selection-panel")
 }

@@ -83,7 +83,7 @@ test "a gene's name opens its card, from which its lookalikes can be selected" {
   tab.click("Shuts down")
   expect tab.has_text(css("#gene-card"), "Not selected")
   tab.click("Select genes that respond like this")
-  expect tab.has_text(css("#gene-card"), "Selected gene") and tab.count(css(".box")) == 4
+  expect tab.has_text(css("#gene-card"), "Selected gene") and tab.count(css(".box")) == 11
   expect tab.bounding_box(css(".tally")).y >= 0.0
   tab.click("Unpin {gene.name()}")
   expect tab.count(css("#trace-name")) == 0
