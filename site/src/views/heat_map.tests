@@ -1,5 +1,6 @@
 import test_tabs { BrowserTab, TestColor, css }
-import ../page_helpers { drag, open_page }
+import ../own/small_files { small_functions, small_genes }
+import ../page_helpers { drag, give_files, open_page }
 import ../plain_model { active_genes, meets, rises_in_deep_drought }
 
 with test_tabs
@@ -67,4 +68,35 @@ test "each row has the colors of the gene that pointing at it names" {
     gene = selected.first_where(it => it.gene.name() == name) else panic("{name} isn't selected")
     expect F64(color_of_cell(tab, 4, middle).a).is_near(255.0 * gene.levels[4] / 6.0, 1.0)
   }
+}
+
+// The card lists a followed function's children, and the map grows with the card.
+fn with_children(count: Size) -> Text {
+  added = List.filled_by(count, at => "regulation of the response to drying {at + 1},drying\n")
+  small_functions + added.join("")
+}
+
+fn follow_drying(children: Size, genes: Str = small_genes()) -> BrowserTab {
+  tab = open_page("/?experiment=own&boxes=&function=drying")
+  tab.resize(1440, 900)
+  give_files(tab, genes: genes, functions: with_children(children))
+  tab
+}
+
+fn click_map(tab: BrowserTab, y: F64) -> Text {
+  tab.point_at(css("#heat-map"), 100.0, y)
+  tab.pointer_down()
+  tab.pointer_up()
+  tab.texts(css("#gene-card h2"))[0]
+}
+
+test "the rows fill the map, beside their bar, however many children the function has" {
+  tab = follow_drying(each(0, 100))
+  map = tab.bounding_box(css("#heat-map"))
+  middles = List.filled_by(21, row => map.height * (F64(row) + 0.5) / 21.0)
+  colors = middles.map(y => tab.color_at(css("#heat-map canvas"), map.width / 2.0, y))
+  expect colors.map(it => if it.a == 0 { "-" } else if it.r > it.b { "o" } else { "b" }).join("")
+    == "oooooo--------------b"
+  expect tab.bounding_box(css("#marked-rows")).height.is_near(map.height * 6.0 / 21.0, 0.1)
+  expect click_map(tab, middles[20]) == "G22" and click_map(tab, middles[5]) == "G6"
 }
