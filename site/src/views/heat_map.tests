@@ -1,3 +1,4 @@
+import random
 import test_tabs { BrowserTab, TestColor, css }
 import ../own/small_files { small_functions, small_genes }
 import ../page_helpers { drag, give_files, open_page }
@@ -76,9 +77,14 @@ fn with_children(count: Size) -> Text {
   small_functions + added.join("")
 }
 
-fn follow_drying(children: Size, genes: Str = small_genes()) -> BrowserTab {
+fn follow_drying(
+  children: Size,
+  genes: Str = small_genes(),
+  corrects_depth: Bool = true,
+) -> BrowserTab {
   tab = open_page("/?experiment=own&boxes=&function=drying")
   tab.resize(1440, 900)
+  if not corrects_depth { tab.click("Correct for sequencing depth") }
   give_files(tab, genes: genes, functions: with_children(children))
   tab
 }
@@ -99,4 +105,67 @@ test "the rows fill the map, beside their bar, however many children the functio
     == "oooooo--------------b"
   expect tab.bounding_box(css("#marked-rows")).height.is_near(map.height * 6.0 / 21.0, 0.1)
   expect click_map(tab, middles[20]) == "G22" and click_map(tab, middles[5]) == "G6"
+}
+
+// The first third are under "drying" and rise to +5 when it's dry, and the rest fall to −5.
+// `rewatered` gives a gene's level at the last time, from 0 to 4.
+fn numbered_genes(count: Size, rewatered: fn(Int) -> Int) -> Text {
+  var text = "locus,name,chromosome,kilobase,labels,wet,dry,+1 d\n"
+  for number in 0..count {
+    (label, dry) = if number < count / 3 { ("drying", 32_767) } else { ("growth", 31) }
+    text.add("{number},,,,{label},1023,{dry},{(1024 << rewatered(number)) - 1}\n")
+  }
+
+  text
+}
+
+fn color_in_third(tab: BrowserTab, third: Int, y: F64) -> TestColor {
+  width = tab.bounding_box(css("#heat-map")).width
+  tab.color_at(css("#heat-map canvas"), width * (F64(third) + 0.5) / 3.0, y)
+}
+
+// Returns how far down the map the middle of the pinned gene's line is.
+fn pinned_line(tab: BrowserTab) -> F64 {
+  line = tab.bounding_box(css(".traced-row"))
+  line.y + line.height / 2.0 - tab.bounding_box(css("#heat-map")).y
+}
+
+// The last two maps have more pixels than a canvas may.
+test "at any size, a pixel's color, the bar, pointing, clicking and the line are of one gene" {
+  set_time_limit(3m)
+  (children, count, ratio) =
+    each((0, 61, 1.0), (100, 1500, 1.0), (60, 21, 2.0), (500, 700, 2.0), (1000, 300, 1.0))
+  tab = follow_drying(children, genes: numbered_genes(count, it => it % 5), corrects_depth: false)
+  tab.resize(1440, 900, pixel_ratio: ratio)
+  height = tab.bounding_box(css("#heat-map")).height
+  bar = tab.bounding_box(css("#marked-rows")).height
+  expect height >= F64(count) and (children < 500 or height * ratio > 16_000.0)
+
+  var rng = random.new(1)
+  pixels = height.round()
+  spots = [0.0, bar.round() - 1.0, bar.round(), pixels - 1.0]
+    + List.filled_by(8, _ => (pixels * rng.float()).floor())
+  for spot in spots {
+    y = (spot + 0.5) * height / pixels
+    number = click_map(tab, y).to_int() else panic("a gene is named by its number")
+    expect tab.texts(css("#trace-name")) == ["{number}"] and (y < bar) == (number < count / 3)
+    for at in [y, pinned_line(tab)] {
+      dry = color_in_third(tab, 1, at)
+      expect (dry.r > dry.b) == (number < count / 3)
+      expect F64(color_in_third(tab, 2, at).a).is_near(255.0 * F64(number % 5) / 6.0, 1.0)
+    }
+  }
+}
+
+test "with more genes than pixels, a lone gene's color is under its line, and not beside it" {
+  set_time_limit(3m)
+  (children, count) = each((0, 250), (100, 3000))
+  lone = count * each(2, 5, 6) / 7
+  genes = numbered_genes(count, it => if it == lone { 4 } else { 0 })
+  tab = follow_drying(children, genes: genes, corrects_depth: false)
+  tab.type("Find a gene or a function", "{lone}")
+  tab.press("enter")
+  expect tab.bounding_box(css("#heat-map")).height < F64(count)
+  expect [-1.0, 0.0, 1.0].map(offset => color_in_third(tab, 2, pinned_line(tab) + offset).a > 0)
+    == [false, true, false]
 }
