@@ -17,18 +17,73 @@ fn shape_of(curve: Curve) -> (Bool, Int, Int) {
   (curve[peak] < 0, peak, -curve[peak].abs())
 }
 
-// A band is the mean of the rows from `start` up to `end`.
-pub data Band { start: Size, end: Size, levels: List<Int> }
+// The rows share the map's height evenly, and a pixel belongs to the row that its middle is in.
+pub fn row_at(pixel: Size, pixels: Size, row_count: Size) -> Int {
+  require pixels > 0
+
+  (2 * pixel + 1) * row_count / (2 * pixels)
+}
+
+// A band is the mean of the rows from `start` up to `end`, and fills the pixels from `top` down to
+// `bottom`.
+pub data Band { start: Size, end: Size, top: Size, bottom: Size, levels: List<Int> }
 
 // When there are more rows than pixels, neighbors are averaged so that none is left out.
-pub fn bands_of(curves: [Curve], rows: [Size], most_bands: Size) -> List<Band> {
-  require most_bands > 0
+pub fn bands_of(curves: [Curve], rows: [Size], pixels: Size) -> List<Band> {
+  require pixels > 0
 
-  count = min(rows.size, most_bands)
+  // The bands take every row and every pixel, once each.
+  claim result.size == min(rows.size, pixels)
+  claim every band in result { band.start < band.end and band.top < band.bottom }
+  claim if result.first() is some(first) { first.start == 0 and first.top == 0 }
+  claim if result.last() is some(last) { last.end == rows.size and last.bottom == pixels }
+  claim every at in 1..result.size {
+    result[at].start == result[at - 1].end and result[at].top == result[at - 1].bottom
+  }
+
+  // No pixel has the colors of other genes than the one that pointing at it gives.
+  claim every band in result {
+    every pixel in band.top..band.bottom {
+      band.start <= row_at(pixel, pixels, rows.size) < band.end
+    }
+  }
+
+  claim every band in result {
+    every time, level in band.levels {
+      level == rows[band.start..band.end].sum(id => curves[id][time]) / (band.end - band.start)
+    }
+  }
+
+  count = min(rows.size, pixels)
+  prove every band in 0..count {
+    every pixel in edge(band, count, pixels)..edge(band + 1, count, pixels) {
+      edge(band, count, rows.size) <= row_at(pixel, pixels, rows.size) < edge(band + 1, count, rows.size)
+    }
+  } by { band_has_its_rows(band, pixels, rows.size) }
+
   List.filled_by(count, band => {
-    (start, end) = (band * rows.size / count, (band + 1) * rows.size / count)
+    (start, end) = (edge(band, count, rows.size), edge(band + 1, count, rows.size))
+    (top, bottom) = (edge(band, count, pixels), edge(band + 1, count, pixels))
     time_count = curves[rows[start]].size
     totals = List.filled_by(time_count, time => rows[start..end].sum(id => curves[id][time]))
-    Band { start, end, levels: totals.map(total => total / (end - start)) }
+    Band { start, end, top, bottom, levels: totals.map(total => total / (end - start)) }
   })
+}
+
+// Returns where a band begins when `count` of them share `total`, to the nearest whole number.
+fn edge(band: Size, count: Size, total: Size) -> Size {
+  require count > 0
+
+  (2 * band * total + count - 1) / (2 * count)
+}
+
+proof fn band_has_its_rows(band: Size, pixels: Size, rows: Size) {
+  require band < min(rows, pixels)
+
+  spec count = min(rows, pixels)
+  claim every pixel in edge(band, count, pixels)..edge(band + 1, count, pixels) {
+    edge(band, count, rows) <= row_at(pixel, pixels, rows) < edge(band + 1, count, rows)
+  }
+
+  prove edge(band, count, count) == band and edge(band + 1, count, count) == band + 1
 }

@@ -1,8 +1,9 @@
 // A canvas that fills its parent, and stays sharp at any size.
 import browser
 
-// Sizes are in CSS pixels.
-pub data Surface { pen: CanvasRenderingContext2D, width: F64, height: F64 }
+// Sizes are in CSS pixels. `pixel_rows` is the height in the canvas's own, which are smaller on a
+// sharp screen, and larger if it's taller than browsers let a canvas be.
+pub data Surface { pen: CanvasRenderingContext2D, width: F64, height: F64, pixel_rows: Size }
 
 // `on.paint` is given a blank surface whenever the size or `shows` changes.
 pub view Canvas<T: Copy + Equal + Owned>(shows: T, on.paint: Surface, ...canvas) {
@@ -30,6 +31,6 @@ fn blank_surface(canvas: HTMLCanvasElement, width: F64, height: F64) -> Surface?
   canvas.width = (width * ratio).round().to_int_clamped(1, 16_000)
   canvas.height = (height * ratio).round().to_int_clamped(1, 16_000)
   pen = try canvas.get_context("2d")
-  pen.scale(ratio, ratio)
-  Surface { pen, width, height }
+  pen.scale(F64(canvas.width) / width, F64(canvas.height) / height)
+  Surface { pen, width, height, pixel_rows: canvas.height }
 }

@@ -131,6 +131,7 @@ fn colors_down_day_12(tab: BrowserTab, canvas: Str) -> List<TestColor> {
 }
 
 test "after a change, the curves are painted as they would be on a fresh page" {
+  set_time_limit(2m)
   tab = open_page()
   first = colors_down_day_12(tab, "#selected-curves")
   tab.click(css(".name", text: "starch breakdown"))

@@ -2,7 +2,7 @@
 .heat, .charted { flex: 1 }
 .charted { grid-template-rows: 1fr auto }
 #heat-map { position: relative; min-height: clamp(6rem, 10vh, 12rem); cursor: pointer }
-.traced-row { position: absolute; inset-inline: 0; border-top: 1px solid var(--foreground); pointer-events: none }
+.traced-row { position: absolute; inset-inline: 0; margin-top: -0.5px; border-top: 1px solid var(--foreground); pointer-events: none }
 .nothing { position: absolute; inset: 0; display: grid; place-items: center; margin: 0; color: var(--muted-foreground) }
 
 .gutter { position: relative }

@@ -1,6 +1,6 @@
 // The selected genes' levels as colors, in columns that line up with the time chart.
 import browser
-import ../charts/heat { bands_of, heat_order }
+import ../charts/heat { bands_of, heat_order, row_at }
 import ../rules/gene { max_level }
 import ../state/query
 import ../state/results
@@ -10,6 +10,9 @@ import ./curves { TimeAxis }
 import ./inks { Ink }
 
 live rows = heat_order(query.study.curves, query.selected, results.marked)
+
+// The pointer goes by the pixels that were last painted.
+var pixel_rows: Size = 0
 
 pub view HeatMap() {
   <section class="panel slim heat" aria-label="Heat map">
@@ -56,16 +59,17 @@ fn point(event: PointerEvent) {
 }
 
 fn gene_under(event: PointerEvent) -> Size? {
-  @rows.get((event.y / event.height * F64(@rows.size)).floor().to_int_clamped())
+  pixel = (event.y / event.height * F64(@pixel_rows)).floor().to_int_clamped()
+  if 0 <= pixel < @pixel_rows { @rows.get(row_at(pixel, @pixel_rows, @rows.size)) } else { none }
 }
 
 // Edges are rounded to whole pixels, or seams would show between the cells.
 fn paint(surface: Surface) {
-  pixels = surface.height.to_int_clamped(1, 1000)
+  @pixel_rows = surface.pixel_rows
   column = surface.width / F64(query.time_count)
-  bands = bands_of(query.study.curves, @rows, pixels)
-  for row, band in bands {
-    (top, bottom) = (F64(row * pixels / bands.size), F64((row + 1) * pixels / bands.size))
+  pixel_height = surface.height / F64(@pixel_rows)
+  for band in bands_of(query.study.curves, @rows, @pixel_rows) {
+    (top, bottom) = (F64(band.top) * pixel_height, F64(band.bottom) * pixel_height)
     for time, level in band.levels {
       (left, right) = ((F64(time) * column).round(), (F64(time + 1) * column).round())
       surface.pen.fill_style = color_of(level)

@@ -51,7 +51,7 @@ test "with more genes than pixels, the bottom row is the mean of the last of the
   // The map ends with the genes that are furthest down in the last sample, and the weakest last.
   late = genes.filter(it => it.levels[..11].all(level => level.abs() < -it.levels[11]))
   falls = late.map(it => (-100.0 * it.levels[11]).round().to_int_clamped()).sorted()
-  last = falls[..genes.size.ceil_div(pixels)]
+  last = falls[..(F64(genes.size) / F64(pixels)).round().to_int_clamped()]
   color = color_of_cell(tab, 11, (F64(pixels) - 0.5) / F64(pixels))
   expect color.b > color.r
   expect F64(color.a).is_near(255.0 * F64(last.sum()) / F64(last.size) / 600.0, 1.0)
@@ -97,14 +97,22 @@ fn click_map(tab: BrowserTab, y: F64) -> Text {
 }
 
 test "the rows fill the map, beside their bar, however many children the function has" {
-  tab = follow_drying(each(0, 100))
+  tab = follow_drying(each(0, 100, 1000))
   map = tab.bounding_box(css("#heat-map"))
   middles = List.filled_by(21, row => map.height * (F64(row) + 0.5) / 21.0)
   colors = middles.map(y => tab.color_at(css("#heat-map canvas"), map.width / 2.0, y))
   expect colors.map(it => if it.a == 0 { "-" } else if it.r > it.b { "o" } else { "b" }).join("")
     == "oooooo--------------b"
   expect tab.bounding_box(css("#marked-rows")).height.is_near(map.height * 6.0 / 21.0, 0.1)
-  expect click_map(tab, middles[20]) == "G22" and click_map(tab, middles[5]) == "G6"
+  for (row, name) in [(5, "G6"), (20, "G22")] {
+    tab.hover(css("#heat-map"))
+    tab.scroll_by(
+      css("#heat-map"),
+      0.0,
+      tab.bounding_box(css("#heat-map")).y + middles[row] - 450.0,
+    )
+    expect click_map(tab, middles[row]) == name
+  }
 }
 
 // The first third are under "drying" and rise to +5 when it's dry, and the rest fall to −5.
@@ -130,25 +138,30 @@ fn pinned_line(tab: BrowserTab) -> F64 {
   line.y + line.height / 2.0 - tab.bounding_box(css("#heat-map")).y
 }
 
-// The last two maps have more pixels than a canvas may.
+// The last map has more pixels than a canvas may.
 test "at any size, a pixel's color, the bar, pointing, clicking and the line are of one gene" {
   set_time_limit(3m)
   (children, count, ratio) =
-    each((0, 61, 1.0), (100, 1500, 1.0), (60, 21, 2.0), (500, 700, 2.0), (1000, 300, 1.0))
+    each((0, 61, 1.0), (100, 1500, 1.0), (0, 70, 1.5), (60, 900, 1.5), (300, 700, 3.0))
   tab = follow_drying(children, genes: numbered_genes(count, it => it % 5), corrects_depth: false)
-  tab.resize(1440, 900, pixel_ratio: ratio)
-  height = tab.bounding_box(css("#heat-map")).height
-  bar = tab.bounding_box(css("#marked-rows")).height
-  expect height >= F64(count) and (children < 500 or height * ratio > 16_000.0)
 
+  // The pointer can only reach the last pixel if the whole map is in the window.
+  tab.resize(1440, 900 + 25 * children, pixel_ratio: ratio)
+  (map, bar) = (tab.bounding_box(css("#heat-map")), tab.bounding_box(css("#marked-rows")).height)
+  expect map.height >= F64(count) and (children < 300 or map.height * ratio > 16_000.0)
+  pixels = (tab.attribute(css("#heat-map canvas"), "height") else "").to_float()
+    else panic("a canvas has a height")
+
+  // A test's pointer stops only at whole pixels of the window, which the map doesn't begin on.
+  first = map.y.ceil() - map.y
+  (last, below_bar) = ((map.height - first).floor() - 1.0, (bar - first).ceil())
   var rng = random.new(1)
-  pixels = height.round()
-  spots = [0.0, bar.round() - 1.0, bar.round(), pixels - 1.0]
-    + List.filled_by(8, _ => (pixels * rng.float()).floor())
-  for spot in spots {
-    y = (spot + 0.5) * height / pixels
+  drawn = List.filled_by(8, _ => (last * rng.float()).floor())
+  for step in drawn + [0.0, below_bar - 1.0, below_bar, last] {
+    y = first + step
     number = click_map(tab, y).to_int() else panic("a gene is named by its number")
-    expect tab.texts(css("#trace-name")) == ["{number}"] and (y < bar) == (number < count / 3)
+    middle = ((y / map.height * pixels).floor() + 0.5) / pixels * map.height
+    expect tab.texts(css("#trace-name")) == ["{number}"] and (middle < bar) == (number < count / 3)
     for at in [y, pinned_line(tab)] {
       dry = color_in_third(tab, 1, at)
       expect (dry.r > dry.b) == (number < count / 3)
