@@ -1,5 +1,7 @@
 import test_tabs { BrowserTab, css }
-import ../page_helpers { drag, leads_shown, open_page, selected_count, unfold_all }
+import ../page_helpers {
+  drag, follow, give_files, leads_shown, open_page, selected_count, unfold_all,
+}
 import ../plain_model {
   active_genes, is_q_shown_as, plain_leads, plain_tests, rises_in_deep_drought, shares,
 }
@@ -128,4 +130,30 @@ test "the heading over the counts says that they're a share of the function's ge
     (tab.bounding_boxes(css(".headings > span")), tab.bounding_boxes(css(".hits"))[0])
   expect headings[0].x + headings[0].width <= headings[1].x
   expect (headings[1].x + headings[1].width).is_near(count.x + count.width, 1.0)
+}
+
+const nothing_tested = "Nothing was tested, since no function has 5 to 400 active genes. "
+  + "Following a function still gives its counts."
+
+// G1 and the next few are dehydrins, which rise when it's dry, and the rest are steady.
+fn two_kinds(dehydrins: Size, others: Size) -> Text {
+  var text = "locus,name,chromosome,kilobase,labels,wet,wet,dry,dry,+1 d\n"
+  for number in 1..=dehydrins + others {
+    (label, dry) = if number <= dehydrins { ("dehydrins", 800) } else { ("growth", 100) }
+    text.add("G{number},,,,{label},100,100,{dry},{dry},100\n")
+  }
+
+  text
+}
+
+test "when every function is too large to test, it says so, and following one gives its counts" {
+  tab = open_page("/?experiment=own&boxes=1.1.200.400.through")
+  give_files(tab, genes: two_kinds(450, 550))
+  expect selected_count(tab) == "450"
+  expect tab.texts(css(".function-chart .empty")) == [nothing_tested]
+  follow(tab, "dehydrins")
+  expect tab.texts(css("#evidence")) == [
+    "It covers 450 of 450 selected genes, and 450 of all 1,000 active ones. "
+      + "Chance would give about 202.5.",
+  ]
 }
