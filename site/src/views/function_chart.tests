@@ -1,6 +1,6 @@
 import test_tabs { BrowserTab, css }
 import ../page_helpers {
-  drag, follow, give_files, leads_shown, open_page, selected_count, unfold_all,
+  drag, follow, give_files, leads_shown, open_page, paste_list, selected_count, unfold_all,
 }
 import ../plain_model {
   active_genes, is_q_shown_as, plain_leads, plain_tests, rises_in_deep_drought, shares,
@@ -156,4 +156,29 @@ test "when every function is too large to test, it says so, and following one gi
     "It covers 450 of 450 selected genes, and 450 of all 1,000 active ones. "
       + "Chance would give about 202.5.",
   ]
+}
+
+test "for any selection, it says that nothing was tested just when that's so, and nothing else" {
+  set_time_limit(2m)
+  (dehydrins, others) = each((450, 550), (4, 401), (4, 4), (5, 401), (400, 401))
+  is_untested = not [dehydrins, others].any(size => 5 <= size <= 400)
+  genes = two_kinds(dehydrins, others)
+  loci = List.filled_by(dehydrins + others, at => "G{at + 1}")
+  for boxes in ["", "1.1.200.400.through", "1.1.-50.50.through", "1.1.500.600.through"] {
+    tab = open_page("/?experiment=own&boxes={boxes}")
+    give_files(tab, genes: genes)
+    expect (tab.texts(css(".function-chart .empty")) == [nothing_tested]) == is_untested
+  }
+
+  tab = open_page("/?experiment=own")
+  give_files(tab, genes: genes)
+  for list in [loci[..3], loci[1..], loci[..]] {
+    paste_list(tab, list.join(" "))
+    expect (tab.texts(css(".function-chart .empty")) == [nothing_tested]) == is_untested
+
+    // This keeps just the steady genes of the list, if it has any.
+    tab.click("Add box")
+    tab.type("How a curve meets box 1", "stays inside")
+    expect (tab.texts(css(".function-chart .empty")) == [nothing_tested]) == is_untested
+  }
 }
