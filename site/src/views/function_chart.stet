@@ -3,6 +3,7 @@ import icons { Icon }
 import ../rules/chance { decades, q_text }
 import ../rules/enrichment { Finding }
 import ../rules/folding { Lead }
+import ../rules/study { least_members, most_members }
 import ../state/query
 import ../state/results { name_of }
 
@@ -41,7 +42,13 @@ pub view FunctionChart() {
   </section>
 }
 
-fn why_there_are_no_leads() -> Str {
+fn why_there_are_no_leads() -> Text {
+  // Which functions are tested doesn't depend on the selection, so no other one could help.
+  if results.findings.is_empty() {
+    return "Nothing was tested, since no function has {least_members} to {most_members} active genes. "
+      + "Following a function still gives its counts."
+  }
+
   // If all of a list is selected, widening a box can't help.
   if query.list?.genes.size == query.selected.size {
     why_the_list_has_no_leads()
