@@ -1,6 +1,7 @@
 import csv
 import test_tabs { BrowserTab, css, role }
 import ../invented/experiment { invent }
+import ../own/small_files { small_genes }
 import ../page_helpers {
   boxes_shown, leads_shown, list_shown, open_files, open_page, selected_count, six_dehydrins,
   paste_list,
@@ -174,4 +175,38 @@ test "the page's shortcuts leave the list's field alone" {
   for key in ["/", "?", "ctrl+z"] { tab.press(key) }
   expect tab.is_focused("Loci or names") and tab.count(role(:dialog)) == 1
   expect boxes_shown(tab).size == 3
+}
+
+fn open_aquaporins() -> BrowserTab {
+  var genes = small_genes()
+  for (number, name) in List.filled_by(6, at => (at + 1, "PIP2;{at + 1}"))
+      + [(7, "PIP2"), (21, "TIP1;1")] {
+    genes = genes.replace("G{number},,", "G{number},{name},")
+  }
+
+  tab = open_page()
+  open_files(tab, genes: genes)
+  tab
+}
+
+fn loci_shown(tab: BrowserTab) -> List<Text> { tab.texts(css("tbody td:nth-child(2)")).sorted() }
+
+test "names that have a semicolon select their own genes" {
+  tab = open_aquaporins()
+  paste_list(tab, "PIP2;1\nPIP2;2\nPIP2;3\nPIP2;4\nPIP2;5\nPIP2;6")
+  expect loci_shown(tab) == ["G1", "G2", "G3", "G4", "G5", "G6"]
+  expect report(tab) == ["The list gave 6 genes. Every entry was used."]
+  expect tab.texts(css(".finding .name, .finding .hits, .finding .q"))
+    == ["dehydrins", "6 of 6", "2.3e-5"]
+}
+
+test "a semicolon still separates entries, unless it's inside a name that the experiment has" {
+  (text, loci, unused) = each(
+    ("pip2;1; PIP2;2;", "G1 G2", ""),
+    ("G8;G9 TIP1;1", "G8 G9", "“TIP1;1” is silent, with too few reads"),
+    ("PIP2;9", "G7", "“9” is unknown"),
+  )
+  tab = open_aquaporins()
+  paste_list(tab, text)
+  expect loci_shown(tab).join(" ") == loci and report(tab)[1..].join(" ") == unused
 }
