@@ -42,7 +42,7 @@ test "an unused entry is given once, as it was first written, with its reason" {
     == [("nope", :unknown), ("quiet", :silent), ("g6", :silent)]
 }
 
-// With so few words, genes and entries often share one.
+// With so few words, genes and entries often share one, or part of one.
 table Word | text: Str {
   a        | "ab"
   b        | "AB"
@@ -50,6 +50,10 @@ table Word | text: Str {
   d        | "Cd"
   e        | "ef"
   f        | "gh"
+  g        | "ab;cd"
+  h        | "AB;CD"
+  i        | "ef;1"
+  j        | "ab;cd;1"
 }
 
 table Gap   | text: Str {
@@ -57,33 +61,67 @@ table Gap   | text: Str {
   tab       | "\t"
   comma     | ", "
   semicolon | ";"
+  padded    | "; ;"
   line_end  | "\r\n"
 }
 
-test "any list gives what a plain search gives" (
-  rows: List<(Word, Word?, Bool)>,
-  written: List<(Word, Gap)>,
-) {
-  genes = rows.map(
+// A row has a locus, any name, and whether the gene is active.
+fn genes_of(rows: [(Word, Word?, Bool)]) -> List<Gene> {
+  rows.map(
     ((code, name, is_active)) => gene(
       code.text,
       name.map(it => Text(it.text)),
       is_active: is_active,
     )
   )
+}
+
+test "a gene's own locus or name selects it, and no gene that's called something else" (
+  rows: List<(Word, Word?, Bool)>,
+  before: Gap,
+  after: Gap,
+) {
+  study = study_of(genes_of(rows))
+  for word in (study.background + study.silent).flat_map(it => [it.code, it.name()]) {
+    list = list_of(study, entries_in("{before.text}{word}{after.text}"))
+    for id, it in study.background { expect list.genes.has(id) == is_called(it, word) }
+    expect list.unused.all(it => it == Unused { entry: word, reason: :silent })
+  }
+}
+
+fn plain_entries(text: Str, genes: [Gene]) -> List<Text> {
+  var entries = List<Text>()
+  for word in text.replace(",", " ").words() {
+    var piece = word
+    while piece.strip_prefix(";") is some(rest) { piece = rest }
+    while piece.strip_suffix(";") is some(rest) { piece = rest }
+    is_whole = genes.any(it => is_called(it, piece))
+    for entry in (if is_whole { Text(piece) } else { piece.replace(";", " ") }).words() {
+      entries.push(entry)
+    }
+  }
+
+  entries
+}
+
+test "any list gives what a plain search gives" (
+  rows: List<(Word, Word?, Bool)>,
+  written: List<(Word, Gap)>,
+) {
+  genes = genes_of(rows)
   study = study_of(genes)
   text = written.map(((word, gap)) => "{word.text}{gap.text}").join("")
 
   var ids = Set<Size>(), unused = List<Unused>()
-  for (word, _) in written {
+  for entry in plain_entries(text, genes) {
     for id, it in study.background {
-      if is_called(it, word.text) { ids.add(id) }
+      if is_called(it, entry) { ids.add(id) }
     }
 
-    is_repeat = unused.any(it => it.entry.equals_no_case_ascii(word.text))
-    if is_repeat or study.background.any(it => is_called(it, word.text)) { continue }
-    reason: Reason = if genes.any(it => is_called(it, word.text)) { :silent } else { :unknown }
-    unused.push(Unused { entry: word.text, reason })
+    is_repeat = unused.any(it => it.entry.equals_no_case_ascii(entry))
+    if is_repeat or study.background.any(it => is_called(it, entry)) { continue }
+    reason: Reason = if genes.any(it => is_called(it, entry)) { :silent } else { :unknown }
+    unused.push(Unused { entry, reason })
   }
 
   expect list_of(study, entries_in(text)) == GeneList { genes: ids, unused }
