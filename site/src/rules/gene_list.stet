@@ -11,10 +11,40 @@ pub data Unused { entry: Text, reason: Reason }
 // `genes` are ids in the background of the experiment that the list was read for.
 pub data GeneList { genes: Set<Size>, unused: List<Unused> }
 
+const semicolons = ascii_set(";")
+
+// A semicolon separates entries, unless it's inside a gene's locus or name, such as PIP2;1.
+pub fn entries_in(text: Str, study: Study) -> List<Text> {
+  // A gene that she names is never lost by being split.
+  claim every piece in pieces_in(text) {
+    if matches_any(piece, study.background) or matches_any(piece, study.silent) {
+      result.has(piece)
+    }
+  }
+
+  // Most lists have nothing more to split, and needn't wait for every gene's keys.
+  pieces = pieces_in(text)
+  if not pieces.any(piece => piece.has(';')) { return pieces }
+
+  (active, silent) = (all_keys(study.background), all_keys(study.silent))
+  var entries = List<Text>()
+  for piece in pieces {
+    key = unicode.name_key(piece)
+    if active.has(key) or silent.has(key) {
+      entries.push(piece)
+    } else {
+      entries.append(pieces_in(piece.replace(";", " ")))
+    }
+  }
+
+  entries
+}
+
 // A list that's copied from a paper may have no-break spaces, which `Str.words` wouldn't split at.
-pub fn entries_in(text: Str) -> List<Text> {
-  spaced = text.replace(",", " ").replace(";", " ")
-  unicode.words(spaced).map(word => Text(word))
+fn pieces_in(text: Str) -> List<Text> {
+  spaced = text.replace(",", " ")
+  pieces = unicode.words(spaced).map(word => Text(word.trim_chars(semicolons)))
+  pieces.filter(piece => not piece.is_empty())
 }
 
 spec fn matches(entry: Str, gene: Gene) -> Bool {

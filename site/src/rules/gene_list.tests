@@ -1,12 +1,19 @@
 import ./fixtures { small_study, study_of }
 
-test entries_in {
-  "a b\tc,d;e\nf\r\ng\rh" => ["a", "b", "c", "d", "e", "f", "g", "h"]
-  " ,a;; ,\n\nb;"         => ["a", "b"]
-  "\u{feff}a\u{a0}b"      => ["a", "b"]
-  "PIP1.2 Lhcb-1 a|b"     => ["PIP1.2", "Lhcb-1", "a|b"]
-  ""                      => []
-  " \n;,"                 => []
+fn entries_of(text: Str) -> List<Text> {
+  entries_in(text, study_of([gene("G1;a", "PIP2;1"), gene("G2", "TIP1;1", is_active: false)]))
+}
+
+test entries_of {
+  "a b\tc,d;e\nf\r\ng\rh"  => ["a", "b", "c", "d", "e", "f", "g", "h"]
+  " ,a;; ,\n\nb;"          => ["a", "b"]
+  "\u{feff}a\u{a0}b"       => ["a", "b"]
+  "PIP1.2 Lhcb-1 a|b"      => ["PIP1.2", "Lhcb-1", "a|b"]
+  ""                       => []
+  " \n;,"                  => []
+  ";;pip2;1;;,g1;A TIP1;1" => ["pip2;1", "g1;A", "TIP1;1"]
+  "PIP2;9 PIP2;;1"         => ["PIP2", "9", "PIP2", "1"]
+  "PIP2;1;G2"              => ["PIP2", "1", "G2"]
 }
 
 fn gene(code: Str, symbol: Text?, is_active: Bool = true) -> Gene {
@@ -27,7 +34,10 @@ fn awkward_study() -> Study {
   ])
 }
 
-fn read_list(text: Str) -> GeneList { list_of(awkward_study(), entries_in(text)) }
+fn read_list(text: Str) -> GeneList {
+  study = awkward_study()
+  list_of(study, entries_in(text, study))
+}
 
 test "an entry matches every gene that has it as its whole locus or name, ignoring capitals" {
   (text, ids) = each(("G1", [0, 1]), ("Dhn1", [0, 2]), ("g2", [2, 3]), ("G4 ψ-éTUDE twin", [4, 5]))
@@ -83,7 +93,7 @@ test "a gene's own locus or name selects it, and no gene that's called something
 ) {
   study = study_of(genes_of(rows))
   for word in (study.background + study.silent).flat_map(it => [it.code, it.name()]) {
-    list = list_of(study, entries_in("{before.text}{word}{after.text}"))
+    list = list_of(study, entries_in("{before.text}{word}{after.text}", study))
     for id, it in study.background { expect list.genes.has(id) == is_called(it, word) }
     expect list.unused.all(it => it == Unused { entry: word, reason: :silent })
   }
@@ -124,7 +134,7 @@ test "any list gives what a plain search gives" (
     unused.push(Unused { entry, reason })
   }
 
-  expect list_of(study, entries_in(text)) == GeneList { genes: ids, unused }
+  expect list_of(study, entries_in(text, study)) == GeneList { genes: ids, unused }
 }
 
 fn is_called(it: Gene, word: Str) -> Bool {

@@ -83,7 +83,8 @@ view PastedLists() {
   <ul>
     <li>
       <b>"“Paste a list” selects genes by locus or name. "</b>
-      "Spaces, tabs, commas, semicolons and line ends separate the entries. An entry matches every "
+      "Spaces, tabs, commas and line ends separate the entries. So do semicolons, unless the piece "
+      "that they're in is a gene's whole locus or name, as PIP2;1 may be. An entry matches every "
       "gene that has it as its locus or its name, ignoring capitals, and a repeated one counts once."
     </li>
     <li>

@@ -20,7 +20,7 @@ view PasteDialog(on.close) {
   var refused: List<Unused>? = none
 
   fn submit() {
-    list = list_of(query.study, entries_in(@text))
+    list = list_of(query.study, entries_in(@text, query.study))
     if list.genes.is_empty() {
       @refused = list.unused
       return
@@ -34,8 +34,9 @@ view PasteDialog(on.close) {
     <h2 id="paste-title">"Paste a list"</h2>
     <form on.submit={submit()}>
       <p>
-        "Separate the entries with spaces, tabs, commas, semicolons or line ends. Capitals don't "
-        "matter. The list replaces the boxes and any earlier list."
+        "Separate the entries with spaces, tabs, commas, semicolons or line ends. A name such as "
+        "PIP2;1 stays whole, if this experiment has it and it isn't joined to another by a semicolon. "
+        "Capitals don't matter. The list replaces the boxes and any earlier list."
       </p>
       // A browser may keep what's in a field, or send it away to check its spelling.
       <label>
