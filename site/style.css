@@ -51,7 +51,7 @@ hgroup p { margin: 0; font-size: 0.8rem; color: var(--muted-foreground) }
 }
 
 .panel > header { display: flex; flex-wrap: wrap; align-items: start; justify-content: space-between; gap: 0.25rem 1rem }
-.panel > header hgroup { flex: 1 1 14rem }
+.panel > header hgroup { flex: 1 1 14rem; overflow-wrap: anywhere }
 .panel h2 { font-size: 1.1rem; line-height: 1.3 }
 
 /* A slim panel has its title, a readout and a key on one line. */
@@ -68,10 +68,14 @@ hgroup p { margin: 0; font-size: 0.8rem; color: var(--muted-foreground) }
 .relatives { display: flex; flex-wrap: wrap; gap: 0.1rem 0.7rem; font-size: 0.85rem }
 .relatives button { font-size: inherit; font-weight: 400 }
 
+/* Her names may be of any length, and have no spaces. So each one either wraps anywhere, or is shortened. */
+.relatives button, .long-table button.link, .outcome { max-width: 100%; white-space: normal; overflow-wrap: anywhere; text-align: left }
+.shortened { min-width: 0; overflow: hidden; white-space: nowrap; text-overflow: ellipsis }
+
 .panel > .tab-row { align-items: center }
 .listing { display: flex; flex-direction: column; gap: 0.6rem; height: 28rem; padding: 0 }
 .listing > p { margin: 0; font-size: 0.85rem }
-.table-tools label { font-weight: 400 }
+.table-tools label { max-width: 100%; font-weight: 400 }
 .outcome { display: block; color: var(--muted-foreground) }
 .long-table tr { --row-background: var(--panel) }
 .long-table th { background-color: var(--panel) }

@@ -15,6 +15,7 @@
 /* The layers are the grid lines, and then the dry columns and the wet ones. */
 .plot {
   position: relative;
+  container-type: inline-size;
   height: clamp(17rem, 34vh, 32rem);
   background:
     linear-gradient(to top, var(--rule) 1px, transparent 1px) 0 0 / 100% calc(100% / 6),

@@ -23,7 +23,7 @@
 .finding { width: 100%; gap: 0.15rem 0; align-items: baseline; padding-block: 0.22rem 0.35rem; border-radius: 6px; font-size: 0.8rem; font-variant-numeric: tabular-nums; outline-offset: -2px; --ink: var(--ink-selected) }
 .finding:hover { background: color-mix(in srgb, var(--foreground) 5%, transparent) }
 .finding[aria-pressed="true"] { --ink: var(--ink-marked); background: color-mix(in srgb, var(--ink) 10%, transparent) }
-.name { font-size: 0.92rem; font-weight: 550; line-height: 1.25 }
+.name { font-size: 0.92rem; font-weight: 550; line-height: 1.25; overflow-wrap: anywhere }
 .folded .name { font-weight: 400 }
 .folded .name::before { content: "↳ " / ""; color: var(--muted-foreground) }
 .hits, .times { color: var(--muted-foreground) }
@@ -38,7 +38,10 @@
 .likeness { display: flex; align-items: center; justify-content: space-between; gap: 0.8rem; padding-top: 0.45rem; border-top: 1px solid var(--rule); font-size: 0.8rem; font-weight: 400; font-variant-numeric: tabular-nums }
 .likeness input { flex: 0 0 7rem; width: 7rem; min-height: 0 }
 
+/* With little room, a name has a line to itself, and its figures go beside its bar. */
 @container (max-width: 27rem) {
-  .headings, .leads { --figures: 4.4rem 0 3.9rem; --unfold: 2.5rem }
-  .times, .headings > :nth-child(3) { visibility: hidden; white-space: nowrap }
+  .headings, .leads { --figures: 4.4rem 3.3rem 3.9rem; --unfold: 2.5rem }
+  .share, .headings > :first-child { margin-inline: 0 }
+  .name { grid-column: 1 / -1 }
+  .track { grid-area: 2 / 1; align-self: center }
 }

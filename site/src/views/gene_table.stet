@@ -39,7 +39,7 @@ pub view GeneTable() {
     if results.subject is some(function) {
       <label>
         <input type="checkbox" checked={edit @shows_only_marked}/>
-        "Only {results.name_of(function)}"
+        <span class="shortened">"Only {results.name_of(function)}"</span>
       </label>
     }
     <span id="gene-count" class="muted end">

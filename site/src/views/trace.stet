@@ -16,8 +16,9 @@ pub view Trace() {
   </svg>
   <span
     id="trace-name"
+    class="shortened"
     class.below={curve[peak] < 0}
-    style.left="{100.0 * x_of(peak, curve.size).clamp(0.07, 0.93)}%"
+    style.--across={100.0 * x_of(peak, curve.size).clamp(0.07, 0.93)}
     style.top="{100.0 * y_of(curve[peak])}%"
   >
     {query.study.background[id].name()}
@@ -35,7 +36,7 @@ pub view ChartKey() {
     <li class="background">"not selected"</li>
     <li class="selected">"selected"</li>
     if results.subject is some(function) {
-      <li class="marked">{results.name_of(function)}</li>
+      <li class="marked shortened">{results.name_of(function)}</li>
       if not results.missed.is_empty() {
         <li class="missed">"its genes that {results.what_misses}"</li>
       }
