@@ -1,5 +1,5 @@
 // Links to a researcher's own experiment, which have to wait for her files.
-import test_tabs { BrowserTab, css, wait }
+import test_tabs { BrowserTab, css, role, wait }
 import ../own/small_files { small_functions, small_genes }
 import ../page_helpers {
   boxes_shown, follow, give_files, leads_shown, open_files, open_page, selected_count,
@@ -78,4 +78,18 @@ test "a link outlasts a refusal, a visit to an invented experiment and an Undo o
   expect is_asking(tab) and tab.address() == link
   tab.click("Redo")
   expect selected_count(tab) == "6"
+}
+
+const levels_warning = "The link has the boxes, which can give away a gene's levels, as they do after “Select genes that respond like this”."
+
+test "copying a link warns that its boxes can give away a gene's levels, and so does the guide" {
+  tab = open_page()
+  open_files(tab)
+  tab.click("G1")
+  tab.click("Select genes that respond like this")
+  tab.click("Copy link")
+  expect (tab.copied() else "").ends_with("boxes=1.1.210.380.inside_2.2.-80.80.inside&gene=G1")
+  expect tab.is_visible(levels_warning)
+  tab.click("How it works")
+  expect tab.has_text(role(:dialog), "Boxes can give away a gene's levels")
 }
