@@ -2,7 +2,8 @@
 import test_tabs { BrowserTab, css, role, wait }
 import ../own/small_files { small_functions, small_genes }
 import ../page_helpers {
-  boxes_shown, follow, give_files, leads_shown, open_files, open_page, selected_count,
+  boxes_shown, follow, give_files, leads_shown, list_shown, open_files, open_page, paste_list,
+  selected_count,
 }
 import ../plain_model { PlainLead }
 
@@ -92,4 +93,48 @@ test "copying a link warns that its boxes can give away a gene's levels, and so 
   expect tab.is_visible(levels_warning)
   tab.click("How it works")
   expect tab.has_text(role(:dialog), "Boxes can give away a gene's levels")
+}
+
+fn check_copy(tab: BrowserTab, should_warn: Bool) {
+  // Earlier warnings go away by themselves.
+  wait(6s)
+  tab.click("Copy link")
+  asked = (tab.copied() else "").cut('?').1 else panic("a link has a query")
+  parts =
+    Map.of(asked.split('&').list(), part => (Text(part.cut('=').0), Text(part.cut('=').1 else "")))
+
+  // Any other part would have to be named in "How it works" and in rule 22.
+  expect parts.all(
+    (key, _) => key is "experiment" | "boxes" | "depth" | "function" | "fold" | "gene"
+  )
+  expect should_warn == (parts.get("experiment") == "own" and parts.get("boxes") != "")
+  expect tab.is_visible(levels_warning) == should_warn
+  expect tab.has_text(css("body"), "leaves the list out") == (list_shown(tab) is not none)
+}
+
+test "a copied link has only the parts that she's told of, and warns just when her boxes are one" {
+  set_time_limit(2m)
+  tab = open_page("{link}&depth=uncorrected&function=drying&fold=45")
+
+  // A link that's waiting for its files has its boxes too.
+  check_copy(tab, true)
+  give_files(tab)
+  check_copy(tab, true)
+  paste_list(tab, "G1 G2")
+  check_copy(tab, false)
+  for (button, should_warn) in [
+    ("Add box", true),
+    ("Select genes that respond like this", true),
+    ("Unpin G1", true),
+    ("Clear", false),
+    ("Undo", true),
+    ("Invented experiment", false),
+    ("Select genes that respond like this", false),
+  ] {
+    tab.click(button)
+    check_copy(tab, should_warn)
+  }
+
+  tab.visit("/?experiment=own&boxes=&gene=G1")
+  check_copy(tab, false)
 }
