@@ -110,6 +110,21 @@ pub action copy_link() {
   if query.list is not none {
     warn("The link leaves the list out, so it opens as if there were none.")
   }
+
+  if has_her_boxes() {
+    warn(
+      "The link has the boxes, which can give away a gene's levels, as they do after "
+        + "“Select genes that respond like this”."
+    )
+  }
+}
+
+fn has_her_boxes() -> Bool {
+  match query.experiment {
+    :invented(_) => false
+    :own(_) => not query.settled.boxes.is_empty()
+    :awaited => not @linked_boxes.is_empty()
+  }
 }
 
 fn warn(message: Str) { toasts.show(message, kind: :warning) }

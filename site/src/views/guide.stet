@@ -110,8 +110,13 @@ view OwnData() {
   <ul>
     <li>
       <b>"Your files never leave the browser. "</b>
-      "“Open your data” explains their form. A link or a reload asks for them again, and the address "
-      "has no more of them than the function that you follow and the gene that you pin."
+      "“Open your data” explains their form. A link or a reload asks for them again."
+    </li>
+    <li>
+      <b>"The address has your boxes, "</b>
+      "the function that you follow and the gene that you pin. Those reach whoever gets the link, and "
+      "this page's host. Boxes can give away a gene's levels: after “Select genes that respond like "
+      "this”, they're centered on its level at each time."
     </li>
     <li>
       <b>"They open whole or not at all. "</b>
