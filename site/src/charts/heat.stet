@@ -48,6 +48,7 @@ pub fn bands_of(curves: [Curve], rows: [Size], pixels: Size) -> List<Band> {
     }
   }
 
+  claim every band in result { band.levels.size == curves[rows[band.start]].size }
   claim every band in result {
     every time, level in band.levels {
       level == rows[band.start..band.end].sum(id => curves[id][time]) / (band.end - band.start)
