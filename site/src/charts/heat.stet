@@ -48,27 +48,33 @@ pub fn bands_of(curves: [Curve], rows: [Size], pixels: Size) -> List<Band> {
     }
   }
 
-  claim every band in result { band.levels.size == curves[rows[band.start]].size }
   claim every band in result {
-    every time, level in band.levels {
-      level == rows[band.start..band.end].sum(id => curves[id][time]) / (band.end - band.start)
-    }
+    band.levels == mean_levels(curves, rows[band.start..band.end])
   }
 
   count = min(rows.size, pixels)
   prove every band in 0..count {
     every pixel in edge(band, count, pixels)..edge(band + 1, count, pixels) {
-      edge(band, count, rows.size) <= row_at(pixel, pixels, rows.size) < edge(band + 1, count, rows.size)
+      edge(band, count, rows.size)
+        <= row_at(pixel, pixels, rows.size)
+        < edge(band + 1, count, rows.size)
     }
-  } by { band_has_its_rows(band, pixels, rows.size) }
+  } by {
+    band_has_its_rows(band, pixels, rows.size)
+  }
 
   List.filled_by(count, band => {
     (start, end) = (edge(band, count, rows.size), edge(band + 1, count, rows.size))
     (top, bottom) = (edge(band, count, pixels), edge(band + 1, count, pixels))
-    time_count = curves[rows[start]].size
-    totals = List.filled_by(time_count, time => rows[start..end].sum(id => curves[id][time]))
-    Band { start, end, top, bottom, levels: totals.map(total => total / (end - start)) }
+    Band { start, end, top, bottom, levels: mean_levels(curves, rows[start..end]) }
   })
+}
+
+fn mean_levels(curves: [Curve], ids: [Size]) -> List<Int> {
+  claim result.size == curves[ids[0]].size
+  claim every time, level in result { level == ids.sum(id => curves[id][time]) / ids.size }
+
+  List.filled_by(curves[ids[0]].size, time => ids.sum(id => curves[id][time]) / ids.size)
 }
 
 // Returns where a band begins when `count` of them share `total`, to the nearest whole number.
