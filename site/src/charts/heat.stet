@@ -17,11 +17,17 @@ fn shape_of(curve: Curve) -> (Bool, Int, Int) {
   (curve[peak] < 0, peak, -curve[peak].abs())
 }
 
-// The rows share the map's height evenly, and a pixel belongs to the row that its middle is in.
-pub fn row_at(pixel: Size, pixels: Size, row_count: Size) -> Int {
+// Returns the start and the end of the rows that a pixel stands for. The rows share the map's
+// height evenly, so that's the one that has the pixel's middle, or else those whose middles it has.
+pub fn rows_at(pixel: Size, pixels: Size, row_count: Size) -> (Int, Int) {
   require pixels > 0
 
-  (2 * pixel + 1) * row_count / (2 * pixels)
+  if row_count > pixels {
+    return (edge(pixel, pixels, row_count), edge(pixel + 1, pixels, row_count))
+  }
+
+  row = (2 * pixel + 1) * row_count / (2 * pixels)
+  (row, row + 1)
 }
 
 // A band is the mean of the rows from `start` up to `end`, and fills the pixels from `top` down to
@@ -41,10 +47,10 @@ pub fn bands_of(curves: [Curve], rows: [Size], pixels: Size) -> List<Band> {
     result[at].start == result[at - 1].end and result[at].top == result[at - 1].bottom
   }
 
-  // No pixel has the colors of other genes than the one that pointing at it gives.
+  // No pixel has the colors of other genes than those that pointing at it can give.
   claim every band in result {
     every pixel in band.top..band.bottom {
-      band.start <= row_at(pixel, pixels, rows.size) < band.end
+      rows_at(pixel, pixels, rows.size) == (band.start, band.end)
     }
   }
 
@@ -53,19 +59,14 @@ pub fn bands_of(curves: [Curve], rows: [Size], pixels: Size) -> List<Band> {
   }
 
   count = min(rows.size, pixels)
-  prove every band in 0..count {
-    every pixel in edge(band, count, pixels)..edge(band + 1, count, pixels) {
-      edge(band, count, rows.size)
-        <= row_at(pixel, pixels, rows.size)
-        < edge(band + 1, count, rows.size)
-    }
-  } by {
-    band_has_its_rows(band, pixels, rows.size)
-  }
-
   List.filled_by(count, band => {
     (start, end) = (edge(band, count, rows.size), edge(band + 1, count, rows.size))
     (top, bottom) = (edge(band, count, pixels), edge(band + 1, count, pixels))
+
+    prove every pixel in top..bottom { rows_at(pixel, pixels, rows.size) == (start, end) } by {
+      if rows.size <= pixels { has_its_middle(band, pixel, pixels, rows.size) }
+    }
+
     Band { start, end, top, bottom, levels: mean_levels(curves, rows[start..end]) }
   })
 }
@@ -80,17 +81,14 @@ fn mean_levels(curves: [Curve], ids: [Size]) -> List<Int> {
 // Returns where a band begins when `count` of them share `total`, to the nearest whole number.
 fn edge(band: Size, count: Size, total: Size) -> Size {
   require count > 0
+  claim if band == count { result == total }
+  claim if total == count { result == band }
 
   (2 * band * total + count - 1) / (2 * count)
 }
 
-proof fn band_has_its_rows(band: Size, pixels: Size, rows: Size) {
-  require band < min(rows, pixels)
-
-  spec count = min(rows, pixels)
-  claim every pixel in edge(band, count, pixels)..edge(band + 1, count, pixels) {
-    edge(band, count, rows) <= row_at(pixel, pixels, rows) < edge(band + 1, count, rows)
-  }
-
-  prove edge(band, count, count) == band and edge(band + 1, count, count) == band + 1
+// With no more rows than pixels, each pixel of a band has its middle in that band's row.
+proof fn has_its_middle(row: Size, pixel: Size, pixels: Size, rows: Size) {
+  require row < rows <= pixels, edge(row, rows, pixels) <= pixel < edge(row + 1, rows, pixels)
+  claim (2 * pixel + 1) * rows / (2 * pixels) == row
 }

@@ -1,6 +1,6 @@
 // The selected genes' levels as colors, in columns that line up with the time chart.
 import browser
-import ../charts/heat { bands_of, heat_order, row_at }
+import ../charts/heat { bands_of, heat_order, rows_at }
 import ../rules/gene { max_level }
 import ../state/query
 import ../state/results
@@ -58,9 +58,13 @@ fn point(event: PointerEvent) {
   if event.pressure == 0.0 { tracing.point_at(gene_under(event)) }
 }
 
+// This is the row under the pointer, or else the nearest one whose colors are in the pixel there.
 fn gene_under(event: PointerEvent) -> Size? {
-  pixel = (event.y / event.height * F64(@pixel_rows)).floor().to_int_clamped()
-  if 0 <= pixel < @pixel_rows { @rows.get(row_at(pixel, @pixel_rows, @rows.size)) } else { none }
+  down = event.y / event.height
+  pixel = (down * F64(@pixel_rows)).floor().to_int_clamped()
+  if not (0 <= pixel < @pixel_rows) { return none }
+  (start, end) = rows_at(pixel, @pixel_rows, @rows.size)
+  @rows.get((down * F64(@rows.size)).floor().to_int_clamped(start, end - 1))
 }
 
 // Edges are rounded to whole pixels, or seams would show between the cells.

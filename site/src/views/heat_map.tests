@@ -152,7 +152,7 @@ test "at any size, a pixel's color, the bar, pointing, clicking and the line are
   pixels = (tab.attribute(css("#heat-map canvas"), "height") else "").to_float()
     else panic("a canvas has a height")
 
-  // A test's pointer stops only at whole pixels of the window, which the map doesn't begin on.
+  // These are whole pixels of the window, since a browser may give part of one to the axis below.
   first = map.y.ceil() - map.y
   (last, below_bar) = ((map.height - first).floor() - 1.0, (bar - first).ceil())
   var rng = random.new(1)
@@ -170,7 +170,7 @@ test "at any size, a pixel's color, the bar, pointing, clicking and the line are
   }
 }
 
-test "with more genes than pixels, a lone gene's color is under its line, and not beside it" {
+test "with more genes than pixels, a lone gene's color is under its line, where a click pins it" {
   set_time_limit(3m)
   (children, count) = each((0, 250), (100, 3000))
   lone = count * each(2, 5, 6) / 7
@@ -181,4 +181,9 @@ test "with more genes than pixels, a lone gene's color is under its line, and no
   expect tab.bounding_box(css("#heat-map")).height < F64(count)
   expect [-1.0, 0.0, 1.0].map(offset => color_in_third(tab, 2, pinned_line(tab) + offset).a > 0)
     == [false, true, false]
+
+  tab.resize(1440, 900 + 25 * children)
+  line = pinned_line(tab)
+  tab.click("Unpin {lone}")
+  expect click_map(tab, line) == "{lone}"
 }
