@@ -1,6 +1,7 @@
 // What each part of the page shows of the function that's being followed.
 import test_tabs { BrowserTab, css, wait }
-import ./page_helpers { boxes_shown, chart_pixel, drag, follow, open_page, purple_bars }
+import ./own/small_files { small_functions, small_genes }
+import ./page_helpers { boxes_shown, chart_pixel, drag, follow, give_files, open_page, purple_bars }
 
 with test_tabs
 
@@ -96,4 +97,26 @@ test "an untested function is followed when every gene is selected, and when non
   expect evidence(tab).starts_with("It covers 0 of 0 selected genes")
   (x, y) = chart_pixel(tab, 6.0, 0.0)
   expect tab.count(css(".strip rect")) == 0 and tab.color_at(css("#selected-curves"), x, y).a == 0
+}
+
+test "a function with too few genes to test, or with none, is followed like any other" {
+  genes = small_genes()
+    .replace("G1,,2A,500,", "G1,,2A,500,wax;")
+    .replace("G7,,7B,700000,", "G7,,7B,700000,wax;")
+    .replace("G21,,2A,900,", "G21,,2A,900,wax;")
+  tab = open_page("/?experiment=own&boxes=1.1.200.400.through")
+  give_files(tab, genes: genes, functions: "{small_functions}wax,\npollen,\n")
+  expect tab.texts(css("#test-summary")) == ["4 of 5 tested have q < 0.05, folded into 1 lead"]
+
+  follow(tab, "wax")
+  expect evidence(tab)
+    == "It covers 1 of 6 selected genes, and 2 of all 21 active ones. Chance would give about 0.6."
+  expect is_shown_as_untested(tab)
+  expect tab.texts(css("#gene-card .eyebrow, #gene-card h2")) == ["Strongest hit in wax", "G1"]
+  expect tab.texts(css("#lead-card label")) == ["Also draw the 1 gene that the boxes miss"]
+
+  follow(tab, "pollen")
+  expect evidence(tab)
+    == "It covers 0 of 6 selected genes, and 0 of all 21 active ones. Chance would give about 0.0."
+  expect is_shown_as_untested(tab) and tab.count(css("#gene-card h2, #lead-card label")) == 0
 }

@@ -1,7 +1,7 @@
 // Files at the limits: 40,000 genes, 24 times of 3 replicates, 5,000 functions and 21 chromosomes.
 import random
 import test_tabs { BrowserTab, css, role }
-import ./page_helpers { boxes_shown, open_files, open_page, paste_list, selected_count }
+import ./page_helpers { boxes_shown, follow, open_files, open_page, paste_list, selected_count }
 
 with test_tabs
 
@@ -105,4 +105,19 @@ test "with one more gene they're refused, and the message gives the limit" {
   tab = open_page()
   open_files(tab, genes: largest_genes(count: 40_001), functions: largest_functions())
   expect tab.has_text(css("#refusal"), "line 40002: “Gene40000” passes the limit of 40,000 genes.")
+}
+
+test "among 5,000 tests, a function's q is corrected for all those that have no selected genes" {
+  set_time_limit(10m)
+  functions = "function,parent\n" + List.filled_by(5000, at => "F{at + 1},\n").join("")
+  rows = List.filled_by(40_000, at => "G{at + 1},,,,F{at / 8 + 1},100,100,100\n")
+  genes = "locus,name,chromosome,kilobase,labels,a,b,c\n" + rows.join("")
+  tab = open_page()
+  open_files(tab, genes: genes, functions: functions)
+  paste_list(tab, "G1 G2 G3 G4 G5 G6 G7 G8 G9 G10 G11 G12 G17 G18 G25")
+  expect tab.texts(css("#test-summary")) == ["3 of 5,000 tested have q < 0.05"]
+  expect tab.texts(css(".finding .name, .finding .hits, .finding .q"))
+    == ["F1", "8 of 8", "2.0e-25", "F2", "4 of 8", "2.2e-9", "F3", "2 of 8", "0.0061"]
+  follow(tab, "F4")
+  expect tab.texts(css("#verdict")) == ["Could be chance p = 0.0030, and q = 1.0 after 5,000 tests"]
 }

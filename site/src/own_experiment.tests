@@ -33,6 +33,33 @@ test "the charts have her times, and the page gives each depth" {
   expect tab.texts(css("#depths dd")) == ["1.00, 1.00", "1.00, 1.00", "1.00"]
 }
 
+test "if her first time starts with a plus, every sample is rewatered" {
+  tab = open_page()
+  open_files(tab, genes: small_genes().replace("wet,wet,dry,dry", "+0 h,+0 h,+6 h,+6 h"))
+  expect tab.texts(css(".phases span")) == ["Rewatered"]
+  expect tab.texts(css(".unit")) == ["log₂ change since +0 h"]
+  tab.click("G1")
+  expect tab.texts(css("#gene-card .wet .time")) == ["+0 h", "+0 h", "+6 h", "+6 h", "+1 d"]
+}
+
+test "her replicates at the invented twelve times have the starting points" {
+  times = "day 0,day 2,day 4,day 6,day 8,day 10,day 12,+1 h,+6 h,+1 d,+2 d,+4 d"
+  var genes = "locus,name,chromosome,kilobase,labels,{times},{times}\n"
+  for number in 1..=20 {
+    (label, deep) = if number <= 6 { ("dehydrins", 1600) } else { ("growth", 100) }
+    reads = "100,100,100,100,{deep},{deep},{deep},100,100,100,100,100"
+    genes.add("G{number},,,,{label},{reads},{reads}\n")
+  }
+
+  tab = open_page()
+  open_files(tab, genes: genes)
+  expect tab.count(css(".questions button")) == 6
+  tab.click("Rises in deep drought")
+  expect tab.texts(css(".tally")) == ["6 of 20 active genes"]
+  expect tab.texts(css(".finding .name, .finding .hits, .finding .q"))
+    == ["dehydrins", "6 of 6", "3.2e-5"]
+}
+
 test "her curves and her heat map are painted in thirds" {
   tab = open_page()
   open_files(tab)

@@ -245,6 +245,26 @@ test "a link that names a silent or unknown gene says so, pins nothing and opens
   expect tab.address() == "{opening_link}&function=metabolism"
 }
 
+test "a link with no experiment and no boxes is about the first example" {
+  tab = open_page("/?function=metabolism&fold=45&gene=Dr4g0465")
+  expect selected_count(tab) == "204" and not tab.screen().contains("That link")
+  expect tab.texts(css("#lead-card .eyebrow, #lead-card h2")) == ["Following", "metabolism"]
+  expect tab.texts(css(".likeness b")) == ["45%"]
+  expect pinned(tab) == ["DHN1", "DHN1", "Selected gene"]
+}
+
+test "a link to an invented experiment drops a choice about depth, with no warning" {
+  tab = open_page("/?experiment=2&boxes=&depth=uncorrected")
+  expect selected_count(tab) == "4,621" and not tab.screen().contains("That link")
+  expect tab.address() == "/?experiment=2&boxes="
+}
+
+test "a link with only its experiment, or only its boxes, is damaged" {
+  tab = open_page(each("/?experiment=2", "/?boxes=1.2.150.400.through"))
+  expect tab.is_visible("That link is damaged, so this is the first example instead.")
+  expect selected_count(tab) == "204" and tab.address() == opening_link
+}
+
 test "a damaged link pins its gene only if the first example is the experiment that it names" {
   tab = open_page("/?experiment=2&boxes=4.6.25&gene=Dr4g0465")
   expect tab.is_visible("That link's gene is from another experiment, so it isn't pinned.")

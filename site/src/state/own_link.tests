@@ -81,6 +81,20 @@ test "a link outlasts a refusal, a visit to an invented experiment and an Undo o
   expect selected_count(tab) == "6"
 }
 
+test "a link that's left for an invented experiment keeps only its slider and its checkbox" {
+  tab = open_page(
+    "/?experiment=own&boxes=1.1.200.400.through&depth=uncorrected&function=growth&fold=45&gene=G1"
+  )
+  tab.click("Invented experiment")
+  expect selected_count(tab) == "204" and tab.texts(css(".likeness b")) == ["45%"]
+
+  tab.click("Open your data")
+  give_files(tab)
+  expect boxes_shown(tab) == [] and not tab.screen().contains("That link")
+  expect tab.count(css("#lead-card h2, #gene-card h2")) == 0
+  expect tab.address() == "/?experiment=own&boxes=&depth=uncorrected&fold=45"
+}
+
 const levels_warning = "The link has the boxes, which can give away a gene's levels, as they do after “Select genes that respond like this”."
 
 test "copying a link warns that its boxes can give away a gene's levels, and so does the guide" {

@@ -2,7 +2,8 @@
 import random
 import test_tabs { BrowserTab, css }
 import ../page_helpers {
-  boxes_shown, follow, list_shown, open_files, open_page, selected_count, six_dehydrins, paste_list,
+  boxes_shown, follow, give_files, list_shown, open_files, open_page, selected_count, six_dehydrins,
+  paste_list,
 }
 
 with test_tabs
@@ -65,6 +66,20 @@ test "opening is one step, and Redo doesn't ask for the files again" {
   expect tab.has_text(css("#experiment"), "Invented experiment 1:")
   tab.click("Redo")
   expect standing(tab) == ["21"] and tab.has_text(css("#experiment"), "leaves.csv:")
+}
+
+test "opening the same files again starts afresh, and one Undo brings everything back" {
+  first_address = "/?experiment=own&boxes=1.1.200.400.through&function=growth&gene=G1"
+  tab = open_page(first_address)
+  give_files(tab)
+  open_files(tab, corrects_depth: false)
+  expect standing(tab) == ["21"] and tab.count(css("#gene-card h2, #trace-name")) == 0
+  expect tab.address() == "/?experiment=own&boxes=&depth=uncorrected"
+
+  tab.click("Undo")
+  expect standing(tab) == ["6", "Following", "growth"] and tab.is_visible("Unpin G1")
+  expect tab.texts(css("#depths dd")) == ["0.76, 1.52", "0.76, 1.52", "0.76"]
+  expect tab.address() == first_address
 }
 
 test "a function is never followed into another hierarchy" {
