@@ -1,6 +1,7 @@
 import icons { Icon }
 import widgets/toasts
 import widgets/tooltips
+import ./state/opened
 import ./state/query
 import ./views/chromosome_strip { ChromosomeStrip }
 import ./views/depths { Depths }
@@ -30,7 +31,7 @@ view Page() {
     if query.experiment is :awaited {
       <FilesRequest/>
     } else {
-      <Dashboard key={query.own_experiment}/>
+      <Dashboard key={query.experiment.hierarchy()}/>
     }
     <OpenDialog/>
     <toasts.ToastList/>
@@ -44,7 +45,9 @@ view Dashboard() {
       <SelectionPanel/>
       <HeatMap/>
       <ChromosomeStrip/>
-      if query.own is some(own) { <Depths corrects_depth={own.corrects_depth}/> }
+      if query.experiment is :own(number) {
+        <Depths corrects_depth={opened.files[number].corrects_depth}/>
+      }
     </div>
     <div class="column"><FunctionChart/><LeadCard/></div>
     <DetailsPanel/>
@@ -53,8 +56,12 @@ view Dashboard() {
 }
 
 fn summary() -> Text {
-  if query.experiment is :awaited { return "Your experiment's files aren't open yet" }
-  name = query.own?.file_name else "Invented experiment {query.seed}"
+  name = match query.experiment {
+    :invented(seed) => "Invented experiment {seed}"
+    :own(number) => opened.files[number].genes_file_name
+    :awaited => return "Your experiment's files aren't open yet"
+  }
+
   silent = query.study.silent.size
   left_out = if silent == 1 { "was silent and is" } else { "were silent and are" }
   genes = query.study.gene_count().with_noun("gene", "genes")

@@ -4,7 +4,8 @@ import browser
 import router
 import widgets/toasts
 import ../rules/link { read_boxes, write_boxes }
-import ./query { Opened }
+import ./opened { OpenedFiles }
+import ./query
 import ./results { Likeness, usual_likeness }
 import ./tracing
 
@@ -47,7 +48,7 @@ task read_link {
 }
 
 // Opens her files, and restores the rest of any link that was waiting for them.
-pub fn open(take files: Opened) {
+pub fn open(take files: OpenedFiles) {
   if query.experiment is not :awaited { return query.open(files) }
   boxes = read_boxes(@linked_boxes, files.study.sampling.times.size)
   if boxes is none {
@@ -62,7 +63,8 @@ fn follow_and_pin() {
   if @linked_function is some(name) {
     match query.study.hierarchy.find(name) {
       some(function) => results.choose(function)
-      none if query.own is none => warn("That link's function is damaged, so it isn't followed.")
+      none if query.experiment is :invented(_) =>
+        warn("That link's function is damaged, so it isn't followed.")
       none => warn("That link's function isn't in these files, so it isn't followed.")
     }
   }
@@ -74,7 +76,7 @@ fn read_likeness(text: Str) -> Likeness? { Likeness.of(try text.to_int()) }
 
 fn pin_linked(code: Str) {
   // A damaged link opens the first example, where another experiment's locus is a different gene.
-  if query.own is none
+  if query.experiment is :invented(_)
       and router.query("experiment") is some(number)
       and number.to_int() != query.seed {
     warn("That link's gene is from another experiment, so it isn't pinned.")
@@ -132,7 +134,10 @@ fn warn(message: Str) { toasts.show(message, kind: :warning) }
 fn update() {
   if query.experiment is :awaited { return router.replace(@awaited_link) }
   var link: Href = "?experiment={query.short_name}&boxes={write_boxes(query.settled.boxes)}"
-  if query.own?.corrects_depth == false { link = "{link}&depth=uncorrected" }
+  if query.experiment is :own(number) and not opened.files[number].corrects_depth {
+    link = "{link}&depth=uncorrected"
+  }
+
   if results.chosen is some(function) { link = "{link}&function={results.name_of(function)}" }
   if results.likeness != usual_likeness { link = "{link}&fold={results.likeness}" }
   if tracing.pinned is some(id) { link = "{link}&gene={query.study.background[id].code}" }

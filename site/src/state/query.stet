@@ -9,27 +9,39 @@ import ../rules/link { read_boxes }
 import ../rules/questions { Question }
 import ../rules/samples { TimeCount, invented_sampling }
 import ../rules/study { Study }
+import ./opened { OpenedFiles }
 import ./results
 
-// An experiment of her own is known by its position in `opened`. It's `awaited` when a link has
-// named one, until she gives its files.
+// An experiment of her own is known by its position in `opened.files`. It's `awaited` when a link
+// has named one, until she gives its files.
 pub type Experiment = invented(Seed) | own(Size) | awaited
+
+// Every invented experiment has the same functions and times, and each of hers has its own.
+pub type WhichHierarchy = invented | own(Size) | empty
+
+pub fn Experiment.hierarchy(self) -> WhichHierarchy {
+  match self {
+    :invented(_) => :invented
+    :own(number) => :own(number)
+    :awaited => :empty
+  }
+}
 
 // A list's ids only mean something in its own experiment, so it never goes on to another.
 pub data Query { experiment: Experiment, boxes: List<TimeBox>, list: Frozen<GeneList>? = none }
 
-pub data Opened { file_name: Text, corrects_depth: Bool, study: Study }
-
 // A step to undo has the query that it led to, and any followed function that it let go of.
 // `last_invented` is where "Invented experiment" goes from there.
-data Step { query: Query, last_invented: Query, let_go_of: Size? = none }
+data Step { query: Query, last_invented: Invented, let_go_of: Size? = none }
 
-const first_example = Query { experiment: :invented(1), boxes: Question.deep_drought.boxes() }
+// An invented experiment, and the boxes that it had.
+pub data Invented { seed: Seed, boxes: List<TimeBox> }
 
-// These are kept, so that Undo and Redo needn't ask for the files again.
-var opened = List<Frozen<Opened>>()
+pub fn Invented.query(self) -> Query { Query { experiment: :invented(@seed), boxes: @boxes } }
 
-var current = step_to(linked() else first_example, first_example, none)
+const first_example = Invented { seed: 1, boxes: Question.deep_drought.boxes() }
+
+var current = step_to(linked() else first_example.query(), first_example, none)
 var history = undo.History<Step>.new()
 pub var drag: Drag? = none
 
@@ -37,16 +49,9 @@ pub var drag: Drag? = none
 pub live settled = @current.query
 
 pub live experiment = @settled.experiment
-pub live own: Frozen<Opened>? = if @experiment is :own(number) { @opened[number] } else { none }
 
 // This is the invented experiment that's showing, or else the last that was.
-pub live seed: Seed = match @current.last_invented.experiment {
-  :invented(last) => last
-  else => panic("it's invented")
-}
-
-// Every invented experiment has the same functions and times, so this is none for them all.
-pub live own_experiment: Experiment? = if @experiment is :invented(_) { none } else { @experiment }
+pub live seed: Seed = @current.last_invented.seed
 
 // This is what the address and the downloads call the experiment.
 pub live short_name = if @experiment is :invented(number) { "{number}" } else { "own" }
@@ -61,7 +66,7 @@ pub live list = @settled.list
 
 pub live study = match @experiment {
   :invented(number) => invent(number)
-  :own(number) => @opened[number].study
+  :own(number) => opened.files[number].study
   :awaited => Study.empty()
 }
 
@@ -87,12 +92,11 @@ pub fn next_experiment() {
   change(Query { experiment: :invented(seed_after(@seed)), boxes: @settled.boxes })
 }
 
-pub fn open(take files: Opened, take linked_boxes: List<TimeBox> = []) {
-  @opened.push(Frozen.of(files))
-  ask_afresh(Query { experiment: :own(@opened.size - 1), boxes: linked_boxes })
+pub fn open(take files: OpenedFiles, take linked_boxes: List<TimeBox> = []) {
+  ask_afresh(Query { experiment: :own(opened.keep(files)), boxes: linked_boxes })
 }
 
-pub fn return_to_invented() { ask_afresh(Query { ..@current.last_invented, list: none }) }
+pub fn return_to_invented() { ask_afresh(@current.last_invented.query()) }
 
 pub fn set_boxes(take next: List<TimeBox>) { change(Query { ..@settled, boxes: next }) }
 pub fn add_box(box: TimeBox) { set_boxes(@boxes + [box]) }
@@ -133,20 +137,24 @@ pub fn cancel_drag() { @drag = none }
 // A function's id means nothing in another hierarchy, so these let go of it when they cross to one.
 pub fn undo_step() {
   cancel_drag()
-  (let_go_of, before) = (@current.let_go_of, @own_experiment)
+  (let_go_of, before) = (@current.let_go_of, @experiment.hierarchy())
   if not @history.undo(edit @current) { return }
-  if let_go_of is not none or @own_experiment != before { results.choose(let_go_of) }
+  if let_go_of is not none or @experiment.hierarchy() != before { results.choose(let_go_of) }
 }
 
 pub fn redo_step() {
   cancel_drag()
-  before = @own_experiment
+  before = @experiment.hierarchy()
   if not @history.redo(edit @current) { return }
-  if @current.let_go_of is not none or @own_experiment != before { results.choose(none) }
+  if @current.let_go_of is not none or @experiment.hierarchy() != before { results.choose(none) }
 }
 
-fn step_to(query: Query, invented_before: Query, let_go_of: Size?) -> Step {
-  last_invented = if query.experiment is :invented(_) { query } else { invented_before }
+fn step_to(query: Query, invented_before: Invented, let_go_of: Size?) -> Step {
+  last_invented = match query.experiment {
+    :invented(number) => Invented { seed: number, boxes: query.boxes }
+    else => invented_before
+  }
+
   Step { query, last_invented, let_go_of }
 }
 

@@ -12,7 +12,7 @@ pub view Guide(on.close, children: view()) {
   <dialog.Dialog class="guide" aria-labelledby="guide-title" on.close={on.close()}>
     <h2 id="guide-title" tabindex="-1" autofocus>"How it works"</h2>
     <p>
-      if query.own_experiment is none {
+      if query.experiment is :invented(_) {
         "An imaginary plant went twelve days without water, and was then watered again. Each curve is "
         "one gene's activity, where +1 is double day 0 and −1 is half. All of it is invented."
       } else {
@@ -24,7 +24,7 @@ pub view Guide(on.close, children: view()) {
     // The method is told with the experiment's numbers, which a link doesn't have without its
     // files.
     if query.experiment is not :awaited { <Method/> }
-    if query.own_experiment is none {
+    if query.experiment is :invented(_) {
       <h3>"Something to hunt for"</h3>
       <p>
         "Each experiment hides two small responses that no starting point asks about. Look among the "

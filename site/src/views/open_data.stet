@@ -10,7 +10,8 @@ import ../own/genes_file { most_chromosomes, most_genes, most_samples }
 import ../own/opening { Refusal, TextFile, study_from }
 import ../rules/samples { least_times, most_times }
 import ../state/address
-import ../state/query { Opened }
+import ../state/opened { OpenedFiles }
+import ../state/query
 
 data Chosen { name: Text, file: File }
 
@@ -63,7 +64,7 @@ action open_files(genes: Chosen, functions: Chosen, is_corrected: Bool) {
   files = {
     (genes_text, functions_text) = (await read(genes), await read(functions))
     study = study_from(genes_text, functions_text, is_corrected)
-    Opened { file_name: genes_text.name, corrects_depth: is_corrected, study }
+    OpenedFiles { genes_file_name: genes_text.name, corrects_depth: is_corrected, study }
   } catch refused {
     @refusal = refused.reason
     return

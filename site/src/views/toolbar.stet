@@ -78,7 +78,7 @@ pub view Toolbar() {
 }
 
 view ExperimentButton() {
-  is_own = query.own_experiment is not none
+  is_own = query.experiment is not :invented(_)
 
   <button
     class="ghost"
