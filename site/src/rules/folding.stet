@@ -7,6 +7,13 @@ import ./study { Study }
 
 pub type Percent = Int where 1 <= it <= 100
 
+// These are the percentages that the slider offers.
+pub const least_likeness = 40
+pub const likeness_step = 5
+pub type Likeness = Int where least_likeness <= it <= 100 and it % likeness_step == 0
+
+pub const usual_likeness: Likeness = 70
+
 // A lead is a finding that's shown, with those that are folded under it.
 pub data Lead { finding: Finding, folded: List<Finding> }
 

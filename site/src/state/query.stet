@@ -1,14 +1,14 @@
 // The experiment, the boxes that are drawn on it, and any list of its genes.
-import router
 import extra/undo
 import ../charts/gesture { Drag }
 import ../invented/experiment { Seed, invent, seed_after }
 import ../rules/boxes { TimeBox }
 import ../rules/gene_list { GeneList, select_listed }
-import ../rules/link { read_boxes }
 import ../rules/questions { Question }
 import ../rules/samples { TimeCount, invented_sampling }
 import ../rules/study { Study }
+import ../text/link { Link }
+import ./arrival
 import ./opened { OpenedFiles }
 import ./results
 
@@ -41,7 +41,7 @@ pub fn Invented.query(self) -> Query { Query { experiment: :invented(@seed), box
 
 const first_example = Invented { seed: 1, boxes: Question.deep_drought.boxes() }
 
-var current = step_to(linked() else first_example.query(), first_example, none)
+var current = step_to(asked_by(arrival.link) else first_example.query(), first_example, none)
 var history = undo.History<Step>.new()
 pub var drag: Drag? = none
 
@@ -80,19 +80,19 @@ pub live settled_selection = select_listed(@study.curves, @settled.boxes, @list?
 pub live can_undo = @history.can_undo()
 pub live can_redo = @history.can_redo()
 
-// Returns the query that the page's address asks for.
-pub fn linked() -> Query? {
-  if router.query("experiment") == "own" { return Query { experiment: :awaited, boxes: [] } }
-  number = try (try router.query("experiment")).to_int()
-  drawn = try read_boxes(try router.query("boxes"), invented_sampling.times.size)
-  Query { experiment: :invented(try Seed.of(number)), boxes: drawn }
+// Returns none if the link's experiment or its boxes are missing or damaged. The boxes of a link to
+// her own experiment are read once it has its files.
+pub fn asked_by(link: Link) -> Query? {
+  if link.is_own() { return Query { experiment: :awaited, boxes: [] } }
+  linked = try link.boxes_within(invented_sampling.times.size)
+  Query { experiment: :invented(try link.seed()), boxes: linked }
 }
 
 pub fn next_experiment() {
   change(Query { experiment: :invented(seed_after(@seed)), boxes: @settled.boxes })
 }
 
-pub fn open(take files: OpenedFiles, take linked_boxes: List<TimeBox> = []) {
+pub fn open_her_files(take files: OpenedFiles, take linked_boxes: List<TimeBox>) {
   ask_afresh(Query { experiment: :own(opened.keep(files)), boxes: linked_boxes })
 }
 

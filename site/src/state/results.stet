@@ -1,15 +1,9 @@
 // What the test finds in the selection, and the function that's being followed.
 import ../rules/enrichment { rank_functions }
-import ../rules/folding { leads_of }
+import ../rules/folding { Likeness, leads_of, usual_likeness }
 import ../rules/tally { Tally, missed_genes, tally_of }
 import ./query
 
-// These are the percentages that the slider offers.
-pub const least_likeness = 40
-pub const likeness_step = 5
-pub type Likeness = Int where least_likeness <= it <= 100 and it % likeness_step == 0
-
-pub const usual_likeness: Likeness = 70
 pub var likeness: Likeness = usual_likeness
 
 // A chosen function stays chosen as the boxes change, so that they can be fitted to it.

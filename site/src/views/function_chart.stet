@@ -2,7 +2,7 @@
 import icons { Icon }
 import ../rules/chance { decades, q_text }
 import ../rules/enrichment { Finding }
-import ../rules/folding { Lead }
+import ../rules/folding { Lead, least_likeness, likeness_step }
 import ../rules/study { least_members, most_members }
 import ../state/query
 import ../state/results { name_of }
@@ -125,9 +125,9 @@ view Likeness() {
     <input
       type="range"
       aria-label="Overlap needed to fold"
-      min={results.least_likeness}
+      min={least_likeness}
       max="100"
-      step={results.likeness_step}
+      step={likeness_step}
       value={results.likeness}
       on.input={results.set_likeness(value)}
     />

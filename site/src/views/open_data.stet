@@ -9,16 +9,17 @@ import ../own/functions_file { most_functions }
 import ../own/genes_file { most_chromosomes, most_genes, most_samples }
 import ../own/opening { Refusal, TextFile, study_from }
 import ../rules/samples { least_times, most_times }
-import ../state/address
+import ../state/arrival
 import ../state/opened { OpenedFiles }
 import ../state/query
+import ../state/restoring
 
 data Chosen { name: Text, file: File }
 
 // These stay chosen, so that she can mend one file, or try the other choice about depth.
 var genes_file: Chosen? = none
 var functions_file: Chosen? = none
-var corrects_depth = address.link_corrects_depth
+var corrects_depth = arrival.link.corrects_depth() else true
 
 var shows_dialog = false
 var refusal: Text? = none
@@ -58,7 +59,7 @@ action open_files(genes: Chosen, functions: Chosen, is_corrected: Bool) {
   skip if running
 
   // A refusal changes nothing.
-  claim before address.open(_) { study_from returned _ }
+  claim before query.open_her_files(_, _) { study_from returned _ }
 
   @refusal = none
   files = {
@@ -70,7 +71,12 @@ action open_files(genes: Chosen, functions: Chosen, is_corrected: Bool) {
     return
   }
 
-  address.open(files)
+  if query.experiment is :awaited {
+    restoring.resume_with(files)
+  } else {
+    query.open_her_files(files, [])
+  }
+
   @shows_dialog = false
 }
 
