@@ -2,7 +2,7 @@ import icons { Icon }
 import widgets/toasts
 import widgets/tooltips
 import ./state/opened
-import ./state/query
+import ./state/showing
 import ./views/chromosome_strip { ChromosomeStrip }
 import ./views/depths { Depths }
 import ./views/details_panel { DetailsPanel }
@@ -23,15 +23,15 @@ view Page() {
         <h1>"Drought Gene Explorer"</h1>
         <p id="experiment">{summary()}</p>
       </hgroup>
-      if query.experiment is not :awaited { <Finder/> }
+      if showing.experiment is not :awaited { <Finder/> }
       <Toolbar/>
     </header>
 
     // What the tables and the tree remember is about one hierarchy and its times, hence the key.
-    if query.experiment is :awaited {
+    if showing.experiment is :awaited {
       <FilesRequest/>
     } else {
-      <Dashboard key={query.experiment.hierarchy()}/>
+      <Dashboard key={showing.experiment.hierarchy()}/>
     }
     <OpenDialog/>
     <toasts.ToastList/>
@@ -45,7 +45,7 @@ view Dashboard() {
       <SelectionPanel/>
       <HeatMap/>
       <ChromosomeStrip/>
-      if query.experiment is :own(number) {
+      if showing.experiment is :own(number) {
         <Depths corrects_depth={opened.files[number].corrects_depth}/>
       }
     </div>
@@ -56,14 +56,14 @@ view Dashboard() {
 }
 
 fn summary() -> Text {
-  name = match query.experiment {
+  name = match showing.experiment {
     :invented(seed) => "Invented experiment {seed}"
     :own(number) => opened.files[number].genes_file_name
     :awaited => return "Your experiment's files aren't open yet"
   }
 
-  silent = query.study.silent.size
+  silent = showing.study.silent.size
   left_out = if silent == 1 { "was silent and is" } else { "were silent and are" }
-  genes = query.study.gene_count().with_noun("gene", "genes")
+  genes = showing.study.gene_count().with_noun("gene", "genes")
   "{name}: {genes}, of which {silent.with_commas()} {left_out} left out"
 }

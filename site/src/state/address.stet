@@ -4,10 +4,12 @@ import router
 import widgets/toasts
 import ../text/link { write_link }
 import ./arrival
+import ./history
 import ./opened
-import ./query
 import ./restoring { warn }
 import ./results
+import ./selection
+import ./showing
 import ./tracing
 
 // Browsers limit how often an address may change, and a held arrow key would pass that limit. So
@@ -19,7 +21,7 @@ var next_turn = Clock.monotonic()
 
 task keep_up {
   run while restoring.has_started
-  restart on query.settled, results.chosen, results.likeness, tracing.pinned
+  restart on history.settled, results.chosen, results.likeness, tracing.pinned
 
   delay = @next_turn - Clock.monotonic() - head_start
   if delay > 0s { await sleep(delay) }
@@ -37,7 +39,7 @@ pub action copy_link() {
     warn("This browser wouldn't copy it. The address bar has the same link.")
   }
 
-  if query.list is not none {
+  if selection.list is not none {
     warn("The link leaves the list out, so it opens as if there were none.")
   }
 
@@ -50,25 +52,25 @@ pub action copy_link() {
 }
 
 fn has_her_boxes() -> Bool {
-  match query.experiment {
+  match showing.experiment {
     :invented(_) => false
-    :own(_) => not query.settled.boxes.is_empty()
+    :own(_) => not history.settled.boxes.is_empty()
     :awaited => not (arrival.link.boxes else "").is_empty()
   }
 }
 
 fn write_address() {
-  corrects_depth = match query.experiment {
+  corrects_depth = match showing.experiment {
     :invented(_) => true
     :own(number) => opened.files[number].corrects_depth
     :awaited => return router.replace(arrival.awaiting_address)
   }
 
   function = results.chosen.map(results.name_of)
-  gene = tracing.pinned.map(id => query.study.background[id].code)
+  gene = tracing.pinned.map(id => showing.study.background[id].code)
   router.replace(
     write_link(
-      query.short_name, query.settled.boxes, corrects_depth, function, results.likeness, gene,
+      showing.short_name, history.settled.boxes, corrects_depth, function, results.likeness, gene,
     )
   )
 }

@@ -6,6 +6,8 @@ import ./arrival
 import ./opened { OpenedFiles }
 import ./query
 import ./results
+import ./showing
+import ./steps
 import ./tracing
 
 // Until this is true, writing the address would lose parts of the link.
@@ -38,7 +40,7 @@ pub fn resume_with(take files: OpenedFiles) {
     warn("That link's boxes don't fit these files, so none is drawn.")
   }
 
-  query.open_her_files(files, boxes else [])
+  steps.open_her_files(files, boxes else [])
   follow_and_pin()
 }
 
@@ -48,7 +50,7 @@ fn follow_and_pin() {
 }
 
 fn follow(name: Str) {
-  match query.study.hierarchy.find(name) {
+  match showing.study.hierarchy.find(name) {
     some(function) => results.choose(function)
     none if arrival.link.is_own() =>
       warn("That link's function isn't in these files, so it isn't followed.")
@@ -59,11 +61,11 @@ fn follow(name: Str) {
 fn pin(code: Str) {
   // A damaged link opens the first example, where another experiment's locus is a different gene.
   link = arrival.link
-  if query.experiment is :invented(seed) and link.experiment is not none and link.seed() != seed {
+  if showing.experiment is :invented(seed) and link.experiment is not none and link.seed() != seed {
     warn("That link's gene is from another experiment, so it isn't pinned.")
-  } else if query.study.background.find_where(gene => gene.code == code) is some(id) {
+  } else if showing.study.background.find_where(gene => gene.code == code) is some(id) {
     tracing.pin(id)
-  } else if query.study.silent.any(gene => gene.code == code) {
+  } else if showing.study.silent.any(gene => gene.code == code) {
     warn("That link's gene, {code}, is silent, so it has no curve and isn't pinned.")
   } else {
     warn("That link's gene is unknown, so it isn't pinned.")

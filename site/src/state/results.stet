@@ -2,7 +2,8 @@
 import ../rules/enrichment { rank_functions }
 import ../rules/folding { Likeness, leads_of, usual_likeness }
 import ../rules/tally { Tally, missed_genes, tally_of }
-import ./query
+import ./selection
+import ./showing
 
 pub var likeness: Likeness = usual_likeness
 
@@ -11,31 +12,35 @@ pub var chosen: Size? = none
 
 pub var shows_missed = false
 
-live selection = Set.of(query.selected)
+live selected = Set.of(selection.genes)
 
-pub live findings = rank_functions(query.study, @selection)
+pub live findings = rank_functions(showing.study, @selected)
 pub live leads = leads_of(@findings, @likeness)
 
 // Until a function is chosen, the page follows the best lead.
 pub live subject: Size? = @chosen else @leads.first()?.finding.function
 
 // This is counted from the study, since a function that isn't tested has no finding.
-pub live followed: Tally? = @subject.map(function => tally_of(query.study, @selection, function))
+pub live followed: Tally? = @subject.map(function => tally_of(showing.study, @selected, function))
 
 // These are the selected genes that belong under the followed function.
 pub live marked: Set<Size> = @followed?.hits else Set()
 
 // These belong under it too, but aren't selected. There are none unless they've been asked for.
 pub live missed: List<Size> = match @subject {
-  some(function) if @shows_missed => missed_genes(query.study, @selection, function)
+  some(function) if @shows_missed => missed_genes(showing.study, @selected, function)
   else => []
 }
 
 // With a list, a gene may pass through every box and still be missed.
-pub live what_misses = if query.list is none { "the boxes miss" } else { "the selection misses" }
+pub live what_misses = if selection.list is none {
+  "the boxes miss"
+} else {
+  "the selection misses"
+}
 
 pub fn show_missed(is_shown: Bool) { @shows_missed = is_shown }
 pub fn choose(function: Size?) { @chosen = function }
 pub fn set_likeness(percent: Likeness) { @likeness = percent }
 
-pub fn name_of(function: Size) -> Text { query.study.hierarchy.name(function) }
+pub fn name_of(function: Size) -> Text { showing.study.hierarchy.name(function) }

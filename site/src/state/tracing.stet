@@ -1,5 +1,7 @@
 // The one gene whose curve is picked out: the one under the pointer, or else the pinned one.
 import ./query { Experiment }
+import ./selection
+import ./showing
 
 // An id only means something in its own experiment.
 data GeneIn { experiment: Experiment, id: Size }
@@ -7,16 +9,22 @@ data GeneIn { experiment: Experiment, id: Size }
 var last_pointed: GeneIn? = none
 var last_pinned: GeneIn? = none
 
-pub live pinned = id_here(@last_pinned, query.experiment)
-pub live pointed = if query.drag is none { id_here(@last_pointed, query.experiment) } else { none }
+pub live pinned = id_here(@last_pinned, showing.experiment)
+
+pub live pointed = if selection.drag is none {
+  id_here(@last_pointed, showing.experiment)
+} else {
+  none
+}
+
 pub live traced: Size? = @pointed else @pinned
 
 pub fn point_at(id: Size?) {
-  @last_pointed = id.map(it => GeneIn { experiment: query.experiment, id: it })
+  @last_pointed = id.map(it => GeneIn { experiment: showing.experiment, id: it })
 }
 
 pub fn pin(id: Size?) {
-  @last_pinned = id.map(it => GeneIn { experiment: query.experiment, id: it })
+  @last_pinned = id.map(it => GeneIn { experiment: showing.experiment, id: it })
 }
 
 // A click pins the gene that's named, though it may land a pixel away, where there's another. A

@@ -4,7 +4,10 @@ import ../charts/nearest { nearest_curve }
 import ../charts/scale { Spot, exact_level_text, x_of, y_of }
 import ../rules/boxes { TimeBox }
 import ../rules/ids { ids_below }
-import ../state/query
+import ../state/history
+import ../state/selection
+import ../state/showing
+import ../state/steps
 import ../state/tracing
 
 // A press becomes a drag once it has gone this many pixels, so that a click draws nothing.
@@ -23,9 +26,9 @@ var touched = Grip.new_box
 // A drag's grip is a box's position in the list, so a press is dropped if the list is changed.
 // It's also dropped if its drag is ended from elsewhere, or the next move would start that again.
 task drop_stale_press {
-  restart on query.settled, query.drag is none
+  restart on history.settled, selection.drag is none
 
-  if query.drag is none { @press = none }
+  if selection.drag is none { @press = none }
 }
 
 pub view BoxLayer() {
@@ -41,7 +44,7 @@ pub view BoxLayer() {
     on.pointercancel={if is_pressing(event) { abandon() }}
     on.keydown.escape={abandon()}
   >
-    for index, box in query.boxes key index { <Outline index={index} box={box}/> }
+    for index, box in selection.boxes key index { <Outline index={index} box={box}/> }
   </div>
 }
 
@@ -50,10 +53,10 @@ view Outline(index: Size, box: TimeBox) {
     class="box fit-{box.fit.name}"
     role="group"
     tabindex="0"
-    aria-label="Box {index + 1}: {description(box, query.sampling.times)}"
+    aria-label="Box {index + 1}: {description(box, showing.sampling.times)}"
     aria-description="Arrows move it, Shift and arrows resize it, and Delete removes it."
-    style.left="{100.0 * x_of(box.first, query.time_count)}%"
-    style.width="{100.0 * (x_of(box.last, query.time_count) - x_of(box.first, query.time_count))}%"
+    style.left="{100.0 * x_of(box.first, showing.time_count)}%"
+    style.width="{100.0 * (x_of(box.last, showing.time_count) - x_of(box.first, showing.time_count))}%"
     style.top="{100.0 * y_of(box.high)}%"
     style.height="{100.0 * (y_of(box.low) - y_of(box.high))}%"
     style.z-index={layer_of(box)}
@@ -87,7 +90,7 @@ fn is_pressing(event: PointerEvent) -> Bool { @press?.pointer == event.id }
 // A second finger is ignored while the first is dragging.
 fn begin(event: PointerEvent) {
   grip = replace(edit @touched, :new_box)
-  if event.button != 0 or query.drag is not none { return }
+  if event.button != 0 or selection.drag is not none { return }
   @press = Press { pointer: event.id, grip, from: spot_of(event) }
 
   // A gene that a resting mouse is naming isn't the one that a finger means.
@@ -98,36 +101,36 @@ fn follow(event: PointerEvent) {
   held = @press else return
   to = spot_of(event)
   travel = ((to.x - held.from.x) * event.width).hypot((to.y - held.from.y) * event.height)
-  if query.drag is none and travel < least_travel { return }
-  query.show_drag(Drag { grip: held.grip, from: held.from, to })
+  if selection.drag is none and travel < least_travel { return }
+  selection.show_drag(Drag { grip: held.grip, from: held.from, to })
 }
 
 // A click that didn't become a drag pins the gene that's there.
 fn finish(event: PointerEvent) {
   @press = none
-  if query.drag is none { tracing.pin_clicked(gene_under(event)) } else { query.finish_drag() }
+  if selection.drag is none { tracing.pin_clicked(gene_under(event)) } else { steps.finish_drag() }
   tracing.point_at(none)
 }
 
 // Selected curves are painted on top, so they're preferred.
 fn gene_under(event: PointerEvent) -> Size? {
-  curves = query.study.curves
-  nearest_curve(curves, query.selected, spot_of(event), reach / event.height)
+  curves = showing.study.curves
+  nearest_curve(curves, selection.genes, spot_of(event), reach / event.height)
     else nearest_curve(curves, ids_below(curves.size), spot_of(event), reach / event.height)
 }
 
 fn abandon() {
   @press = none
-  query.cancel_drag()
+  selection.cancel_drag()
 }
 
 fn press_key(index: Size, event: KeyEvent) {
   if @press is not none or event.ctrl or event.meta or event.alt { return }
   if event.key is "Delete" | "Backspace" {
-    query.remove_box(index)
+    steps.remove_box(index)
   } else {
-    box = nudged(query.boxes[index], event.key, event.shift, query.time_count - 1) else return
-    query.replace_box(index, box)
+    box = nudged(selection.boxes[index], event.key, event.shift, showing.time_count - 1) else return
+    steps.replace_box(index, box)
   }
 
   event.prevent_default()

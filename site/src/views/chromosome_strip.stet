@@ -1,7 +1,8 @@
 // Where the selected genes lie along the chromosomes.
 import ../charts/strip { Stretch, megabases, megabases_per_stretch, stretches_of }
-import ../state/query
 import ../state/results
+import ../state/selection
+import ../state/showing
 
 // The readout names at most this many genes.
 const most_names = 4
@@ -12,10 +13,10 @@ const most_level_names = 10
 // This is the chromosome and the stretch that the pointer is on, or that the keys have reached.
 var pointed: (Size, Size)? = none
 
-live stretch_size = megabases_per_stretch(query.study.chromosomes)
-live strip = stretches_of(query.study.chromosomes, query.study.background, query.selected)
+live stretch_size = megabases_per_stretch(showing.study.chromosomes)
+live strip = stretches_of(showing.study.chromosomes, showing.study.background, selection.genes)
 live busiest: Stretch? = @strip.flatten().max_by(stretch => stretch.selected.size)
-live left_off = query.selected.size - @strip.flatten().sum(stretch => stretch.selected.size)
+live left_off = selection.genes.size - @strip.flatten().sum(stretch => stretch.selected.size)
 
 // An Undo may bring other chromosomes while the keys are on the strip.
 live pointed_stretch: Stretch? = @strip.flatten().first_where(it => position_of(it) == @pointed)
@@ -30,7 +31,7 @@ pub view ChromosomeStrip() {
           {description(stretch)}
         } else if @busiest is some(stretch) and not stretch.selected.is_empty() {
           "The busiest stretch is {description(stretch)}"
-        } else if query.selected.is_empty() {
+        } else if selection.genes.is_empty() {
           "No genes are selected."
         }
       </p>
@@ -90,7 +91,7 @@ view ChromosomeBars(index: Size, stretches: [Stretch]) {
     )
   }
 
-  chromosome = query.study.chromosomes[index]
+  chromosome = showing.study.chromosomes[index]
 
   // It may end partway through its last stretch. One with a single stretch is as wide as its bar.
   share = megabases(chromosome.length) / F64(stretches.size * @stretch_size)
@@ -134,11 +135,11 @@ view Bar(at: Size, count: Int, ...rect) {
 }
 
 fn description(stretch: Stretch) -> Text {
-  chromosome = query.study.chromosomes[stretch.chromosome]
+  chromosome = showing.study.chromosomes[stretch.chromosome]
   place = "{chromosome.title()}, {stretch.start}–{stretch.end} Mb"
   counts = "{place}: {stretch.selected.size} of its {stretch.active} active genes"
   if stretch.selected.is_empty() { return counts }
-  names = stretch.selected.first_items(most_names).map(id => query.study.background[id].name())
+  names = stretch.selected.first_items(most_names).map(id => showing.study.background[id].name())
   more = if stretch.selected.size > most_names { "…" } else { "" }
   "{counts} ({names.join(", ")}{more})"
 }

@@ -2,8 +2,9 @@
 import browser
 import ../charts/scale { x_of, y_of }
 import ../rules/ids { ids_below }
-import ../state/query
 import ../state/results
+import ../state/selection
+import ../state/showing
 import ./box_layer { BoxLayer }
 import ./canvas { Canvas, Surface }
 import ./inks { Ink }
@@ -16,22 +17,24 @@ pub view TimeChart() {
     <div
       class="plot"
       class.has-missed={not results.missed.is_empty()}
-      style.--dry-share="{100.0 * F64(query.sampling.dry_times()) / F64(query.time_count)}%"
+      style.--dry-share="{100.0 * F64(showing.sampling.dry_times()) / F64(showing.time_count)}%"
     >
       <Canvas
         id="all-curves"
-        shows={query.experiment}
+        shows={showing.experiment}
         aria-hidden="true"
         on.paint={paint_background(value)}
       />
       <Canvas
         id="selected-curves"
-        shows={(query.experiment, query.selected, results.followed?.function, results.shows_missed)}
+        shows={
+          (showing.experiment, selection.genes, results.followed?.function, results.shows_missed)
+        }
         role="img"
-        aria-label="The curves of {query.selected.size.with_noun("selected gene", "selected genes")}"
+        aria-label="The curves of {selection.genes.size.with_noun("selected gene", "selected genes")}"
         on.paint={paint_selection(value)}
       />
-      <span class="unit">"log₂ change since {query.sampling.times[0]}"</span>
+      <span class="unit">"log₂ change since {showing.sampling.times[0]}"</span>
       <ChartKey/>
       <Trace/>
       <BoxLayer/>
@@ -41,8 +44,8 @@ pub view TimeChart() {
 }
 
 view Phases() {
-  dry = query.sampling.dry_times()
-  wet = query.time_count - dry
+  dry = showing.sampling.dry_times()
+  wet = showing.time_count - dry
 
   <div class="phases">
     if dry > 0 { <span class="dry" style.flex-grow={dry}>"Drought"</span> }
@@ -57,8 +60,8 @@ view LevelAxis() {
 }
 
 pub view TimeAxis() {
-  times = query.sampling.times
-  is_own = not query.sampling.has_invented_times()
+  times = showing.sampling.times
+  is_own = not showing.sampling.has_invented_times()
 
   // This is about how many characters wide the axis has to be, for every name to lie flat.
   needed = times.size * (1 + (times.map(time => time.char_count()).max() else 0))
@@ -75,13 +78,13 @@ pub view TimeAxis() {
 }
 
 fn paint_background(surface: Surface) {
-  count = query.study.curves.size
+  count = showing.study.curves.size
   paint_curves(surface, ids_below(count), Ink.background.color(max(0.09, opacity_for(count))), 0.8)
 }
 
 fn paint_selection(surface: Surface) {
-  marked = query.selected.filter(id => results.marked.has(id))
-  others = query.selected.filter(id => not results.marked.has(id))
+  marked = selection.genes.filter(id => results.marked.has(id))
+  others = selection.genes.filter(id => not results.marked.has(id))
   var marked_opacity = opacity_for(marked.size)
   if not results.missed.is_empty() {
     // A crowd of hits would otherwise be so faint that nothing fainter could be seen.
@@ -116,7 +119,7 @@ fn opacity_for(count: Size) -> F64 { (5.0 / F64(count + 1).sqrt()).clamp(0.06, 0
 // Each curve is stroked by itself, so that color builds up where they overlap.
 fn paint_curves(surface: Surface, genes: [Size], color: Str, thickness: F64) {
   pen = surface.pen
-  (curves, time_count) = (query.study.curves, query.time_count)
+  (curves, time_count) = (showing.study.curves, showing.time_count)
   pen.stroke_style = color
   pen.line_width = thickness
   for id in genes {

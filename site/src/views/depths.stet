@@ -1,5 +1,5 @@
 // The sequencing depth of each of her samples.
-import ../state/query
+import ../state/showing
 
 pub view Depths(corrects_depth: Bool) {
   <section id="depths" class="panel slim" aria-label="Sequencing depth">
@@ -14,8 +14,8 @@ pub view Depths(corrects_depth: Bool) {
       </p>
     </header>
     <dl>
-      for time, name in query.sampling.times key time {
-        replicates = query.sampling.samples.filter(sample => sample.time == time)
+      for time, name in showing.sampling.times key time {
+        replicates = showing.sampling.samples.filter(sample => sample.time == time)
         <div>
           <dt>{name}</dt>
           <dd>{replicates.map(sample => depth_text(sample.depth)).join(", ")}</dd>

@@ -2,16 +2,17 @@
 import browser
 import icons { Icon }
 import ../rules/sheets { genes_sheet, tests_sheet }
-import ../state/query
 import ../state/results
+import ../state/selection
+import ../state/showing
 
 pub view Downloads() {
   <div class="row downloads">
     <button
       class="ghost small"
       aria-label="Download the genes"
-      disabled={query.selected.is_empty()}
-      on.click={download("genes", genes_sheet(query.study, query.selected))}
+      disabled={selection.genes.is_empty()}
+      on.click={download("genes", genes_sheet(showing.study, selection.genes))}
     >
       <Icon name={icons.download}/>
       "Genes"
@@ -19,7 +20,7 @@ pub view Downloads() {
     <button
       class="ghost small"
       aria-label="Download the tests"
-      on.click={download("tests", tests_sheet(query.study, results.findings, results.leads))}
+      on.click={download("tests", tests_sheet(showing.study, results.findings, results.leads))}
     >
       <Icon name={icons.download}/>
       "Tests"
@@ -28,5 +29,5 @@ pub view Downloads() {
 }
 
 fn download(what: Str, sheet: Str) {
-  Files.download(File([sheet], "drought-{query.short_name}-{what}.csv"))
+  Files.download(File([sheet], "drought-{showing.short_name}-{what}.csv"))
 }

@@ -2,12 +2,12 @@
 import widgets/combobox
 import widgets/toasts
 import ../rules/search { Match, search }
-import ../state/query
 import ../state/results
+import ../state/showing
 import ../state/tracing
 
 var typed = ""
-live matches = search(query.study, @typed)
+live matches = search(showing.study, @typed)
 
 pub view Finder() {
   <div class="finder">

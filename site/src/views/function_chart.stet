@@ -4,8 +4,9 @@ import ../rules/chance { decades, q_text }
 import ../rules/enrichment { Finding }
 import ../rules/folding { Lead, least_likeness, likeness_step }
 import ../rules/study { least_members, most_members }
-import ../state/query
 import ../state/results { name_of }
+import ../state/selection
+import ../state/showing
 
 // A selection of up to this many genes seldom gives a lead, wherever its boxes are.
 const most_of_a_few = 29
@@ -50,15 +51,15 @@ fn why_there_are_no_leads() -> Text {
   }
 
   // If all of a list is selected, widening a box can't help.
-  if query.list?.genes.size == query.selected.size {
+  if selection.list?.genes.size == selection.genes.size {
     why_the_list_has_no_leads()
-  } else if query.boxes.is_empty() {
+  } else if selection.boxes.is_empty() {
     "With no boxes, every active gene is selected, so nothing can stand out. Draw a box on the chart."
-  } else if query.selected.is_empty() and query.list is not none {
+  } else if selection.genes.is_empty() and selection.list is not none {
     "No listed gene's curve passes through every box. Widen one, or remove one."
-  } else if query.selected.is_empty() {
+  } else if selection.genes.is_empty() {
     "No curve passes through every box. Widen one, or remove one."
-  } else if query.selected.size <= most_of_a_few {
+  } else if selection.genes.size <= most_of_a_few {
     "So few genes seldom give a lead. Widen a box, or remove one."
   } else {
     "Nothing here is more common than chance could explain. Try a box away from the flat middle."
@@ -66,9 +67,9 @@ fn why_there_are_no_leads() -> Text {
 }
 
 fn why_the_list_has_no_leads() -> Str {
-  if query.selected.size == query.study.background.size {
+  if selection.genes.size == showing.study.background.size {
     "The list has every active gene, so nothing can stand out. Try a shorter list."
-  } else if query.selected.size <= most_of_a_few {
+  } else if selection.genes.size <= most_of_a_few {
     "So few genes seldom give a lead. Try a longer list."
   } else {
     "Nothing in this list is more common than chance could explain."

@@ -4,8 +4,8 @@ import extra/data_table { column }
 import ../rules/chance { chance_text, q_text }
 import ../rules/enrichment { Finding }
 import ../rules/folding { outcome_of }
-import ../state/query
 import ../state/results { name_of }
+import ../state/showing
 
 // Sorting by rank sorts by p and by q too.
 data TestRow {
@@ -70,6 +70,6 @@ fn row_of(finding: Finding, rank: Size) -> TestRow {
     expected: finding.draw.expected_hits(),
     p: chance_text(finding.p),
     q: q_text(finding.q),
-    outcome: outcome_of(finding, results.leads, query.study.hierarchy),
+    outcome: outcome_of(finding, results.leads, showing.study.hierarchy),
   }
 }

@@ -2,15 +2,16 @@
 import extra/tree_view { Item }
 import extra/viewers/trees
 import ../rules/ids { ids_below }
-import ../state/query
 import ../state/results
+import ../state/selection
+import ../state/showing
 
 pub view FunctionTree() {
   var current = results.subject.map(first_path_to) else ""
   var open_paths = List<Text>()
 
-  live selected = Set.of(query.selected)
-  live branches = Set.of(query.study.hierarchy.labels.flat_map(label => label.parents))
+  live selected = Set.of(selection.genes)
+  live branches = Set.of(showing.study.hierarchy.labels.flat_map(label => label.parents))
 
   // Only the open branches are made, since a large hierarchy can have millions of paths.
   live items = trees.open_items(
@@ -47,15 +48,15 @@ pub view FunctionTree() {
 }
 
 fn roots() -> List<Size> {
-  labels = query.study.hierarchy.labels
+  labels = showing.study.hierarchy.labels
   ids_below(labels.size).filter(id => labels[id].parents.is_empty())
 }
 
 // An item's id is the path of functions that leads to it, such as "/0/1/2".
 fn items_under(path: Str, branches: Set<Size>, selected: Set<Size>) -> List<Item> {
-  functions = function_at(path).map(parent => query.study.hierarchy.children(parent)) else roots()
+  functions = function_at(path).map(parent => showing.study.hierarchy.children(parent)) else roots()
   functions.map(function => {
-    members = query.study.members[function]
+    members = showing.study.members[function]
     Item {
       id: "{path}/{function}",
       label: results.name_of(function),
@@ -74,7 +75,7 @@ fn function_at(path: Str) -> Size? { Size.of(try (try path.cut_last('/').1).to_i
 
 fn first_path_to(function: Size) -> Text {
   var path = "/{function}", top = function
-  while query.study.hierarchy.labels[top].parents.first() is some(parent) {
+  while showing.study.hierarchy.labels[top].parents.first() is some(parent) {
     (path, top) = ("/{parent}{path}", parent)
   }
 

@@ -2,14 +2,15 @@
 import icons { Icon }
 import ../charts/strip { megabases }
 import ../rules/gene { Gene, Reads }
-import ../rules/lookalikes { boxes_around }
-import ../state/query
 import ../state/results
+import ../state/selection
+import ../state/showing
+import ../state/steps
 import ../state/tracing
 
 // Until a gene is pinned, the card offers the followed function's strongest responder.
-live strongest: Size? = query.selected.filter(id => results.marked.has(id)).max_by(id => {
-  query.study.background[id].peak(query.sampling).true_level.abs()
+live strongest: Size? = selection.genes.filter(id => results.marked.has(id)).max_by(id => {
+  showing.study.background[id].peak(showing.sampling).true_level.abs()
 })
 
 pub view GeneCard() {
@@ -29,11 +30,11 @@ fn standing_of(id: Size) -> Text {
     return "Strongest hit in {results.subject.map(results.name_of) else ""}"
   }
 
-  if query.selected.has(id) { "Selected gene" } else { "Not selected" }
+  if selection.genes.has(id) { "Selected gene" } else { "Not selected" }
 }
 
 view Details(id: Size) {
-  gene = query.study.background[id]
+  gene = showing.study.background[id]
 
   <header>
     <hgroup>
@@ -67,7 +68,7 @@ view Details(id: Size) {
 
 fn whereabouts(gene: Gene) -> Text {
   place = gene.place else return "with no position"
-  chromosome = query.study.chromosomes[place.chromosome]
+  chromosome = showing.study.chromosomes[place.chromosome]
   "on {chromosome.title()} at {megabases(place.kilobase).to_fixed(2)} Mb"
 }
 
@@ -77,9 +78,9 @@ view ReadBars(reads: Reads) {
   <h3 id="reads-title">"Reads in each sample"</h3>
   <ol aria-labelledby="reads-title">
     for sample, count in reads key sample {
-      time = query.sampling.samples[sample].time
-      <li class.wet={time >= query.sampling.dry_times()}>
-        <span class="time">{query.sampling.times[time]}</span>
+      time = showing.sampling.samples[sample].time
+      <li class.wet={time >= showing.sampling.dry_times()}>
+        <span class="time">{showing.sampling.times[time]}</span>
         <span class="reads-bar" style.width="{100.0 * F64(count) / most}%"></span>
         <span class="reads">{Int(count).with_commas()}</span>
       </li>
@@ -89,6 +90,6 @@ view ReadBars(reads: Reads) {
 
 fn select_lookalikes(id: Size) {
   tracing.pin(id)
-  query.start_over(boxes_around(query.study.curves[id]))
+  steps.select_lookalikes(id)
   Window.scroll_into_view("selection-panel")
 }

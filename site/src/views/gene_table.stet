@@ -3,8 +3,9 @@ import fields
 import extra/data_table { column }
 import ../charts/scale { level_text }
 import ../rules/samples { Time }
-import ../state/query
 import ../state/results
+import ../state/selection
+import ../state/showing
 import ../state/tracing
 
 data GeneRow {
@@ -25,10 +26,14 @@ pub view GeneTable() {
   live only_under: Size? = if @shows_only_marked { results.followed?.function } else { none }
   live rows = listed_genes(@only_under).map(row_of)
   live columns = [
-    column("name", "Gene", width: width_for(query.study.background.map(gene => gene.name()), 110)),
-    column("code", "Locus", width: width_for(query.study.background.map(gene => gene.code), 110)),
+    column(
+      "name",
+      "Gene",
+      width: width_for(showing.study.background.map(gene => gene.name()), 110),
+    ),
+    column("code", "Locus", width: width_for(showing.study.background.map(gene => gene.code), 110)),
     column("strength", "Peak change", width: 130, searchable: false),
-    column("time", "Peak at", width: width_for(query.sampling.times, 100), searchable: false),
+    column("time", "Peak at", width: width_for(showing.sampling.times, 100), searchable: false),
     column("labels", "Labels"),
   ]
   live table =
@@ -63,7 +68,7 @@ pub view GeneTable() {
           {row.name}
         </button>
         "strength" => "{level_text(row.peak)}"
-        "time" => "{query.sampling.times[row.time]}"
+        "time" => "{showing.sampling.times[row.time]}"
         else => "{@table.cell_text(row, field)}"
       }
     }
@@ -76,14 +81,14 @@ fn width_for(names: [Text], least: Int) -> Int {
 }
 
 fn listed_genes(only_under: Size?) -> List<Size> {
-  function = only_under else return query.settled_selection
-  members = Set.of(query.study.members[function])
-  query.settled_selection.filter(id => members.has(id))
+  function = only_under else return selection.settled_genes
+  members = Set.of(showing.study.members[function])
+  selection.settled_genes.filter(id => members.has(id))
 }
 
 fn row_of(id: Size) -> GeneRow {
-  gene = query.study.background[id]
-  peak = gene.peak(query.sampling)
+  gene = showing.study.background[id]
+  peak = gene.peak(showing.sampling)
   labels = gene.labels.map(label => results.name_of(label)).join(", ")
   GeneRow {
     id,

@@ -4,15 +4,15 @@ import ../own/functions_file { most_functions }
 import ../own/genes_file { most_chromosomes, most_genes, most_samples }
 import ../rules/gene { least_reads, least_samples }
 import ../rules/study { least_members, most_members }
-import ../state/query
 import ../state/results
+import ../state/showing
 import ./pasted_list { most_named }
 
 pub view Guide(on.close, children: view()) {
   <dialog.Dialog class="guide" aria-labelledby="guide-title" on.close={on.close()}>
     <h2 id="guide-title" tabindex="-1" autofocus>"How it works"</h2>
     <p>
-      if query.experiment is :invented(_) {
+      if showing.experiment is :invented(_) {
         "An imaginary plant went twelve days without water, and was then watered again. Each curve is "
         "one gene's activity, where +1 is double day 0 and −1 is half. All of it is invented."
       } else {
@@ -23,8 +23,8 @@ pub view Guide(on.close, children: view()) {
 
     // The method is told with the experiment's numbers, which a link doesn't have without its
     // files.
-    if query.experiment is not :awaited { <Method/> }
-    if query.experiment is :invented(_) {
+    if showing.experiment is not :awaited { <Method/> }
+    if showing.experiment is :invented(_) {
       <h3>"Something to hunt for"</h3>
       <p>
         "Each experiment hides two small responses that no starting point asks about. Look among the "
@@ -52,8 +52,8 @@ view Method() {
     </li>
     <li>
       <b>"Only active genes are compared. "</b>
-      "{query.study.background.size.with_commas()} genes had at least {least_reads} reads in "
-      "{least_samples} samples or more. Counting the {query.study.silent.size.with_commas()} silent "
+      "{showing.study.background.size.with_commas()} genes had at least {least_reads} reads in "
+      "{least_samples} samples or more. Counting the {showing.study.silent.size.with_commas()} silent "
       "ones, which could never be selected, would make ordinary functions look special."
     </li>
     <li>

@@ -2,14 +2,15 @@
 import browser
 import ../charts/heat { bands_of, heat_order, rows_at }
 import ../rules/gene { max_level }
-import ../state/query
 import ../state/results
+import ../state/selection
+import ../state/showing
 import ../state/tracing
 import ./canvas { Canvas, Surface }
 import ./curves { TimeAxis }
 import ./inks { Ink }
 
-live rows = heat_order(query.study.curves, query.selected, results.marked)
+live rows = heat_order(showing.study.curves, selection.genes, results.marked)
 
 // The pointer goes by the pixels that were last painted.
 var pixel_rows: Size = 0
@@ -38,7 +39,7 @@ pub view HeatMap() {
         on.click={tracing.pin_clicked(gene_under(event))}
       >
         <Canvas
-          shows={(query.experiment, @rows)}
+          shows={(showing.experiment, @rows)}
           role="img"
           aria-label="A heat map of {@rows.size.with_noun("gene", "genes")}"
           on.paint={paint(value)}
@@ -70,9 +71,9 @@ fn gene_under(event: PointerEvent) -> Size? {
 // Edges are rounded to whole pixels, or seams would show between the cells.
 fn paint(surface: Surface) {
   @pixel_rows = surface.pixel_rows
-  column = surface.width / F64(query.time_count)
+  column = surface.width / F64(showing.time_count)
   pixel_height = surface.height / F64(@pixel_rows)
-  for band in bands_of(query.study.curves, @rows, @pixel_rows) {
+  for band in bands_of(showing.study.curves, @rows, @pixel_rows) {
     (top, bottom) = (F64(band.top) * pixel_height, F64(band.bottom) * pixel_height)
     for time, level in band.levels {
       (left, right) = ((F64(time) * column).round(), (F64(time + 1) * column).round())

@@ -3,8 +3,8 @@ import ../rules/chance { chance_text, q_text }
 import ../rules/enrichment { Finding }
 import ../rules/study { least_members, most_members }
 import ../rules/tally { Tally }
-import ../state/query
 import ../state/results { name_of }
+import ../state/showing
 import ./chance_plot { ChancePlot }
 
 pub view LeadCard() {
@@ -22,8 +22,8 @@ pub view LeadCard() {
         }
       </header>
       if results.followed is some(tally) { <Evidence tally={tally}/> }
-      <Relatives title="Part of" functions={query.study.hierarchy.labels[function].parents}/>
-      <Relatives title="Includes" functions={query.study.hierarchy.children(function)}/>
+      <Relatives title="Part of" functions={showing.study.hierarchy.labels[function].parents}/>
+      <Relatives title="Includes" functions={showing.study.hierarchy.children(function)}/>
     } else {
       <p class="empty">"When a function stands out, the evidence for it appears here."</p>
     }

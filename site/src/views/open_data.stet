@@ -11,8 +11,9 @@ import ../own/opening { Refusal, TextFile, study_from }
 import ../rules/samples { least_times, most_times }
 import ../state/arrival
 import ../state/opened { OpenedFiles }
-import ../state/query
 import ../state/restoring
+import ../state/showing
+import ../state/steps
 
 data Chosen { name: Text, file: File }
 
@@ -59,7 +60,7 @@ action open_files(genes: Chosen, functions: Chosen, is_corrected: Bool) {
   skip if running
 
   // A refusal changes nothing.
-  claim before query.open_her_files(_, _) { study_from returned _ }
+  claim before steps.open_her_files(_, _) { study_from returned _ }
 
   @refusal = none
   files = {
@@ -71,10 +72,10 @@ action open_files(genes: Chosen, functions: Chosen, is_corrected: Bool) {
     return
   }
 
-  if query.experiment is :awaited {
+  if showing.experiment is :awaited {
     restoring.resume_with(files)
   } else {
-    query.open_her_files(files, [])
+    steps.open_her_files(files, [])
   }
 
   @shows_dialog = false
@@ -166,7 +167,7 @@ view Chooser(kind: Str, edit file: Chosen?, children: view()) {
 
 view Example() {
   fn download(kind: Str, text: Str) {
-    Files.download(File([text], "example-{query.seed}-{kind}.csv"))
+    Files.download(File([text], "example-{showing.seed}-{kind}.csv"))
   }
 
   <p>
@@ -176,15 +177,15 @@ view Example() {
     <button
       type="button"
       class="link"
-      on.click={download("genes", example_genes(invent(query.seed)))}
+      on.click={download("genes", example_genes(invent(showing.seed)))}
     >
-      "experiment {query.seed}'s genes file"
+      "experiment {showing.seed}'s genes file"
     </button>
     " and "
     <button
       type="button"
       class="link"
-      on.click={download("functions", example_functions(invent(query.seed).hierarchy))}
+      on.click={download("functions", example_functions(invent(showing.seed).hierarchy))}
     >
       "its functions file"
     </button>

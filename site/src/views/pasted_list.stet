@@ -2,7 +2,8 @@
 import widgets/dialog
 import ../own/rows { quoted }
 import ../rules/gene_list { GeneList, Unused, entries_in, list_of }
-import ../state/query
+import ../state/showing
+import ../state/steps
 
 pub const most_named = 20
 
@@ -20,13 +21,13 @@ view PasteDialog(on.close) {
   var refused: List<Unused>? = none
 
   fn submit() {
-    list = list_of(query.study, entries_in(@text, query.study))
+    list = list_of(showing.study, entries_in(@text, showing.study))
     if list.genes.is_empty() {
       @refused = list.unused
       return
     }
 
-    query.use_list(list)
+    steps.use_list(list)
     on.close()
   }
 

@@ -1,6 +1,8 @@
 // The panel in which genes are selected by their response.
 import ../rules/questions { Question }
-import ../state/query
+import ../state/selection
+import ../state/showing
+import ../state/steps
 import ./box_list { BoxList }
 import ./curves { TimeChart }
 import ./pasted_list { ListReport }
@@ -11,7 +13,7 @@ pub view SelectionPanel() {
       <hgroup>
         <h2>"Response over time"</h2>
         <p>
-          if query.list is none {
+          if selection.list is none {
             "Drag on the chart to draw a box that curves must pass through."
           } else {
             "Only listed genes are selected, and any boxes narrow them."
@@ -19,14 +21,14 @@ pub view SelectionPanel() {
         </p>
       </hgroup>
       <p class="tally" role="status">
-        <strong>{query.selected.size.with_commas()}</strong>
-        " of {query.study.background.size.with_commas()} active genes"
+        <strong>{selection.genes.size.with_commas()}</strong>
+        " of {showing.study.background.size.with_commas()} active genes"
       </p>
     </header>
-    if query.sampling.has_invented_times() { <Questions/> }
+    if showing.sampling.has_invented_times() { <Questions/> }
     <TimeChart/>
     <BoxList/>
-    if query.list is some(list) { <ListReport list={list.value}/> }
+    if selection.list is some(list) { <ListReport list={list.value}/> }
   </section>
 }
 
@@ -35,8 +37,8 @@ view Questions() {
     for question in Question.all {
       <button
         class="small"
-        aria-pressed={query.boxes == question.boxes()}
-        on.click={query.start_from(question)}
+        aria-pressed={selection.boxes == question.boxes()}
+        on.click={steps.use_starting_point(question)}
       >
         {question.label}
       </button>

@@ -2,7 +2,10 @@
 import icons { Icon }
 import widgets/shortcuts { Command }
 import ../state/address
-import ../state/query
+import ../state/history
+import ../state/selection
+import ../state/showing
+import ../state/steps
 import ./guide { Guide }
 import ./open_data { OpenButton }
 
@@ -20,8 +23,8 @@ var shows_guide = false
 
 pub fn press_shortcut(event: KeyEvent) {
   match @listener.press(event, commands) else return {
-    :undo => query.undo_step()
-    :redo => query.redo_step()
+    :undo => steps.undo_step()
+    :redo => steps.redo_step()
     :find => Window.focus("finder")
     :explain => @shows_guide = true
   }
@@ -33,8 +36,8 @@ pub view Toolbar() {
       class="ghost icon"
       aria-label="Undo"
       data-tip="Undo"
-      disabled={not query.can_undo}
-      on.click={query.undo_step()}
+      disabled={not history.can_undo}
+      on.click={steps.undo_step()}
     >
       <Icon name={icons.undo_2}/>
     </button>
@@ -42,18 +45,18 @@ pub view Toolbar() {
       class="ghost icon"
       aria-label="Redo"
       data-tip="Redo"
-      disabled={not query.can_redo}
-      on.click={query.redo_step()}
+      disabled={not history.can_redo}
+      on.click={steps.redo_step()}
     >
       <Icon name={icons.redo_2}/>
     </button>
-    if query.experiment is not :awaited { <OpenButton/> }
+    if showing.experiment is not :awaited { <OpenButton/> }
     <ExperimentButton/>
     <button
       class="ghost icon"
       aria-label="Copy link"
       data-tip={
-        if query.list is none {
+        if selection.list is none {
           "Copy a link to this selection"
         } else {
           "Copy a link, without the list"
@@ -78,20 +81,20 @@ pub view Toolbar() {
 }
 
 view ExperimentButton() {
-  is_own = query.experiment is not :invented(_)
+  is_own = showing.experiment is not :invented(_)
 
   <button
     class="ghost"
     data-tip={
       if is_own {
-        "Go back to experiment {query.seed}"
-      } else if query.list is not none {
+        "Go back to experiment {showing.seed}"
+      } else if selection.list is not none {
         "Invent new genes, keep any boxes and remove the list"
       } else {
         "Invent new genes, and keep the boxes"
       }
     }
-    on.click={if is_own { query.return_to_invented() } else { query.next_experiment() }}
+    on.click={if is_own { steps.return_to_invented() } else { steps.next_experiment() }}
   >
     <Icon name={icons.flask_conical}/>
     if is_own { "Invented experiment" } else { "Next experiment" }

@@ -1,13 +1,13 @@
 // One gene's curve, drawn over the others, and the time chart's key.
 import ../charts/scale { x_of, y_of }
 import ../rules/gene { Curve, peak_of }
-import ../state/query
 import ../state/results
+import ../state/showing
 import ../state/tracing
 
 pub view Trace() {
   id = tracing.traced else return
-  curve = query.study.curves[id]
+  curve = showing.study.curves[id]
   peak = peak_of(curve)
 
   <svg viewBox="0 0 1 1" preserveAspectRatio="none" aria-hidden="true">
@@ -21,7 +21,7 @@ pub view Trace() {
     style.--across={100.0 * x_of(peak, curve.size).clamp(0.07, 0.93)}
     style.top="{100.0 * y_of(curve[peak])}%"
   >
-    {query.study.background[id].name()}
+    {showing.study.background[id].name()}
   </span>
 }
 
