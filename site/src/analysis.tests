@@ -30,7 +30,7 @@ fn passes(gene: PlainGene, through: PlainBox) -> Bool {
 
 fn is_listed(it: PlainGene, entries: [Text]) -> Bool {
   entries.any(entry => {
-    entry.equals_no_case_ascii(it.gene.code) or entry.equals_no_case_ascii(it.gene.name())
+    entry.equals_no_case_ascii(it.gene.locus) or entry.equals_no_case_ascii(it.gene.name())
   })
 }
 

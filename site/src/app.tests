@@ -11,7 +11,7 @@ test "a starting point selects the active genes that pass through its box" {
   tab.click("Early alarm")
   expect tab.texts(css(".tally"))
     == ["{early} of {study.background.size.with_commas()} active genes"]
-  expect tab.texts(css(".questions [aria-pressed=true]")) == ["Early alarm"]
+  expect tab.texts(css(".starting-points [aria-pressed=true]")) == ["Early alarm"]
 }
 
 test "the heading says how many genes were left out of the background" {

@@ -7,9 +7,9 @@ with test_tabs
 
 test "her three times have no starting points, and a gene's lookalikes are still found" {
   tab = open_page()
-  expect tab.count(css(".questions")) == 1
+  expect tab.count(css(".starting-points")) == 1
   open_files(tab)
-  expect tab.count(css(".questions")) == 0
+  expect tab.count(css(".starting-points")) == 0
   tab.click("G1")
   tab.click("Select genes that respond like this")
   expect boxes_shown(tab) == ["+2.1 to +3.8, dry", "−0.8 to +0.8, +1 d"]
@@ -53,7 +53,7 @@ test "her replicates at the invented twelve times have the starting points" {
 
   tab = open_page()
   open_files(tab, genes: genes)
-  expect tab.count(css(".questions button")) == 6
+  expect tab.count(css(".starting-points button")) == 6
   tab.click("Rises in deep drought")
   expect tab.texts(css(".tally")) == ["6 of 20 active genes"]
   expect tab.texts(css(".finding .name, .finding .hits, .finding .q"))

@@ -25,7 +25,7 @@ pub fn PlainGene.strength(self) -> Int {
 pub data PlainTest {
   name: Text,
   hits: Int,
-  hit_codes: Set<Text>,
+  hit_loci: Set<Text>,
   members: Int,
   expected: F64,
   p: F64,
@@ -78,11 +78,11 @@ pub fn plain_tests(background: [PlainGene], selected: [PlainGene]) -> List<Plain
     name = label.name
     members = background.count(gene => gene.functions.has(name))
     if members < 5 or members > 400 { continue }
-    hit_codes = Set.of(selected.filter(it => it.functions.has(name)).map(it => it.gene.code))
-    hits = hit_codes.size
+    hit_loci = Set.of(selected.filter(it => it.functions.has(name)).map(it => it.gene.locus))
+    hits = hit_loci.size
     expected = F64(members * selected.size) / F64(background.size)
     p = chance_of_at_least(hits, members, selected.size, background.size)
-    tests.push(PlainTest { name, hits, hit_codes, members, expected, p })
+    tests.push(PlainTest { name, hits, hit_loci, members, expected, p })
   }
 
   tests.sort_with((a, b) => a.p < b.p or (a.p == b.p and a.members < b.members))
@@ -133,7 +133,7 @@ pub fn plain_outcome(name: Str, leads: [PlainLead]) -> Text {
 }
 
 pub fn shares(a: PlainTest, b: PlainTest, percent: Int) -> Bool {
-  (both, either) = (a.hit_codes.intersection(b.hit_codes), a.hit_codes.union(b.hit_codes))
+  (both, either) = (a.hit_loci.intersection(b.hit_loci), a.hit_loci.union(b.hit_loci))
   100 * both.size >= percent * either.size
 }
 

@@ -1,14 +1,15 @@
 // The heat map's rows.
 import ../rules/gene { Curve, peak_of }
 
-// Marked genes come first. Then rising ones come before falling ones, and early before late.
-pub fn heat_order(curves: [Curve], selected: [Size], marked: Set<Size>) -> List<Size> {
+// The followed function's hits come first. Then rising ones come before falling ones, and early
+// before late.
+pub fn heat_order(curves: [Curve], selected: [Size], hits: Set<Size>) -> List<Size> {
   claim is_permutation(result, selected)
   claim every later in 0..result.size {
-    every earlier in 0..later { marked.has(result[earlier]) or not marked.has(result[later]) }
+    every earlier in 0..later { hits.has(result[earlier]) or not hits.has(result[later]) }
   }
 
-  keyed = selected.map(id => (not marked.has(id), shape_of(curves[id]), id))
+  keyed = selected.map(id => (not hits.has(id), shape_of(curves[id]), id))
   keyed.sorted().map(it => it.2)
 }
 

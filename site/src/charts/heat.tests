@@ -4,7 +4,7 @@ fn spike(time: Time, level: Int) -> Curve {
   List.filled_by(12, at => if at == time { level } else { 0 })
 }
 
-test "marked genes come first, then risers, early ones and strong ones" {
+test "hits come first, then risers, early ones and strong ones" {
   curves = [
     spike(2, -300), spike(9, 100), spike(3, 100), spike(3, 400), spike(11, -50), spike(1, 9),
   ]

@@ -2,7 +2,7 @@ import ../rules/genome { Place, invented_chromosomes }
 
 fn genes_at(places: [(Size, Size)]) -> List<Gene> {
   places.map(((chromosome, kilobase)) => {
-    Gene { code: "gene", place: Place { chromosome, kilobase }, reads: [] }
+    Gene { locus: "gene", place: Place { chromosome, kilobase }, reads: [] }
   })
 }
 
@@ -21,7 +21,7 @@ test "genes on each side of a boundary go in different stretches" {
 
 test "a long genome has longer stretches, which stop where each chromosome does" {
   chromosomes = [Chromosome { name: "2A", length: 900 }, Chromosome { name: "7B", length: 700_000 }]
-  genes = genes_at([(0, 900), (1, 5000), (1, 700_000)]) + [Gene { code: "unplaced", reads: [] }]
+  genes = genes_at([(0, 900), (1, 5000), (1, 700_000)]) + [Gene { locus: "unplaced", reads: [] }]
   expect with_genes(stretches_of(chromosomes, genes, [2, 3])) == [
     Stretch { chromosome: 0, number: 0, start: 0, end: 1, active: 1 },
     Stretch { chromosome: 1, number: 1, start: 5, end: 10, active: 1 },

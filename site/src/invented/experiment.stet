@@ -25,7 +25,7 @@ pub fn invent(seed: Seed) -> Study {
     inventor.catalog.hierarchy,
     invented_sampling,
     invented_chromosomes,
-    with_codes(inventor.genes),
+    with_loci(inventor.genes),
   )
 }
 
@@ -65,7 +65,7 @@ fn Inventor.add_quiet_gene(edit self) {
 }
 
 fn Inventor.add(edit self, family: Family?, place: Place, take reads: Reads) {
-  var gene = Gene { code: "", place, reads }
+  var gene = Gene { locus: "", place, reads }
   if family is some(main) {
     @family_sizes.get_or_insert(main.symbol, 0) += 1
     gene.symbol = "{main.symbol}{@family_sizes.get_or_insert(main.symbol, 0)}"
@@ -131,13 +131,13 @@ fn Inventor.place_near(edit self, center: Place) -> Place {
 }
 
 // Puts the genes in the genome's order, and numbers them along each chromosome.
-fn with_codes(genes: [Gene]) -> List<Gene> {
+fn with_loci(genes: [Gene]) -> List<Gene> {
   var ordered = genes.sorted_by(gene => (place_of(gene).chromosome, place_of(gene).kilobase))
   var counts = List.filled(invented_chromosomes.size, 0)
   for edit gene in ordered {
     chromosome = place_of(gene).chromosome
     counts[chromosome] += 1
-    gene.code = "Dr{chromosome + 1}g{counts[chromosome].zero_pad(4)}"
+    gene.locus = "Dr{chromosome + 1}g{counts[chromosome].zero_pad(4)}"
   }
 
   ordered

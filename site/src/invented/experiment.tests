@@ -6,7 +6,7 @@ test "an experiment has thousands of active and silent genes, each with its own 
   study = invent(each(1, 9999))
   genes = study.background + study.silent
   expect genes.size == 6000 and 1200 < study.silent.size < 1450
-  expect Set.of(genes.map(gene => gene.code)).size == 6000
+  expect Set.of(genes.map(gene => gene.locus)).size == 6000
   expect Set.of(genes.map(gene => gene.name())).size == 6000
   expect genes.map(place_of).all(it => it.kilobase < study.chromosomes[it.chromosome].length)
 }

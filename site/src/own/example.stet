@@ -13,9 +13,9 @@ pub fn example_genes(study: Study) -> Text {
   sheet.write_row(gene_columns + times)
 
   // An invented locus is numbered along the genome, so this puts the silent genes back in place.
-  for gene in (study.background + study.silent).sorted_by(gene => gene.code[..]) {
+  for gene in (study.background + study.silent).sorted_by(gene => gene.locus[..]) {
     reads = gene.reads.map(count => "{count}")
-    sheet.write_row([gene.code, gene.symbol else ""] + place_and_labels(study, gene) + reads)
+    sheet.write_row([gene.locus, gene.symbol else ""] + place_and_labels(study, gene) + reads)
   }
 
   sheet.take_text()

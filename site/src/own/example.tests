@@ -2,7 +2,7 @@ import ../invented/experiment { Seed, invent }
 import ../rules/boxes { select }
 import ../rules/enrichment { Finding, rank_functions }
 import ../rules/folding { leads_of }
-import ../rules/questions { Question }
+import ../invented/starting_points { StartingPoint }
 import ./opening { TextFile, study_from }
 
 fn reopened(study: Study, genes: Str, corrects_depth: Bool) -> Study {
@@ -10,8 +10,8 @@ fn reopened(study: Study, genes: Str, corrects_depth: Bool) -> Study {
   study_from(TextFile { name: "genes.csv", text: genes }, functions, corrects_depth)
 }
 
-fn findings_for(study: Study, question: Question) -> List<Finding> {
-  rank_functions(study, Set.of(select(study.curves, question.boxes())))
+fn findings_for(study: Study, point: StartingPoint) -> List<Finding> {
+  rank_functions(study, Set.of(select(study.curves, point.boxes())))
 }
 
 test "an invented experiment, opened uncorrected, has the same genes, tests and leads" {
@@ -22,10 +22,9 @@ test "an invented experiment, opened uncorrected, has the same genes, tests and 
   expect own.background == invented.background and own.silent == invented.silent
   expect own.hierarchy.labels == invented.hierarchy.labels and own.sampling == invented.sampling
   expect own.chromosomes.map(it => it.name) == ["1", "2", "3", "4", "5"]
-  for question in Question.all {
-    expect leads_of(findings_for(own, question), 70)
-      == leads_of(findings_for(invented, question), 70)
-    expect findings_for(own, question) == findings_for(invented, question)
+  for point in StartingPoint.all {
+    expect leads_of(findings_for(own, point), 70) == leads_of(findings_for(invented, point), 70)
+    expect findings_for(own, point) == findings_for(invented, point)
   }
 }
 

@@ -6,8 +6,9 @@ import ./rows { Fault, Sheet, quoted, read_sheet }
 pub const function_columns: List<Text> = ["function", "parent"]
 pub const most_functions = 5000
 
-// Here a function is numbered by where it first appears in the file.
-data Link { line: Size, child: Size, parent: Size }
+// This is a row that gives a function a parent. Here a function is numbered by where it first
+// appears in the file.
+data Parentage { line: Size, child: Size, parent: Size }
 
 pub fn read_functions(text: Str) -> Hierarchy {
   sheet = read_sheet(text, function_columns)
@@ -16,24 +17,24 @@ pub fn read_functions(text: Str) -> Hierarchy {
   }
 
   names = Set.of(sheet.rows.map(row => row.cells[0]))
-  var links = List<Link>(), fault: Fault? = none
-  _ = add_links(edit links, sheet, names) catch found { fault = found }
+  var parentages = List<Parentage>(), fault: Fault? = none
+  _ = add_parentages(edit parentages, sheet, names) catch found { fault = found }
 
-  // The links are from the lines above that fault, so a circle among them comes first.
-  order = parents_first(names.size, links) else fail circle_in(links, names)
+  // The parentages are from the lines above that fault, so a circle among them comes first.
+  order = parents_first(names.size, parentages) else fail circle_in(parentages, names)
   if fault is some(first) { fail first }
 
   var ids: List<Size> = List.filled(order.size, 0)
   for id, function in order { ids[function] = id }
   var labels = order.map(function => Label { name: names.key_at(function) })
-  for link in links {
-    labels[ids[link.child]].parents.push_unique(ids[link.parent])
+  for parentage in parentages {
+    labels[ids[parentage.child]].parents.push_unique(ids[parentage.parent])
   }
 
   Hierarchy.of(labels) else panic("each function was put after its parents")
 }
 
-fn add_links(edit links: List<Link>, sheet: Sheet, names: Set<Text>) {
+fn add_parentages(edit parentages: List<Parentage>, sheet: Sheet, names: Set<Text>) {
   for row in sheet.rows {
     row.check_length(sheet.heading)
     (name, parent_name) = (row.cells[0], row.cells[1])
@@ -48,7 +49,7 @@ fn add_links(edit links: List<Link>, sheet: Sheet, names: Set<Text>) {
 
     if parent_name.is_empty() { continue }
     if names.position(parent_name) is some(parent) {
-      links.push(Link { line: row.line, child, parent })
+      parentages.push(Parentage { line: row.line, child, parent })
     } else if sheet.damage is none {
       // In a damaged file, it may be listed in the part that can't be read.
       fail row.fault("The parent {quoted(parent_name)} isn't listed as a function.")
@@ -59,12 +60,12 @@ fn add_links(edit links: List<Link>, sheet: Sheet, names: Set<Text>) {
 }
 
 // Takes next, each time, the first function whose parents have all been taken. So a file that's
-// already in such an order keeps it. Returns none if the links make a circle.
-fn parents_first(count: Size, links: [Link]) -> List<Size>? {
+// already in such an order keeps it. Returns none if the parentages make a circle.
+fn parents_first(count: Size, parentages: [Parentage]) -> List<Size>? {
   var children = List.filled(count, List<Size>()), parents_left = List.filled(count, 0)
-  for link in links {
-    children[link.parent].push(link.child)
-    parents_left[link.child] += 1
+  for parentage in parentages {
+    children[parentage.parent].push(parentage.child)
+    parents_left[parentage.child] += 1
   }
 
   var ready = Heap.of(ids_below(count).filter(it => parents_left[it] == 0), (a, b) => a < b)
@@ -81,10 +82,10 @@ fn parents_first(count: Size, links: [Link]) -> List<Size>? {
 }
 
 // The fault is on the first line that closes a circle.
-fn circle_in(links: [Link], names: Set<Text>) -> Fault {
-  closing = ids_below(links.size)
-    .partition_point(last => parents_first(names.size, links[..last + 1]) is not none)
-  Link { line, child, parent } = links[closing]
+fn circle_in(parentages: [Parentage], names: Set<Text>) -> Fault {
+  closing = ids_below(parentages.size)
+    .partition_point(last => parents_first(names.size, parentages[..last + 1]) is not none)
+  Parentage { line, child, parent } = parentages[closing]
   (name, parent_name) = (quoted(names.key_at(child)), quoted(names.key_at(parent)))
   Fault { line, reason: "The parent {parent_name} makes {name} include itself." }
 }

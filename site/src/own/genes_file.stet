@@ -26,12 +26,12 @@ pub spec fn is_whole(sheet: Sheet, genes: [Gene]) -> Bool {
   sheet.damage is none
     and sheet.rows.size <= 40_000
     and genes.size == sheet.rows.size
-    and every at, gene in genes { sheet.rows[at].cells.first() == gene.code }
+    and every at, gene in genes { sheet.rows[at].cells.first() == gene.locus }
 }
 
 pub fn read_genes(text: Str, hierarchy: Hierarchy) -> GenesFile {
   claim if succeeds { is_whole(read_gene_rows(text), result.genes) }
-  claim if succeeds { result.genes.all_distinct(gene => gene.code) }
+  claim if succeeds { result.genes.all_distinct(gene => gene.locus) }
   claim if succeeds {
     every sample in result.sampling.samples { sample.depth == 1.0 }
   }
@@ -42,22 +42,22 @@ pub fn read_genes(text: Str, hierarchy: Hierarchy) -> GenesFile {
   var genes = List<Gene>(), chromosomes = List<Chromosome>(), lines = Map<Text, Size>()
   for row in sheet.rows {
     row.check_length(sheet.heading)
-    (code, name) = (row.cells[0], row.cells[1])
-    if code.is_empty() {
+    (locus, name) = (row.cells[0], row.cells[1])
+    if locus.is_empty() {
       fail row.fault("The locus is blank in {quoted(row.cells.join(","))}.")
     }
 
-    if lines.get(code) is some(earlier) {
-      fail row.fault("The locus {quoted(code)} is already on line {earlier}.")
+    if lines.get(locus) is some(earlier) {
+      fail row.fault("The locus {quoted(locus)} is already on line {earlier}.")
     }
 
     if genes.size == most_genes {
-      fail row.fault("{quoted(code)} passes the limit of {most_genes.with_commas()} genes.")
+      fail row.fault("{quoted(locus)} passes the limit of {most_genes.with_commas()} genes.")
     }
 
-    lines[code] = row.line
+    lines[locus] = row.line
     genes.push(Gene {
-      code,
+      locus,
       symbol: if name.is_empty() { none } else { name },
       place: place_in(row, edit chromosomes),
       labels: labels_in(row, functions),

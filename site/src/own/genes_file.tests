@@ -8,15 +8,15 @@ const heading = "locus,name,chromosome,kilobase,labels"
 
 test "each row is a gene, and a chromosome runs to its last one, even if that's silent" {
   file = read(small_genes())
-  expect file.genes.map(gene => gene.code) == List.filled_by(22, at => "G{at + 1}")
+  expect file.genes.map(gene => gene.locus) == List.filled_by(22, at => "G{at + 1}")
   expect file.genes[0] == Gene {
-    code: "G1",
+    locus: "G1",
     place: Place { chromosome: 0, kilobase: 500 },
     reads: [100, 200, 700, 1800, 100],
     labels: [3, 1],
   }
 
-  expect file.genes[21] == Gene { code: "G22", reads: [10, 10, 0, 0, 0] }
+  expect file.genes[21] == Gene { locus: "G22", reads: [10, 10, 0, 0, 0] }
   expect file.chromosomes
     == [Chromosome { name: "2A", length: 900 }, Chromosome { name: "7B", length: 700_000 }]
 }
@@ -29,7 +29,7 @@ test "replicates needn't be side by side, and the times are in order of first ap
 
 test "a name is kept, a repeated label counts once, and reads go up to a billion" {
   expect read("{heading},a,b,c\nG1,DHN1,,,growth;;stress; growth;,0,7,1000000000").genes
-    == [Gene { code: "G1", symbol: "DHN1", reads: [0, 7, 1_000_000_000], labels: [4, 0] }]
+    == [Gene { locus: "G1", symbol: "DHN1", reads: [0, 7, 1_000_000_000], labels: [4, 0] }]
 }
 
 test "the first bad row is refused, with its line and its value" {

@@ -12,7 +12,7 @@ fn three_curves(study: Study) -> List<List<Int>> {
 
 test "the small files' depths take out the difference between replicates" {
   study = open(small_genes())
-  expect study.gene_count() == 22 and study.silent.map(gene => gene.code) == ["G21"]
+  expect study.gene_count() == 22 and study.silent.map(gene => gene.locus) == ["G21"]
   expect study.sampling.samples.map(sample => sample.depth.to_fixed(2))
     == ["0.76", "1.52", "0.76", "1.52", "0.76"]
   expect three_curves(study) == [[0, 299, 0], [0, 0, 0], [0, -345, -345]]
@@ -29,7 +29,7 @@ const heading = "locus,name,chromosome,kilobase,labels,a,b,c\n"
 test "a silent gene counts toward depth, and depth can't make a gene active or silent" {
   study = open("{heading}G1,,,,,1,8,1\nG2,,,,,10,10,0\nG3,,,,,9,0,9")
   expect study.sampling.samples.map(it => it.depth.to_fixed(2)) == ["0.50", "4.00", "0.50"]
-  expect study.background.map(gene => gene.code) == ["G2"]
+  expect study.background.map(gene => gene.locus) == ["G2"]
 }
 
 test "files are refused if no gene is active" {
@@ -71,7 +71,7 @@ test "each row becomes one gene, with the plain model's levels" (drawn: Rows) {
   rows: List<List<u32>> = drawn.map(it => [it.0, it.1, it.2, it.3].list()) + [[20, 30, 7, 90]]
   lines = List.filled_by(rows.size, at => "{at},,,,,{rows[at].map(it => "{it}").join(",")}\n")
   study = open("locus,name,chromosome,kilobase,labels,a,b,a,c\n" + lines.join(""))
-  expect (study.background + study.silent).sorted_by(it => it.code).map(it => it.reads) == rows
+  expect (study.background + study.silent).sorted_by(it => it.locus).map(it => it.reads) == rows
   genes = rows.map(row => row.map(count => F64(count)))
   for gene in study.background {
     plain = plain_levels(genes, gene.reads.map(count => F64(count)))

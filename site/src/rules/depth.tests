@@ -1,5 +1,5 @@
 fn depths(reads: [List<u32>]) -> List<Text>? {
-  (try depths_of(reads.map(it => Gene { code: "g", reads: it }), 2)).map(it => it.to_fixed(3))
+  (try depths_of(reads.map(it => Gene { locus: "g", reads: it }), 2)).map(it => it.to_fixed(3))
 }
 
 test "a depth is the median of the ratios, so one gene that responds doesn't move it" {

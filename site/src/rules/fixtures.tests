@@ -30,7 +30,7 @@ pub fn small_hierarchy() -> Hierarchy {
 }
 
 fn several(count: Size, reads: Reads, labels: List<Size>) -> List<Gene> {
-  List.filled(count, Gene { code: "gene", reads, labels })
+  List.filled(count, Gene { locus: "gene", reads, labels })
 }
 
 // It has 20 active genes, of which the first 6 rise in the drought, and 10 silent ones.

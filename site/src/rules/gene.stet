@@ -19,7 +19,7 @@ pub type Curve = List<Level> where least_times <= it.size <= most_times
 pub data Peak { time: Time, true_level: Int }
 
 pub data Gene {
-  code: Text,
+  locus: Text,
   symbol: Text? = none,
   place: Place? = none,
   reads: Reads,
@@ -28,7 +28,7 @@ pub data Gene {
   labels: List<Size> = [],
 }
 
-pub fn Gene.name(self) -> Text { @symbol else @code }
+pub fn Gene.name(self) -> Text { @symbol else @locus }
 
 pub fn Gene.is_active(self) -> Bool {
   claim result == (@reads.count(reads => reads >= 10) >= 2)

@@ -1,6 +1,6 @@
 import ./samples { Sample, invented_sampling }
 
-fn gene_with(reads: Reads) -> Gene { Gene { code: "g", reads } }
+fn gene_with(reads: Reads) -> Gene { Gene { locus: "g", reads } }
 
 test "a gene is active with ten reads in two samples, and not with less" {
   expect gene_with([0, 0, 10, 0, 0, 0, 0, 0, 0, 0, 0, 10]).is_active()

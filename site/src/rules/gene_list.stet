@@ -48,7 +48,7 @@ fn pieces_in(text: Str) -> List<Text> {
 }
 
 spec fn matches(entry: Str, gene: Gene) -> Bool {
-  unicode.name_key(entry) == unicode.name_key(gene.code)
+  unicode.name_key(entry) == unicode.name_key(gene.locus)
     or (gene.symbol is some(name) and unicode.name_key(entry) == unicode.name_key(name))
 }
 
@@ -127,7 +127,7 @@ fn all_keys(genes: [Gene]) -> Set<Text> {
 }
 
 fn keys_of(gene: Gene) -> List<Text> {
-  [unicode.name_key(gene.code), unicode.name_key(gene.name())]
+  [unicode.name_key(gene.locus), unicode.name_key(gene.name())]
 }
 
 // Returns the ids of the curves that every box admits and that are on any list, in order.

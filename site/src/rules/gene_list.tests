@@ -16,8 +16,8 @@ test entries_of {
   "PIP2;1;G2"              => ["PIP2", "1", "G2"]
 }
 
-fn gene(code: Str, symbol: Text?, is_active: Bool = true) -> Gene {
-  Gene { code, symbol, reads: List.filled(12, if is_active { u32(99) } else { 0 }) }
+fn gene(locus: Str, symbol: Text?, is_active: Bool = true) -> Gene {
+  Gene { locus, symbol, reads: List.filled(12, if is_active { u32(99) } else { 0 }) }
 }
 
 // The first six are active, and have the ids 0 to 5.
@@ -78,8 +78,8 @@ table Gap   | text: Str {
 // A row has a locus, any name, and whether the gene is active.
 fn genes_of(rows: [(Word, Word?, Bool)]) -> List<Gene> {
   rows.map(
-    ((code, name, is_active)) => gene(
-      code.text,
+    ((locus, name, is_active)) => gene(
+      locus.text,
       name.map(it => Text(it.text)),
       is_active: is_active,
     )
@@ -92,7 +92,7 @@ test "a gene's own locus or name selects it, and no gene that's called something
   after: Gap,
 ) {
   study = study_of(genes_of(rows))
-  for word in (study.background + study.silent).flat_map(it => [it.code, it.name()]) {
+  for word in (study.background + study.silent).flat_map(it => [it.locus, it.name()]) {
     list = list_of(study, entries_in("{before.text}{word}{after.text}", study))
     for id, it in study.background { expect list.genes.has(id) == is_called(it, word) }
     expect list.unused.all(it => it == Unused { entry: word, reason: :silent })
@@ -138,7 +138,7 @@ test "any list gives what a plain search gives" (
 }
 
 fn is_called(it: Gene, word: Str) -> Bool {
-  it.code.equals_no_case_ascii(word) or (it.symbol else "").equals_no_case_ascii(word)
+  it.locus.equals_no_case_ascii(word) or (it.symbol else "").equals_no_case_ascii(word)
 }
 
 test "a list selects its genes in the background's order, and boxes narrow it" {

@@ -35,5 +35,5 @@ pub fn search(study: Study, typed: Str) -> List<Match> {
 
 fn name_with(wanted: Str, gene: Gene) -> Text? {
   if gene.name().lower_ascii().contains(wanted) { return gene.name() }
-  if gene.code.lower_ascii().starts_with(wanted) { gene.code } else { none }
+  if gene.locus.lower_ascii().starts_with(wanted) { gene.locus } else { none }
 }

@@ -16,7 +16,7 @@ test "a gene's name or locus finds that gene first, and a silent one has no id t
   for id in 0..study.background.size by 100 {
     gene = study.background[id]
     expect search(study, gene.name())[0].target == :active_gene(id)
-    expect search(study, gene.code).map(it => it.target) == [:active_gene(id)]
+    expect search(study, gene.locus).map(it => it.target) == [:active_gene(id)]
   }
 
   for at in 0..study.silent.size by 100 {

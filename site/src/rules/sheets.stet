@@ -13,7 +13,7 @@ pub fn genes_sheet(study: Study, selected: [Size]) -> Text {
   for id in selected {
     gene = study.background[id]
     levels = gene.true_levels(study.sampling).map(level => (F64(level) / 100.0).to_fixed(2))
-    sheet.write_row([gene.code, gene.name()] + place_and_labels(study, gene) + levels)
+    sheet.write_row([gene.locus, gene.name()] + place_and_labels(study, gene) + levels)
   }
 
   sheet.take_text()

@@ -9,17 +9,17 @@ fn rows_of(sheet: Str) -> List<Text> { csv.rows(sheet, ',').map(cells => cells.j
 
 test "the genes' sheet has each selected gene's own row, under the right headings" {
   study = fixtures.study_of([
-    Gene { code: "silent", reads: List.filled(12, u32(0)), labels: [fixtures.pollen] },
-    Gene { code: "left out", reads: List.filled(12, u32(50)), labels: [fixtures.growth] },
+    Gene { locus: "silent", reads: List.filled(12, u32(0)), labels: [fixtures.pollen] },
+    Gene { locus: "left out", reads: List.filled(12, u32(50)), labels: [fixtures.growth] },
     Gene {
-      code: "Dr2g0007",
+      locus: "Dr2g0007",
       symbol: "PCS1",
       place: Place { chromosome: 1, kilobase: 1500 },
       reads: [99, 199, 399, 49, 24, 149, 99, 99, 99, 99, 99, 98],
       labels: [fixtures.proline, fixtures.salt],
     },
     Gene {
-      code: "Dr5g0001",
+      locus: "Dr5g0001",
       place: Place { chromosome: 4, kilobase: 20 },
       reads: List.filled(12, u32(50)),
     },
@@ -42,7 +42,7 @@ type TwelveReads = Reads where it.size == 12
 test "each level in the genes' sheet is what the gene's reads give" (drawn: TwelveReads) {
   // Two samples of 10 reads make it active.
   reads = drawn[..10] + [10, 10]
-  study = fixtures.study_of([Gene { code: "g", reads }])
+  study = fixtures.study_of([Gene { locus: "g", reads }])
   levels = csv.rows(genes_sheet(study, [0]), ',')[1][5..]
   expect levels.size == 12
   for sample, cell in levels {

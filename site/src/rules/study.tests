@@ -16,7 +16,7 @@ test "a function needs five active genes to be tested, whatever its silent ones"
 }
 
 test "a function with more than 400 active genes isn't tested" {
-  gene = Gene { code: "gene", reads: List.filled(12, u32(50)), labels: [fixtures.growth] }
+  gene = Gene { locus: "gene", reads: List.filled(12, u32(50)), labels: [fixtures.growth] }
   expect fixtures.study_of(List.filled(400, gene)).tested_functions() == [4]
   expect fixtures.study_of(List.filled(401, gene)).tested_functions() == []
 }

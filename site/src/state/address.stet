@@ -67,7 +67,7 @@ fn write_address() {
   }
 
   function = results.chosen.map(results.name_of)
-  gene = tracing.pinned.map(id => showing.study.background[id].code)
+  gene = tracing.pinned.map(id => showing.study.background[id].locus)
   router.replace(
     write_link(
       showing.short_name, history.settled.boxes, corrects_depth, function, results.likeness, gene,

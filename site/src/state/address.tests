@@ -120,7 +120,7 @@ type Change =
   | nudge
   | fit
   | remove
-  | question
+  | starting_point
   | lookalikes
   | experiment
   | follow
@@ -134,7 +134,7 @@ fn make(tab: BrowserTab, change: Change) {
     :nudge => tab.press_in(css(".box:first-child"), "down")
     :fit => tab.type("How a curve meets box 1", "stays inside")
     :remove => tab.click("Remove box 2")
-    :question => tab.click("Shuts down")
+    :starting_point => tab.click("Shuts down")
     :lookalikes => tab.click("Select genes that respond like this")
     :experiment => tab.click("Next experiment")
     :follow => follow(tab, "starch breakdown")
@@ -236,11 +236,11 @@ test "a pinned gene leaves the address with its experiment, and comes back with 
 }
 
 test "a link that names a silent or unknown gene says so, pins nothing and opens the rest" {
-  (code, warning) = each(
+  (locus, warning) = each(
     ("Dr1g0002", "That link's gene, Dr1g0002, is silent, so it has no curve and isn't pinned."),
     ("nothing", "That link's gene is unknown, so it isn't pinned."),
   )
-  tab = open_page("{opening_link}&function=metabolism&gene={code}")
+  tab = open_page("{opening_link}&function=metabolism&gene={locus}")
   expect tab.is_visible(warning) and pinned(tab) == [] and selected_count(tab) == "204"
   expect tab.address() == "{opening_link}&function=metabolism"
 }

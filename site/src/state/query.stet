@@ -2,7 +2,7 @@
 import ../invented/experiment { Seed }
 import ../rules/boxes { TimeBox }
 import ../rules/gene_list { GeneList }
-import ../rules/questions { Question }
+import ../invented/starting_points { StartingPoint }
 import ../rules/samples { invented_sampling }
 import ../text/link { Link }
 
@@ -29,7 +29,7 @@ pub data Invented { seed: Seed, boxes: List<TimeBox> }
 
 pub fn Invented.query(self) -> Query { Query { experiment: :invented(@seed), boxes: @boxes } }
 
-pub const first_example = Invented { seed: 1, boxes: Question.deep_drought.boxes() }
+pub const first_example = Invented { seed: 1, boxes: StartingPoint.deep_drought.boxes() }
 
 // Returns none if the link's experiment or its boxes are missing or damaged. The boxes of a link to
 // her own experiment are read once it has its files.

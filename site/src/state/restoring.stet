@@ -46,7 +46,7 @@ pub fn resume_with(take files: OpenedFiles) {
 
 fn follow_and_pin() {
   if arrival.link.function is some(name) { follow(name) }
-  if arrival.link.gene is some(code) { pin(code) }
+  if arrival.link.gene is some(locus) { pin(locus) }
 }
 
 fn follow(name: Str) {
@@ -58,15 +58,15 @@ fn follow(name: Str) {
   }
 }
 
-fn pin(code: Str) {
+fn pin(locus: Str) {
   // A damaged link opens the first example, where another experiment's locus is a different gene.
   link = arrival.link
   if showing.experiment is :invented(seed) and link.experiment is not none and link.seed() != seed {
     warn("That link's gene is from another experiment, so it isn't pinned.")
-  } else if showing.study.background.find_where(gene => gene.code == code) is some(id) {
+  } else if showing.study.background.find_where(gene => gene.locus == locus) is some(id) {
     tracing.pin(id)
-  } else if showing.study.silent.any(gene => gene.code == code) {
-    warn("That link's gene, {code}, is silent, so it has no curve and isn't pinned.")
+  } else if showing.study.silent.any(gene => gene.locus == locus) {
+    warn("That link's gene, {locus}, is silent, so it has no curve and isn't pinned.")
   } else {
     warn("That link's gene is unknown, so it isn't pinned.")
   }

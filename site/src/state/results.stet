@@ -7,7 +7,8 @@ import ./showing
 
 pub var likeness: Likeness = usual_likeness
 
-// A chosen function stays chosen as the boxes change, so that they can be fitted to it.
+// This is the function that she picked, if any. It stays chosen as the boxes change, so that they
+// can be fitted to it.
 pub var chosen: Size? = none
 
 pub var shows_missed = false
@@ -17,17 +18,18 @@ live selected = Set.of(selection.genes)
 pub live findings = rank_functions(showing.study, @selected)
 pub live leads = leads_of(@findings, @likeness)
 
-// Until a function is chosen, the page follows the best lead.
-pub live subject: Size? = @chosen else @leads.first()?.finding.function
+// This is the function that the charts and the cards are about: the chosen one, or else the best
+// lead.
+pub live followed: Size? = @chosen else @leads.first()?.finding.function
 
 // This is counted from the study, since a function that isn't tested has no finding.
-pub live followed: Tally? = @subject.map(function => tally_of(showing.study, @selected, function))
+pub live tally: Tally? = @followed.map(function => tally_of(showing.study, @selected, function))
 
 // These are the selected genes that belong under the followed function.
-pub live marked: Set<Size> = @followed?.hits else Set()
+pub live hits: Set<Size> = @tally?.hits else Set()
 
 // These belong under it too, but aren't selected. There are none unless they've been asked for.
-pub live missed: List<Size> = match @subject {
+pub live missed: List<Size> = match @followed {
   some(function) if @shows_missed => missed_genes(showing.study, @selected, function)
   else => []
 }

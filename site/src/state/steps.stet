@@ -3,7 +3,7 @@ import ../invented/experiment { seed_after }
 import ../rules/boxes { TimeBox }
 import ../rules/gene_list { GeneList }
 import ../rules/lookalikes { boxes_around }
-import ../rules/questions { Question }
+import ../invented/starting_points { StartingPoint }
 import ./history
 import ./opened { OpenedFiles }
 import ./query { Query }
@@ -35,7 +35,7 @@ pub fn next_experiment() {
   step_keeping_function(next)
 }
 
-pub fn use_starting_point(point: Question) { step_letting_go(with_same_list(point.boxes())) }
+pub fn use_starting_point(point: StartingPoint) { step_letting_go(with_same_list(point.boxes())) }
 
 pub fn select_lookalikes(id: Size) {
   step_letting_go(with_no_list(boxes_around(showing.study.curves[id])))

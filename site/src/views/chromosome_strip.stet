@@ -114,7 +114,7 @@ view ChromosomeBars(index: Size, stretches: [Stretch]) {
         <Bar
           class="marked"
           at={stretch.number}
-          count={stretch.selected.count(id => results.marked.has(id))}
+          count={stretch.selected.count(id => results.hits.has(id))}
         />
       }
     </svg>

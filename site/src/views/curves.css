@@ -8,8 +8,8 @@
 .time-axis { grid-column: 2; padding-top: 0.2rem }
 .time-axis span { flex: 1 1 0; min-width: 0; text-align: center; white-space: nowrap }
 
-/* Her times may be many or long, so they're set upright or cut short, and never overlap. */
-.own span { overflow: hidden; text-overflow: ellipsis }
+/* Other times than the invented twelve may be many or long, so they're set upright or cut short, and never overlap. */
+.other-times span { overflow: hidden; text-overflow: ellipsis }
 .upright span { align-content: center; max-height: 6rem; line-height: 1; text-align: left; writing-mode: vertical-rl }
 
 /* The layers are the grid lines, and then the dry columns and the wet ones. */
@@ -31,6 +31,6 @@
 
 @media (max-width: 40rem) {
   .unit { max-width: 5rem }
-  .time-axis:not(.own) span:nth-child(even) { visibility: hidden }
+  .time-axis:not(.other-times) span:nth-child(even) { visibility: hidden }
   .upright-on-phone span { align-content: center; max-height: 6rem; line-height: 1; text-align: left; writing-mode: vertical-rl }
 }

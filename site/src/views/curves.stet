@@ -27,9 +27,7 @@ pub view TimeChart() {
       />
       <Canvas
         id="selected-curves"
-        shows={
-          (showing.experiment, selection.genes, results.followed?.function, results.shows_missed)
-        }
+        shows={(showing.experiment, selection.genes, results.followed, results.shows_missed)}
         role="img"
         aria-label="The curves of {selection.genes.size.with_noun("selected gene", "selected genes")}"
         on.paint={paint_selection(value)}
@@ -59,18 +57,25 @@ view LevelAxis() {
   </div>
 }
 
+// A character on the time axis is about 6 pixels wide. The axis has about 540 pixels in a small
+// window, and 270 on a phone.
+const chars_across_a_window = 90
+const chars_across_a_phone = 45
+
 pub view TimeAxis() {
   times = showing.sampling.times
-  is_own = not showing.sampling.has_invented_times()
+
+  // The invented times are known to fit, if a phone hides every other one.
+  has_other_times = not showing.sampling.has_invented_times()
 
   // This is about how many characters wide the axis has to be, for every name to lie flat.
   needed = times.size * (1 + (times.map(time => time.char_count()).max() else 0))
 
   <div
     class="time-axis"
-    class.own={is_own}
-    class.upright={is_own and needed > 90}
-    class.upright-on-phone={is_own and needed > 45}
+    class.other-times={has_other_times}
+    class.upright={has_other_times and needed > chars_across_a_window}
+    class.upright-on-phone={has_other_times and needed > chars_across_a_phone}
     aria-hidden="true"
   >
     for time in times { <span>{time}</span> }
@@ -83,21 +88,21 @@ fn paint_background(surface: Surface) {
 }
 
 fn paint_selection(surface: Surface) {
-  marked = selection.genes.filter(id => results.marked.has(id))
-  others = selection.genes.filter(id => not results.marked.has(id))
-  var marked_opacity = opacity_for(marked.size)
+  hits = selection.genes.filter(id => results.hits.has(id))
+  others = selection.genes.filter(id => not results.hits.has(id))
+  var hit_opacity = opacity_for(hits.size)
   if not results.missed.is_empty() {
     // A crowd of hits would otherwise be so faint that nothing fainter could be seen.
-    marked_opacity = max(marked_opacity, 0.6)
-    paint_missed(surface, most_opacity: 0.4 * marked_opacity)
+    hit_opacity = max(hit_opacity, 0.6)
+    paint_missed(surface, most_opacity: 0.4 * hit_opacity)
   }
 
   paint_curves(surface, others, Ink.selected.color(opacity_for(others.size)), 1.0)
 
   // A line that's wider than a pixel takes ten times as long to paint, which tells in a large
   // crowd.
-  thickness = if marked.size <= 5000 { 1.1 } else { 1.0 }
-  paint_curves(surface, marked, Ink.marked.color(marked_opacity), thickness)
+  thickness = if hits.size <= 5000 { 1.1 } else { 1.0 }
+  paint_curves(surface, hits, Ink.marked.color(hit_opacity), thickness)
 }
 
 // These are faded all together, so that no number of them can build up to a solid color. That fades

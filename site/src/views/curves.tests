@@ -36,7 +36,7 @@ fn clear_time(gene: PlainGene, drawn: [PlainGene]) -> F64? {
     time = F64(sample) + 0.5
     is_gentle = (gene.levels[sample + 1] - gene.levels[sample]).abs() < 1.0
     is_clear = drawn.all(other => {
-      other.gene.code == gene.gene.code
+      other.gene.locus == gene.gene.locus
         or (level_at(other, time) - level_at(gene, time)).abs() > 0.3
     })
 

@@ -21,7 +21,7 @@ test "the genes' file has each selected gene, with its place, its labels and its
   expect tab.downloads()[0].name == "drought-1-genes.csv" and rows.size == selected.size
   for at, it in selected {
     expect rows[at][..4]
-      == [it.gene.code, it.gene.name(), "{it.place.chromosome + 1}", "{it.place.kilobase}"]
+      == [it.gene.locus, it.gene.name(), "{it.place.chromosome + 1}", "{it.place.kilobase}"]
     expect rows[at][4] == it.labels.join("; ")
     expect rows[at][5..].map(cell => number(cell)) == it.true_levels
   }

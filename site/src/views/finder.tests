@@ -24,12 +24,12 @@ test "a function is found by part of its name, and is followed" {
 }
 
 test "a silent gene is found, but has no curve" {
-  code = invent(1).silent[0].code
+  locus = invent(1).silent[0].locus
   tab = open_page()
-  tab.type(field, code)
+  tab.type(field, locus)
   tab.press("enter")
   expect tab.is_visible(
-    "{code} had too few reads to measure, so it has no curve and isn't counted."
+    "{locus} had too few reads to measure, so it has no curve and isn't counted."
   )
   expect tab.count(css("#trace-name")) == 0
 }

@@ -107,7 +107,7 @@ view Bar(finding: Finding) {
 
   <button
     class="plain finding"
-    aria-pressed={results.followed?.function == finding.function}
+    aria-pressed={results.followed == finding.function}
     on.click={results.choose(finding.function)}
   >
     <span class="name">{name_of(finding.function)}</span>

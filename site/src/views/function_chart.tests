@@ -75,7 +75,7 @@ test "a label that's alike to two leads is folded under the better one" {
     == ["osmotic adjustment"]
 }
 
-test "a chosen function is followed until another question is asked" {
+test "a chosen function is followed until a starting point is picked" {
   tab = open_page()
   followed = css(".finding[aria-pressed=true] .name")
   expect tab.texts(followed) == ["osmotic adjustment"]

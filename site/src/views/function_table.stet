@@ -47,7 +47,7 @@ pub view FunctionTable() {
         "name" => {
           <button
             class="link"
-            aria-pressed={results.followed?.function == function}
+            aria-pressed={results.followed == function}
             on.click={results.choose(function)}
           >
             {row.name}

@@ -7,7 +7,7 @@ import ../state/selection
 import ../state/showing
 
 pub view FunctionTree() {
-  var current = results.subject.map(first_path_to) else ""
+  var current = results.followed.map(first_path_to) else ""
   var open_paths = List<Text>()
 
   live selected = Set.of(selection.genes)
@@ -24,9 +24,9 @@ pub view FunctionTree() {
   // The tree scrolls the page to a new selection, which would ruin a drag. So when the function is
   // changed from elsewhere, the tree lets go of it and doesn't follow.
   task let_go {
-    restart on results.subject
+    restart on results.followed
 
-    if function_at(@current) != results.subject { @current = "" }
+    if function_at(@current) != results.followed { @current = "" }
   }
 
   <p class="muted">

@@ -9,7 +9,7 @@ import ../state/steps
 import ../state/tracing
 
 // Until a gene is pinned, the card offers the followed function's strongest responder.
-live strongest: Size? = selection.genes.filter(id => results.marked.has(id)).max_by(id => {
+live strongest: Size? = selection.genes.filter(id => results.hits.has(id)).max_by(id => {
   showing.study.background[id].peak(showing.sampling).true_level.abs()
 })
 
@@ -27,7 +27,7 @@ pub view GeneCard() {
 
 fn standing_of(id: Size) -> Text {
   if tracing.pinned is none {
-    return "Strongest hit in {results.subject.map(results.name_of) else ""}"
+    return "Strongest hit in {results.followed.map(results.name_of) else ""}"
   }
 
   if selection.genes.has(id) { "Selected gene" } else { "Not selected" }
@@ -40,7 +40,7 @@ view Details(id: Size) {
     <hgroup>
       <p class="eyebrow">{standing_of(id)}</p>
       <h2>{gene.name()}</h2>
-      <p id="locus">"{gene.code}, {whereabouts(gene)}"</p>
+      <p id="locus">"{gene.locus}, {whereabouts(gene)}"</p>
     </hgroup>
     if tracing.pinned is not none {
       <button

@@ -8,8 +8,8 @@ const button = "Select genes that respond like this"
 test "at the invented twelve times, a gene that only rises on days 6 and 8 is like no flat one" {
   var genes = "locus,name,chromosome,kilobase,labels,"
     + "day 0,day 2,day 4,day 6,day 8,day 10,day 12,+1 h,+6 h,+1 d,+2 d,+4 d\n"
-  for (code, reads) in List.filled_by(20, at => ("F{at}", 100)) + [("S", 3200), ("O", 3)] {
-    genes.add("{code},,,,growth,100,100,100,{reads},{reads},100,100,100,100,100,100,100\n")
+  for (locus, reads) in List.filled_by(20, at => ("F{at}", 100)) + [("S", 3200), ("O", 3)] {
+    genes.add("{locus},,,,growth,100,100,100,{reads},{reads},100,100,100,100,100,100,100\n")
   }
 
   tab = open_page()

@@ -11,7 +11,7 @@ import ../state/tracing
 data GeneRow {
   id: Size,
   name: Text,
-  code: Text,
+  locus: Text,
   strength: Int,
   peak: Int,
   time: Time,
@@ -20,30 +20,34 @@ data GeneRow {
 
 GeneRow is fields.Fields
 
-var shows_only_marked = false
+var shows_only_hits = false
 
 pub view GeneTable() {
-  live only_under: Size? = if @shows_only_marked { results.followed?.function } else { none }
-  live rows = listed_genes(@only_under).map(row_of)
+  live only_under: Size? = if @shows_only_hits { results.followed } else { none }
+  live rows = genes_in_table(@only_under).map(row_of)
   live columns = [
     column(
       "name",
       "Gene",
       width: width_for(showing.study.background.map(gene => gene.name()), 110),
     ),
-    column("code", "Locus", width: width_for(showing.study.background.map(gene => gene.code), 110)),
+    column(
+      "locus",
+      "Locus",
+      width: width_for(showing.study.background.map(gene => gene.locus), 110),
+    ),
     column("strength", "Peak change", width: 130, searchable: false),
     column("time", "Peak at", width: width_for(showing.sampling.times, 100), searchable: false),
     column("labels", "Labels"),
   ]
   live table =
-    data_table.table(@rows, row => row.code, @columns, default_sort: "-strength", is_paged: false)
+    data_table.table(@rows, row => row.locus, @columns, default_sort: "-strength", is_paged: false)
 
   <div class="row table-tools">
     <data_table.Search table={@table} label="Search these genes"/>
-    if results.subject is some(function) {
+    if results.followed is some(function) {
       <label>
-        <input type="checkbox" checked={edit @shows_only_marked}/>
+        <input type="checkbox" checked={edit @shows_only_hits}/>
         <span class="shortened">"Only {results.name_of(function)}"</span>
       </label>
     }
@@ -80,7 +84,7 @@ fn width_for(names: [Text], least: Int) -> Int {
   (10 * (names.map(name => name.char_count()).max() else 0) + 20).clamp(least, 280)
 }
 
-fn listed_genes(only_under: Size?) -> List<Size> {
+fn genes_in_table(only_under: Size?) -> List<Size> {
   function = only_under else return selection.settled_genes
   members = Set.of(showing.study.members[function])
   selection.settled_genes.filter(id => members.has(id))
@@ -93,7 +97,7 @@ fn row_of(id: Size) -> GeneRow {
   GeneRow {
     id,
     name: gene.name(),
-    code: gene.code,
+    locus: gene.locus,
     strength: peak.true_level.abs(),
     peak: peak.true_level,
     time: peak.time,

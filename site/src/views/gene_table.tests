@@ -16,7 +16,7 @@ test "the table starts with the strongest gene, and says when it peaks" {
   tab = open_page()
   expect tab.texts(css("#gene-count")) == ["{selected.size} genes"]
   expect tab.texts(css("tbody td")).filter(text => not text.is_empty())[..4]
-    == [top.gene.name(), top.gene.code, "+5.9", "day 12"]
+    == [top.gene.name(), top.gene.locus, "+5.9", "day 12"]
 }
 
 const times: List<Text> = [
@@ -32,7 +32,7 @@ fn falling_row(it: PlainGene) -> List<Text> {
   tenths = (5 - lowest(it)) / 10
   sample = it.true_levels.find(F64(lowest(it)) / 100.0) else panic("it's one of them")
   peak = "−{tenths / 10}.{tenths % 10}"
-  [it.gene.name(), it.gene.code, peak, times[sample], it.labels.join(", ")]
+  [it.gene.name(), it.gene.locus, peak, times[sample], it.labels.join(", ")]
 }
 
 test "each row has its own gene's peak and labels, whether or not the table is narrowed" {
@@ -48,14 +48,14 @@ test "each row has its own gene's peak and labels, whether or not the table is n
 }
 
 test "it can be narrowed to the followed function, and searched" {
-  marked =
+  hits =
     active_genes().filter(it => rises_in_deep_drought(it) and it.functions.has("starch breakdown"))
   tab = open_page()
   tab.click("Only osmotic adjustment")
   tab.click(css(".name", text: "starch breakdown"))
-  expect tab.texts(css("#gene-count")) == ["{marked.size} genes"]
-  tab.type("Search these genes", marked[0].gene.code)
-  expect tab.texts(css("tbody button")) == [marked[0].gene.name()]
+  expect tab.texts(css("#gene-count")) == ["{hits.size} genes"]
+  tab.type("Search these genes", hits[0].gene.locus)
+  expect tab.texts(css("tbody button")) == [hits[0].gene.name()]
 }
 
 test "with nothing selected, it says so" {
@@ -72,7 +72,7 @@ test "a gene's name opens its card, from which its lookalikes can be selected" {
   expect tab.texts(css("#gene-card .reads")) == gene.reads.map(reads => Int(reads).with_commas())
   expect tab.texts(css("#gene-card .relatives button")) == top.labels
   expect tab.texts(css("#locus")) == [
-    "{gene.code}, on chr {place_of(gene).chromosome + 1} at {(F64(place_of(gene).kilobase) / 1000.0).to_fixed(2)} Mb",
+    "{gene.locus}, on chr {place_of(gene).chromosome + 1} at {(F64(place_of(gene).kilobase) / 1000.0).to_fixed(2)} Mb",
   ]
 
   // Day 12 has the most reads, so its bar is the full width.
@@ -90,9 +90,9 @@ test "a gene's name opens its card, from which its lookalikes can be selected" {
 }
 
 test "until a gene is pinned, the card has the followed function's strongest" {
-  marked =
+  hits =
     active_genes().filter(it => rises_in_deep_drought(it) and it.functions.has("starch breakdown"))
-  strongest = marked.max_by(highest) else panic("some are selected")
+  strongest = hits.max_by(highest) else panic("some are selected")
   tab = open_page()
   tab.click(css(".name", text: "starch breakdown"))
   expect tab.texts(css("#gene-card .eyebrow, #gene-card h2"))

@@ -10,7 +10,7 @@ import ./canvas { Canvas, Surface }
 import ./curves { TimeAxis }
 import ./inks { Ink }
 
-live rows = heat_order(showing.study.curves, selection.genes, results.marked)
+live rows = heat_order(showing.study.curves, selection.genes, results.hits)
 
 // The pointer goes by the pixels that were last painted.
 var pixel_rows: Size = 0
@@ -27,7 +27,7 @@ pub view HeatMap() {
         if not @rows.is_empty() {
           <span
             id="marked-rows"
-            style.height="{100.0 * F64(results.marked.size) / F64(@rows.size)}%"
+            style.height="{100.0 * F64(results.hits.size) / F64(@rows.size)}%"
           ></span>
         }
       </div>

@@ -26,10 +26,10 @@ test "with one gene selected, each column has that gene's level" {
 
 test "the bar beside the map is the followed function's share of the rows" {
   selected = active_genes().filter(rises_in_deep_drought)
-  marked = selected.count(gene => gene.functions.has("osmotic adjustment"))
+  hits = selected.count(gene => gene.functions.has("osmotic adjustment"))
   tab = open_page()
   share = tab.bounding_box(css("#marked-rows")).height / tab.bounding_box(css("#heat-map")).height
-  expect share.is_near(F64(marked) / F64(selected.size), 0.005)
+  expect share.is_near(F64(hits) / F64(selected.size), 0.005)
 }
 
 test "the map follows the boxes, and is wiped when they select nothing" {

@@ -1,5 +1,5 @@
 // The colors that canvases are painted with. They read on both light and dark pages, and style.css
-// has the same ones for the legends.
+// has the same ones for the legends. `marked` is the purple of the followed function's genes.
 
 pub table Ink | rgb: Str {
   background  | "130 138 132"

@@ -9,7 +9,7 @@ import ./chance_plot { ChancePlot }
 
 pub view LeadCard() {
   <section id="lead-card" class="panel" aria-label="Followed function">
-    if results.subject is some(function) {
+    if results.followed is some(function) {
       <header>
         <hgroup>
           <p class="eyebrow">
@@ -21,7 +21,7 @@ pub view LeadCard() {
           <button class="ghost small" on.click={results.choose(none)}>"Back to best lead"</button>
         }
       </header>
-      if results.followed is some(tally) { <Evidence tally={tally}/> }
+      if results.tally is some(tally) { <Evidence tally={tally}/> }
       <Relatives title="Part of" functions={showing.study.hierarchy.labels[function].parents}/>
       <Relatives title="Includes" functions={showing.study.hierarchy.children(function)}/>
     } else {

@@ -87,7 +87,7 @@ test "only the first 20 unused entries are named, and a silent gene is told from
     (21, "21 entries weren't used. These are the first 20:"),
     (1200, "1,200 entries weren't used. These are the first 20:"),
   )
-  silent = invent(1).silent[0].code
+  silent = invent(1).silent[0].locus
   unknown = List.filled_by(count - 1, at => "x{at}")
   tab = open_page()
   paste_list(tab, "{silent} DHN1 {unknown.join(" ")}")
@@ -122,8 +122,8 @@ test "a list works in her own experiment, where a gene may have no position" {
 }
 
 test "with a list and no lead, the advice is only to widen a box if that could add a gene" {
-  loci = invent(1).background.map(gene => gene.code)
-  (text, question, count, advice) = each(
+  loci = invent(1).background.map(gene => gene.locus)
+  (text, point, count, advice) = each(
     ("DHN1 AT5G52310 DHN999", "", "1", "So few genes seldom give a lead. Try a longer list."),
     ("DHN1", "Rises in deep drought", "1", "So few genes seldom give a lead. Try a longer list."),
     (
@@ -154,7 +154,7 @@ test "with a list and no lead, the advice is only to widen a box if that could a
   )
   tab = open_page()
   paste_list(tab, text)
-  if not question.is_empty() { tab.click(question) }
+  if not point.is_empty() { tab.click(point) }
   expect selected_count(tab) == count and tab.texts(css(".function-chart .empty")) == [advice]
 }
 

@@ -1,5 +1,5 @@
 // The panel in which genes are selected by their response.
-import ../rules/questions { Question }
+import ../invented/starting_points { StartingPoint }
 import ../state/selection
 import ../state/showing
 import ../state/steps
@@ -25,22 +25,22 @@ pub view SelectionPanel() {
         " of {showing.study.background.size.with_commas()} active genes"
       </p>
     </header>
-    if showing.sampling.has_invented_times() { <Questions/> }
+    if showing.sampling.has_invented_times() { <StartingPoints/> }
     <TimeChart/>
     <BoxList/>
     if selection.list is some(list) { <ListReport list={list.value}/> }
   </section>
 }
 
-view Questions() {
-  <div class="questions" role="group" aria-label="Starting points">
-    for question in Question.all {
+view StartingPoints() {
+  <div class="starting-points" role="group" aria-label="Starting points">
+    for point in StartingPoint.all {
       <button
         class="small"
-        aria-pressed={selection.boxes == question.boxes()}
-        on.click={steps.use_starting_point(question)}
+        aria-pressed={selection.boxes == point.boxes()}
+        on.click={steps.use_starting_point(point)}
       >
-        {question.label}
+        {point.label}
       </button>
     }
   </div>

@@ -81,12 +81,12 @@ pub view Toolbar() {
 }
 
 view ExperimentButton() {
-  is_own = showing.experiment is not :invented(_)
+  is_invented = showing.experiment is :invented(_)
 
   <button
     class="ghost"
     data-tip={
-      if is_own {
+      if not is_invented {
         "Go back to experiment {showing.seed}"
       } else if selection.list is not none {
         "Invent new genes, keep any boxes and remove the list"
@@ -94,9 +94,9 @@ view ExperimentButton() {
         "Invent new genes, and keep the boxes"
       }
     }
-    on.click={if is_own { steps.return_to_invented() } else { steps.next_experiment() }}
+    on.click={if is_invented { steps.next_experiment() } else { steps.return_to_invented() }}
   >
     <Icon name={icons.flask_conical}/>
-    if is_own { "Invented experiment" } else { "Next experiment" }
+    if is_invented { "Next experiment" } else { "Invented experiment" }
   </button>
 }

@@ -35,7 +35,7 @@ pub view ChartKey() {
   <ul class="chart-key">
     <li class="background">"not selected"</li>
     <li class="selected">"selected"</li>
-    if results.subject is some(function) {
+    if results.followed is some(function) {
       <li class="marked shortened">{results.name_of(function)}</li>
       if not results.missed.is_empty() {
         <li class="missed">"its genes that {results.what_misses}"</li>

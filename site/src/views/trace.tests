@@ -33,11 +33,11 @@ test "the heat map's top rows are the followed function's genes, and its last is
   selected = active_genes().filter(rises_in_deep_drought)
   tab = open_page()
   bottom = tab.bounding_box(css("#heat-map")).height - 1.0
-  for (y, is_marked) in [(2.0, true), (bottom, false)] {
+  for (y, is_hit) in [(2.0, true), (bottom, false)] {
     tab.point_at(css("#heat-map"), 100.0, y)
     name = tab.texts(css("#trace-name"))[0]
     gene = selected.first_where(it => it.gene.name() == name) else panic("{name} isn't selected")
-    expect gene.functions.has("osmotic adjustment") == is_marked
+    expect gene.functions.has("osmotic adjustment") == is_hit
   }
 }
 

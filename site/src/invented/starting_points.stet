@@ -1,16 +1,16 @@
 // Sets of boxes to start from.
-import ./boxes { TimeBox }
+import ../rules/boxes { TimeBox }
 
-pub table Question | label: Str {
-  deep_drought     | "Rises in deep drought"
-  early_alarm      | "Early alarm"
-  shuts_down       | "Shuts down"
-  bounces_back     | "Pauses, then overshoots"
-  rewatering_burst | "Bursts on rewatering"
-  remembers        | "Stays up afterward"
+pub table StartingPoint | label: Str {
+  deep_drought          | "Rises in deep drought"
+  early_alarm           | "Early alarm"
+  shuts_down            | "Shuts down"
+  bounces_back          | "Pauses, then overshoots"
+  rewatering_burst      | "Bursts on rewatering"
+  remembers             | "Stays up afterward"
 }
 
-pub fn Question.boxes(self) -> List<TimeBox> {
+pub fn StartingPoint.boxes(self) -> List<TimeBox> {
   match self {
     :deep_drought => [box(4, 6, 250, 560), box(10, 11, -70, 70)]
     :early_alarm => [box(1, 2, 150, 400)]
