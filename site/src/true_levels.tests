@@ -1,9 +1,9 @@
 // The figures that are written for a gene go past ±6, where the charts stop.
 import csv
 import test_tabs { BrowserTab, css }
+import ./invented/design { invented_sampling }
 import ./page_helpers { follow, open_page, selected_count }
 import ./plain_model { PlainGene, active_genes }
-import ./rules/samples { invented_sampling }
 
 with test_tabs
 

@@ -6,26 +6,6 @@ import ../rules/samples { Time, TimeCount }
 pub fn x_of(time: Time, time_count: TimeCount) -> F64 { (F64(time) + 0.5) / F64(time_count) }
 pub fn y_of(level: Level) -> F64 { 0.5 - F64(level) / F64(2 * max_level) }
 
-// Gives a level as a signed log2, such as "+2.5".
-pub fn level_text(level: Int) -> Text {
-  tenths = (level.abs() + 5) / 10
-  sign = if tenths == 0 { "" } else { sign_of(level) }
-  "{sign}{tenths / 10}.{tenths % 10}"
-}
-
-expect [250, -600, 0, -4, 95].map(level => level_text(level))
-  == ["+2.5", "−6.0", "0.0", "0.0", "+1.0"]
-
-// This adds the hundredths if there are any, as there may be in a box that comes from a link.
-pub fn exact_level_text(level: Level) -> Text {
-  if level % 10 == 0 { return level_text(level) }
-  "{sign_of(level)}{level.abs() / 100}.{(level.abs() % 100).zero_pad(2)}"
-}
-
-fn sign_of(level: Int) -> Str {
-  if level > 0 { "+" } else { "−" }
-}
-
 // A place on a chart. It's outside 0 to 1 when a drag goes past the edge.
 pub data Spot { x: F64, y: F64 }
 

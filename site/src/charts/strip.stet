@@ -58,5 +58,3 @@ pub fn stretches_of(
 
   strip
 }
-
-pub fn megabases(kilobases: Size) -> F64 { F64(kilobases) / 1000.0 }

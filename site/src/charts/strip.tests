@@ -1,4 +1,5 @@
-import ../rules/genome { Place, invented_chromosomes }
+import ../invented/design { invented_chromosomes }
+import ../rules/genome { Place }
 
 fn genes_at(places: [(Size, Size)]) -> List<Gene> {
   places.map(((chromosome, kilobase)) => {

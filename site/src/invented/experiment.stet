@@ -1,10 +1,10 @@
 // Invents an experiment. The same seed always gives the same one.
 import random { Rng }
 import ../rules/gene { Gene, Reads }
-import ../rules/genome { Place, invented_chromosomes }
-import ../rules/samples { invented_sampling }
+import ../rules/genome { Place }
 import ../rules/study { Study }
 import ./catalog { Catalog, Family }
+import ./design { invented_chromosomes, invented_sampling }
 import ./responses { Response, responses, silent_families }
 
 const gene_count = 6000

@@ -2,7 +2,7 @@
 // They aren't marked up for a spreadsheet, which would change the times that start with "+".
 import csv
 import ../rules/hierarchy { Hierarchy }
-import ../rules/sheets { place_and_labels }
+import ../text/sheets { place_and_labels }
 import ../rules/study { Study }
 import ./functions_file { function_columns }
 import ./genes_file { gene_columns }

@@ -1,7 +1,8 @@
 // Reads a researcher's functions file, which has a row for each parent of each function.
 import ../rules/hierarchy { Hierarchy, Label }
 import ../rules/ids { ids_below }
-import ./rows { Fault, Sheet, quoted, read_sheet }
+import ../text/quoting { quoted }
+import ./rows { Fault, Sheet, read_sheet }
 
 pub const function_columns: List<Text> = ["function", "parent"]
 pub const most_functions = 5000

@@ -4,7 +4,8 @@ import ../rules/genome { Chromosome, Place }
 import ../rules/hierarchy { Hierarchy }
 import ../rules/ids { ids_below }
 import ../rules/samples { Sample, Sampling, Times, least_times, most_times }
-import ./rows { Row, Sheet, quoted, read_sheet }
+import ../text/quoting { quoted }
+import ./rows { Row, Sheet, read_sheet }
 
 pub const gene_columns: List<Text> = ["locus", "name", "chromosome", "kilobase", "labels"]
 

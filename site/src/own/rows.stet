@@ -1,8 +1,6 @@
 // Splits a CSV or tab-separated file into rows, each of which knows its line.
 import csv
-
-// A message gives no more of a value than this.
-const most_quoted_chars = 60
+import ../text/quoting { quoted }
 
 // `reason` is a sentence that has the value at fault.
 pub data Fault { line: Size, reason: Text }
@@ -72,9 +70,4 @@ pub fn Row.check_length(self, heading: Row) {
   if @cells.size == heading.cells.size { return }
   cells = @cells.size.with_noun("cell", "cells")
   fail @fault("{quoted(@cells.join(","))} has {cells}, but the heading has {heading.cells.size}.")
-}
-
-pub fn quoted(value: Str) -> Text {
-  start = value.first_chars(most_quoted_chars)
-  if start.size < value.size { "“{start}…”" } else { "“{value}”" }
 }

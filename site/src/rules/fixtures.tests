@@ -1,8 +1,7 @@
 // A study that's small enough to work out by hand.
+import ../invented/design { invented_chromosomes, invented_sampling }
 import ./gene { Gene, Reads }
-import ./genome { invented_chromosomes }
 import ./hierarchy { Hierarchy, Label }
-import ./samples { invented_sampling }
 import ./study { Study }
 
 const rising: Reads = [99, 99, 99, 199, 399, 799, 799, 399, 199, 99, 99, 99]

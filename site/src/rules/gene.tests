@@ -1,4 +1,5 @@
-import ./samples { Sample, invented_sampling }
+import ../invented/design { invented_sampling }
+import ./samples { Sample }
 
 fn gene_with(reads: Reads) -> Gene { Gene { locus: "g", reads } }
 

@@ -12,10 +12,4 @@ expect ["2A", "Chr2"].map(name => Chromosome { name, length: 1 }.title()) == ["c
 // `chromosome` is a position in the study's list.
 pub data Place { chromosome: Size, kilobase: Size }
 
-pub const invented_chromosomes: List<Chromosome> = [
-  Chromosome { name: "1", length: 30_000, centromere: 15_000 },
-  Chromosome { name: "2", length: 20_000, centromere: 4000 },
-  Chromosome { name: "3", length: 24_000, centromere: 13_500 },
-  Chromosome { name: "4", length: 18_000, centromere: 4500 },
-  Chromosome { name: "5", length: 27_000, centromere: 12_000 },
-]
+pub fn megabases(kilobases: Size) -> F64 { F64(kilobases) / 1000.0 }

@@ -5,7 +5,7 @@ import ./gene { Curve, Gene }
 import ./genome { Chromosome }
 import ./hierarchy { Hierarchy }
 import ./ids { ids_below }
-import ./samples { Sampling, invented_sampling }
+import ./samples { Sampling }
 
 // A function is tested if it has this many active genes. With fewer it can't show much, and with
 // more, as "metabolism" has, it's too vague to be a lead.
@@ -52,8 +52,8 @@ pub fn Study.new(
 }
 
 // This has no genes and no functions, so nothing can be found in it.
-pub fn Study.empty() -> Study {
-  Study(Hierarchy.of([]) else panic("it has no parents"), invented_sampling, [], [])
+pub fn Study.empty(take sampling: Sampling) -> Study {
+  Study(Hierarchy.of([]) else panic("it has no parents"), sampling, [], [])
 }
 
 // Whether these are the ids of the genes under a function, in order. So each is there once, however

@@ -1,9 +1,9 @@
 // What the page is asked to show: an experiment, the boxes on it, and any list of its genes.
+import ../invented/design { invented_sampling }
 import ../invented/experiment { Seed }
+import ../invented/starting_points { StartingPoint }
 import ../rules/boxes { TimeBox }
 import ../rules/gene_list { GeneList }
-import ../invented/starting_points { StartingPoint }
-import ../rules/samples { invented_sampling }
 import ../text/link { Link }
 
 // An experiment of her own is known by its position in `opened.files`. It's `awaited` when a link

@@ -1,4 +1,5 @@
 // The experiment that's showing.
+import ../invented/design { invented_sampling }
 import ../invented/experiment { Seed, invent }
 import ../rules/samples { TimeCount }
 import ../rules/study { Study }
@@ -16,7 +17,7 @@ pub live short_name = if @experiment is :invented(number) { "{number}" } else { 
 pub live study = match @experiment {
   :invented(number) => invent(number)
   :own(number) => opened.files[number].study
-  :awaited => Study.empty()
+  :awaited => Study.empty(invented_sampling)
 }
 
 pub live sampling = @study.sampling

@@ -1,7 +1,7 @@
 // The boxes on the time chart, and the drags that draw, move and resize them.
 import ../charts/gesture { Drag, Grip, Handle, nudged }
 import ../charts/nearest { nearest_curve }
-import ../charts/scale { Spot, exact_level_text, x_of, y_of }
+import ../charts/scale { Spot, x_of, y_of }
 import ../rules/boxes { TimeBox }
 import ../rules/ids { ids_below }
 import ../state/history
@@ -9,6 +9,7 @@ import ../state/selection
 import ../state/showing
 import ../state/steps
 import ../state/tracing
+import ../text/levels { box_text }
 
 // A press becomes a drag once it has gone this many pixels, so that a click draws nothing.
 const least_travel = 4.0
@@ -53,7 +54,7 @@ view Outline(index: Size, box: TimeBox) {
     class="box fit-{box.fit.name}"
     role="group"
     tabindex="0"
-    aria-label="Box {index + 1}: {description(box, showing.sampling.times)}"
+    aria-label="Box {index + 1}: {box_text(box, showing.sampling.times)}"
     aria-description="Arrows move it, Shift and arrows resize it, and Delete removes it."
     style.left="{100.0 * x_of(box.first, showing.time_count)}%"
     style.width="{100.0 * (x_of(box.last, showing.time_count) - x_of(box.first, showing.time_count))}%"
@@ -75,11 +76,6 @@ view Outline(index: Size, box: TimeBox) {
 
 // A smaller box lies over a larger one, so that it can still be held when it's inside that one.
 fn layer_of(box: TimeBox) -> Int { -(box.last - box.first + 1) * (box.high - box.low + 1) }
-
-pub fn description(box: TimeBox, times: [Text]) -> Text {
-  until = if box.last == box.first { "" } else { " to {times[box.last]}" }
-  "{exact_level_text(box.low)} to {exact_level_text(box.high)}, {times[box.first]}{until}"
-}
 
 fn spot_of(event: PointerEvent) -> Spot {
   Spot { x: event.x / event.width, y: event.y / event.height }

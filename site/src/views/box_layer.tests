@@ -152,12 +152,3 @@ test "once a key has ended a drag, the rest of that press changes nothing" {
     expect tab.texts(css(".extent, #gene-card h2")) == shown
   }
 }
-
-test "the words for a box give its very levels, whatever they are" {
-  for level in -600..=600 {
-    words = description(TimeBox { first: 0, last: 0, low: level, high: level }, ["day 0"])
-    [low, _, high, ..] =
-      words.replace("−", "-").replace(",", "").words().list() else panic("{words} is too short")
-    expect low.to_float() == F64(level) / 100.0 and high == low
-  }
-}

@@ -4,7 +4,7 @@ import ../rules/boxes { Fit, TimeBox }
 import ../state/selection
 import ../state/showing
 import ../state/steps
-import ./box_layer { description }
+import ../text/levels { box_text }
 import ./pasted_list { PasteButton }
 
 pub view BoxList() {
@@ -32,7 +32,7 @@ pub view BoxList() {
         >
           for fit in Fit.all { <option value={fit.name}>{fit.label}</option> }
         </select>
-        <span class="extent">{description(box, showing.sampling.times)}</span>
+        <span class="extent">{box_text(box, showing.sampling.times)}</span>
         <button
           class="ghost icon small"
           aria-label="Remove box {index + 1}"

@@ -1,5 +1,6 @@
 // Where the selected genes lie along the chromosomes.
-import ../charts/strip { Stretch, megabases, megabases_per_stretch, stretches_of }
+import ../charts/strip { Stretch, megabases_per_stretch, stretches_of }
+import ../rules/genome { megabases }
 import ../state/results
 import ../state/selection
 import ../state/showing

@@ -1,6 +1,7 @@
 // The time chart, with a curve for every active gene.
 import browser
 import ../charts/scale { x_of, y_of }
+import ../invented/design { has_invented_times }
 import ../rules/ids { ids_below }
 import ../state/results
 import ../state/selection
@@ -66,7 +67,7 @@ pub view TimeAxis() {
   times = showing.sampling.times
 
   // The invented times are known to fit, if a phone hides every other one.
-  has_other_times = not showing.sampling.has_invented_times()
+  has_other_times = not has_invented_times(showing.sampling)
 
   // This is about how many characters wide the axis has to be, for every name to lie flat.
   needed = times.size * (1 + (times.map(time => time.char_count()).max() else 0))

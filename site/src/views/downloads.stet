@@ -1,7 +1,7 @@
 // The buttons that download the results as CSV.
 import browser
 import icons { Icon }
-import ../rules/sheets { genes_sheet, tests_sheet }
+import ../text/sheets { genes_sheet, tests_sheet }
 import ../state/results
 import ../state/selection
 import ../state/showing

@@ -1,7 +1,7 @@
 // The search field for any gene or function, whether or not it's selected.
 import widgets/combobox
 import widgets/toasts
-import ../rules/search { Match, search }
+import ../text/search { Match, search }
 import ../state/results
 import ../state/showing
 import ../state/tracing

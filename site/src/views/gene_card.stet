@@ -1,7 +1,7 @@
 // One gene: its place, its raw reads and its labels.
 import icons { Icon }
-import ../charts/strip { megabases }
 import ../rules/gene { Gene, Reads }
+import ../rules/genome { megabases }
 import ../state/results
 import ../state/selection
 import ../state/showing

@@ -1,12 +1,12 @@
 // The selected genes, to sort, search and pin.
 import fields
 import extra/data_table { column }
-import ../charts/scale { level_text }
 import ../rules/samples { Time }
 import ../state/results
 import ../state/selection
 import ../state/showing
 import ../state/tracing
+import ../text/levels { level_text }
 
 data GeneRow {
   id: Size,

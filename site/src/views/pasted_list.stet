@@ -1,9 +1,9 @@
 // "Paste a list", and what the page says of the list that's in use.
 import widgets/dialog
-import ../own/rows { quoted }
 import ../rules/gene_list { GeneList, Unused, entries_in, list_of }
 import ../state/showing
 import ../state/steps
+import ../text/quoting { quoted }
 
 pub const most_named = 20
 

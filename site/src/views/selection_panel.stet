@@ -1,4 +1,5 @@
 // The panel in which genes are selected by their response.
+import ../invented/design { has_invented_times }
 import ../invented/starting_points { StartingPoint }
 import ../state/selection
 import ../state/showing
@@ -25,7 +26,7 @@ pub view SelectionPanel() {
         " of {showing.study.background.size.with_commas()} active genes"
       </p>
     </header>
-    if showing.sampling.has_invented_times() { <StartingPoints/> }
+    if has_invented_times(showing.sampling) { <StartingPoints/> }
     <TimeChart/>
     <BoxList/>
     if selection.list is some(list) { <ListReport list={list.value}/> }

@@ -1,10 +1,10 @@
 // The selection and its tests as CSV, to take to other tools.
 import csv
-import ./chance { decades }
-import ./enrichment { Finding }
-import ./folding { Lead, outcome_of }
-import ./gene { Gene }
-import ./study { Study }
+import ../rules/chance { decades }
+import ../rules/enrichment { Finding }
+import ../rules/folding { Lead, outcome_of }
+import ../rules/gene { Gene }
+import ../rules/study { Study }
 
 pub fn genes_sheet(study: Study, selected: [Size]) -> Text {
   var sheet = csv.Writer.for_people(',')

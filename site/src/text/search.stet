@@ -1,6 +1,6 @@
 // Finds functions and genes by part of a name.
-import ./gene { Gene }
-import ./study { Study }
+import ../rules/gene { Gene }
+import ../rules/study { Study }
 
 const most_matches = 8
 

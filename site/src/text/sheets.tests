@@ -1,8 +1,8 @@
-import ./enrichment { rank_functions }
-import ./fixtures
-import ./folding { leads_of }
-import ./gene { Reads }
-import ./genome { Place }
+import ../rules/enrichment { rank_functions }
+import ../rules/fixtures
+import ../rules/folding { leads_of }
+import ../rules/gene { Reads }
+import ../rules/genome { Place }
 
 // The writer may put any cell in quotes, so this reads the cells back.
 fn rows_of(sheet: Str) -> List<Text> { csv.rows(sheet, ',').map(cells => cells.join("|")) }
