@@ -3,13 +3,10 @@ import icons { Icon }
 import ../rules/chance { decades, q_text }
 import ../rules/enrichment { Finding }
 import ../rules/folding { Lead, least_likeness, likeness_step }
-import ../rules/study { least_members, most_members }
 import ../state/results { name_of }
 import ../state/selection
 import ../state/showing
-
-// A selection of up to this many genes seldom gives a lead, wherever its boxes are.
-const most_of_a_few = 29
+import ../text/advice { Situation }
 
 pub view FunctionChart() {
   live significant = results.findings.count(finding => finding.is_significant())
@@ -27,7 +24,7 @@ pub view FunctionChart() {
       </hgroup>
     </header>
     if results.leads.is_empty() {
-      <p class="empty">{why_there_are_no_leads()}</p>
+      <p class="empty">{situation().advice()}</p>
     } else {
       <div class="headings" aria-hidden="true">
         <span>"Bars: −log₁₀ q"</span>
@@ -43,36 +40,13 @@ pub view FunctionChart() {
   </section>
 }
 
-fn why_there_are_no_leads() -> Text {
-  // Which functions are tested doesn't depend on the selection, so no other one could help.
-  if results.findings.is_empty() {
-    return "Nothing was tested, since no function has {least_members} to {most_members} active genes. "
-      + "Following a function still gives its counts."
-  }
-
-  // If all of a list is selected, widening a box can't help.
-  if selection.list?.genes.size == selection.genes.size {
-    why_the_list_has_no_leads()
-  } else if selection.boxes.is_empty() {
-    "With no boxes, every active gene is selected, so nothing can stand out. Draw a box on the chart."
-  } else if selection.genes.is_empty() and selection.list is not none {
-    "No listed gene's curve passes through every box. Widen one, or remove one."
-  } else if selection.genes.is_empty() {
-    "No curve passes through every box. Widen one, or remove one."
-  } else if selection.genes.size <= most_of_a_few {
-    "So few genes seldom give a lead. Widen a box, or remove one."
-  } else {
-    "Nothing here is more common than chance could explain. Try a box away from the flat middle."
-  }
-}
-
-fn why_the_list_has_no_leads() -> Str {
-  if selection.genes.size == showing.study.background.size {
-    "The list has every active gene, so nothing can stand out. Try a shorter list."
-  } else if selection.genes.size <= most_of_a_few {
-    "So few genes seldom give a lead. Try a longer list."
-  } else {
-    "Nothing in this list is more common than chance could explain."
+fn situation() -> Situation {
+  Situation {
+    tests: results.findings.size,
+    active: showing.study.background.size,
+    selected: selection.genes.size,
+    listed: selection.list?.genes.size,
+    has_boxes: not selection.boxes.is_empty(),
   }
 }
 
