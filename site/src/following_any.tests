@@ -1,7 +1,7 @@
 // Follows functions from all over the hierarchy, and compares the page with the plain model.
 import test_tabs { BrowserTab, css, role }
 import ./invented/catalog { Catalog }
-import ./page_helpers { follow, ink_near, open_page, purple_bars }
+import ./page_helpers { follow, heat_map_height, ink_near, open_page, purple_bars }
 import ./plain_model { PlainGene, active_genes, rises_in_deep_drought }
 
 with test_tabs
@@ -71,7 +71,7 @@ fn check_strip(tab: BrowserTab, genes: Split) {
 
 // The rows on each side of the boundary show that the function's genes are on top.
 fn check_heat_map(tab: BrowserTab, genes: Split) {
-  row_height = tab.bounding_box(css("#heat-map")).height / F64(genes.hits.size + genes.others.size)
+  row_height = heat_map_height(tab) / F64(genes.hits.size + genes.others.size)
   for (row, group) in [(genes.hits.size - 1, genes.hits), (genes.hits.size, genes.others)] {
     if group.is_empty() { continue }
     tab.point_at(css("#heat-map"), 100.0, (F64(row) + 0.5) * row_height)

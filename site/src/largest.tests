@@ -1,7 +1,9 @@
 // Files at the limits: 40,000 genes, 24 times of 3 replicates, 5,000 functions and 21 chromosomes.
 import random
-import test_tabs { BrowserTab, css, role }
-import ./page_helpers { boxes_shown, follow, open_files, open_page, paste_list, selected_count }
+import test_tabs { css, role }
+import ./page_helpers {
+  boxes_shown, drag, follow, open_files, open_page, paste_list, selected_count,
+}
 
 with test_tabs
 
@@ -40,33 +42,20 @@ fn largest_genes(count: Size = 40_000) -> Text {
   text
 }
 
-fn point_on_chart(tab: BrowserTab, time: F64, level: F64) {
-  chart = tab.bounding_box(css("#box-layer"))
-  (x, y) = (chart.width * (time + 0.5) / 24.0, chart.height * (6.0 - level) / 12.0)
-  tab.point_at(css("#box-layer"), x, y)
-}
-
-fn drag(tab: BrowserTab, from: (F64, F64), to: (F64, F64)) {
-  point_on_chart(tab, from.0, from.1)
-  tab.pointer_down()
-  point_on_chart(tab, to.0, to.1)
-  tab.pointer_up()
-}
-
 test "files at the limits open, their times don't overlap, and a box can be drawn and moved" {
   set_time_limit(10m)
   tab = open_page()
   open_files(tab, genes: largest_genes(), functions: largest_functions())
   expect selected_count(tab) == "40,000" and tab.count(css(".chromosome")) == 21
 
-  drag(tab, (7.0, 1.5), (9.0, 4.5))
+  drag(tab, (7.0, 1.5), (9.0, 4.5), time_count: 24)
   expect boxes_shown(tab) == ["+1.5 to +4.5, day 14 to day 18"] and selected_count(tab) == "10,000"
   expect tab.count(css(".lead")) > 1000
   tab.click(role(:tab, "Hierarchy"))
   expect tab.count(role(:treeitem)) > 10
 
   tab.hover(css("h1"))
-  drag(tab, (8.0, 3.0), (22.0, 3.0))
+  drag(tab, (8.0, 3.0), (22.0, 3.0), time_count: 24)
   expect boxes_shown(tab) == ["+1.5 to +4.5, +72 hours to +96 hours"] and selected_count(tab) == "0"
 
   for width in [1440, 390] {
@@ -86,7 +75,7 @@ test "a list of 40,000 entries is used, and gives the same tests as a box with i
   open_files(tab, genes: largest_genes(), functions: largest_functions())
   paste_list(tab, List.filled_by(40_000, id => "GENE{39_999 - id}").join("\n"))
   expect tab.texts(css("#list-report")) == ["The list gave 40,000 genes. Every entry was used."]
-  drag(tab, (7.0, 1.5), (9.0, 4.5))
+  drag(tab, (7.0, 1.5), (9.0, 4.5), time_count: 24)
   expect selected_count(tab) == "10,000"
   tab.click("Download the tests")
 

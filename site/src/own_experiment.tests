@@ -1,7 +1,10 @@
 // What each part of the page shows of a researcher's own experiment.
 import test_tabs { css, role }
 import ./own/small_files { small_genes }
-import ./page_helpers { boxes_shown, follow, open_files, open_page, selected_count }
+import ./page_helpers {
+  boxes_shown, chart_pixel, follow, heat_color, heat_map_height, ink_near, open_files, open_page,
+  selected_count,
+}
 
 with test_tabs
 
@@ -63,22 +66,18 @@ test "her replicates at the invented twelve times have the starting points" {
 test "her curves and her heat map are painted in thirds" {
   tab = open_page()
   open_files(tab)
-  chart = tab.bounding_box(css("#selected-curves"))
   for (level, is_painted) in [(2.99, true), (1.5, false), (0.0, true), (-3.45, true)] {
-    y = chart.height * (6.0 - level) / 12.0
-    inks =
-      [-1.0, 0.0, 1.0].map(it => tab.color_at(css("#selected-curves"), chart.width / 2.0, y + it))
-    expect inks.any(ink => ink.a > 0) == is_painted
+    expect (ink_near(tab, 1, level, time_count: 3).a > 0) == is_painted
   }
 
-  // The 14 flat genes are on top, then G1 to G6, and then G22.
-  map = tab.bounding_box(css("#heat-map canvas"))
+  // The 14 flat genes are on top, then G1 to G6, and then G22. The first two points are just on
+  // each side of where the first time's column ends, and the last is just inside the third's.
+  height = heat_map_height(tab)
   for (y, colored) in [
-    (map.height * 17.0 / 21.0, [false, true, false]),
-    (map.height - 2.0, [false, true, true]),
+    (height * 17.0 / 21.0, [false, true, false]),
+    (height - 2.0, [false, true, true]),
   ] {
-    expect [0.3, 0.4, 0.7].map(x => tab.color_at(css("#heat-map canvas"), x * map.width, y).a > 0)
-      == colored
+    expect [0.4, 0.7, 1.6].map(time => heat_color(tab, time, y, time_count: 3).a > 0) == colored
   }
 }
 
@@ -143,8 +142,7 @@ test "long loci aren't cut off, a lone gray curve can be seen, and it all fits a
     expect not tab.overflows_horizontally(css("tbody tr:nth-child(3) td:nth-child({column})"))
   }
 
-  chart = tab.bounding_box(css("#all-curves"))
-  (x, y) = (chart.width * 0.7, chart.height * (6.0 + 3.45) / 12.0)
+  (x, y) = chart_pixel(tab, 1.6, -3.45, time_count: 3)
   expect [-1.0, 0.0, 1.0].sum(it => tab.color_at(css("#all-curves"), x, y + it).a) > 100
   tab.resize(340, 800)
   expect not tab.overflows_horizontally(css("html"))

@@ -10,34 +10,45 @@ pub fn open_page(address: Str = "/") -> BrowserTab {
   tab
 }
 
-// Returns the pixel on the time chart for a sample's number and a log2 level.
-pub fn chart_pixel(tab: BrowserTab, sample: F64, level: F64) -> (F64, F64) {
+// Returns the pixel on the time chart for a time's position and a log2 level. Here and below,
+// `time_count` is how many times the experiment has, which is twelve if it's invented.
+pub fn chart_pixel(tab: BrowserTab, time: F64, level: F64, time_count: Int = 12) -> (F64, F64) {
   chart = tab.bounding_box(css("#box-layer"))
-  (chart.width * (sample + 0.5) / 12.0, chart.height * (6.0 - level) / 12.0)
+  (x_at(chart.width, time, time_count), chart.height * (6.0 - level) / 12.0)
 }
 
+fn x_at(width: F64, time: F64, time_count: Int) -> F64 { width * (time + 0.5) / F64(time_count) }
+
 // Returns the strongest color within a pixel or so of a point on the chart.
-pub fn ink_near(tab: BrowserTab, sample: Int, level: F64) -> TestColor {
-  (x, y) = chart_pixel(tab, F64(sample), level)
+pub fn ink_near(tab: BrowserTab, time: Int, level: F64, time_count: Int = 12) -> TestColor {
+  (x, y) = chart_pixel(tab, F64(time), level, time_count: time_count)
   colors =
     [-1.0, 0.0, 1.0].map(offset => tab.color_at(css("#selected-curves"), x - 0.5, y + offset))
   colors.max_by(color => color.a) else panic("there are three")
 }
 
-pub fn point_on_chart(tab: BrowserTab, sample: F64, level: F64) {
-  (x, y) = chart_pixel(tab, sample, level)
+pub fn point_on_chart(tab: BrowserTab, time: F64, level: F64, time_count: Int = 12) {
+  (x, y) = chart_pixel(tab, time, level, time_count: time_count)
   tab.point_at(css("#box-layer"), x, y)
 }
 
-pub fn start_drag(tab: BrowserTab, from: (F64, F64), to: (F64, F64)) {
-  point_on_chart(tab, from.0, from.1)
+pub fn start_drag(tab: BrowserTab, from: (F64, F64), to: (F64, F64), time_count: Int = 12) {
+  point_on_chart(tab, from.0, from.1, time_count: time_count)
   tab.pointer_down()
-  point_on_chart(tab, to.0, to.1)
+  point_on_chart(tab, to.0, to.1, time_count: time_count)
 }
 
-pub fn drag(tab: BrowserTab, from: (F64, F64), to: (F64, F64)) {
-  start_drag(tab, from, to)
+pub fn drag(tab: BrowserTab, from: (F64, F64), to: (F64, F64), time_count: Int = 12) {
+  start_drag(tab, from, to, time_count: time_count)
   tab.pointer_up()
+}
+
+pub fn heat_map_height(tab: BrowserTab) -> F64 { tab.bounding_box(css("#heat-map")).height }
+
+// Returns the heat map's color at a time's position, `y` pixels from its top.
+pub fn heat_color(tab: BrowserTab, time: F64, y: F64, time_count: Int = 12) -> TestColor {
+  width = tab.bounding_box(css("#heat-map")).width
+  tab.color_at(css("#heat-map canvas"), x_at(width, time, time_count), y)
 }
 
 pub fn boxes_shown(tab: BrowserTab) -> List<Text> { tab.texts(css(".extent")) }
@@ -67,17 +78,17 @@ pub fn follow(tab: BrowserTab, name: Str) {
   expect tab.texts(css("#lead-card h2")) == [name]
 }
 
-// Returns how many genes each purple bar on the chromosome strip stands for, by its chromosome and
-// its megabase.
-pub fn purple_bars(tab: BrowserTab) -> Map<(Int, Int), Int> {
+// Returns how many genes each bar of a class on the chromosome strip stands for, by its chromosome
+// and its megabase.
+pub fn strip_bars(tab: BrowserTab, class: Str) -> Map<(Int, Int), Int> {
   var bars = Map<(Int, Int), Int>()
   for chromosome, frame in tab.bounding_boxes(css(".chromosome svg")) {
     picture = ".chromosome:nth-child({chromosome + 1}) svg"
-    if tab.count(css("{picture} .marked")) == 0 { continue }
+    if tab.count(css("{picture} .{class}")) == 0 { continue }
     view_box = tab.attribute(css(picture), "viewBox") else ""
     [_, _, megabases, tallest] = view_box.words().list().filter_map(word => word.to_float())
       else panic("{view_box} isn't a viewBox")
-    for bar in tab.bounding_boxes(css("{picture} .marked")) {
+    for bar in tab.bounding_boxes(css("{picture} .{class}")) {
       megabase = ((bar.x - frame.x) / frame.width * megabases).floor().to_int_clamped()
       bars[(chromosome, megabase)] = (bar.height / frame.height * tallest).round().to_int_clamped()
     }
@@ -85,6 +96,8 @@ pub fn purple_bars(tab: BrowserTab) -> Map<(Int, Int), Int> {
 
   bars
 }
+
+pub fn purple_bars(tab: BrowserTab) -> Map<(Int, Int), Int> { strip_bars(tab, "marked") }
 
 // Chooses two files in the form that's showing, as leaves.csv and go.csv, and presses Open.
 pub fn give_files(tab: BrowserTab, genes: Str = small_genes(), functions: Str = small_functions) {

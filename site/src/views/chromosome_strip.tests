@@ -1,5 +1,5 @@
 import test_tabs { css }
-import ../page_helpers { drag, open_page }
+import ../page_helpers { drag, open_page, strip_bars }
 import ../plain_model { PlainGene, active_genes, rises_in_deep_drought }
 
 with test_tabs
@@ -20,18 +20,12 @@ test "every bar counts the selected genes in its megabase, or the followed funct
       .map(it => it.size)
       .max()
     else 0
-  var drawn = Map<(Int, Int), Int>()
-  for chromosome, length in [30.0, 20.0, 24.0, 18.0, 27.0] {
-    picture = ".chromosome:nth-child({chromosome + 1}) svg"
-    frame = tab.bounding_box(css(picture))
-    for bar in tab.bounding_boxes(css("{picture} .{kind}")) {
-      megabase = ((bar.x - frame.x) / frame.width * length).floor().to_int_clamped()
-      drawn[(chromosome, megabase)] =
-        (bar.height / frame.height * F64(most)).round().to_int_clamped()
-    }
+  for chromosome, length in [30, 20, 24, 18, 27] {
+    picture = css(".chromosome:nth-child({chromosome + 1}) svg")
+    expect tab.attribute(picture, "viewBox") == "0 0 {length} {most}"
   }
 
-  expect drawn
+  expect strip_bars(tab, kind)
     == Map.of(genes, it => (place_of(it), genes.count(other => place_of(other) == place_of(it))))
 }
 

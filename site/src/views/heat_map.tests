@@ -1,15 +1,10 @@
 import random
-import test_tabs { BrowserTab, TestColor, css }
+import test_tabs { BrowserTab, css }
 import ../own/small_files { small_functions, small_genes }
-import ../page_helpers { drag, give_files, open_page }
+import ../page_helpers { drag, give_files, heat_color, heat_map_height, open_page }
 import ../plain_model { active_genes, meets, rises_in_deep_drought }
 
 with test_tabs
-
-fn color_of_cell(tab: BrowserTab, sample: Int, height: F64) -> TestColor {
-  map = tab.bounding_box(css("#heat-map"))
-  tab.color_at(css("#heat-map canvas"), map.width * (F64(sample) + 0.5) / 12.0, map.height * height)
-}
 
 test "with one gene selected, each column has that gene's level" {
   lowest = active_genes().filter(it => meets(it.levels[3..4], -6.0, -3.5))
@@ -17,8 +12,8 @@ test "with one gene selected, each column has that gene's level" {
   tab = open_page()
   tab.click("Clear")
   drag(tab, (3.0, -3.5), (3.0, -6.0))
-  for sample, level in lowest[0].levels {
-    color = color_of_cell(tab, sample, 0.5)
+  for time, level in lowest[0].levels {
+    color = heat_color(tab, F64(time), 0.5 * heat_map_height(tab))
     expect F64(color.a).is_near(255.0 * level.abs() / 6.0, 1.0)
     expect level.abs() < 0.2 or (color.r > color.b) == (level > 0.0)
   }
@@ -28,31 +23,32 @@ test "the bar beside the map is the followed function's share of the rows" {
   selected = active_genes().filter(rises_in_deep_drought)
   hits = selected.count(gene => gene.functions.has("osmotic adjustment"))
   tab = open_page()
-  share = tab.bounding_box(css("#marked-rows")).height / tab.bounding_box(css("#heat-map")).height
+  share = tab.bounding_box(css("#marked-rows")).height / heat_map_height(tab)
   expect share.is_near(F64(hits) / F64(selected.size), 0.005)
 }
 
 test "the map follows the boxes, and is wiped when they select nothing" {
   tab = open_page()
-  rising = color_of_cell(tab, 6, 0.9)
+  rising = heat_color(tab, 6.0, 0.9 * heat_map_height(tab))
   tab.click("Shuts down")
-  falling = color_of_cell(tab, 6, 0.9)
+  falling = heat_color(tab, 6.0, 0.9 * heat_map_height(tab))
   expect rising.r > rising.b and falling.r < falling.b
   drag(tab, (1.0, 5.0), (2.0, 4.5))
-  expect color_of_cell(tab, 6, 0.9).a == 0 and tab.is_visible("No genes are selected.")
+  expect heat_color(tab, 6.0, 0.9 * heat_map_height(tab)).a == 0
+    and tab.is_visible("No genes are selected.")
 }
 
 test "with more genes than pixels, the bottom row is the mean of the last of them" {
   genes = active_genes()
   tab = open_page()
   tab.click("Clear")
-  pixels = tab.bounding_box(css("#heat-map")).height.round().to_int_clamped()
+  pixels = heat_map_height(tab).round().to_int_clamped()
 
   // The map ends with the genes that are furthest down in the last sample, and the weakest last.
   late = genes.filter(it => it.levels[..11].all(level => level.abs() < -it.levels[11]))
   falls = late.map(it => (-100.0 * it.levels[11]).round().to_int_clamped()).sorted()
   last = falls[..(F64(genes.size) / F64(pixels)).round().to_int_clamped()]
-  color = color_of_cell(tab, 11, (F64(pixels) - 0.5) / F64(pixels))
+  color = heat_color(tab, 11.0, (F64(pixels) - 0.5) / F64(pixels) * heat_map_height(tab))
   expect color.b > color.r
   expect F64(color.a).is_near(255.0 * F64(last.sum()) / F64(last.size) / 600.0, 1.0)
 }
@@ -61,13 +57,13 @@ test "each row has the colors of the gene that pointing at it names" {
   selected = active_genes().filter(it => it.levels[6] >= 5.1)
   expect 5 <= selected.size <= 20
   tab = open_page("/?experiment=1&boxes=6.6.510.600.through")
-  height = tab.bounding_box(css("#heat-map")).height
+  height = heat_map_height(tab)
   for row in 0..selected.size {
     middle = (F64(row) + 0.5) / F64(selected.size)
     tab.point_at(css("#heat-map"), 100.0, middle * height)
     name = tab.texts(css("#trace-name"))[0]
     gene = selected.first_where(it => it.gene.name() == name) else panic("{name} isn't selected")
-    expect F64(color_of_cell(tab, 4, middle).a).is_near(255.0 * gene.levels[4] / 6.0, 1.0)
+    expect F64(heat_color(tab, 4.0, middle * height).a).is_near(255.0 * gene.levels[4] / 6.0, 1.0)
   }
 }
 
@@ -100,7 +96,7 @@ test "the rows fill the map, beside their bar, however many children the functio
   tab = follow_drying(each(0, 100, 1000))
   map = tab.bounding_box(css("#heat-map"))
   middles = List.filled_by(21, row => map.height * (F64(row) + 0.5) / 21.0)
-  colors = middles.map(y => tab.color_at(css("#heat-map canvas"), map.width / 2.0, y))
+  colors = middles.map(y => heat_color(tab, 1.0, y, time_count: 3))
   expect colors.map(it => if it.a == 0 { "-" } else if it.r > it.b { "o" } else { "b" }).join("")
     == "oooooo--------------b"
   expect tab.bounding_box(css("#marked-rows")).height.is_near(map.height * 6.0 / 21.0, 0.1)
@@ -125,11 +121,6 @@ fn numbered_genes(count: Size, rewatered: fn(Int) -> Int) -> Text {
   }
 
   text
-}
-
-fn color_in_third(tab: BrowserTab, third: Int, y: F64) -> TestColor {
-  width = tab.bounding_box(css("#heat-map")).width
-  tab.color_at(css("#heat-map canvas"), width * (F64(third) + 0.5) / 3.0, y)
 }
 
 // Returns how far down the map the middle of the pinned gene's line is.
@@ -163,9 +154,10 @@ test "at any size, a pixel's color, the bar, pointing, clicking and the line are
     middle = ((y / map.height * pixels).floor() + 0.5) / pixels * map.height
     expect tab.texts(css("#trace-name")) == ["{number}"] and (middle < bar) == (number < count / 3)
     for at in [y, pinned_line(tab)] {
-      dry = color_in_third(tab, 1, at)
+      dry = heat_color(tab, 1.0, at, time_count: 3)
       expect (dry.r > dry.b) == (number < count / 3)
-      expect F64(color_in_third(tab, 2, at).a).is_near(255.0 * F64(number % 5) / 6.0, 1.0)
+      expect F64(heat_color(tab, 2.0, at, time_count: 3).a)
+        .is_near(255.0 * F64(number % 5) / 6.0, 1.0)
     }
   }
 }
@@ -178,9 +170,10 @@ test "with more genes than pixels, a lone gene's color is under its line, where 
   tab = follow_drying(children, genes: genes, corrects_depth: false)
   tab.type("Find a gene or a function", "{lone}")
   tab.press("enter")
-  expect tab.bounding_box(css("#heat-map")).height < F64(count)
-  expect [-1.0, 0.0, 1.0].map(offset => color_in_third(tab, 2, pinned_line(tab) + offset).a > 0)
-    == [false, true, false]
+  expect heat_map_height(tab) < F64(count)
+  expect [-1.0, 0.0, 1.0].map(
+    offset => heat_color(tab, 2.0, pinned_line(tab) + offset, time_count: 3).a > 0
+  ) == [false, true, false]
 
   tab.resize(1440, 900 + 25 * children)
   line = pinned_line(tab)

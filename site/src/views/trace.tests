@@ -1,6 +1,6 @@
 import random
 import test_tabs { css, open_blank_tab }
-import ../page_helpers { chart_pixel, drag, open_page, point_on_chart }
+import ../page_helpers { chart_pixel, drag, heat_map_height, open_page, point_on_chart }
 import ../plain_model { PlainGene, active_genes, rises_in_deep_drought }
 
 with test_tabs
@@ -32,7 +32,7 @@ test "pointing at a curve names it and draws its levels, and a click keeps it" {
 test "the heat map's top rows are the followed function's genes, and its last isn't" {
   selected = active_genes().filter(rises_in_deep_drought)
   tab = open_page()
-  bottom = tab.bounding_box(css("#heat-map")).height - 1.0
+  bottom = heat_map_height(tab) - 1.0
   for (y, is_hit) in [(2.0, true), (bottom, false)] {
     tab.point_at(css("#heat-map"), 100.0, y)
     name = tab.texts(css("#trace-name"))[0]
