@@ -1,7 +1,7 @@
 // Follows functions from all over the hierarchy, and compares the page with the plain model.
 import test_tabs { BrowserTab, css, role }
 import ./invented/catalog { Catalog }
-import ./page_helpers { follow, heat_map_height, ink_near, open_page, purple_bars }
+import ./page_helpers { both_downloads, follow, heat_map_height, ink_near, open_page, purple_bars }
 import ./plain_model { PlainGene, active_genes, rises_in_deep_drought }
 
 with test_tabs
@@ -145,10 +145,7 @@ test "an untested function is followed in the same way, however it was chosen" {
 }
 
 fn outcomes(tab: BrowserTab) -> List<Text> {
-  tab.click("Download the genes")
-  tab.click("Download the tests")
-  files = tab.downloads()
-  tab.texts(css("#test-summary, .lead")) + files[files.size - 2..].map(file => file.text())
+  both_downloads(tab) + tab.texts(css("#test-summary, .lead"))
 }
 
 test "following a function changes no test, q, lead or download" {

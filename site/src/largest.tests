@@ -1,8 +1,9 @@
 // Files at the limits: 40,000 genes, 24 times of 3 replicates, 5,000 functions and 21 chromosomes.
 import random
 import test_tabs { css, role }
+import ./own/small_files { gene_heading }
 import ./page_helpers {
-  boxes_shown, drag, follow, open_files, open_page, paste_list, selected_count,
+  boxes_shown, download_of, drag, follow, open_files, open_page, paste_list, selected_count,
 }
 
 with test_tabs
@@ -24,7 +25,7 @@ fn largest_functions() -> Text {
 // A quarter of the genes rise eightfold from the seventh time to the twelfth, and those have the
 // last 1,000 functions to themselves.
 fn largest_genes(count: Size = 40_000) -> Text {
-  var rng = random.new(1), text = "locus,name,chromosome,kilobase,labels"
+  var rng = random.new(1), text = Text(gene_heading)
   for time in 0..24 {
     text.add((if time < 16 { ",day {2 * time}" } else { ",+{12 * (time - 15)} hours" }).repeat(3))
   }
@@ -77,7 +78,7 @@ test "a list of 40,000 entries is used, and gives the same tests as a box with i
   expect tab.texts(css("#list-report")) == ["The list gave 40,000 genes. Every entry was used."]
   drag(tab, (7.0, 1.5), (9.0, 4.5), time_count: 24)
   expect selected_count(tab) == "10,000"
-  tab.click("Download the tests")
+  by_box = download_of(tab, "tests")
 
   paste_list(
     tab,
@@ -85,8 +86,7 @@ test "a list of 40,000 entries is used, and gives the same tests as a box with i
   )
   expect boxes_shown(tab) == [] and selected_count(tab) == "10,000"
   expect tab.has_text(css("#list-report"), "30,000 entries weren't used")
-  tab.click("Download the tests")
-  expect tab.downloads()[1].text() == tab.downloads()[0].text()
+  expect download_of(tab, "tests") == by_box
 }
 
 test "with one more gene they're refused, and the message gives the limit" {
@@ -100,7 +100,7 @@ test "among 5,000 tests, a function's q is corrected for all those that have no 
   set_time_limit(10m)
   functions = "function,parent\n" + List.filled_by(5000, at => "F{at + 1},\n").join("")
   rows = List.filled_by(40_000, at => "G{at + 1},,,,F{at / 8 + 1},100,100,100\n")
-  genes = "locus,name,chromosome,kilobase,labels,a,b,c\n" + rows.join("")
+  genes = "{gene_heading},a,b,c\n" + rows.join("")
   tab = open_page()
   open_files(tab, genes: genes, functions: functions)
   paste_list(tab, "G1 G2 G3 G4 G5 G6 G7 G8 G9 G10 G11 G12 G17 G18 G25")

@@ -1,10 +1,11 @@
 // What each part of the page shows of a researcher's own experiment.
 import test_tabs { css, role }
-import ./own/small_files { small_genes }
+import ./own/small_files { gene_heading, small_genes }
 import ./page_helpers {
   boxes_shown, chart_pixel, follow, heat_color, heat_map_height, ink_near, open_files, open_page,
   selected_count,
 }
+import ./plain_model { plain_times }
 
 with test_tabs
 
@@ -46,8 +47,8 @@ test "if her first time starts with a plus, every sample is rewatered" {
 }
 
 test "her replicates at the invented twelve times have the starting points" {
-  times = "day 0,day 2,day 4,day 6,day 8,day 10,day 12,+1 h,+6 h,+1 d,+2 d,+4 d"
-  var genes = "locus,name,chromosome,kilobase,labels,{times},{times}\n"
+  times = plain_times.join(",")
+  var genes = "{gene_heading},{times},{times}\n"
   for number in 1..=20 {
     (label, deep) = if number <= 6 { ("dehydrins", 1600) } else { ("growth", 100) }
     reads = "100,100,100,100,{deep},{deep},{deep},100,100,100,100,100"

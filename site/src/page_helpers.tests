@@ -1,4 +1,5 @@
 // Steps and questions that the page's tests share.
+import csv
 import test_tabs { BrowserTab, TestColor, becomes_true, css, open_blank_tab }
 import ./own/small_files { small_functions, small_genes }
 import ./plain_model { PlainLead }
@@ -98,6 +99,26 @@ pub fn strip_bars(tab: BrowserTab, class: Str) -> Map<(Int, Int), Int> {
 }
 
 pub fn purple_bars(tab: BrowserTab) -> Map<(Int, Int), Int> { strip_bars(tab, "marked") }
+
+// Clicks "Download the genes" or "Download the tests", and returns the one file that gives.
+pub fn download_of(tab: BrowserTab, what: Str) -> Text {
+  earlier = tab.downloads().size
+  tab.click("Download the {what}")
+
+  // After ten in a row, the next is held back until some time has passed.
+  expect becomes_true(5s, () => tab.downloads().size > earlier)
+  [file] = tab.downloads()[earlier..] else panic("a click gives one file")
+  file.text()
+}
+
+pub fn both_downloads(tab: BrowserTab) -> List<Text> {
+  [download_of(tab, "genes"), download_of(tab, "tests")]
+}
+
+// The first row is the heading.
+pub fn downloaded_rows(tab: BrowserTab, what: Str) -> List<List<Text>> {
+  csv.rows(download_of(tab, what), ',')
+}
 
 // Chooses two files in the form that's showing, as leaves.csv and go.csv, and presses Open.
 pub fn give_files(tab: BrowserTab, genes: Str = small_genes(), functions: Str = small_functions) {

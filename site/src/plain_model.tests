@@ -6,6 +6,12 @@ import ./rules/gene { Gene }
 import ./rules/genome { Place }
 import ./rules/hierarchy { Label }
 
+// These are the invented twelve.
+pub const plain_times: List<Text> = [
+  "day 0", "day 2", "day 4", "day 6", "day 8", "day 10", "day 12",
+  "+1 h", "+6 h", "+1 d", "+2 d", "+4 d",
+]
+
 // `true_levels` are what its reads give, and `levels` are those as they're drawn, within ±6.
 // `labels` are those that it was given, and `functions` are all that it belongs under.
 pub data PlainGene {

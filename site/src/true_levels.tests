@@ -1,8 +1,7 @@
 // The figures that are written for a gene go past ±6, where the charts stop.
-import csv
 import test_tabs { BrowserTab, css }
 import ./invented/design { invented_sampling }
-import ./page_helpers { follow, open_page, selected_count }
+import ./page_helpers { downloaded_rows, follow, open_page, selected_count }
 import ./plain_model { PlainGene, active_genes }
 
 with test_tabs
@@ -15,8 +14,7 @@ fn top_rows(tab: BrowserTab, count: Size) -> List<Text> {
 
 // Each row has a gene's name, and then its twelve levels.
 fn downloaded_levels(tab: BrowserTab) -> Map<Text, List<Text>> {
-  tab.click("Download the genes")
-  Map.of(csv.rows(tab.downloads()[0].text(), ',')[1..], row => (row[1], row[5..].list()))
+  Map.of(downloaded_rows(tab, "genes")[1..], row => (row[1], row[5..].list()))
 }
 
 test "a gene that falls from 128 reads to none is given as −7, and is ranked first" {

@@ -1,10 +1,8 @@
 import ./functions_file { read_functions }
 import ./rows { Fault }
-import ./small_files { small_functions, small_genes }
+import ./small_files { gene_heading, small_functions, small_genes }
 
 fn read(text: Str) -> GenesFile { read_genes(text, read_functions(small_functions)) }
-
-const heading = "locus,name,chromosome,kilobase,labels"
 
 test "each row is a gene, and a chromosome runs to its last one, even if that's silent" {
   file = read(small_genes())
@@ -22,13 +20,13 @@ test "each row is a gene, and a chromosome runs to its last one, even if that's 
 }
 
 test "replicates needn't be side by side, and the times are in order of first appearance" {
-  sampling = read("{heading},wet,dry,wet,+1 d,dry").sampling
+  sampling = read("{gene_heading},wet,dry,wet,+1 d,dry").sampling
   expect sampling.times == ["wet", "dry", "+1 d"]
   expect sampling.samples.map(sample => sample.time) == [0, 1, 0, 2, 1]
 }
 
 test "a name is kept, a repeated label counts once, and reads go up to a billion" {
-  expect read("{heading},a,b,c\nG1,DHN1,,,growth;;stress; growth;,0,7,1000000000").genes
+  expect read("{gene_heading},a,b,c\nG1,DHN1,,,growth;;stress; growth;,0,7,1000000000").genes
     == [Gene { locus: "G1", symbol: "DHN1", reads: [0, 7, 1_000_000_000], labels: [4, 0] }]
 }
 
@@ -47,13 +45,13 @@ test "the first bad row is refused, with its line and its value" {
       `“G2,a"b,,,,1,2,3” can't be read, since an unquoted cell contains a quote.`,
     ),
   )
-  expect read("{heading},a,b,c\nG1,,,,,1,2,3\n\n{row}\nG3,bad") fails Fault { line: 4, reason }
+  expect read("{gene_heading},a,b,c\nG1,,,,,1,2,3\n\n{row}\nG3,bad") fails Fault { line: 4, reason }
 }
 
 test "reads have to be a whole number from 0 to a billion" {
   cell = each("", "1.5", "-1", "+1", "1e3", "NA", "1000000001", "99999999999999999999")
   reason = "The reads “{cell}” aren't a whole number from 0 to a billion."
-  expect read("{heading},a,b,c\nG1,,,,,1,2,{cell}") fails Fault { line: 2, reason }
+  expect read("{gene_heading},a,b,c\nG1,,,,,1,2,{cell}") fails Fault { line: 2, reason }
 }
 
 fn columns(count: Size, times: Size) -> Text {
@@ -61,18 +59,18 @@ fn columns(count: Size, times: Size) -> Text {
 }
 
 test "there are 3 to 24 times, in up to 72 samples, each with a heading" {
-  expect read("{heading},{columns(72, 24)}").sampling.samples.size == 72
+  expect read("{gene_heading},{columns(72, 24)}").sampling.samples.size == 72
   (samples, reason) = each(
     ("a,b,a", "There have to be at least 3 times, but these are only “a,b”."),
     ("a,,c", "Column 7 is headed “”, and should have a time."),
     (columns(25, 25), "Column 30, “t24”, passes the limit of 24 times."),
     (columns(73, 24), "Column 78, “t0”, passes the limit of 72 samples."),
   )
-  expect read("{heading},{samples}") fails Fault { line: 1, reason }
+  expect read("{gene_heading},{samples}") fails Fault { line: 1, reason }
 }
 
 fn many(genes: Size, chromosomes: Size) -> Text {
-  "{heading},a,b,c\n"
+  "{gene_heading},a,b,c\n"
     + List.filled_by(genes, at => "G{at + 1},,c{at % chromosomes},1,,1,2,3\n").join("")
 }
 

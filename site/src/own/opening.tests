@@ -1,4 +1,4 @@
-import ./small_files { small_functions, small_genes }
+import ./small_files { gene_heading, small_functions, small_genes }
 
 fn open(genes: Str, corrects_depth: Bool = true, functions: Str = small_functions) -> Study {
   genes_file = TextFile { name: "leaves.csv", text: genes }
@@ -24,21 +24,21 @@ test "uncorrected, every depth is 1" {
   expect three_curves(study) == [[0, 305, -58], [0, 0, -58], [0, -346, -346]]
 }
 
-const heading = "locus,name,chromosome,kilobase,labels,a,b,c\n"
+const three_times = "{gene_heading},a,b,c\n"
 
 test "a silent gene counts toward depth, and depth can't make a gene active or silent" {
-  study = open("{heading}G1,,,,,1,8,1\nG2,,,,,10,10,0\nG3,,,,,9,0,9")
+  study = open("{three_times}G1,,,,,1,8,1\nG2,,,,,10,10,0\nG3,,,,,9,0,9")
   expect study.sampling.samples.map(it => it.depth.to_fixed(2)) == ["0.50", "4.00", "0.50"]
   expect study.background.map(gene => gene.locus) == ["G2"]
 }
 
 test "files are refused if no gene is active" {
   reason = "No gene in leaves.csv is active. That takes at least 10 reads in 2 samples or more."
-  expect open(heading + each("", "G1,,,,,9,9,500")) fails Refusal { reason }
+  expect open(three_times + each("", "G1,,,,,9,9,500")) fails Refusal { reason }
 }
 
 test "files with no gene in every sample open only uncorrected" {
-  genes = "{heading}G1,,,,,10,10,0"
+  genes = "{three_times}G1,,,,,10,10,0"
   reason = "Depth can't be worked out, since no gene in leaves.csv has reads in every sample. "
     + "Untick the correction to open it as it is."
   expect open(genes) fails Refusal { reason }
@@ -70,7 +70,7 @@ fn plain_levels(genes: [List<F64>], reads: [F64]) -> List<F64> {
 test "each row becomes one gene, with the plain model's levels" (drawn: Rows) {
   rows: List<List<u32>> = drawn.map(it => [it.0, it.1, it.2, it.3].list()) + [[20, 30, 7, 90]]
   lines = List.filled_by(rows.size, at => "{at},,,,,{rows[at].map(it => "{it}").join(",")}\n")
-  study = open("locus,name,chromosome,kilobase,labels,a,b,a,c\n" + lines.join(""))
+  study = open("{gene_heading},a,b,a,c\n" + lines.join(""))
   expect (study.background + study.silent).sorted_by(it => it.locus).map(it => it.reads) == rows
   genes = rows.map(row => row.map(count => F64(count)))
   for gene in study.background {

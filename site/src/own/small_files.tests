@@ -1,4 +1,10 @@
-// Two files that are small enough to work out by hand.
+// Two files that are small enough to work out by hand, and the heading that other tests give
+// their own files.
+
+// A genes file's heading begins with this, and goes on with the time of each sample.
+pub const gene_heading = "locus,name,chromosome,kilobase,labels"
+
+pub const small_samples = "wet,wet,dry,dry,+1 d"
 
 pub const small_functions = """
   function,parent
@@ -14,7 +20,7 @@ pub const small_functions = """
 // G1 to G6 rise when it's dry, G7 to G20 are steady, G21 is silent and G22 has no position. The
 // second sample of each pair was sequenced twice as deeply.
 pub fn small_genes() -> Text {
-  var text = "locus,name,chromosome,kilobase,labels,wet,wet,dry,dry,+1 d\n"
+  var text = "{gene_heading},{small_samples}\n"
   for number in 1..=6 {
     text.add("G{number},,2A,500,dehydrins; drying,100,200,700,1800,100\n")
   }

@@ -2,8 +2,8 @@
 import random
 import test_tabs { BrowserTab, css }
 import ../page_helpers {
-  boxes_shown, follow, give_files, list_shown, open_files, open_page, selected_count, six_dehydrins,
-  paste_list,
+  boxes_shown, download_of, follow, give_files, list_shown, open_files, open_page, paste_list,
+  selected_count, six_dehydrins,
 }
 
 with test_tabs
@@ -149,11 +149,10 @@ test "a listed gene's lookalikes are found among all the genes" {
     it.type("Find a gene or a function", "DHN1")
     it.press("enter")
     it.click("Select genes that respond like this")
-    it.click("Download the genes")
   }
 
   expect list_shown(tab) is none and query_shown(tab) == query_shown(unlisted)
-  expect tab.downloads()[0].text() == unlisted.downloads()[0].text() and selected_count(tab) != "1"
+  expect download_of(tab, "genes") == download_of(unlisted, "genes") and selected_count(tab) != "1"
   tab.click("Undo")
   expect list_shown(tab) == "List of 1 gene" and selected_count(tab) == "1"
 }

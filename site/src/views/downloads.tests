@@ -1,23 +1,17 @@
-import csv
-import test_tabs { BrowserTab }
-import ../page_helpers { open_page }
+import test_tabs
+import ../page_helpers { downloaded_rows, open_page }
 import ../plain_model {
   active_genes, plain_leads, plain_outcome, plain_tests, rises_in_deep_drought,
 }
 
 with test_tabs
 
-fn downloaded_rows(tab: BrowserTab) -> List<List<Text>> {
-  csv.rows(tab.downloads()[0].text(), ',')[1..]
-}
-
 fn number(cell: Str) -> F64 { cell.to_float() else panic("{cell} isn't a number") }
 
 test "the genes' file has each selected gene, with its place, its labels and its levels" {
   selected = active_genes().filter(rises_in_deep_drought)
   tab = open_page()
-  tab.click("Download the genes")
-  rows = downloaded_rows(tab)
+  rows = downloaded_rows(tab, "genes")[1..]
   expect tab.downloads()[0].name == "drought-1-genes.csv" and rows.size == selected.size
   for at, it in selected {
     expect rows[at][..4]
@@ -35,8 +29,7 @@ test "the tests' file has every function that was tested, with the plain model's
   leads = plain_leads(tests, percent)
   tab = open_page()
   tab.type("Overlap needed to fold", "{percent}")
-  tab.click("Download the tests")
-  rows = downloaded_rows(tab)
+  rows = downloaded_rows(tab, "tests")[1..]
   expect tab.downloads()[0].name == "drought-1-tests.csv" and rows.size == tests.size
   for plain in tests {
     row = rows.first_where(it => it[0] == plain.name) else panic("{plain.name} is missing")

@@ -1,4 +1,5 @@
 import test_tabs { BrowserTab, css }
+import ../own/small_files { gene_heading, small_samples }
 import ../page_helpers {
   drag, follow, give_files, leads_shown, open_page, paste_list, selected_count, unfold_all,
 }
@@ -137,7 +138,7 @@ const nothing_tested = "Nothing was tested, since no function has 5 to 400 activ
 
 // G1 and the next few are dehydrins, which rise when it's dry, and the rest are steady.
 fn two_kinds(dehydrins: Size, others: Size) -> Text {
-  var text = "locus,name,chromosome,kilobase,labels,wet,wet,dry,dry,+1 d\n"
+  var text = "{gene_heading},{small_samples}\n"
   for number in 1..=dehydrins + others {
     (label, dry) = if number <= dehydrins { ("dehydrins", 800) } else { ("growth", 100) }
     text.add("G{number},,,,{label},100,100,{dry},{dry},100\n")

@@ -1,13 +1,14 @@
 import test_tabs { css }
+import ../own/small_files { gene_heading }
 import ../page_helpers { boxes_shown, open_files, open_page, selected_count }
+import ../plain_model { plain_times }
 
 with test_tabs
 
 const button = "Select genes that respond like this"
 
 test "at the invented twelve times, a gene that only rises on days 6 and 8 is like no flat one" {
-  var genes = "locus,name,chromosome,kilobase,labels,"
-    + "day 0,day 2,day 4,day 6,day 8,day 10,day 12,+1 h,+6 h,+1 d,+2 d,+4 d\n"
+  var genes = "{gene_heading},{plain_times.join(",")}\n"
   for (locus, reads) in List.filled_by(20, at => ("F{at}", 100)) + [("S", 3200), ("O", 3)] {
     genes.add("{locus},,,,growth,100,100,100,{reads},{reads},100,100,100,100,100,100,100\n")
   }

@@ -1,7 +1,7 @@
 import test_tabs { css }
 import ../invented/experiment { place_of }
 import ../page_helpers { drag, open_page }
-import ../plain_model { PlainGene, active_genes, meets, rises_in_deep_drought }
+import ../plain_model { PlainGene, active_genes, meets, plain_times, rises_in_deep_drought }
 
 with test_tabs
 
@@ -19,11 +19,6 @@ test "the table starts with the strongest gene, and says when it peaks" {
     == [top.gene.name(), top.gene.locus, "+5.9", "day 12"]
 }
 
-const times: List<Text> = [
-  "day 0", "day 2", "day 4", "day 6", "day 8", "day 10", "day 12",
-  "+1 h", "+6 h", "+1 d", "+2 d", "+4 d",
-]
-
 fn lowest(it: PlainGene) -> Int {
   it.true_levels.map(level => (level * 100.0).round().to_int_clamped()).min() else 0
 }
@@ -32,7 +27,7 @@ fn falling_row(it: PlainGene) -> List<Text> {
   tenths = (5 - lowest(it)) / 10
   sample = it.true_levels.find(F64(lowest(it)) / 100.0) else panic("it's one of them")
   peak = "−{tenths / 10}.{tenths % 10}"
-  [it.gene.name(), it.gene.locus, peak, times[sample], it.labels.join(", ")]
+  [it.gene.name(), it.gene.locus, peak, plain_times[sample], it.labels.join(", ")]
 }
 
 test "each row has its own gene's peak and labels, whether or not the table is narrowed" {

@@ -1,6 +1,6 @@
 import random
 import test_tabs { BrowserTab, css }
-import ../own/small_files { small_functions, small_genes }
+import ../own/small_files { gene_heading, small_functions, small_genes }
 import ../page_helpers { drag, give_files, heat_color, heat_map_height, open_page }
 import ../plain_model { active_genes, meets, rises_in_deep_drought }
 
@@ -114,7 +114,7 @@ test "the rows fill the map, beside their bar, however many children the functio
 // The first third are under "drying" and rise to +5 when it's dry, and the rest fall to −5.
 // `rewatered` gives a gene's level at the last time, from 0 to 4.
 fn numbered_genes(count: Size, rewatered: fn(Int) -> Int) -> Text {
-  var text = "locus,name,chromosome,kilobase,labels,wet,dry,+1 d\n"
+  var text = "{gene_heading},wet,dry,+1 d\n"
   for number in 0..count {
     (label, dry) = if number < count / 3 { ("drying", 32_767) } else { ("growth", 31) }
     text.add("{number},,,,{label},1023,{dry},{(1024 << rewatered(number)) - 1}\n")

@@ -1,14 +1,15 @@
-import csv
 import test_tabs { BrowserTab, css, role, wait }
 import ../own/small_files { small_functions, small_genes }
-import ../page_helpers { boxes_shown, follow, give_files, open_files, open_page, selected_count }
+import ../page_helpers {
+  both_downloads, boxes_shown, downloaded_rows, follow, give_files, open_files, open_page,
+  selected_count,
+}
 
 with test_tabs
 
 // Returns the download's heading, and its rows for G1, G7 and G22.
 fn three_genes(tab: BrowserTab) -> List<Text> {
-  tab.click("Download the genes")
-  rows = csv.rows((tab.downloads().last() else panic("there's a download")).text(), ',')
+  rows = downloaded_rows(tab, "genes")
   [0, 1, 7, 21].map(at => rows[at].join(","))
 }
 
@@ -94,12 +95,6 @@ test "a file that isn't UTF-8 is refused, and another can be dropped in its plac
   }
 
   expect tab.has_text(css("#experiment"), "good.csv: 22 genes")
-}
-
-fn both_downloads(tab: BrowserTab) -> List<Text> {
-  tab.click("Download the genes")
-  tab.click("Download the tests")
-  tab.downloads().last_items(2).map(file => file.text())
 }
 
 test "experiment 1, downloaded and opened uncorrected, gives the same results" {

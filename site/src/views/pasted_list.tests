@@ -3,8 +3,8 @@ import test_tabs { BrowserTab, css, role }
 import ../invented/experiment { invent }
 import ../own/small_files { small_genes }
 import ../page_helpers {
-  boxes_shown, leads_shown, list_shown, open_files, open_page, selected_count, six_dehydrins,
-  paste_list,
+  both_downloads, boxes_shown, leads_shown, list_shown, open_files, open_page, paste_list,
+  selected_count, six_dehydrins,
 }
 import ../plain_model { PlainLead }
 
@@ -17,18 +17,13 @@ fn refusal(tab: BrowserTab) -> List<Text> { tab.texts(css("#list-refusal p, #lis
 test "the downloaded genes, listed last first, give the same tests and leads as their boxes" {
   tab = open_page()
   leads = leads_shown(tab)
-  tab.click("Download the genes")
-  tab.click("Download the tests")
-  loci = csv.rows(tab.downloads()[0].text(), ',')[1..].map(row => row[0])
+  by_boxes = both_downloads(tab)
+  loci = csv.rows(by_boxes[0], ',')[1..].map(row => row[0])
   paste_list(tab, loci.reversed().join("\n"))
   expect boxes_shown(tab) == [] and tab.texts(css(".tally")) == ["204 of 4,625 active genes"]
   expect tab.texts(css("#test-summary")) == ["19 of 150 tested have q < 0.05, folded into 8 leads"]
   expect leads_shown(tab) == leads
-
-  tab.click("Download the genes")
-  tab.click("Download the tests")
-  files = tab.downloads().map(file => file.text())
-  expect files.size == 4 and files[2..] == files[..2]
+  expect both_downloads(tab) == by_boxes
 }
 
 test "names and loci select their genes, whatever their capitals and separators" {
