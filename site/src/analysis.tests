@@ -1,56 +1,21 @@
 // Changes the selection in each way that the page offers, and compares the results with the plain
 // model. This is what checks that each rule is given the last one's answer, and never a stale one.
 import test_tabs { BrowserTab, TestColor, css, role, wait }
-import ./invented/experiment { Seed }
 import ./page_helpers {
   follow, leads_shown, open_page, paste_list, purple_bars, selected_count, start_drag,
 }
 import ./plain_model {
-  PlainGene, PlainLead, PlainTest, active_genes, is_q_shown_as, is_shown_as, meets, plain_leads,
-  plain_tests,
+  Analysis, PlainBox, active_genes, analyze, deep_drought, first_analysis, is_q_shown_as,
+  is_shown_as, plain_box,
 }
 
 with test_tabs
 
-data PlainBox { first: Size, last: Size, low: F64, high: F64, stays_inside: Bool = false }
-data Analysis { selected: Size, tests: List<PlainTest>, leads: List<PlainLead> }
-
-fn box(first: Size, last: Size, low: F64, high: F64) -> PlainBox {
-  PlainBox { first, last, low, high }
-}
-
-fn passes(gene: PlainGene, through: PlainBox) -> Bool {
-  levels = gene.levels[through.first..through.last + 1]
-  if through.stays_inside {
-    return levels.all(level => through.low <= level <= through.high)
-  }
-
-  meets(levels, through.low, through.high)
-}
-
-fn is_listed(it: PlainGene, entries: [Text]) -> Bool {
-  entries.any(entry => {
-    entry.equals_no_case_ascii(it.gene.locus) or entry.equals_no_case_ascii(it.gene.name())
-  })
-}
-
-fn analyze(seed: Seed, boxes: [PlainBox], percent: Int, list: List<Text>? = none) -> Analysis {
-  background = active_genes(seed: seed)
-  listed = background.filter(gene => list.map(entries => is_listed(gene, entries)) else true)
-  selected = listed.filter(gene => boxes.all(it => passes(gene, it)))
-  tests = plain_tests(background, selected)
-  Analysis { selected: selected.size, tests, leads: plain_leads(tests, percent) }
-}
-
-fn Analysis.test_of(self, name: Str) -> PlainTest {
-  @tests.first_where(it => it.name == name) else panic("{name} isn't tested")
-}
-
 // This only looks, so it can be used in the middle of a drag.
 fn check_charts(tab: BrowserTab, plain: Analysis) {
-  expect selected_count(tab) == plain.selected.with_commas()
+  expect selected_count(tab) == plain.selected.size.with_commas()
   expect tab.attribute(css("#heat-map canvas"), "aria-label")
-    == "A heat map of {plain.selected.with_noun("gene")}"
+    == "A heat map of {plain.selected.size.with_noun("gene")}"
   significant = plain.tests.count(it => it.q < 0.05)
   folding = if significant == plain.leads.size {
     ""
@@ -71,7 +36,7 @@ fn check_followed(tab: BrowserTab, plain: Analysis, name: Str) {
   followed = plain.test_of(name)
   expect tab.texts(css("#lead-card h2")) == [name]
     and purple_bars(tab).values().sum() == followed.hits
-  expect tab.texts(css("#evidence b")) == ["{followed.hits} of {plain.selected.with_commas()}"]
+  expect tab.texts(css("#evidence b")) == ["{followed.hits} of {plain.selected.size.with_commas()}"]
   expect tab.texts(css("#verdict .badge"))
     == [if followed.q < 0.05 { "Significant" } else { "Could be chance" }]
   expect tab.count(css("#verdict .success")) == Int(followed.q < 0.05)
@@ -90,17 +55,15 @@ fn check_page(tab: BrowserTab, plain: Analysis, followed: Str) {
   check_charts(tab, plain)
   check_followed(tab, plain, followed)
   expect leads_shown(tab) == plain.leads
-  expect tab.texts(css("#gene-count")) == [plain.selected.with_noun("gene")]
+  expect tab.texts(css("#gene-count")) == [plain.selected.size.with_noun("gene")]
 }
 
-const deep_drought: List<PlainBox> = [box(4, 6, 2.5, 5.6), box(10, 11, -0.7, 0.7)]
-
 const starting_points: List<(Text, List<PlainBox>)> = [
-  ("Early alarm", [box(1, 2, 1.5, 4.0)]),
-  ("Shuts down", [box(5, 7, -5.4, -2.8)]),
-  ("Pauses, then overshoots", [box(2, 3, -3.3, -1.2), box(9, 10, 0.9, 2.8)]),
-  ("Bursts on rewatering", [box(5, 6, -0.9, 0.6), box(7, 8, 1.9, 5.2)]),
-  ("Stays up afterward", [box(5, 6, 1.2, 3.8), box(10, 11, 1.4, 3.8)]),
+  ("Early alarm", [plain_box(1, 2, 1.5, 4.0)]),
+  ("Shuts down", [plain_box(5, 7, -5.4, -2.8)]),
+  ("Pauses, then overshoots", [plain_box(2, 3, -3.3, -1.2), plain_box(9, 10, 0.9, 2.8)]),
+  ("Bursts on rewatering", [plain_box(5, 6, -0.9, 0.6), plain_box(7, 8, 1.9, 5.2)]),
+  ("Stays up afterward", [plain_box(5, 6, 1.2, 3.8), plain_box(10, 11, 1.4, 3.8)]),
   ("Rises in deep drought", deep_drought),
 ]
 
@@ -119,14 +82,14 @@ test "the results keep up with a drag before it ends, and go back if it's abando
   set_time_limit(2m)
   tab = open_page()
   start_drag(tab, (8.0, 2.0), (8.0, 5.0))
-  during = analyze(1, deep_drought + [box(8, 8, 2.0, 5.0)], 70)
+  during = analyze(1, deep_drought + [plain_box(8, 8, 2.0, 5.0)], 70)
   check_charts(tab, during)
   check_followed(tab, during, during.leads[0].name)
 
   tab.press("escape")
   tab.pointer_up()
-  before = analyze(1, deep_drought, 70)
-  expect during.selected < before.selected
+  before = first_analysis()
+  expect during.selected.size < before.selected.size
   check_page(tab, before, before.leads[0].name)
 }
 
@@ -178,12 +141,12 @@ test "the genes that respond like one are those inside all eleven of its boxes" 
   gene = active_genes().first_where(it => it.gene.name() == "DHN2") else panic("it's active")
   around = List.filled_by(11, at => {
     tenths = gene.levels[at + 1] * 10.0
-    box(at + 1, at + 1, (tenths.floor() - 8.0) / 10.0, (tenths.ceil() + 8.0) / 10.0)
+    plain_box(at + 1, at + 1, (tenths.floor() - 8.0) / 10.0, (tenths.ceil() + 8.0) / 10.0)
   })
 
   plain = analyze(1, around, 70)
   check_charts(tab, plain)
-  expect plain.selected < analyze(1, around[..10], 70).selected
+  expect plain.selected.size < analyze(1, around[..10], 70).selected.size
   expect tab.count(css("#lead-card button", text: "Back to best lead")) == 0
 }
 
@@ -225,17 +188,17 @@ test "a list gives the plain model's results, alone, in a drag and under a start
   check_page(tab, alone, alone.leads[0].name)
 
   start_drag(tab, (8.0, 2.0), (8.0, 5.0))
-  check_charts(tab, analyze(1, [box(8, 8, 2.0, 5.0)], 70, list: list))
+  check_charts(tab, analyze(1, [plain_box(8, 8, 2.0, 5.0)], 70, list: list))
   tab.pointer_up()
 
   tab.click("Rises in deep drought")
   narrowed = analyze(1, deep_drought, 70, list: list)
-  expect narrowed.selected < min(alone.selected, 204)
+  expect narrowed.selected.size < min(alone.selected.size, 204)
   check_page(tab, narrowed, narrowed.leads[0].name)
 }
 
 test "a function that would pass by its p alone is called chance once it's corrected" {
-  plain = analyze(1, [box(1, 2, 1.5, 4.0)], 70)
+  plain = analyze(1, [plain_box(1, 2, 1.5, 4.0)], 70)
   lucky = plain.tests.first_where(it => it.p < 0.05 and it.q >= 0.05) else panic("there's one")
   tab = open_page()
   tab.click("Early alarm")

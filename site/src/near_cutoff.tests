@@ -1,7 +1,7 @@
 // How a q is written when it's close to 0.05.
 import test_tabs { BrowserTab, css, role }
 import ./page_helpers { follow, open_page, unfold_all }
-import ./plain_model { active_genes, is_q_shown_as, meets, plain_tests }
+import ./plain_model { analyze, is_q_shown_as, plain_box }
 
 with test_tabs
 
@@ -51,12 +51,8 @@ test "a p that's close to 0.05 keeps its two digits" {
 test "wherever a q near the cutoff is written, it's the plain model's, and bears out the verdict" {
   set_time_limit(2m)
   (first, low, high) = each((1, -600, -150), (3, -600, -200), (5, -600, -270), (8, 120, 600))
-  background = active_genes()
-  selected = background.filter(it => {
-    meets(it.levels[first..first + 2], F64(low) / 100.0, F64(high) / 100.0)
-  })
-
-  near = plain_tests(background, selected).filter(it => 0.04 < it.q < 0.06)
+  box = plain_box(first, first + 1, F64(low) / 100.0, F64(high) / 100.0)
+  near = analyze(1, [box], 70).tests.filter(it => 0.04 < it.q < 0.06)
   expect near.any(it => it.q.to_fixed(3) == "0.050")
   tab = open_page("/?experiment=1&boxes={first}.{first + 1}.{low}.{high}.through")
   for plain in near {

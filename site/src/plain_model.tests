@@ -67,10 +67,53 @@ fn names_above(given: [Size], labels: [Label]) -> Set<Text> {
   names
 }
 
-// These are the genes that the page opens with.
-pub fn rises_in_deep_drought(gene: PlainGene) -> Bool {
-  meets(gene.levels[4..7], 2.5, 5.6) and meets(gene.levels[10..12], -0.7, 0.7)
+pub data PlainBox { first: Size, last: Size, low: F64, high: F64, stays_inside: Bool = false }
+
+pub data Analysis {
+  background: List<PlainGene>,
+  selected: List<PlainGene>,
+  tests: List<PlainTest>,
+  leads: List<PlainLead>,
 }
+
+pub fn plain_box(first: Size, last: Size, low: F64, high: F64) -> PlainBox {
+  PlainBox { first, last, low, high }
+}
+
+fn passes(gene: PlainGene, through: PlainBox) -> Bool {
+  levels = gene.levels[through.first..through.last + 1]
+  if through.stays_inside {
+    return levels.all(level => through.low <= level <= through.high)
+  }
+
+  meets(levels, through.low, through.high)
+}
+
+fn is_listed(it: PlainGene, entries: [Text]) -> Bool {
+  entries.any(entry => {
+    entry.equals_no_case_ascii(it.gene.locus) or entry.equals_no_case_ascii(it.gene.name())
+  })
+}
+
+// Selects, tests and folds, as the page would with these boxes, this slider and any list.
+pub fn analyze(seed: Seed, boxes: [PlainBox], percent: Int, list: List<Text>? = none) -> Analysis {
+  background = active_genes(seed: seed)
+  listed = background.filter(gene => list.map(entries => is_listed(gene, entries)) else true)
+  selected = listed.filter(gene => boxes.all(it => passes(gene, it)))
+  tests = plain_tests(background, selected)
+  Analysis { background, selected, tests, leads: plain_leads(tests, percent) }
+}
+
+pub fn Analysis.test_of(self, name: Str) -> PlainTest {
+  @tests.first_where(it => it.name == name) else panic("{name} isn't tested")
+}
+
+// These are the boxes that the page opens with, and the genes that they select.
+pub const deep_drought: List<PlainBox> = [plain_box(4, 6, 2.5, 5.6), plain_box(10, 11, -0.7, 0.7)]
+
+pub fn rises_in_deep_drought(gene: PlainGene) -> Bool { deep_drought.all(it => passes(gene, it)) }
+
+pub fn first_analysis(percent: Int = 70) -> Analysis { analyze(1, deep_drought, percent) }
 
 pub fn meets(levels: [F64], low: F64, high: F64) -> Bool {
   not levels.all(level => level < low) and not levels.all(level => level > high)
@@ -78,7 +121,7 @@ pub fn meets(levels: [F64], low: F64, high: F64) -> Bool {
 
 // Returns every test, with the smallest p first. A tie goes to the function with fewer genes, and
 // then to the one that's later in the hierarchy.
-pub fn plain_tests(background: [PlainGene], selected: [PlainGene]) -> List<PlainTest> {
+fn plain_tests(background: [PlainGene], selected: [PlainGene]) -> List<PlainTest> {
   var tests = List<PlainTest>()
   for label in reverse Catalog.standard().hierarchy.labels {
     name = label.name

@@ -1,24 +1,23 @@
 import test_tabs { css, role }
 import ../page_helpers { boxes_shown, drag, open_page }
 import ../plain_model {
-  active_genes, is_q_shown_as, is_shown_as, plain_leads, plain_outcome, plain_tests,
+  active_genes, first_analysis, is_q_shown_as, is_shown_as, plain_leads, plain_outcome,
   rises_in_deep_drought,
 }
 
 with test_tabs
 
 test "the list of tests has the leads, the folded labels and the failures alike" {
-  background = active_genes()
-  tests = plain_tests(background, background.filter(rises_in_deep_drought))
+  analysis = first_analysis()
   tab = open_page()
   tab.click(role(:tab, "Every test"))
-  expect tab.is_visible("All {tests.size} count in the correction")
+  expect tab.is_visible("All {analysis.tests.size} count in the correction")
   for (name, outcome) in [
     ("starch breakdown", "lead"),
     ("peroxidase activity", "folded under hydrogen peroxide removal"),
     ("circadian rhythm", "not significant"),
   ] {
-    plain = tests.first_where(it => it.name == name) else panic("{name} wasn't tested")
+    plain = analysis.test_of(name)
     tab.type("Search the tests", name)
     cells = tab.texts(css("tbody td")).filter(text => not text.is_empty())
     expect cells[2..5] == ["{plain.hits}", "{plain.members}", plain.expected.to_fixed(1)]
@@ -32,8 +31,7 @@ test "the list of tests has the leads, the folded labels and the failures alike"
 }
 
 test "the list of tests starts with the best, and its outcomes follow the slider" {
-  background = active_genes()
-  tests = plain_tests(background, background.filter(rises_in_deep_drought))
+  tests = first_analysis().tests
   tab = open_page()
   tab.click(role(:tab, "Every test"))
   for percent in [70, 45] {

@@ -1,7 +1,7 @@
 import test_tabs
 import ../page_helpers { downloaded_rows, open_page }
 import ../plain_model {
-  active_genes, plain_leads, plain_outcome, plain_tests, rises_in_deep_drought,
+  Analysis, active_genes, first_analysis, plain_outcome, rises_in_deep_drought,
 }
 
 with test_tabs
@@ -23,10 +23,7 @@ test "the genes' file has each selected gene, with its place, its labels and its
 
 test "the tests' file has every function that was tested, with the plain model's p, q and outcome" {
   percent = each(45, 70)
-  background = active_genes()
-  selected = background.filter(rises_in_deep_drought)
-  tests = plain_tests(background, selected)
-  leads = plain_leads(tests, percent)
+  Analysis { background, selected, tests, leads } = first_analysis(percent: percent)
   tab = open_page()
   tab.type("Overlap needed to fold", "{percent}")
   rows = downloaded_rows(tab, "tests")[1..]

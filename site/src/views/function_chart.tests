@@ -3,9 +3,7 @@ import ../own/small_files { gene_heading, small_samples }
 import ../page_helpers {
   drag, follow, give_files, leads_shown, open_page, paste_list, selected_count, unfold_all,
 }
-import ../plain_model {
-  active_genes, is_q_shown_as, plain_leads, plain_tests, rises_in_deep_drought, shares,
-}
+import ../plain_model { first_analysis, is_q_shown_as, plain_leads, shares }
 
 with test_tabs
 
@@ -17,8 +15,7 @@ fn all_rows(tab: BrowserTab) -> List<Text> {
 }
 
 test "the leads and their folded labels are just the significant functions, with the right figures" {
-  background = active_genes()
-  tests = plain_tests(background, background.filter(rises_in_deep_drought))
+  tests = first_analysis().tests
   significant = tests.filter(it => it.q < 0.05)
   tab = open_page()
   leads = tab.count(css(".lead"))
@@ -49,8 +46,7 @@ test "folding more or less changes the leads, and no function's q" {
 
 test "at every setting of the slider, the leads and what's under each are the plain model's" {
   set_time_limit(2m)
-  background = active_genes()
-  tests = plain_tests(background, background.filter(rises_in_deep_drought))
+  tests = first_analysis().tests
   tab = open_page()
   expect leads_shown(tab) == plain_leads(tests, 70)
   for percent in 40..=100 by 5 {
@@ -63,14 +59,12 @@ test "at every setting of the slider, the leads and what's under each are the pl
 }
 
 test "a label that's alike to two leads is folded under the better one" {
-  background = active_genes()
-  tests = plain_tests(background, background.filter(rises_in_deep_drought))
+  plain = first_analysis()
   name = "raffinose biosynthesis"
-  raffinose = tests.first_where(it => it.name == name) else panic("it's tested")
   tab = open_page()
   tab.type("Overlap needed to fold", "45")
   leads = leads_shown(tab)
-  alike = leads.filter(lead => tests.any(it => it.name == lead.name and shares(it, raffinose, 45)))
+  alike = leads.filter(lead => shares(plain.test_of(lead.name), plain.test_of(name), 45))
   expect alike.map(lead => lead.name) == ["osmotic adjustment", "sugar metabolism"]
   expect leads.filter(lead => lead.folded.has(name)).map(lead => lead.name)
     == ["osmotic adjustment"]

@@ -1,15 +1,11 @@
 import test_tabs { css }
 import ../page_helpers { follow, open_page }
-import ../plain_model {
-  active_genes, is_q_shown_as, is_shown_as, meets, plain_tests, rises_in_deep_drought,
-}
+import ../plain_model { Analysis, active_genes, first_analysis, is_q_shown_as, is_shown_as, meets }
 
 with test_tabs
 
 test "the card gives the best lead's counts, p and q, and plots them" {
-  background = active_genes()
-  selected = background.filter(rises_in_deep_drought)
-  tests = plain_tests(background, selected)
+  Analysis { background, selected, tests, .. } = first_analysis()
   best = tests[0]
   tab = open_page()
   expect tab.texts(css("#lead-card h2")) == [best.name]
