@@ -156,22 +156,3 @@ test "random use of her experiment doesn't break it" {
   open_files(tab)
   tab.run_random_steps(60)
 }
-
-test "counts of tests are written with commas" {
-  // G1 to G6 belong under "dehydrins" and its 1,200 parents, and "growth" is tested too.
-  var functions = "function,parent\ndrying,\ngrowth,\n"
-  for number in 1..=1200 { functions.add("dehydrins,kind {number}\nkind {number},\n") }
-
-  tab = open_page()
-  open_files(tab, functions: functions)
-  tab.click("G1")
-  tab.click("Select genes that respond like this")
-  expect tab.texts(css("#test-summary"))
-    == ["1,202 of 1,203 tested have q < 0.05, folded into 1 lead"]
-  expect tab.texts(css(".unfold")) == ["+1,201"] and tab.is_visible("1,201 folded under dehydrins")
-  expect tab.has_text(css("#verdict"), "after 1,203 tests")
-  tab.click(role(:tab, "Every test"))
-  expect tab.is_visible("All 1,203 count in the correction")
-  tab.click("How it works")
-  expect tab.has_text(role(:dialog), "over all 1,203 tests")
-}

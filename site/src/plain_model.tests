@@ -28,6 +28,11 @@ pub fn PlainGene.strength(self) -> Int {
   @true_levels.map(level => (level.abs() * 100.0).round().to_int_clamped()).max() else 0
 }
 
+// This is its highest level, in hundredths.
+pub fn PlainGene.highest(self) -> Int {
+  @true_levels.map(level => (level * 100.0).round().to_int_clamped()).max() else 0
+}
+
 pub data PlainTest {
   name: Text,
   hits: Int,

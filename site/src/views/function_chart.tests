@@ -1,7 +1,8 @@
-import test_tabs { BrowserTab, css }
+import test_tabs { BrowserTab, css, role }
 import ../own/small_files { gene_heading, small_samples }
 import ../page_helpers {
-  drag, follow, give_files, leads_shown, open_page, paste_list, selected_count, unfold_all,
+  drag, follow, give_files, leads_shown, open_files, open_page, paste_list, selected_count,
+  unfold_all,
 }
 import ../plain_model { first_analysis, is_q_shown_as, plain_leads, shares }
 
@@ -176,4 +177,23 @@ test "for any selection, it says that nothing was tested just when that's so, an
     tab.type("How a curve meets box 1", "stays inside")
     expect (tab.texts(css(".function-chart .empty")) == [nothing_tested]) == is_untested
   }
+}
+
+test "counts of tests are written with commas" {
+  // G1 to G6 belong under "dehydrins" and its 1,200 parents, and "growth" is tested too.
+  var functions = "function,parent\ndrying,\ngrowth,\n"
+  for number in 1..=1200 { functions.add("dehydrins,kind {number}\nkind {number},\n") }
+
+  tab = open_page()
+  open_files(tab, functions: functions)
+  tab.click("G1")
+  tab.click("Select genes that respond like this")
+  expect tab.texts(css("#test-summary"))
+    == ["1,202 of 1,203 tested have q < 0.05, folded into 1 lead"]
+  expect tab.texts(css(".unfold")) == ["+1,201"] and tab.is_visible("1,201 folded under dehydrins")
+  expect tab.has_text(css("#verdict"), "after 1,203 tests")
+  tab.click(role(:tab, "Every test"))
+  expect tab.is_visible("All 1,203 count in the correction")
+  tab.click("How it works")
+  expect tab.has_text(role(:dialog), "over all 1,203 tests")
 }

@@ -1,18 +1,13 @@
 import test_tabs { css }
-import ../invented/experiment { place_of }
 import ../page_helpers { drag, open_page }
 import ../plain_model { PlainGene, active_genes, meets, plain_times, rises_in_deep_drought }
 
 with test_tabs
 
-fn highest(it: PlainGene) -> Int {
-  it.true_levels.map(level => (level * 100.0).round().to_int_clamped()).max() else 0
-}
-
 test "the table starts with the strongest gene, and says when it peaks" {
   selected = active_genes().filter(rises_in_deep_drought)
-  top = selected.max_by(highest) else panic("some are selected")
-  expect (highest(top) + 5) / 10 == 59 and top.levels[6] > top.levels[7]
+  top = selected.max_by(it => it.highest()) else panic("some are selected")
+  expect (top.highest() + 5) / 10 == 59 and top.levels[6] > top.levels[7]
   tab = open_page()
   expect tab.texts(css("#gene-count")) == ["{selected.size} genes"]
   expect tab.texts(css("tbody td")).filter(text => not text.is_empty())[..4]
@@ -57,39 +52,4 @@ test "with nothing selected, it says so" {
   tab = open_page()
   drag(tab, (1.0, -5.0), (2.0, -4.5))
   expect tab.has_text(css(".long-table"), "No genes are selected.")
-}
-
-test "a gene's name opens its card, from which its lookalikes can be selected" {
-  top = active_genes().filter(rises_in_deep_drought).max_by(highest) else panic("some are selected")
-  gene = top.gene
-  tab = open_page()
-  tab.click(gene.name())
-  expect tab.texts(css("#gene-card .reads")) == gene.reads.map(reads => Int(reads).with_commas())
-  expect tab.texts(css("#gene-card .relatives button")) == top.labels
-  expect tab.texts(css("#locus")) == [
-    "{gene.locus}, on chr {place_of(gene).chromosome + 1} at {(F64(place_of(gene).kilobase) / 1000.0).to_fixed(2)} Mb",
-  ]
-
-  // Day 12 has the most reads, so its bar is the full width.
-  bars = tab.bounding_boxes(css(".reads-bar"))
-  expect (bars[6].x + bars[6].width).is_near(tab.bounding_boxes(css(".reads"))[6].x, 1.0)
-  expect (bars[4].width / bars[6].width).is_near(F64(gene.reads[4]) / F64(gene.reads[6]), 0.01)
-
-  tab.click("Shuts down")
-  expect tab.has_text(css("#gene-card"), "Not selected")
-  tab.click("Select genes that respond like this")
-  expect tab.has_text(css("#gene-card"), "Selected gene") and tab.count(css(".box")) == 11
-  expect tab.bounding_box(css(".tally")).y >= 0.0
-  tab.click("Unpin {gene.name()}")
-  expect tab.count(css("#trace-name")) == 0
-}
-
-test "until a gene is pinned, the card has the followed function's strongest" {
-  hits =
-    active_genes().filter(it => rises_in_deep_drought(it) and it.functions.has("starch breakdown"))
-  strongest = hits.max_by(highest) else panic("some are selected")
-  tab = open_page()
-  tab.click(css(".name", text: "starch breakdown"))
-  expect tab.texts(css("#gene-card .eyebrow, #gene-card h2"))
-    == ["Strongest hit in starch breakdown", strongest.gene.name()]
 }

@@ -180,3 +180,24 @@ test "with more genes than pixels, a lone gene's color is under its line, where 
   tab.click("Unpin {lone}")
   expect click_map(tab, line) == "{lone}"
 }
+
+test "the heat map's top rows are the followed function's genes, and its last isn't" {
+  selected = active_genes().filter(rises_in_deep_drought)
+  tab = open_page()
+  bottom = heat_map_height(tab) - 1.0
+  for (y, is_hit) in [(2.0, true), (bottom, false)] {
+    tab.point_at(css("#heat-map"), 100.0, y)
+    name = tab.texts(css("#trace-name"))[0]
+    gene = selected.first_where(it => it.gene.name() == name) else panic("{name} isn't selected")
+    expect gene.functions.has("osmotic adjustment") == is_hit
+  }
+}
+
+test "a click on the heat map pins the gene that it names" {
+  tab = open_page()
+  tab.point_at(css("#heat-map"), 100.0, 10.75)
+  named = tab.texts(css("#trace-name"))
+  tab.pointer_down()
+  tab.pointer_up()
+  expect named.size == 1 and tab.texts(css("#gene-card h2")) == named
+}

@@ -1,7 +1,8 @@
+// Naming a gene and pinning it, which the time chart and the heat map do alike.
 import random
 import test_tabs { css, open_blank_tab }
-import ../page_helpers { chart_pixel, drag, heat_map_height, open_page, point_on_chart }
-import ../plain_model { PlainGene, active_genes, rises_in_deep_drought }
+import ../page_helpers { chart_pixel, drag, open_page, point_on_chart }
+import ../plain_model { PlainGene, active_genes }
 
 with test_tabs
 
@@ -27,27 +28,6 @@ test "pointing at a curve names it and draws its levels, and a click keeps it" {
   expect tab.texts(css("#trace-name")) == [lowest.gene.name()]
   drag(tab, (1.0, 5.0), (1.0, 5.0))
   expect tab.count(css("#trace-name")) == 0
-}
-
-test "the heat map's top rows are the followed function's genes, and its last isn't" {
-  selected = active_genes().filter(rises_in_deep_drought)
-  tab = open_page()
-  bottom = heat_map_height(tab) - 1.0
-  for (y, is_hit) in [(2.0, true), (bottom, false)] {
-    tab.point_at(css("#heat-map"), 100.0, y)
-    name = tab.texts(css("#trace-name"))[0]
-    gene = selected.first_where(it => it.gene.name() == name) else panic("{name} isn't selected")
-    expect gene.functions.has("osmotic adjustment") == is_hit
-  }
-}
-
-test "a click on the heat map pins the gene that it names" {
-  tab = open_page()
-  tab.point_at(css("#heat-map"), 100.0, 10.75)
-  named = tab.texts(css("#trace-name"))
-  tab.pointer_down()
-  tab.pointer_up()
-  expect named.size == 1 and tab.texts(css("#gene-card h2")) == named
 }
 
 // A hand seldom keeps still through a click, and one pixel can hold dozens of genes.
