@@ -62,7 +62,7 @@ hgroup p { margin: 0; font-size: 0.8rem; color: var(--muted-foreground) }
 .readout { flex: 1 1 14rem; min-width: 0; overflow: hidden; text-overflow: ellipsis }
 .key { display: flex; align-items: center; gap: 0.35rem }
 
-/* The time chart and the heat map share these columns, so that their samples line up. */
+/* The time chart and the heat map share these columns, so that their times line up. */
 .charted { display: grid; grid-template-columns: 1.6rem minmax(0, 1fr) }
 
 .relatives { display: flex; flex-wrap: wrap; gap: 0.1rem 0.7rem; font-size: 0.85rem }

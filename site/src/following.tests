@@ -157,11 +157,11 @@ fn clearest_point(curves: [PlainGene], others: [PlainGene]) -> (Int, F64)? {
   var clearest: (Int, F64)? = none, widest = 0.15
   for gene in curves {
     // Every curve starts at the same point, on day 0.
-    for sample in 1..12 {
-      level = gene.levels[sample]
+    for time in 1..12 {
+      level = gene.levels[time]
       var gap = 6.0 - level.abs()
-      for other in others { gap = min(gap, (other.levels[sample] - level).abs()) }
-      if gap > widest { (clearest, widest) = ((sample, level), gap) }
+      for other in others { gap = min(gap, (other.levels[time] - level).abs()) }
+      if gap > widest { (clearest, widest) = ((time, level), gap) }
     }
   }
 
@@ -174,8 +174,8 @@ fn check_time_chart(tab: BrowserTab, genes: Split) {
     (clearest_point(genes.hits, genes.others), true),
     (clearest_point(genes.others, genes.hits), false),
   ] {
-    (sample, level) = point else continue
-    ink = ink_near(tab, sample, level)
+    (time, level) = point else continue
+    ink = ink_near(tab, time, level)
     expect ink.a > 0 and (ink.r > ink.g) == is_purple
   }
 }

@@ -45,11 +45,11 @@ test "a gene that's past +6 twice peaks at the higher, and is still selected as 
 }
 
 fn plain_row(it: PlainGene) -> Text {
-  sample = it.true_levels.find_where(level => level.abs() == F64(it.strength()) / 100.0)
+  time = it.true_levels.find_where(level => level.abs() == F64(it.strength()) / 100.0)
     else panic("it's one of them")
-  sign = if it.true_levels[sample] < 0.0 { "−" } else { "+" }
+  sign = if it.true_levels[time] < 0.0 { "−" } else { "+" }
   tenths = (it.strength() + 5) / 10
-  "{it.gene.name()} {sign}{tenths / 10}.{tenths % 10} {invented_sampling.times[sample]}"
+  "{it.gene.name()} {sign}{tenths / 10}.{tenths % 10} {invented_sampling.times[time]}"
 }
 
 // Experiment 39 has seven genes that reach ±6, and 84 has two that reach it more than once.

@@ -21,8 +21,8 @@ test "ties get the same q, and there may be no tests" {
   expect corrected([]) == []
 }
 
-// The proofs take the penalty as given, so this tries every rank, for more tests than there are
-// labels.
+// The proofs take the penalty as given, so this tries every rank, for up to 200 tests. That's more
+// than an invented experiment has, though her own may have 5,000.
 test "the penalty is the logarithm of tests over rank, rounded up" {
   for tests in 1..=200 {
     for rank in 1..=tests {

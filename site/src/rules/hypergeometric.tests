@@ -23,7 +23,7 @@ const exact_answers: List<(Size, Size, Size, Int, Int)> = [
   (20, 1, 1, 1, 1_301_029),
 ]
 
-test "it agrees with exact arithmetic at full size, even below the least float" {
+test "it agrees with exact arithmetic for thousands of genes, even below the least float" {
   for (background, members, selected, hits, rarity) in exact_answers {
     expect Draw { background, members, selected }.rarity_of_at_least(hits) == rarity
   }
@@ -54,10 +54,11 @@ test "it agrees with trying every possible selection" (a: Few, b: Few, backgroun
   expect draw.expected_hits().is_near(F64(outcomes.sum()) / F64(outcomes.size), 1e-9)
 }
 
+// 4,625 is the number of active genes in experiment 1. Her own may have up to 40,000.
 type Members = Int where 5 <= it <= 400
 type Selected = Int where 0 <= it <= 4625
 
-test "at full size, more hits are rarer, and no more than chance gives are never significant" (
+test "among 4,625 genes, more hits are rarer, and no more than chance gives are never significant" (
   members: Members,
   selected: Selected,
 ) {
@@ -73,7 +74,7 @@ test "at full size, more hits are rarer, and no more than chance gives are never
 
 // The same overlap is as unlikely whichever of the two groups is thought of as the one that's
 // drawn.
-test "at full size, the function and the selection can change places" (
+test "among 4,625 genes, the function and the selection can change places" (
   members: Members,
   selected: Selected,
   hits: Members,

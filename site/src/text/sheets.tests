@@ -45,9 +45,9 @@ test "each level in the genes' sheet is what the gene's reads give" (drawn: Twel
   study = fixtures.study_of([Gene { locus: "g", reads }])
   levels = csv.rows(genes_sheet(study, [0]), ',')[1][5..]
   expect levels.size == 12
-  for sample, cell in levels {
+  for time, cell in levels {
     level = cell.to_float() else panic("{cell} isn't a number")
-    change = (F64(reads[sample]) + 1.0) / (F64(reads[0]) + 1.0)
+    change = (F64(reads[time]) + 1.0) / (F64(reads[0]) + 1.0)
     expect (level - 0.00500001).exp2() <= change <= (level + 0.00500001).exp2()
   }
 }

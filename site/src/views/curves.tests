@@ -9,10 +9,10 @@ test "a selected gene's curve is painted through its levels, and nowhere else" {
   tab = open_page()
   tab.click("Clear")
   drag(tab, (3.0, -3.5), (3.0, -6.0))
-  for sample in 1..12 {
-    ink = ink_near(tab, sample, gene.levels[sample])
+  for time in 1..12 {
+    ink = ink_near(tab, time, gene.levels[time])
     expect ink.a > 50 and ink.g > ink.r
-    expect ink_near(tab, sample, gene.levels[sample] + 0.6).a == 0
+    expect ink_near(tab, time, gene.levels[time] + 0.6).a == 0
   }
 }
 
@@ -30,11 +30,11 @@ fn level_at(gene: PlainGene, time: F64) -> F64 {
   gene.levels[before] + (gene.levels[before + 1] - gene.levels[before]) * (time - F64(before))
 }
 
-// Returns a time, halfway between two samples, when a curve isn't steep and has no other near it.
+// Returns a moment, halfway between two times, when a curve isn't steep and has no other near it.
 fn clear_time(gene: PlainGene, drawn: [PlainGene]) -> F64? {
-  for sample in 1..11 {
-    time = F64(sample) + 0.5
-    is_gentle = (gene.levels[sample + 1] - gene.levels[sample]).abs() < 1.0
+  for before in 1..11 {
+    time = F64(before) + 0.5
+    is_gentle = (gene.levels[before + 1] - gene.levels[before]).abs() < 1.0
     is_clear = drawn.all(other => {
       other.gene.locus == gene.gene.locus
         or (level_at(other, time) - level_at(gene, time)).abs() > 0.3

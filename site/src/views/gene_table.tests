@@ -20,9 +20,9 @@ fn lowest(it: PlainGene) -> Int {
 
 fn falling_row(it: PlainGene) -> List<Text> {
   tenths = (5 - lowest(it)) / 10
-  sample = it.true_levels.find(F64(lowest(it)) / 100.0) else panic("it's one of them")
+  time = it.true_levels.find(F64(lowest(it)) / 100.0) else panic("it's one of them")
   peak = "−{tenths / 10}.{tenths % 10}"
-  [it.gene.name(), it.gene.locus, peak, plain_times[sample], it.labels.join(", ")]
+  [it.gene.name(), it.gene.locus, peak, plain_times[time], it.labels.join(", ")]
 }
 
 test "each row has its own gene's peak and labels, whether or not the table is narrowed" {

@@ -44,7 +44,7 @@ test "with more genes than pixels, the bottom row is the mean of the last of the
   tab.click("Clear")
   pixels = heat_map_height(tab).round().to_int_clamped()
 
-  // The map ends with the genes that are furthest down in the last sample, and the weakest last.
+  // The map ends with the genes that are furthest down at the last time, and the weakest last.
   late = genes.filter(it => it.levels[..11].all(level => level.abs() < -it.levels[11]))
   falls = late.map(it => (-100.0 * it.levels[11]).round().to_int_clamped()).sorted()
   last = falls[..(F64(genes.size) / F64(pixels)).round().to_int_clamped()]

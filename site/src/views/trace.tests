@@ -16,9 +16,9 @@ test "pointing at a curve names it and draws its levels, and a click keeps it" {
   point_on_chart(tab, 3.0, lowest.levels[3])
   expect tab.texts(css("#trace-name")) == [lowest.gene.name()]
   points = tab.attribute(css("#trace"), "points") else ""
-  for sample, point in points.words().list() {
+  for time, point in points.words().list() {
     expect point
-      == "{((F64(sample) + 0.5) / 12.0).to_fixed(4)},{(0.5 - lowest.levels[sample] / 12.0).to_fixed(4)}"
+      == "{((F64(time) + 0.5) / 12.0).to_fixed(4)},{(0.5 - lowest.levels[time] / 12.0).to_fixed(4)}"
   }
 
   tab.hover(css("h1"))
