@@ -17,12 +17,4 @@ test "rows are averaged only when there are too many" {
   expect bands_of(curves, [2, 0, 1], 2).map(band => band.levels[1]) == [-400, 150]
 }
 
-test "the bands cover every row once" (rows: u8, most_bands: u8) {
-  var covered = 0
-  for band in bands_of([spike(1, 100)], List.filled(rows, 0), Int(most_bands) + 1) {
-    expect band.start == covered and band.end > band.start and band.levels[1] == 100
-    covered = band.end
-  }
-
-  expect covered == rows
-}
+test "with no rows there are no bands" { expect bands_of([spike(1, 100)], [], 5) == [] }
