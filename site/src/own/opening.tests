@@ -53,7 +53,7 @@ test "if both files have a fault, the functions file's is given" {
 type FewReads = u32 where it <= 40
 type Rows = List<(FewReads, FewReads, FewReads, FewReads)> where 1 <= it.size <= 8
 
-// This is rule 16 again, as plainly as it can be written, for samples at times a, b, a and c.
+// This is rule 25 again, as plainly as it can be written, for samples at times a, b, a and c.
 fn plain_levels(genes: [List<F64>], reads: [F64]) -> List<F64> {
   corrected = List.filled_by(4, sample => {
     var ratios = genes

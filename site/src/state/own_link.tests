@@ -117,7 +117,7 @@ fn check_copy(tab: BrowserTab, should_warn: Bool) {
   parts =
     Map.of(asked.split('&').list(), part => (Text(part.cut('=').0), Text(part.cut('=').1 else "")))
 
-  // Any other part would have to be named in "How it works" and in rule 22.
+  // Any other part would have to be named in "How it works" and in rules 18 to 21.
   expect parts.all(
     (key, _) => key is "experiment" | "boxes" | "depth" | "function" | "fold" | "gene"
   )
